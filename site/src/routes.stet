@@ -1,0 +1,54 @@
+// Finds the shortest way from one screen to another.
+import ./screens { Panel, Screen }
+import ./site_map { Link, links }
+import ./steps { Step }
+
+// No shortest route visits a screen twice, so none is this long.
+const unreachable = Screen.all.size
+
+// By panel, then goal, then starting screen. It's worked out when the page is built.
+const distances = Panel.all.map(panel => Screen.all.map(goal => distances_to(panel, goal)))
+
+fn distances_to(panel: Panel, goal: Screen) -> List<Int> {
+  var found: List<Int> = List.filled(Screen.all.size, unreachable)
+  found[Int(goal)] = 0
+  for _ in Screen.all {
+    for link in links(panel) {
+      for from in link.from {
+        found[Int(from)] = min(found[Int(from)], found[Int(link.to)] + 1)
+      }
+    }
+  }
+
+  found
+}
+
+fn distance(panel: Panel, from: Screen, goal: Screen) -> Int {
+  distances[Int(panel)][Int(goal)][Int(from)]
+}
+
+fn first_link(panel: Panel, from: Screen, goal: Screen) -> Link {
+  remaining = distance(panel, from, goal)
+  links(panel)
+      .first_where(link => link.from.has(from) and distance(panel, link.to, goal) < remaining)
+    else panic("every screen but the signed-out one can be reached from every other")
+}
+
+// The steps that take a customer from `start` to `goal`.
+pub fn route(panel: Panel, start: Screen, goal: Screen) -> List<Step> {
+  claim result.is_empty() == (start == goal)
+  claim if start != goal {
+    result[0].begins_on == start and result[result.size - 1].ends_on == goal
+  }
+
+  claim every i in 1..result.size { result[i].begins_on == result[i - 1].ends_on }
+
+  var steps = List<Step>(), here = start
+  while here != goal {
+    link = first_link(panel, here, goal)
+    steps.push(Step { text: link.text, begins_on: here, ends_on: link.to })
+    here = link.to
+  }
+
+  steps
+}

@@ -1,0 +1,45 @@
+fn stops(panel: Panel, start: Screen, goal: Screen) -> List<Screen> {
+  route(panel, start, goal).map(step => step.ends_on)
+}
+
+// Counts how often the set of reached screens has to grow before it holds the goal.
+fn fewest_links(panel: Panel, start: Screen, goal: Screen) -> Int? {
+  var reached: List<Screen> = [start]
+  for count in 0..Screen.all.size {
+    if reached.has(goal) { return count }
+    reached =
+      links(panel).filter(link => link.from.any(from => reached.has(from))).map(link => link.to)
+  }
+
+  none
+}
+
+test "the same trip differs from panel to panel" {
+  expect stops(:cpanel, :dns, :spam) == [:home, :spam]
+  expect stops(:plesk, :dns, :spam) == [:mailboxes, :mailbox, :spam]
+  expect stops(:direct_admin, :dns, :spam) == [:spam]
+}
+
+test "a route is worded for its panel" {
+  expect route(:plesk, :signed_out, :files).map(step => step.text) == [
+    "Sign in to your client area.",
+    "Click “Open Plesk”. It opens in a new tab.",
+    "Click “Files” in the sidebar.",
+  ]
+}
+
+test "every route follows the panel's links, and no other is shorter" {
+  for panel in Panel.all {
+    for start in Screen.all {
+      for goal in Screen.all.filter(screen => screen != :signed_out) {
+        steps = route(panel, start, goal)
+        expect fewest_links(panel, start, goal) == steps.size
+        for step in steps {
+          expect links(panel).any(link => {
+            link.from.has(step.begins_on) and link.to == step.ends_on and link.text == step.text
+          })
+        }
+      }
+    }
+  }
+}

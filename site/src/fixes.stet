@@ -1,0 +1,57 @@
+// Saved fixes, and what each one becomes for a particular customer.
+import json { Json }
+import ./customers { Customer, Plan }
+import ./screens { Panel }
+import ./steps { Step }
+
+pub table Topic | label: Str {
+  website       | "Website"
+  wordpress     | "WordPress"
+  email         | "Email"
+  domains       | "Domains"
+}
+
+// A step as it's kept in the library, with its blanks unfilled and the setups that it's for.
+pub data SavedStep { step: Step, plans: List<Plan> = Plan.all, panels: List<Panel> = Panel.all }
+  where step.begins_on != :signed_out
+
+pub data Fix {
+  key id: Text,
+  title: Text,
+  topic: Topic = :website,
+  plans: List<Plan> = Plan.all,
+  steps: List<SavedStep>,
+}
+
+pub Topic is Json
+pub SavedStep is Json
+pub Fix is Json
+
+fn SavedStep.is_for(self, customer: Customer) -> Bool {
+  @plans.has(customer.plan) and @panels.has(customer.panel)
+}
+
+fn SavedStep.worded_for(self, customer: Customer) -> Step {
+  claim Step { ..result, text: @step.text } == @step
+
+  Step { ..@step, text: customer.fill_in(@step.text) }
+}
+
+// The steps that apply to this customer's plan and panel, in their saved order.
+pub fn Fix.steps_for(self, customer: Customer) -> List<Step> {
+  claim result
+    == @steps
+      .filter(saved => saved.plans.has(customer.plan) and saved.panels.has(customer.panel))
+      .map(saved => saved.worded_for(customer))
+
+  @steps.filter(saved => saved.is_for(customer)).map(saved => saved.worded_for(customer))
+}
+
+pub type Obstacle = not_on_plan | no_steps
+
+// Why this fix can't go in the customer's reply, or none if it can.
+pub fn Fix.obstacle(self, customer: Customer) -> Obstacle? {
+  if not @plans.has(customer.plan) { return :not_on_plan }
+  if not @steps.any(saved => saved.is_for(customer)) { return :no_steps }
+  none
+}

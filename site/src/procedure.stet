@@ -1,0 +1,90 @@
+// Merges several fixes into one procedure. Here a fix is just a list of steps, known by its
+// position.
+import ./routes { route }
+import ./schedule { next_fix }
+import ./screens { Panel, Screen }
+import ./steps { Step }
+
+// A numbered step, and the fixes that it's done for. Navigation serves none.
+pub data Line { step: Step, serves: List<Size> = [] }
+
+pub fn Line.is_navigation(self) -> Bool { @serves.is_empty() }
+
+pub fn Line.is_merged(self) -> Bool { @serves.size > 1 }
+
+// A customer starts out signed out.
+fn screen_after(lines: [Line]) -> Screen {
+  if lines.is_empty() { :signed_out } else { lines[lines.size - 1].step.ends_on }
+}
+
+// Every step begins on the screen where the previous one ended.
+pub spec fn is_continuous(lines: [Line]) -> Bool {
+  every i in 0..lines.size {
+    lines[i].step.begins_on == if i == 0 { Screen.signed_out } else { lines[i - 1].step.ends_on }
+  }
+}
+
+pub spec fn merges_only_shareable(lines: [Line]) -> Bool {
+  every line in lines { line.serves.size <= 1 or line.step.is_shareable }
+}
+
+pub spec fn serves_only(lines: [Line], fix_count: Int) -> Bool {
+  every line in lines {
+    every fix in line.serves { fix < fix_count }
+  }
+}
+
+// What a customer would do if she followed just one fix's lines.
+pub spec fn steps_of(lines: [Line], fix: Size) -> [Step] {
+  lines.filter(line => line.serves.has(fix)).map(line => line.step)
+}
+
+pub fn assemble(fixes: [List<Step>], panel: Panel) -> List<Line> {
+  claim every fix in 0..fixes.size { steps_of(result, fix) == fixes[fix] }
+  claim merges_only_shareable(result)
+  claim is_continuous(result)
+  claim serves_only(result, fixes.size)
+
+  var lines = List<Line>()
+  var done: List<Size> = List.filled(fixes.size, 0)
+  while next_fix(fixes, done) is some(leader) {
+    invariant done.size == fixes.size
+    invariant every fix in 0..fixes.size {
+      done[fix] <= fixes[fix].size and steps_of(lines, fix) == fixes[fix][..done[fix]]
+    }
+
+    line = next_line(fixes, done, leader)
+    done = List.filled_by(fixes.size, fix => if line.serves.has(fix) {
+      done[fix] + 1
+    } else {
+      done[fix]
+    })
+
+    navigate(edit lines, panel, line.step.begins_on)
+    lines.push(line)
+  }
+
+  lines
+}
+
+// The leader's next step. If it's shareable, every other fix that has come to it takes it too.
+fn next_line(fixes: [List<Step>], done: [Size], leader: Size) -> Line {
+  claim result.serves.size <= 1 or result.step.is_shareable
+  claim every fix in result.serves {
+    fix < fixes.size and fixes[fix].get(done[fix]) == result.step
+  }
+
+  step = fixes[leader][done[leader]]
+  if not step.is_shareable { return Line { step, serves: [leader] } }
+
+  var serves = List<Size>()
+  for fix, steps in fixes {
+    if steps.get(done[fix]) == step { serves.push(fix) }
+  }
+
+  Line { step, serves }
+}
+
+fn navigate(edit lines: List<Line>, panel: Panel, goal: Screen) {
+  lines += route(panel, screen_after(lines), goal).map(step => Line { step })
+}

@@ -47,7 +47,7 @@ pub fn assemble(fixes: [List<Step>], panel: Panel) -> List<Line> {
 
   var lines = List<Line>()
   var done: List<Size> = List.filled(fixes.size, 0)
-  while next_fix(fixes, done) is some(leader) {
+  while next_fix(fixes, done, screen_after(lines)) is some(leader) {
     invariant done.size == fixes.size
     invariant every fix in 0..fixes.size {
       done[fix] <= fixes[fix].size and steps_of(lines, fix) == fixes[fix][..done[fix]]

@@ -1,8 +1,14 @@
+import ./steps { Kind }
+
 fn own(text: Str, screen: Screen = :account) -> Step {
   Step { text, begins_on: screen, ends_on: screen }
 }
 
 fn shared(text: Str) -> Step { Step { ..own(text), is_shareable: true } }
+
+fn later(text: Str) -> Step { Step { ..shared(text), kind: :restart_later } }
+
+fn now(text: Str) -> Step { Step { ..own(text, screen: :services), kind: :restart_now } }
 
 // The procedure without its navigation.
 fn outline(fixes: [List<Step>]) -> Text {
@@ -36,4 +42,109 @@ test "navigation starts from where the last step ended" {
   apply = Step { text: "apply", begins_on: :php, ends_on: :home }
   lines = assemble([[apply], [own("a", screen: :dns), own("b", screen: :dns)]], :cpanel)
   expect lines.map(line => line.step.ends_on) == [:account, :home, :php, :home, :dns, :dns, :dns]
+}
+
+test "a fix waits at a shareable step for another to catch up" {
+  expect outline([[shared("backup"), own("a")], [own("b"), shared("backup"), own("c")]])
+    == "b backup a c"
+}
+
+test "when two fixes disagree on the order of shared steps, one step is repeated" {
+  expect outline([[shared("x"), shared("y")], [shared("y"), shared("x")]]) == "x y x"
+}
+
+test "restarts that can wait are gathered at the end" {
+  expect outline([[own("a"), later("PHP")], [own("b"), later("web")], [own("c"), later("PHP")]])
+    == "a b c PHP web"
+}
+
+test "restarts that aren't shareable are gathered, but not merged" {
+  reboot = Step { ..later("reboot"), is_shareable: false }
+  expect outline([[own("a"), reboot], [own("b"), reboot]]) == "a b reboot reboot"
+}
+
+test "the steps after a restart follow it to the end" {
+  expect outline([[own("a"), later("PHP"), own("check")], [own("b"), later("web")]])
+    == "a b PHP web check"
+}
+
+test "a shared last check waits for another fix's restart, but a fix's own work doesn't" {
+  restarts: List<Step> = [own("b"), later("PHP"), shared("check")]
+  expect outline([[own("a"), shared("check")], restarts]) == "a b PHP check"
+  expect outline([[shared("check"), own("a")], restarts]) == "b check a PHP check"
+}
+
+test "a restart that can't wait comes straight after its change" {
+  expect outline([[own("a"), now("mail")], [own("b")]]) == "a mail b"
+}
+
+test "a fix with a restart that can't wait isn't put off to share its steps" {
+  urgent = Step { ..now("mail"), is_shareable: true }
+  expect outline([[shared("a"), urgent], [later("PHP"), shared("a"), own("b"), urgent]])
+    == "a mail PHP a b mail"
+}
+
+test "a later fix's work is done while the customer is on its screen" {
+  expect outline([[own("a", screen: :dns)], [own("b", screen: :php)], [own("c", screen: :dns)]])
+    == "a c b"
+}
+
+// There are few possible steps, so that generated fixes often have some in common.
+data Sketch { spot: Spot, moves_on: Bool, kind: Kind, is_shareable: Bool }
+
+table Spot | screen: Screen {
+  near     | :dns
+  far      | :plugins
+}
+
+fn Sketch.step(self) -> Step {
+  begins_on = @spot.screen
+  ends_on = if @moves_on { Screen.home } else { begins_on }
+  Step { text: "step", begins_on, ends_on, kind: @kind, is_shareable: @is_shareable }
+}
+
+fn assemble_sketches(sketches: [List<Sketch>], panel: Panel) -> List<Line> {
+  assemble(sketches.map(fix => fix.map(sketch => sketch.step())), panel)
+}
+
+test "after a restart that could wait, only such restarts and what follows them are left" (
+  sketches: List<List<Sketch>>,
+) {
+  var restarted = List<Size>()
+  for line in assemble_sketches(sketches, :cpanel) {
+    if line.is_navigation() { continue }
+    if line.step.kind == :restart_later { restarted += line.serves }
+    expect restarted.is_empty() or line.serves.any(fix => restarted.has(fix))
+  }
+}
+
+test "only other urgent restarts come between a change and its urgent restart" (
+  sketches: List<List<Sketch>>,
+) {
+  work = assemble_sketches(sketches, :cpanel).filter(line => not line.is_navigation())
+  for at, line in work {
+    if line.step.kind != :restart_now { continue }
+    for fix in line.serves {
+      change = work[..at].find_last_where(earlier => earlier.serves.has(fix)) else continue
+      expect work[change + 1..at].all(between => between.step.kind == :restart_now)
+    }
+  }
+}
+
+test "the only navigation is the route from each step to the next" (
+  sketches: List<List<Sketch>>,
+  panel: Panel,
+) {
+  var here = Screen.signed_out, trip = List<Step>()
+  for line in assemble_sketches(sketches, panel) {
+    if line.is_navigation() {
+      trip.push(line.step)
+    } else {
+      expect trip == route(panel, here, line.step.begins_on)
+      here = line.step.ends_on
+      trip.clear()
+    }
+  }
+
+  expect trip.is_empty()
 }

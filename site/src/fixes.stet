@@ -51,6 +51,9 @@ pub type Obstacle = not_on_plan | no_steps
 
 // Why this fix can't go in the customer's reply, or none if it can.
 pub fn Fix.obstacle(self, customer: Customer) -> Obstacle? {
+  claim (result == :not_on_plan) == not @plans.has(customer.plan)
+  claim (result is none) == (@plans.has(customer.plan) and not @steps_for(customer).is_empty())
+
   if not @plans.has(customer.plan) { return :not_on_plan }
   if not @steps.any(saved => saved.is_for(customer)) { return :no_steps }
   none

@@ -1,0 +1,76 @@
+import ./customers { Customer, Plan }
+import ./fixes { Fix, SavedStep }
+import ./reply { Tally }
+import ./steps { Step }
+
+const restart = Step {
+  text: "Restart PHP.",
+  begins_on: :services,
+  ends_on: :services,
+  kind: :restart_later,
+  is_shareable: true,
+}
+
+fn php_fix(title: Str, text: Str, plans: List<Plan>) -> Fix {
+  change = Step { text, begins_on: :php, ends_on: :php }
+  Fix { id: title, title, plans, steps: [SavedStep { step: change }, SavedStep { step: restart }] }
+}
+
+const workers = php_fix("More workers", "Add a worker.", [:vps])
+const memory = php_fix("More memory", `Set memory to {memory}.`, Plan.all)
+const uploads = php_fix("Larger uploads", `Set uploads to {upload}.`, Plan.all)
+const customer = Customer { plan: :business, panel: :plesk }
+
+test "a letter has the fixes on her plan, and no trace of the others" {
+  reply = Reply([workers, memory, uploads], customer)
+  expect Letter { reply, name: " Maya ", note: "Sorry!", signature: "Sam" }.text() == """
+    Hi Maya,
+
+    Thanks for getting in touch. I’ve put these fixes into one list, so you only sign in once:
+
+    - More memory (steps 4, 8)
+    - Larger uploads (steps 5, 8)
+
+    1. Sign in to your client area.
+    2. Click “Open Plesk”. It opens in a new tab.
+    3. On your domain’s card, open “PHP”.
+    4. Set memory to 512M.
+    5. Set uploads to 256M.
+
+    Nearly there. I’ve saved the restarts for last:
+
+    6. Close the Plesk tab to return to your client area.
+    7. Click “Services” in the top bar.
+    8. Restart PHP.
+
+    Sorry!
+
+    If anything looks different, reply with the step’s number and I’ll take it from there.
+
+    Sam
+
+    """
+}
+
+test "one fix for an unnamed customer reads naturally" {
+  text = Letter { reply: Reply([memory], customer) }.text()
+  expect text.starts_with("Hello,\n\nThanks for getting in touch. Here’s what to do:\n")
+  expect text.ends_with("take it from there.\n")
+}
+
+test "there's nothing to send if every fix is left out" {
+  expect Letter { reply: Reply([workers], customer) }.text() == ""
+}
+
+test "a restart with no work before it gets no heading" {
+  only_restart = Fix { id: "restart", title: "Restart", steps: [SavedStep { step: restart }] }
+  expect Reply([only_restart], customer).restarts_from() is none
+}
+
+test "the tallies compare the reply with pasting each fix that's in it" {
+  reply = Reply([workers, memory, uploads], customer)
+  expect reply.tally() == Tally { own: 2, shareable: 1, sign_ins: 1, navigation: 4 }
+  expect reply.tally_if_pasted() == Tally { own: 2, shareable: 2, sign_ins: 2, navigation: 8 }
+}
+
+expect ranges([1, 2, 3, 5, 7, 8]) == "1–3, 5, 7–8"

@@ -1,0 +1,69 @@
+// The procedure for one customer. The page shows and copies its steps only from a Reply, and every
+// Reply keeps the claims below.
+import ./customers { Customer }
+import ./fixes { Fix }
+import ./procedure { Line }
+
+pub type Reply {
+  pub readonly customer: Customer,
+  pub readonly fixes: List<Fix>,
+  pub readonly lines: List<Line>,
+}
+  // Each fix has all of its steps, in its own order.
+  claim every at in 0..@fixes.size {
+    procedure.steps_of(@lines, at) == @fixes[at].steps_for(@customer)
+  }
+  claim procedure.merges_only_shareable(@lines)
+  claim procedure.is_continuous(@lines)
+  // No step is there for a fix that her plan doesn't have.
+  claim every fix in @fixes { fix.plans.has(@customer.plan) }
+  claim procedure.serves_only(@lines, @fixes.size)
+  // She is never asked to sign in a second time.
+  claim every at in 1..@lines.size { @lines[at].step.begins_on != :signed_out }
+
+pub fn Reply.new(chosen: [Fix], customer: Customer) -> Reply {
+  claim result.customer == customer
+  claim result.fixes == chosen.filter(fix => fix.obstacle(customer) is none)
+
+  fixes = chosen.filter(fix => fix.obstacle(customer) is none)
+  lines = procedure.assemble(fixes.map(fix => fix.steps_for(customer)), customer.panel)
+  Reply { customer, fixes, lines }
+}
+
+// The numbers that the customer sees beside the steps of the fix at this position.
+pub fn Reply.numbers_of(self, fix: Size) -> List<Int> {
+  var numbers = List<Int>()
+  for at, line in @lines {
+    if line.serves.has(fix) { numbers.push(at + 1) }
+  }
+
+  numbers
+}
+
+// The position of the line that sets off for the gathered restarts, if any work comes before it.
+pub fn Reply.restarts_from(self) -> Int? {
+  first_restart = try @lines.find_where(line => line.step.kind == :restart_later)
+  last_work = try @lines[..first_restart].find_last_where(line => not line.is_navigation())
+  last_work + 1
+}
+
+pub data Tally { own: Int, shareable: Int, sign_ins: Int, navigation: Int }
+
+pub fn Tally.total(self) -> Int { @own + @shareable + @sign_ins + @navigation }
+
+fn tally(lines: [Line]) -> Tally {
+  sign_ins = lines.count(line => line.step.begins_on == :signed_out)
+  Tally {
+    own: lines.count(line => not line.is_navigation() and not line.step.is_shareable),
+    shareable: lines.count(line => line.step.is_shareable),
+    sign_ins,
+    navigation: lines.count(line => line.is_navigation()) - sign_ins,
+  }
+}
+
+pub fn Reply.tally(self) -> Tally { tally(@lines) }
+
+// What she'd be asked to do if each fix were pasted in as an answer of its own.
+pub fn Reply.tally_if_pasted(self) -> Tally {
+  tally(@fixes.flat_map(fix => Reply([fix], @customer).lines))
+}

@@ -12,8 +12,9 @@ pub table Topic | label: Str {
 }
 
 // A step as it's kept in the library, with its blanks unfilled and the setups that it's for.
+// One that works from anywhere can't lead to a screen, since she may not have signed in yet.
 pub data SavedStep { step: Step, plans: List<Plan> = Plan.all, panels: List<Panel> = Panel.all }
-  where step.begins_on != :signed_out
+  where step.screen != :signed_out and (step.screen is not none or step.leads_to is none)
 
 pub data Fix {
   key id: Text,

@@ -1,4 +1,4 @@
-fn on_php(text: Str) -> Step { Step { text, begins_on: :php, ends_on: :php } }
+fn on_php(text: Str) -> Step { Step { text, screen: :php } }
 
 const raise_memory = Fix {
   id: "memory",

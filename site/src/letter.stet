@@ -11,7 +11,7 @@ pub fn Letter.greeting(self) -> Text {
 
 pub fn Letter.opening(self) -> Str {
   if @reply.fixes.size == 1 { return "Thanks for getting in touch. Here’s what to do:" }
-  "Thanks for getting in touch. I’ve put these fixes into one list, so you only sign in once:"
+  "Thanks for getting in touch. I’ve put these fixes into one list, so you can do them in one go:"
 }
 
 // Says where to find the fix at this position, as in "steps 4–6, 9".

@@ -5,14 +5,13 @@ import ./steps { Step }
 
 const restart = Step {
   text: "Restart PHP.",
-  begins_on: :services,
-  ends_on: :services,
+  screen: :services,
   kind: :restart_later,
   is_shareable: true,
 }
 
 fn php_fix(title: Str, text: Str, plans: List<Plan>) -> Fix {
-  change = Step { text, begins_on: :php, ends_on: :php }
+  change = Step { text, screen: :php }
   Fix { id: title, title, plans, steps: [SavedStep { step: change }, SavedStep { step: restart }] }
 }
 
@@ -26,7 +25,7 @@ test "a letter has the fixes on her plan, and no trace of the others" {
   expect Letter { reply, name: " Maya ", note: "Sorry!", signature: "Sam" }.text() == """
     Hi Maya,
 
-    Thanks for getting in touch. I’ve put these fixes into one list, so you only sign in once:
+    Thanks for getting in touch. I’ve put these fixes into one list, so you can do them in one go:
 
     - More memory (steps 4, 8)
     - Larger uploads (steps 5, 8)

@@ -6,7 +6,9 @@ import ./screens { Panel, Screen }
 import ./steps { Step }
 
 // A numbered step, and the fixes that it's done for. Navigation serves none.
-pub data Line { step: Step, serves: List<Size> = [] }
+pub data Line { step: Step, begins_on: Screen, serves: List<Size> = [] }
+
+pub fn Line.ends_on(self) -> Screen { @step.leads_to else @begins_on }
 
 pub fn Line.is_navigation(self) -> Bool { @serves.is_empty() }
 
@@ -14,13 +16,19 @@ pub fn Line.is_merged(self) -> Bool { @serves.size > 1 }
 
 // A customer starts out signed out.
 fn screen_after(lines: [Line]) -> Screen {
-  if lines.is_empty() { :signed_out } else { lines[lines.size - 1].step.ends_on }
+  if lines.is_empty() { :signed_out } else { lines[lines.size - 1].ends_on() }
 }
 
 // Every step begins on the screen where the previous one ended.
 pub spec fn is_continuous(lines: [Line]) -> Bool {
   every i in 0..lines.size {
-    lines[i].step.begins_on == if i == 0 { Screen.signed_out } else { lines[i - 1].step.ends_on }
+    lines[i].begins_on == if i == 0 { Screen.signed_out } else { lines[i - 1].ends_on() }
+  }
+}
+
+pub spec fn is_on_its_screens(lines: [Line]) -> Bool {
+  every line in lines {
+    line.step.screen is none or line.step.screen == line.begins_on
   }
 }
 
@@ -42,25 +50,25 @@ pub spec fn steps_of(lines: [Line], fix: Size) -> [Step] {
 pub fn assemble(fixes: [List<Step>], panel: Panel) -> List<Line> {
   claim every fix in 0..fixes.size { steps_of(result, fix) == fixes[fix] }
   claim merges_only_shareable(result)
-  claim is_continuous(result)
+  claim is_continuous(result) and is_on_its_screens(result)
   claim serves_only(result, fixes.size)
 
   var lines = List<Line>()
   var done: List<Size> = List.filled(fixes.size, 0)
   while next_fix(fixes, done, screen_after(lines)) is some(leader) {
-    invariant done.size == fixes.size
+    invariant done.size == fixes.size and is_on_its_screens(lines)
     invariant every fix in 0..fixes.size {
       done[fix] <= fixes[fix].size and steps_of(lines, fix) == fixes[fix][..done[fix]]
     }
 
-    line = next_line(fixes, done, leader)
+    line = next_line(fixes, done, leader, screen_after(lines))
     done = List.filled_by(fixes.size, fix => if line.serves.has(fix) {
       done[fix] + 1
     } else {
       done[fix]
     })
 
-    navigate(edit lines, panel, line.step.begins_on)
+    navigate(edit lines, panel, line.begins_on)
     lines.push(line)
   }
 
@@ -68,23 +76,28 @@ pub fn assemble(fixes: [List<Step>], panel: Panel) -> List<Line> {
 }
 
 // The leader's next step. If it's shareable, every other fix that has come to it takes it too.
-fn next_line(fixes: [List<Step>], done: [Size], leader: Size) -> Line {
+fn next_line(fixes: [List<Step>], done: [Size], leader: Size, here: Screen) -> Line {
+  claim result.begins_on == (result.step.screen else here)
   claim result.serves.size <= 1 or result.step.is_shareable
   claim every fix in result.serves {
     fix < fixes.size and fixes[fix].get(done[fix]) == result.step
   }
 
   step = fixes[leader][done[leader]]
-  if not step.is_shareable { return Line { step, serves: [leader] } }
+  begins_on = step.screen else here
+  if not step.is_shareable { return Line { step, begins_on, serves: [leader] } }
 
   var serves = List<Size>()
   for fix, steps in fixes {
     if steps.get(done[fix]) == step { serves.push(fix) }
   }
 
-  Line { step, serves }
+  Line { step, begins_on, serves }
 }
 
 fn navigate(edit lines: List<Line>, panel: Panel, goal: Screen) {
-  lines += route(panel, screen_after(lines), goal).map(step => Line { step })
+  lines += route(panel, screen_after(lines), goal).map(hop => Line {
+    step: Step { text: hop.text, screen: hop.begins_on, leads_to: hop.ends_on },
+    begins_on: hop.begins_on,
+  })
 }

@@ -1,8 +1,7 @@
+import ./routes { Hop }
 import ./steps { Kind }
 
-fn own(text: Str, screen: Screen = :account) -> Step {
-  Step { text, begins_on: screen, ends_on: screen }
-}
+fn own(text: Str, screen: Screen? = :account) -> Step { Step { text, screen } }
 
 fn shared(text: Str) -> Step { Step { ..own(text), is_shareable: true } }
 
@@ -39,9 +38,17 @@ test "a fix that repeats a shareable step still does it twice" {
 }
 
 test "navigation starts from where the last step ended" {
-  apply = Step { text: "apply", begins_on: :php, ends_on: :home }
+  apply = Step { text: "apply", screen: :php, leads_to: :home }
   lines = assemble([[apply], [own("a", screen: :dns), own("b", screen: :dns)]], :cpanel)
-  expect lines.map(line => line.step.ends_on) == [:account, :home, :php, :home, :dns, :dns, :dns]
+  expect lines.map(line => line.ends_on()) == [:account, :home, :php, :home, :dns, :dns, :dns]
+}
+
+test "a step that works from anywhere needs no navigation, and leaves her where she was" {
+  lines = assemble(
+    [[own("a", screen: :cdn), own("reload", screen: none), own("b", screen: :cdn)]],
+    :cpanel,
+  )
+  expect lines.map(line => line.begins_on) == [:signed_out, :account, :cdn, :cdn, :cdn]
 }
 
 test "a fix waits at a shareable step for another to catch up" {
@@ -92,15 +99,15 @@ test "a later fix's work is done while the customer is on its screen" {
 // There are few possible steps, so that generated fixes often have some in common.
 data Sketch { spot: Spot, moves_on: Bool, kind: Kind, is_shareable: Bool }
 
-table Spot | screen: Screen {
+table Spot | screen: Screen? {
   near     | :dns
   far      | :plugins
+  anywhere | none
 }
 
 fn Sketch.step(self) -> Step {
-  begins_on = @spot.screen
-  ends_on = if @moves_on { Screen.home } else { begins_on }
-  Step { text: "step", begins_on, ends_on, kind: @kind, is_shareable: @is_shareable }
+  leads_to: Screen? = if @moves_on { :home } else { none }
+  Step { text: "step", screen: @spot.screen, leads_to, kind: @kind, is_shareable: @is_shareable }
 }
 
 fn assemble_sketches(sketches: [List<Sketch>], panel: Panel) -> List<Line> {
@@ -135,13 +142,13 @@ test "the only navigation is the route from each step to the next" (
   sketches: List<List<Sketch>>,
   panel: Panel,
 ) {
-  var here = Screen.signed_out, trip = List<Step>()
+  var here = Screen.signed_out, trip = List<Hop>()
   for line in assemble_sketches(sketches, panel) {
     if line.is_navigation() {
-      trip.push(line.step)
+      trip.push(Hop { text: line.step.text, begins_on: line.begins_on, ends_on: line.ends_on() })
     } else {
-      expect trip == route(panel, here, line.step.begins_on)
-      here = line.step.ends_on
+      expect trip == route(panel, here, line.step.screen else here)
+      here = line.ends_on()
       trip.clear()
     }
   }

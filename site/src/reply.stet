@@ -14,12 +14,14 @@ pub type Reply {
     procedure.steps_of(@lines, at) == @fixes[at].steps_for(@customer)
   }
   claim procedure.merges_only_shareable(@lines)
-  claim procedure.is_continuous(@lines)
+  claim procedure.is_continuous(@lines) and procedure.is_on_its_screens(@lines)
   // No step is there for a fix that her plan doesn't have.
   claim every fix in @fixes { fix.plans.has(@customer.plan) }
   claim procedure.serves_only(@lines, @fixes.size)
-  // She is never asked to sign in a second time.
-  claim every at in 1..@lines.size { @lines[at].step.begins_on != :signed_out }
+  // Once she has signed in she stays signed in, so she's never asked to do it again.
+  claim every at in 1..@lines.size {
+    @lines[at - 1].begins_on == :signed_out or @lines[at].begins_on != :signed_out
+  }
 
 pub fn Reply.new(chosen: [Fix], customer: Customer) -> Reply {
   claim result.customer == customer
@@ -52,7 +54,7 @@ pub data Tally { own: Int, shareable: Int, sign_ins: Int, navigation: Int }
 pub fn Tally.total(self) -> Int { @own + @shareable + @sign_ins + @navigation }
 
 fn tally(lines: [Line]) -> Tally {
-  sign_ins = lines.count(line => line.step.begins_on == :signed_out)
+  sign_ins = lines.count(line => line.is_navigation() and line.begins_on == :signed_out)
   Tally {
     own: lines.count(line => not line.is_navigation() and not line.step.is_shareable),
     shareable: lines.count(line => line.step.is_shareable),

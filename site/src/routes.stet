@@ -1,7 +1,8 @@
 // Finds the shortest way from one screen to another.
 import ./screens { Panel, Screen }
 import ./site_map { Link, links }
-import ./steps { Step }
+
+pub data Hop { text: Text, begins_on: Screen, ends_on: Screen } where ends_on != :signed_out
 
 // No shortest route visits a screen twice, so none is this long.
 const unreachable = Screen.all.size
@@ -34,8 +35,8 @@ fn first_link(panel: Panel, from: Screen, goal: Screen) -> Link {
     else panic("every screen but the signed-out one can be reached from every other")
 }
 
-// The steps that take a customer from `start` to `goal`.
-pub fn route(panel: Panel, start: Screen, goal: Screen) -> List<Step> {
+// The hops that take a customer from `start` to `goal`.
+pub fn route(panel: Panel, start: Screen, goal: Screen) -> List<Hop> {
   claim result.is_empty() == (start == goal)
   claim if start != goal {
     result[0].begins_on == start and result[result.size - 1].ends_on == goal
@@ -43,12 +44,12 @@ pub fn route(panel: Panel, start: Screen, goal: Screen) -> List<Step> {
 
   claim every i in 1..result.size { result[i].begins_on == result[i - 1].ends_on }
 
-  var steps = List<Step>(), here = start
+  var hops = List<Hop>(), here = start
   while here != goal {
     link = first_link(panel, here, goal)
-    steps.push(Step { text: link.text, begins_on: here, ends_on: link.to })
+    hops.push(Hop { text: link.text, begins_on: here, ends_on: link.to })
     here = link.to
   }
 
-  steps
+  hops
 }

@@ -1,5 +1,5 @@
 fn stops(panel: Panel, start: Screen, goal: Screen) -> List<Screen> {
-  route(panel, start, goal).map(step => step.ends_on)
+  route(panel, start, goal).map(hop => hop.ends_on)
 }
 
 // Counts how often the set of reached screens has to grow before it holds the goal.
@@ -21,7 +21,7 @@ test "the same trip differs from panel to panel" {
 }
 
 test "a route is worded for its panel" {
-  expect route(:plesk, :signed_out, :files).map(step => step.text) == [
+  expect route(:plesk, :signed_out, :files).map(hop => hop.text) == [
     "Sign in to your client area.",
     "Click “Open Plesk”. It opens in a new tab.",
     "Click “Files” in the sidebar.",
@@ -32,11 +32,11 @@ test "every route follows the panel's links, and no other is shorter" {
   for panel in Panel.all {
     for start in Screen.all {
       for goal in Screen.all.filter(screen => screen != :signed_out) {
-        steps = route(panel, start, goal)
-        expect fewest_links(panel, start, goal) == steps.size
-        for step in steps {
+        hops = route(panel, start, goal)
+        expect fewest_links(panel, start, goal) == hops.size
+        for hop in hops {
           expect links(panel).any(link => {
-            link.from.has(step.begins_on) and link.to == step.ends_on and link.text == step.text
+            link.from.has(hop.begins_on) and link.to == hop.ends_on and link.text == hop.text
           })
         }
       }

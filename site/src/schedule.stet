@@ -38,7 +38,7 @@ fn rank(
   will_be_joined =
     next.is_shareable and remainders.any(other => other[0] != next and other.has(next))
   can_follow_restarts = next.kind != :restart_later
-  needs_navigation = next.begins_on != here
+  needs_navigation = (next.screen else here) != here
   (Int(stage(steps, done, remainders)), will_be_joined, can_follow_restarts, needs_navigation)
 }
 

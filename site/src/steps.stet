@@ -10,11 +10,13 @@ pub table Kind  | label: Str {
 // One thing for the customer to do. No step signs her out.
 pub data Step {
   text: Text,
-  begins_on: Screen,
-  ends_on: Screen,
+  // Where she has to be, or none for a step such as "reload your site", which works from anywhere.
+  screen: Screen?,
+  // Where the step itself takes her, or none if she stays put.
+  leads_to: Screen? = none,
   kind: Kind = :ordinary,
   is_shareable: Bool = false,
-} where ends_on != :signed_out
+} where leads_to != :signed_out
 
 pub Kind is Json
 pub Step is Json

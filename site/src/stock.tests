@@ -1,0 +1,36 @@
+import ./customers { Customer }
+import ./reply { Reply }
+
+const everyone = Plan.all.flat_map(plan => Panel.all.map(panel => Customer { plan, panel }))
+
+expect Set.of(stock_fixes.map(fix => fix.id)).size == stock_fixes.size
+
+test "every stock fix has steps for each panel on its plans, with no blank left unfilled" {
+  for customer in everyone {
+    for fix in stock_fixes {
+      expect fix.obstacle(customer) != :no_steps
+      expect fix.steps_for(customer).all(step => not step.text.contains(`{`))
+    }
+  }
+}
+
+fn repeats_a_shareable_step(reply: Reply) -> Bool {
+  texts = reply.lines.filter(line => line.step.is_shareable).map(line => line.step.text)
+  Set.of(texts).size < texts.size
+}
+
+test "stock fixes never repeat a shareable step, however they're combined" (
+  picks: List<u8>,
+  plan: Plan,
+  panel: Panel,
+) {
+  var chosen = List<Fix>()
+  for pick in picks {
+    fix = stock_fixes[Int(pick) % stock_fixes.size]
+    if not chosen.has(fix) { chosen.push(fix) }
+  }
+
+  expect not repeats_a_shareable_step(Reply(chosen, Customer { plan, panel }))
+}
+
+expect everyone.all(customer => not repeats_a_shareable_step(Reply(stock_fixes, customer)))

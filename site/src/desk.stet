@@ -1,0 +1,42 @@
+// The ticket that's being answered, and the reply that follows from it.
+import storage
+import widgets/toasts
+import ./customers { Plan }
+import ./letter { Letter }
+import ./reply { Reply }
+import ./screens { Panel }
+import ./stock { stock_fixes }
+import ./tickets { sample_ticket }
+
+live saved_ticket = storage.slot("ticket", sample_ticket)
+live saved_signature = storage.slot<Text>("signature", "The support team")
+
+pub live ticket = @saved_ticket.value
+pub live signature = @saved_signature.value
+pub live customer = @ticket.customer
+pub live chosen = @ticket.chosen_from(stock_fixes)
+pub live assembled = Reply(@chosen, @customer)
+
+pub live draft = Letter {
+  reply: @assembled,
+  name: @ticket.name,
+  note: @ticket.note,
+  signature: @signature,
+}
+
+pub fn set_name(name: Str) { @saved_ticket.change(it => it.name = name) }
+pub fn set_domain(domain: Str) { @saved_ticket.change(it => it.customer.domain = domain) }
+pub fn set_plan(plan: Plan) { @saved_ticket.change(it => it.customer.plan = plan) }
+pub fn set_panel(panel: Panel) { @saved_ticket.change(it => it.customer.panel = panel) }
+pub fn set_note(note: Str) { @saved_ticket.change(it => it.note = note) }
+pub fn set_signature(text: Str) { @saved_signature.set(text) }
+
+pub action copy_reply() {
+  skip if running
+
+  if await Clipboard.write(@draft.text()) {
+    toasts.show("The reply is copied.", kind: :success)
+  } else {
+    toasts.show("This browser wouldn’t copy it. Select it under Plain text instead.", kind: :error)
+  }
+}

@@ -1,0 +1,46 @@
+import icons { Icon }
+import widgets/tabs
+import ./desk
+import ./letter_view { LetterView }
+
+table Format | label: Str {
+  preview    | "Preview"
+  plain      | "Plain text"
+}
+
+pub view ReplyPane() {
+  var format = Format.preview
+  live is_empty = desk.assembled.lines.is_empty()
+
+  <section class="pane reply" aria-label="Reply">
+    <header>
+      <tabs.Tabs
+        id="format"
+        aria-label="Format"
+        items={Format.all}
+        selected={@format}
+        on.select={@format = value}
+      >
+        view label(tab) { {tab.label} }
+      </tabs.Tabs>
+      <button class="primary" disabled={@is_empty} on.click={desk.copy_reply()}>
+        <Icon name={icons.clipboard}/>"Copy reply"
+      </button>
+    </header>
+    <tabs.Panel id="format" class="paper">
+      if @is_empty {
+        <div class="empty">
+          <Icon name={icons.route}/>
+          <h3>"Nothing to send yet"</h3>
+          <p>
+            "Add a fix that works on the {desk.customer.plan.label} plan, and its steps appear here."
+          </p>
+        </div>
+      } else if @format == :preview {
+        <LetterView draft={desk.draft}/>
+      } else {
+        <pre>{desk.draft.text()}</pre>
+      }
+    </tabs.Panel>
+  </section>
+}

@@ -1,0 +1,25 @@
+// What the agent has entered for one customer.
+import json { Json }
+import ./customers { Customer }
+import ./fixes { Fix }
+
+pub data Ticket {
+  name: Text = "",
+  customer: Customer = Customer {},
+  fix_ids: List<Text> = [],
+  note: Text = "",
+}
+
+pub Ticket is Json
+
+// What a first visit shows.
+pub const sample_ticket = Ticket {
+  name: "Maya",
+  customer: Customer { plan: :business, panel: :cpanel, domain: "mayabakes.example" },
+  fix_ids: ["memory", "uploads", "certificate", "redis"],
+}
+
+// The chosen fixes that are in the library, in the agent's order.
+pub fn Ticket.chosen_from(self, library: [Fix]) -> List<Fix> {
+  @fix_ids.filter_map(id => library.first_where(fix => fix.id == id))
+}

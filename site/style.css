@@ -6,10 +6,12 @@
   --font-size: 0.875rem;
   --radius: 0.6rem;
   --desk: light-dark(#f3f0e9, #121110);
+  --caution: light-dark(#8a4b00, #f5bd6b);
+  --caution-ground: light-dark(#fff5e0, #33260f);
 }
 
 .app { display: grid; grid-template: auto minmax(0, 1fr) / minmax(0, 1fr); height: 100dvh }
-main { display: grid; grid-template-columns: 23rem minmax(0, 1fr) }
+main { display: grid; grid-template-columns: minmax(17rem, 20.5rem) minmax(20rem, 22.5rem) minmax(33rem, 1fr) }
 
 .masthead {
   display: flex;
@@ -19,6 +21,7 @@ main { display: grid; grid-template-columns: 23rem minmax(0, 1fr) }
   border-bottom: 1px solid var(--border);
 }
 
+.masthead h1, .masthead p, .pane h2, .pane > p { margin-block: 0 }
 .masthead h1 { font-size: 1.05rem }
 
 .logo {
@@ -46,8 +49,27 @@ main { display: grid; grid-template-columns: 23rem minmax(0, 1fr) }
 .pane h2 { font-size: 0.95rem }
 .pane > h2:not(:first-child) { margin-top: 0.6rem }
 
+/* A fix looks the same in the library and in the reply. */
+.blocks { gap: 0.35rem }
+.blocks > li { padding: 0.35rem 0.45rem 0.35rem 0.1rem; gap: 0.1rem }
+.blocks > li:has(.flagged) { background: var(--caution-ground) }
+.block { display: flex; flex: 1; align-items: center; gap: 0.15rem; min-width: 0 }
+.block > div { flex: 1; min-width: 0; line-height: 1.3; overflow-wrap: anywhere }
+.block > svg { margin-right: 0.4rem }
+.block b { font-weight: 600 }
+.block small { display: flex; flex-wrap: wrap; align-items: center; gap: 0 0.3rem; color: var(--muted-foreground) }
+
 @media (max-width: 70rem) {
   .app { height: auto }
+  main { grid-template-columns: repeat(2, minmax(0, 1fr)) }
+
+  /* The library takes its height from the ticket beside it, and scrolls. */
+  .library { contain: size }
+  .reply { grid-column: 1 / -1; overflow: visible }
+}
+
+@media (max-width: 44rem) {
   main { grid-template-columns: minmax(0, 1fr) }
-  .pane { overflow: visible }
+  .library { grid-row: 2; height: 24rem; border-block: 1px solid var(--border) }
+  .pane + .pane { border-left: 0 }
 }

@@ -1,5 +1,8 @@
 import icons { Icon }
 import widgets/toasts
+import widgets/tooltips
+import ./desk
+import ./library_pane { LibraryPane }
 import ./reply_pane { ReplyPane }
 import ./ticket_pane { TicketPane }
 
@@ -9,11 +12,16 @@ view Page() {
       <span class="logo"><Icon name={icons.git_merge}/></span>
       <h1>"Support Reply Assembler"</h1>
       <p class="muted wide-only">"Several fixes, one list of steps."</p>
+      <button class="end" disabled={desk.is_blank} on.click={desk.start_over()}>
+        <Icon name={icons.file_plus}/>"New reply"
+      </button>
     </header>
     <main>
+      <LibraryPane/>
       <TicketPane/>
       <ReplyPane/>
     </main>
+    <tooltips.Tooltips/>
     <toasts.ToastList/>
   </div>
 }

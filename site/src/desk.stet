@@ -6,12 +6,13 @@ import ./letter { Letter }
 import ./reply { Reply }
 import ./screens { Panel }
 import ./stock { stock_fixes }
-import ./tickets { sample_ticket }
+import ./tickets { Ticket, sample_ticket }
 
 live saved_ticket = storage.slot("ticket", sample_ticket)
 live saved_signature = storage.slot<Text>("signature", "The support team")
 
 pub live ticket = @saved_ticket.value
+pub live is_blank = @ticket == Ticket {}
 pub live signature = @saved_signature.value
 pub live customer = @ticket.customer
 pub live chosen = @ticket.chosen_from(stock_fixes)
@@ -30,6 +31,17 @@ pub fn set_plan(plan: Plan) { @saved_ticket.change(it => it.customer.plan = plan
 pub fn set_panel(panel: Panel) { @saved_ticket.change(it => it.customer.panel = panel) }
 pub fn set_note(note: Str) { @saved_ticket.change(it => it.note = note) }
 pub fn set_signature(text: Str) { @saved_signature.set(text) }
+
+pub fn place(id: Str, before: Str? = none) { @saved_ticket.change(it => it.place(id, before)) }
+pub fn remove(id: Str) { @saved_ticket.change(it => it.remove(id)) }
+
+pub action start_over() {
+  restart if running
+
+  previous = copy @ticket
+  @saved_ticket.set(Ticket {})
+  if await toasts.show_with_button("Started a new reply.", "Undo") { @saved_ticket.set(previous) }
+}
 
 pub action copy_reply() {
   skip if running

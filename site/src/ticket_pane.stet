@@ -1,3 +1,4 @@
+import ./chosen_fixes { ChosenFixes }
 import ./customers { Plan }
 import ./desk
 import ./screens { Panel }
@@ -6,6 +7,8 @@ pub view TicketPane() {
   <section class="pane" aria-label="Ticket">
     <h2>"Customer"</h2>
     <CustomerFields/>
+    <h2>"Fixes for this reply"</h2>
+    <ChosenFixes/>
     <h2>"Sign-off"</h2>
     <label>
       "Closing note"

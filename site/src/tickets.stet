@@ -23,3 +23,11 @@ pub const sample_ticket = Ticket {
 pub fn Ticket.chosen_from(self, library: [Fix]) -> List<Fix> {
   @fix_ids.filter_map(id => library.first_where(fix => fix.id == id))
 }
+
+// Adds a fix or moves it, to just before another or else to the end.
+pub fn Ticket.place(edit self, id: Str, before: Str?) {
+  @remove(id)
+  @fix_ids.insert(@fix_ids.find_where(other => before == other) else @fix_ids.size, id)
+}
+
+pub fn Ticket.remove(edit self, id: Str) { @fix_ids.retain(other => other != id) }

@@ -1,0 +1,72 @@
+import test_tabs { css, open_tab, wait }
+
+with test_tabs
+
+test "a fix that isn't on her plan is flagged and kept out, until the plan changes" {
+  tab = open_tab("/")
+  expect tab.texts(css(".chosen small"))
+    == ["5 steps", "5 steps", "3 steps", "Left out. It needs Cloud VPS."]
+  tab.click("Copy reply")
+  expect tab.copied()?.contains("Redis") == false
+  expect not tab.has_text(css("article"), "Redis")
+
+  tab.click("Cloud VPS")
+  tab.click("Copy reply")
+  expect tab.count(css(".flagged")) == 0
+  expect tab.copied()?.contains("Redis") == true
+  expect tab.has_text(css("article"), "Redis")
+}
+
+test "there's nothing to copy while every chosen fix is left out" {
+  tab = open_tab("/")
+  tab.click("New reply")
+  expect tab.is_visible("Nothing to send yet") and tab.is_disabled("Copy reply")
+  tab.click("Add Purge the CDN cache")
+  expect tab.is_visible("Left out. It needs Business or Cloud VPS.")
+    and tab.is_disabled("Copy reply")
+  tab.click("Business")
+  expect tab.count(css(".step")) == 4 and not tab.is_disabled("Copy reply")
+  tab.click("Remove Purge the CDN cache")
+  expect tab.is_visible("Nothing to send yet") and tab.is_visible("Add Purge the CDN cache")
+}
+
+test "starting a new reply can be undone" {
+  tab = open_tab("/")
+  tab.click("New reply")
+  expect tab.value("Name") == "" and tab.is_disabled("New reply")
+  tab.click("Undo")
+  expect tab.value("Name") == "Maya" and tab.count(css(".step")) == 15
+}
+
+test "the library is searched by title, topic and steps" {
+  tab = open_tab("/")
+  tab.type("Search fixes", "EMAIL spf")
+  expect tab.texts(css(".offered b")) == ["Keep your email out of spam"]
+  expect tab.texts(css(".offered small")) == ["Email · 4 steps"]
+  tab.type("Search fixes", "workers")
+  expect tab.texts(css(".offered small")) == ["Website · Not on Business"]
+  tab.type("Search fixes", "teapot")
+  expect tab.is_visible("No other fix matches that.")
+}
+
+test "a fix is dragged into the reply, to another place in it, and out again" {
+  tab = open_tab("/")
+  tab.resize(1440, 1000)
+  tab.click("New reply")
+  tab.drag(css(".offered b", text: "Allow larger uploads"), css(".tray"))
+  expect tab.texts(css(".contents b")) == ["Allow larger uploads"]
+
+  tab.click("Add Clear a 500 error")
+  tab.drag(
+    css(".chosen b", text: "Clear a 500 error"),
+    css(".chosen b", text: "Allow larger uploads"),
+  )
+  expect tab.texts(css(".contents b")) == ["Clear a 500 error", "Allow larger uploads"]
+
+  wait(1s)
+  tab.drag(
+    css(".chosen b", text: "Allow larger uploads"),
+    css(".offered b", text: "Repair the database"),
+  )
+  expect tab.texts(css(".contents b")) == ["Clear a 500 error"]
+}

@@ -1,0 +1,49 @@
+import icons { Icon }
+import extra/sortable
+import ./desk
+import ./fixes { Fix }
+import ./shelf
+
+pub view ChosenFixes() {
+  <div class="tray" tabindex="-1">
+    <sortable.Column
+      board={shelf.board}
+      index={shelf.chosen_list}
+      label="Fixes for this reply"
+      class="blocks"
+    >
+      view row(fix) { <ChosenFix fix={fix}/> }
+    </sortable.Column>
+    <p class="muted">"Drop fixes here from the library"</p>
+  </div>
+}
+
+view ChosenFix(fix: Fix) {
+  live obstacle = fix.obstacle(desk.customer)
+
+  <div class="block chosen" class.flagged={@obstacle is not none}>
+    if @obstacle is not none { <Icon name={icons.triangle_alert}/> }
+    <div>
+      <b>{fix.title}</b>
+      <small>
+        match @obstacle {
+          none => "{fix.steps_for(desk.customer).size.with_noun("step", "steps")}"
+          some(
+            :not_on_plan
+          ) => "Left out. It needs {fix.plans.map(plan => plan.label).join(" or ")}."
+          some(
+            :no_steps
+          ) => "Left out. It has no steps for {desk.customer.plan.label} with {desk.customer.panel.label}."
+        }
+      </small>
+    </div>
+    <button
+      class="icon small ghost"
+      aria-label="Remove {fix.title}"
+      data-tip="Remove from the reply"
+      on.click={desk.remove(fix.id)}
+    >
+      <Icon name={icons.x}/>
+    </button>
+  </div>
+}

@@ -1,0 +1,27 @@
+// The two lists that fixes are dragged between: those on offer, and those in the reply.
+import extra/sortable
+import ./desk
+import ./finding
+import ./stock { stock_fixes }
+
+pub const offered_list = 0
+pub const chosen_list = 1
+
+pub var search = ""
+
+pub live offered =
+  stock_fixes.filter(fix => not desk.ticket.fix_ids.has(fix.id) and finding.matches(fix, @search))
+
+pub live board =
+  sortable.board([@offered, desk.chosen], fix => fix.id, fix => fix.title, on.move: drop(value))
+
+pub fn set_search(text: Str) { @search = text }
+
+// The library keeps its own order, so a fix that's dropped there goes back to its usual place.
+fn drop(move: sortable.Move<Text>) {
+  if move.to.list == chosen_list {
+    desk.place(move.id, before: move.before)
+  } else {
+    desk.remove(move.id)
+  }
+}

@@ -3,9 +3,10 @@ import extra/sortable
 import ./desk
 import ./fixes { Fix }
 import ./shelf
+import ./tracks_view { Swatch }
 
 pub view ChosenFixes() {
-  <div class="tray" tabindex="-1">
+  <div class="tray" tabindex="-1" on.pointerleave={shelf.point_at(none)}>
     <sortable.Column
       board={shelf.board}
       index={shelf.chosen_list}
@@ -21,8 +22,15 @@ pub view ChosenFixes() {
 view ChosenFix(fix: Fix) {
   live obstacle = fix.obstacle(desk.customer)
 
-  <div class="block chosen" class.flagged={@obstacle is not none}>
-    if @obstacle is not none { <Icon name={icons.triangle_alert}/> }
+  <div
+    class="block chosen"
+    class.flagged={@obstacle is not none}
+    on.pointerenter={shelf.point_at(fix.id)}
+  >
+    match desk.assembled.fixes.find_where(other => other.id == fix.id) {
+      some(position) => <Swatch fix={position}/>
+      none => <Icon name={icons.triangle_alert}/>
+    }
     <div>
       <b>{fix.title}</b>
       <small>

@@ -11,10 +11,13 @@ h3 { margin: 0; padding-block: 0.9rem 0.4rem; font: inherit; font-weight: 700 }
 .count { flex: none; min-width: 2rem; font-weight: 700; font-variant-numeric: tabular-nums }
 .navigation { color: var(--muted-foreground) }
 .navigation .count { font-weight: 400 }
+.words, .count { transition: opacity 0.15s }
+.dimmed .words, .dimmed .count { opacity: 0.3 }
 .instruction { margin-right: 0.5rem }
 
 /* The notes stay out of a selection, so that copying by hand doesn't send them. */
-.badge, .screen { user-select: none }
+.badge, .screen, .screens-title { user-select: none }
+.screens-title { width: 7.5rem; margin-left: auto; color: var(--muted-foreground); font-size: 0.75rem }
 
 .screen {
   flex: none;
@@ -30,4 +33,5 @@ h3 { margin: 0; padding-block: 0.9rem 0.4rem; font: inherit; font-weight: 700 }
 
 @media (max-width: 44rem) {
   .screen { display: none }
+  .screens-title { visibility: hidden }
 }

@@ -1,8 +1,11 @@
 // The letter as the agent sees it, with notes in its margins that aren't sent.
 import ./letter { Letter, restarts_heading }
 import ./procedure { Line }
+import ./tracks
+import ./tracks_view { Tracks }
 
-pub view LetterView(draft: Letter) {
+// If `traced` is a fix's position, the steps that don't serve it are dimmed.
+pub view LetterView(draft: Letter, traced: Size?) {
   live restarts_from = draft.reply.restarts_from()
 
   <article>
@@ -11,17 +14,30 @@ pub view LetterView(draft: Letter) {
     <ul class="contents">
       for at, fix in draft.reply.fixes {
         <li class="line">
+          <Tracks pieces={tracks.beside_title(draft.reply, at)}/>
           <span class="words"><b>{fix.title}</b>" ({draft.reference_to(at)})"</span>
         </li>
       }
     </ul>
+    <div class="line">
+      <Tracks pieces={tracks.above_line(draft.reply, 0)}/>
+      <span class="screens-title">"Customer’s screen"</span>
+    </div>
     <ol>
       for at, line in draft.reply.lines key at {
         <li>
           if @restarts_from == at {
-            <div class="line"><h3>{restarts_heading}</h3></div>
+            <div class="line">
+              <Tracks pieces={tracks.above_line(draft.reply, at)}/>
+              <h3>{restarts_heading}</h3>
+            </div>
           }
-          <div class="line step" class.navigation={line.is_navigation()}>
+          <div
+            class="line step"
+            class.navigation={line.is_navigation()}
+            class.dimmed={traced is some(fix) and not line.serves.has(fix)}
+          >
+            <Tracks pieces={tracks.beside_line(draft.reply, at)}/>
             <span class="count">"{at + 1}."</span>
             <StepWords line={line}/>
           </div>

@@ -2,6 +2,7 @@ import icons { Icon }
 import widgets/tabs
 import ./desk
 import ./letter_view { LetterView }
+import ./shelf
 
 table Format | label: Str {
   preview    | "Preview"
@@ -37,7 +38,7 @@ pub view ReplyPane() {
           </p>
         </div>
       } else if @format == :preview {
-        <LetterView draft={desk.draft}/>
+        <LetterView draft={desk.draft} traced={shelf.traced}/>
       } else {
         <pre>{desk.draft.text()}</pre>
       }

@@ -8,12 +8,18 @@ pub const offered_list = 0
 pub const chosen_list = 1
 
 pub var search = ""
+var pointed_id: Text? = none
+
+// The position in the reply of the fix that's under the pointer.
+pub live traced = desk.assembled.fixes.find_where(fix => @pointed_id == fix.id)
 
 pub live offered =
   stock_fixes.filter(fix => not desk.ticket.fix_ids.has(fix.id) and finding.matches(fix, @search))
 
 pub live board =
   sortable.board([@offered, desk.chosen], fix => fix.id, fix => fix.title, on.move: drop(value))
+
+pub fn point_at(id: Text?) { @pointed_id = id }
 
 pub fn set_search(text: Str) { @search = text }
 

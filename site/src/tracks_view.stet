@@ -1,0 +1,18 @@
+import ./tracks { Piece }
+
+const color_count = 8
+
+pub view Tracks(pieces: [Piece]) {
+  <span class="tracks" aria-hidden="true">
+    for fix, piece in pieces key fix {
+      <span class="track color-{fix % color_count} shape-{piece.shape.name}">
+        if piece.bridges_right { <span class="bridge"></span> }
+      </span>
+    }
+  </span>
+}
+
+// Shows which track belongs to the fix at this position in the reply.
+pub view Swatch(fix: Size) {
+  <span class="swatch color-{fix % color_count}"></span>
+}

@@ -98,3 +98,14 @@ test "pointing at a chosen fix picks out its steps" {
   tab.hover("Copy reply")
   expect tab.count(css(".dimmed")) == 0
 }
+
+test "the reply is compared with pasting its fixes one by one" {
+  tab = open_tab("/")
+  expect tab.is_visible("1 fix left out")
+  expect tab.texts(css(".savings b")) == ["28 steps", "15 steps"]
+  expect tab.texts(css(".savings li"))
+    == ["Sign-ins 3 → 1", "Navigation 12 → 5", "Shareable 9 → 5", "Other steps 4 → 4"]
+  tiles = [".sign-in", ".travel", ".shareable", ".own", "i"]
+  expect tiles.map(tile => tab.count(css(".strip:nth-child(3) {tile}"))) == [3, 12, 9, 4, 28]
+  expect tiles.map(tile => tab.count(css(".strip:nth-child(6) {tile}"))) == [1, 5, 5, 4, 28]
+}

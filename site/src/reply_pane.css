@@ -7,11 +7,13 @@ header {
   z-index: 3;
   display: flex;
   align-items: center;
-  justify-content: space-between;
-  gap: 1rem;
+  flex-wrap: wrap;
+  gap: 0.5rem;
   padding-block: 0.75rem 0.4rem;
   background: var(--desk);
 }
+
+header > :global(:first-child) { margin-right: auto }
 
 .paper {
   padding: 1.5rem 1.75rem;

@@ -2,6 +2,7 @@ import icons { Icon }
 import widgets/tabs
 import ./desk
 import ./letter_view { LetterView }
+import ./savings { Savings }
 import ./shelf
 
 table Format | label: Str {
@@ -11,6 +12,7 @@ table Format | label: Str {
 
 pub view ReplyPane() {
   var format = Format.preview
+  live left_out = desk.chosen.size - desk.assembled.fixes.size
   live is_empty = desk.assembled.lines.is_empty()
 
   <section class="pane reply" aria-label="Reply">
@@ -24,10 +26,14 @@ pub view ReplyPane() {
       >
         view label(tab) { {tab.label} }
       </tabs.Tabs>
+      if @left_out > 0 {
+        <span class="badge warning">"{@left_out.with_noun("fix", "fixes")} left out"</span>
+      }
       <button class="primary" disabled={@is_empty} on.click={desk.copy_reply()}>
         <Icon name={icons.clipboard}/>"Copy reply"
       </button>
     </header>
+    if desk.assembled.fixes.size > 1 { <Savings assembled={desk.assembled}/> }
     <tabs.Panel id="format" class="paper">
       if @is_empty {
         <div class="empty">

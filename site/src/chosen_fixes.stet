@@ -2,10 +2,13 @@ import icons { Icon }
 import extra/sortable
 import ./desk
 import ./fixes { Fix }
+import ./ordering
 import ./shelf
 import ./tracks_view { Swatch }
 
 pub view ChosenFixes() {
+  live shortcut = ordering.find_shortcut(desk.chosen, desk.customer)
+
   <div class="tray" tabindex="-1" on.pointerleave={shelf.point_at(none)}>
     <sortable.Column
       board={shelf.board}
@@ -17,6 +20,12 @@ pub view ChosenFixes() {
     </sortable.Column>
     <p class="muted">"Drop fixes here from the library"</p>
   </div>
+  if @shortcut is some(shortcut) {
+    <button on.click={desk.reorder(shortcut.order.map(fix => fix.id))}>
+      <Icon name={icons.arrow_down_up}/>
+      "Reorder to save {shortcut.saved_steps.with_noun("step", "steps")}"
+    </button>
+  }
 }
 
 view ChosenFix(fix: Fix) {

@@ -33,6 +33,7 @@ pub fn set_note(note: Str) { @saved_ticket.change(it => it.note = note) }
 pub fn set_signature(text: Str) { @saved_signature.set(text) }
 
 pub fn place(id: Str, before: Str? = none) { @saved_ticket.change(it => it.place(id, before)) }
+pub fn reorder(ids: [Text]) { @saved_ticket.change(it => it.fix_ids = ids) }
 pub fn remove(id: Str) { @saved_ticket.change(it => it.remove(id)) }
 
 pub action start_over() {

@@ -81,3 +81,14 @@ test "a shorter order is offered, and saves what it says" {
   expect tab.count(css(".step")) == 11 and not tab.is_visible("Reorder to save 1 step")
   expect tab.texts(css(".chosen b")) == ["Point your domain to us", "Bring back missing pages"]
 }
+
+test "her message suggests the fixes that aren't chosen yet" {
+  tab = open_tab("/")
+  expect tab.texts(css(".suggestions button")) == ["Keep your email out of spam"]
+  tab.type("Message", "Out of memory, a 404 on each post, and my inbox is full.")
+  expect tab.texts(css(".suggestions button"))
+    == ["Bring back missing pages", "Make room in a full mailbox"]
+  tab.click("Add suggested fix: Bring back missing pages")
+  expect tab.texts(css(".suggestions button")) == ["Make room in a full mailbox"]
+  expect tab.texts(css(".contents b")).last() == "Bring back missing pages"
+}

@@ -29,6 +29,7 @@ pub fn set_name(name: Str) { @saved_ticket.change(it => it.name = name) }
 pub fn set_domain(domain: Str) { @saved_ticket.change(it => it.customer.domain = domain) }
 pub fn set_plan(plan: Plan) { @saved_ticket.change(it => it.customer.plan = plan) }
 pub fn set_panel(panel: Panel) { @saved_ticket.change(it => it.customer.panel = panel) }
+pub fn set_message(message: Str) { @saved_ticket.change(it => it.message = message) }
 pub fn set_note(note: Str) { @saved_ticket.change(it => it.note = note) }
 pub fn set_signature(text: Str) { @saved_signature.set(text) }
 

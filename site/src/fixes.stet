@@ -20,6 +20,8 @@ pub data Fix {
   key id: Text,
   title: Text,
   topic: Topic = :website,
+  // Words or phrases in a customer's message that suggest this fix.
+  cues: List<Text> = [],
   plans: List<Plan> = Plan.all,
   steps: List<SavedStep>,
 }

@@ -13,8 +13,9 @@ var pointed_id: Text? = none
 // The position in the reply of the fix that's under the pointer.
 pub live traced = desk.assembled.fixes.find_where(fix => @pointed_id == fix.id)
 
-pub live offered =
-  stock_fixes.filter(fix => not desk.ticket.fix_ids.has(fix.id) and finding.matches(fix, @search))
+live unchosen = stock_fixes.filter(fix => not desk.ticket.fix_ids.has(fix.id))
+pub live offered = @unchosen.filter(fix => finding.matches(fix, @search))
+pub live suggested = @unchosen.filter(fix => finding.is_suggested(fix, desk.ticket.message))
 
 pub live board =
   sortable.board([@offered, desk.chosen], fix => fix.id, fix => fix.title, on.move: drop(value))

@@ -56,6 +56,7 @@ const website_fixes: List<Fix> = [
     id: "memory",
     title: "Raise the PHP memory limit",
     topic: :website,
+    cues: ["memory", "exhausted"],
     steps: [
       php_options,
       step(:php, `Set “memory_limit” to {memory}, the most that {plan} allows.`),
@@ -68,6 +69,7 @@ const website_fixes: List<Fix> = [
     id: "uploads",
     title: "Allow larger uploads",
     topic: :website,
+    cues: ["upload", "too large"],
     steps: [
       php_options,
       step(:php, `Set “upload_max_filesize” and “post_max_size” to {upload}.`),
@@ -80,6 +82,7 @@ const website_fixes: List<Fix> = [
     id: "certificate",
     title: "Renew the SSL certificate",
     topic: :website,
+    cues: ["not secure", "ssl", "certificate", "padlock"],
     steps: [
       step(:ssl, `Tick {domain}, and click “Run AutoSSL”.`, panels: [:cpanel]),
       step(:ssl, "Click “Reissue Certificate”, then “Get it free”.", panels: [:plesk]),
@@ -92,6 +95,7 @@ const website_fixes: List<Fix> = [
     id: "server-error",
     title: "Clear a 500 error",
     topic: :website,
+    cues: ["500 error", "error 500", "server error", "htaccess"],
     steps: [
       back_up,
       show_hidden,
@@ -107,6 +111,7 @@ const website_fixes: List<Fix> = [
     id: "database",
     title: "Repair the database",
     topic: :website,
+    cues: ["database", "crashed table"],
     steps: [
       back_up,
       step(:databases, "Click “Repair” beside your site’s database."),
@@ -124,6 +129,7 @@ const website_fixes: List<Fix> = [
     id: "cdn",
     title: "Purge the CDN cache",
     topic: :website,
+    cues: ["cache", "old version", "cdn"],
     plans: paid_plans,
     steps: [step(:cdn, `Click “Purge everything” beside {domain}.`), check_site],
   },
@@ -131,6 +137,7 @@ const website_fixes: List<Fix> = [
     id: "workers",
     title: "Add PHP workers",
     topic: :website,
+    cues: ["503", "timeout", "times out"],
     plans: [:vps],
     steps: [
       php_options,
@@ -147,6 +154,7 @@ const wordpress_fixes: List<Fix> = [
     id: "plugin",
     title: "Turn off a broken plugin",
     topic: :wordpress,
+    cues: ["plugin", "white screen", "critical error"],
     steps: [
       back_up,
       step(:installs, "Turn on “Safe mode” for your site."),
@@ -159,6 +167,7 @@ const wordpress_fixes: List<Fix> = [
     id: "permalinks",
     title: "Bring back missing pages",
     topic: :wordpress,
+    cues: ["404", "not found", "permalink"],
     steps: [
       step(:permalinks, "Click “Save Changes” without changing anything, to rebuild your links."),
       check_site,
@@ -168,6 +177,7 @@ const wordpress_fixes: List<Fix> = [
     id: "redis",
     title: "Speed up WordPress with Redis",
     topic: :wordpress,
+    cues: ["slow", "speed", "redis"],
     plans: [:vps],
     steps: [
       step(:services, "Click “Start” beside Redis."),
@@ -181,6 +191,7 @@ const wordpress_fixes: List<Fix> = [
     id: "cron",
     title: "Publish scheduled posts on time",
     topic: :wordpress,
+    cues: ["schedule", "cron"],
     plans: paid_plans,
     steps: [
       step(:cron, "Add a job that runs “wp cron event run --due-now” every five minutes."),
@@ -194,6 +205,7 @@ const email_fixes: List<Fix> = [
     id: "quota",
     title: "Make room in a full mailbox",
     topic: :email,
+    cues: ["quota", "mailbox is full", "inbox is full"],
     steps: [
       step(
         :mailbox,
@@ -207,6 +219,7 @@ const email_fixes: List<Fix> = [
     id: "deliverability",
     title: "Keep your email out of spam",
     topic: :email,
+    cues: ["in spam", "to spam", "spam folder", "spf", "bounce"],
     steps: [
       step(:dns, `Set the SPF record for {domain} to “v=spf1 a mx ~all”.`),
       step(:dns, "Add a TXT record named “_dmarc”, with the value “v=DMARC1; p=none”."),
@@ -218,6 +231,7 @@ const email_fixes: List<Fix> = [
     id: "junk",
     title: "Filter more junk mail",
     topic: :email,
+    cues: ["junk", "much spam", "of spam"],
     steps: [
       step(:spam, "Turn the filter on, set its threshold to 4, and click “Save”."),
       restart_mail,
@@ -231,6 +245,7 @@ const domain_fixes: List<Fix> = [
     id: "nameservers",
     title: "Point your domain to us",
     topic: :domains,
+    cues: ["nameserver", "old host", "parked"],
     steps: [
       step(:nameservers, `Choose “Use our nameservers” for {domain}, and click “Save”.`),
       step(none, "Allow up to a day for the change to reach everyone."),
@@ -240,6 +255,7 @@ const domain_fixes: List<Fix> = [
     id: "www",
     title: "Make the www address work",
     topic: :domains,
+    cues: ["without www", "with www", "www address"],
     steps: [step(:dns, `Add a CNAME record named “www” that points to {domain}.`), publish_dns],
   },
 ]

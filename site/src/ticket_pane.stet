@@ -1,12 +1,15 @@
+import icons { Icon }
 import ./chosen_fixes { ChosenFixes }
 import ./customers { Plan }
 import ./desk
 import ./screens { Panel }
+import ./shelf
 
 pub view TicketPane() {
   <section class="pane" aria-label="Ticket">
     <h2>"Customer"</h2>
     <CustomerFields/>
+    <Message/>
     <h2>"Fixes for this reply"</h2>
     <ChosenFixes/>
     <h2>"Sign-off"</h2>
@@ -53,4 +56,30 @@ view CustomerFields() {
       }
     </div>
   </div>
+}
+
+view Message() {
+  <label>
+    "Message"
+    <textarea
+      rows="2"
+      placeholder="Paste the customer’s message to see suggested fixes"
+      value={desk.ticket.message}
+      on.input={desk.set_message(value)}
+    ></textarea>
+  </label>
+  if not shelf.suggested.is_empty() {
+    <div class="suggestions">
+      <span class="muted">"Suggested"</span>
+      for fix in shelf.suggested {
+        <button
+          class="small"
+          aria-label="Add suggested fix: {fix.title}"
+          on.click={desk.place(fix.id)}
+        >
+          <Icon name={icons.plus}/>{fix.title}
+        </button>
+      }
+    </div>
+  }
 }

@@ -6,6 +6,7 @@ import ./fixes { Fix }
 pub data Ticket {
   name: Text = "",
   customer: Customer = Customer {},
+  message: Text = "",
   fix_ids: List<Text> = [],
   note: Text = "",
 }
@@ -16,6 +17,8 @@ pub Ticket is Json
 pub const sample_ticket = Ticket {
   name: "Maya",
   customer: Customer { plan: :business, panel: :cpanel, domain: "mayabakes.example" },
+  message: "My shop is slow and says “memory exhausted”, I can’t upload photos, and now it’s "
+    + "marked “Not secure”. Order emails land in spam, too. Help!",
   fix_ids: ["memory", "uploads", "certificate", "redis"],
 }
 

@@ -1,0 +1,36 @@
+import ./stock { stock_fixes }
+
+test "a stock fix comes through the editor unchanged, with no problems" {
+  for fix in stock_fixes {
+    expect DraftFix.of(fix).finished() == fix
+    expect problem_with(fix) is none
+  }
+}
+
+test "a step is saved on one line, and only leads somewhere if it starts somewhere else" {
+  typed = DraftStep { id: 0, text: " Click\n Save. ", screen: :dns, leads_to: :dns }
+  expect typed.finished().step == Step { text: "Click Save.", screen: :dns }
+  expect DraftStep { ..typed, screen: none }.finished().step.leads_to is none
+  expect DraftStep { ..typed, screen: :php }.finished().step.leads_to == :dns
+}
+
+test "a new step starts where the last one ended" {
+  var draft = DraftFix { id: "a", steps: [DraftStep { id: 4, screen: :php, leads_to: :dns }] }
+  draft.add_blank()
+  expect draft.steps[1] == DraftStep { id: 5, screen: :dns }
+}
+
+test "each problem is reported in turn" {
+  var draft = DraftFix { id: "a", title: " ", plans: [], steps: [] }
+  expect problem_with(draft.finished()) == "Give the fix a title."
+  draft.title = "A"
+  expect problem_with(draft.finished()) == "Choose at least one plan that has this fix."
+  draft.plans = [:vps]
+  expect problem_with(draft.finished()) == "Add at least one step."
+  draft.steps = [DraftStep { id: 0, screen: :dns, plans: [:starter], panels: [] }]
+  expect problem_with(draft.finished()) == "Step 1 needs some words."
+  draft.steps[0].text = "Save."
+  expect problem_with(draft.finished()) == "Step 1 isn’t for any of this fix’s plans."
+  draft.steps[0].plans = [:vps]
+  expect problem_with(draft.finished()) == "Step 1 isn’t for any panel."
+}

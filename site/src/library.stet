@@ -1,0 +1,33 @@
+// The saved fixes, which an agent can add to and change.
+import json { Json }
+import ./fixes { Fix }
+
+pub type Library { pub readonly fixes: List<Fix> }
+  // A ticket names its fixes by id, so no two may share one.
+  // allow(slow-guard): a team writes its fixes by hand, so there are some hundreds at most.
+  claim every later in 0..@fixes.size {
+    every earlier in 0..later { @fixes[earlier].id != @fixes[later].id }
+  }
+
+pub Library is Json
+
+pub fn Library.new(fixes: [Fix]) -> Library {
+  var made = Library { fixes: [] }
+  for fix in fixes { made.save(fix) }
+  made
+}
+
+// Replaces the fix that has the same id, or else adds this one at the end.
+pub fn Library.save(edit self, fix: Fix) {
+  claim @fixes.has(fix)
+  claim every other in old @fixes { other.id == fix.id or @fixes.has(other) }
+
+  match @fixes.find_where(other => other.id == fix.id) {
+    some(at) => @fixes[at] = fix
+    none => @fixes.push(fix)
+  }
+}
+
+pub fn Library.delete(edit self, id: Str) {
+  if @fixes.find_where(fix => fix.id == id) is some(at) { _ = @fixes.remove(at) }
+}

@@ -59,6 +59,12 @@ main { display: grid; grid-template-columns: minmax(17rem, 20.5rem) minmax(20rem
 .block b { font-weight: 600 }
 .block small { display: flex; flex-wrap: wrap; align-items: center; gap: 0 0.3rem; color: var(--muted-foreground) }
 
+/* In their usual corner, toasts would cover the editor's Save button. */
+.toasts { --toasts-inset: 0.4rem auto auto 50%; translate: -50% 0 }
+
+.shared-steps { max-width: min(36rem, 94vw) }
+.shared-steps [role="menuitem"] { white-space: normal }
+
 @media (max-width: 70rem) {
   .app { height: auto }
   main { grid-template-columns: repeat(2, minmax(0, 1fr)) }

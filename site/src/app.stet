@@ -1,7 +1,10 @@
 import icons { Icon }
+import widgets/dialog
 import widgets/toasts
 import widgets/tooltips
+import ./catalog
 import ./desk
+import ./editor { Editor }
 import ./library_pane { LibraryPane }
 import ./reply_pane { ReplyPane }
 import ./ticket_pane { TicketPane }
@@ -21,6 +24,8 @@ view Page() {
       <TicketPane/>
       <ReplyPane/>
     </main>
+    if catalog.opened is some(original) { <Editor key={original.id} original={original}/> }
+    <dialog.ConfirmDialog/>
     <tooltips.Tooltips/>
     <toasts.ToastList/>
   </div>

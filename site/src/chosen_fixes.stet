@@ -1,6 +1,7 @@
 import icons { Icon }
 import extra/sortable
 import ./desk
+import ./editor { EditButton }
 import ./fixes { Fix }
 import ./ordering
 import ./shelf
@@ -54,6 +55,7 @@ view ChosenFix(fix: Fix) {
         }
       </small>
     </div>
+    <EditButton fix={fix}/>
     <button
       class="icon small ghost"
       aria-label="Remove {fix.title}"

@@ -5,7 +5,7 @@ import ./customers { Plan }
 import ./letter { Letter }
 import ./reply { Reply }
 import ./screens { Panel }
-import ./stock { stock_fixes }
+import ./catalog
 import ./tickets { Ticket, sample_ticket }
 
 live saved_ticket = storage.slot("ticket", sample_ticket)
@@ -15,7 +15,7 @@ pub live ticket = @saved_ticket.value
 pub live is_blank = @ticket == Ticket {}
 pub live signature = @saved_signature.value
 pub live customer = @ticket.customer
-pub live chosen = @ticket.chosen_from(stock_fixes)
+pub live chosen = @ticket.chosen_from(catalog.all_fixes)
 pub live assembled = Reply(@chosen, @customer)
 
 pub live draft = Letter {

@@ -1,6 +1,6 @@
 // The saved fixes, which an agent can add to and change.
 import json { Json }
-import ./fixes { Fix }
+import ./fixes { Fix, SavedStep }
 
 pub type Library { pub readonly fixes: List<Fix> }
   // A ticket names its fixes by id, so no two may share one.
@@ -30,4 +30,16 @@ pub fn Library.save(edit self, fix: Fix) {
 
 pub fn Library.delete(edit self, id: Str) {
   if @fixes.find_where(fix => fix.id == id) is some(at) { _ = @fixes.remove(at) }
+}
+
+// One of each shareable step, for a new fix to reuse.
+pub fn Library.shareable_steps(self) -> List<SavedStep> {
+  var found = List<SavedStep>()
+  for saved in @fixes.flat_map(fix => fix.steps) {
+    if saved.step.is_shareable and not found.any(other => other.step == saved.step) {
+      found.push(saved)
+    }
+  }
+
+  found
 }

@@ -1,12 +1,19 @@
 import icons { Icon }
 import extra/sortable
+import ./catalog
 import ./desk
+import ./editor { EditButton }
 import ./fixes { Fix, Topic }
 import ./shelf
 
 pub view LibraryPane() {
   <section class="pane library" aria-label="Fix library" tabindex="-1">
-    <h2>"Fix library"</h2>
+    <header class="row">
+      <h2>"Fix library"</h2>
+      <button class="small ghost end" on.click={catalog.open_new()}>
+        <Icon name={icons.square_pen}/>"New fix"
+      </button>
+    </header>
     <input
       type="search"
       aria-label="Search fixes"
@@ -48,6 +55,7 @@ view OfferedFix(fix: Fix) {
         }
       </small>
     </div>
+    <EditButton fix={fix}/>
     <button
       class="icon small"
       aria-label="Add {fix.title}"

@@ -2,7 +2,7 @@
 import extra/sortable
 import ./desk
 import ./finding
-import ./stock { stock_fixes }
+import ./catalog
 
 pub const offered_list = 0
 pub const chosen_list = 1
@@ -13,7 +13,7 @@ var pointed_id: Text? = none
 // The position in the reply of the fix that's under the pointer.
 pub live traced = desk.assembled.fixes.find_where(fix => @pointed_id == fix.id)
 
-live unchosen = stock_fixes.filter(fix => not desk.ticket.fix_ids.has(fix.id))
+live unchosen = catalog.all_fixes.filter(fix => not desk.ticket.fix_ids.has(fix.id))
 pub live offered = @unchosen.filter(fix => finding.matches(fix, @search))
 pub live suggested = @unchosen.filter(fix => finding.is_suggested(fix, desk.ticket.message))
 

@@ -1,0 +1,144 @@
+import icons { Icon }
+import extra/sortable { Sortable }
+import widgets/combobox
+import widgets/dialog
+import widgets/menus
+import ./catalog
+import ./customers { Blank, Plan }
+import ./drafts { DraftFix, problem_with }
+import ./fixes { Fix, Topic }
+import ./step_editor { StepEditor, Toggles }
+
+pub view EditButton(fix: Fix) {
+  <button
+    class="icon small ghost"
+    aria-label="Edit {fix.title}"
+    data-tip="See or edit its steps"
+    on.click={catalog.open(fix)}
+  >
+    <Icon name={icons.pencil}/>
+  </button>
+}
+
+pub view Editor(original: DraftFix) {
+  var draft = original
+  var has_tried_saving = false
+  live problem = problem_with(@draft.finished())
+  live is_new = not catalog.all_fixes.any(fix => fix.id == original.id)
+
+  fn save() {
+    @has_tried_saving = true
+    if @problem is none { catalog.save(@draft.finished()) }
+  }
+
+  action leave() {
+    skip if running
+
+    if @draft == original
+        or await dialog.confirm(
+          "Discard your changes?",
+          accept: "Discard",
+          decline: "Keep editing",
+          is_destructive: true,
+        ) {
+      catalog.close()
+    }
+  }
+
+  action delete() {
+    skip if running
+
+    if await dialog.confirm("Delete “{original.title}”?", accept: "Delete", is_destructive: true) {
+      catalog.delete(original.id)
+    }
+  }
+
+  <dialog.AlertDialog class="editor" aria-labelledby="editor-title" on.close={leave()}>
+    <h2 id="editor-title">
+      if @is_new { "Write a fix" } else { "Edit this fix" }
+    </h2>
+    <div class="fields">
+      <Details draft={edit @draft}/>
+      <Steps draft={edit @draft}/>
+    </div>
+    <footer>
+      if not @is_new {
+        <button class="ghost danger" on.click={delete()}>"Delete fix"</button>
+      }
+      <p class="danger" role="alert">
+        if @has_tried_saving { "{@problem else ""}" }
+      </p>
+      <button on.click={leave()}>"Cancel"</button>
+      <button class="primary" on.click={save()}>"Save fix"</button>
+    </footer>
+  </dialog.AlertDialog>
+}
+
+view Details(edit draft: DraftFix) {
+  <div class="naming">
+    <label>"Title" <input autocomplete="off" value={edit @draft.title}/></label>
+    <label>
+      "Topic"
+      <select value={edit @draft.topic}>
+        for topic in Topic.all { <option value={topic.name}>{topic.label}</option> }
+      </select>
+    </label>
+  </div>
+  <div class="cues">
+    <label for="cues">"Suggest it when a message says"</label>
+    <combobox.MultiSelect
+      id="cues"
+      allows_custom={true}
+      options={[]}
+      no_options=""
+      chosen={@draft.cues.map(cue => combobox.Option { value: cue, label: cue })}
+      on.change={@draft.cues = value.map(option => option.value)}
+    />
+  </div>
+  <div class="row">
+    <b>"Available on"</b>
+    <Toggles
+      label="Available on"
+      choices={Plan.all}
+      name={plan => "{plan.label}"}
+      chosen={edit @draft.plans}
+    />
+  </div>
+}
+
+view Steps(edit draft: DraftFix) {
+  <div>
+    <h3>"Steps"</h3>
+    <small class="muted">
+      "Leave out the navigation, which is added for you. These are filled in for each customer: "
+      {Blank.all.map(blank => blank.mark()).join(" ")}
+    </small>
+  </div>
+  <Sortable
+    items={@draft.steps}
+    id={step => step.id}
+    name={step => step.text}
+    label="Steps"
+    by_handle_only={true}
+    on.move={value.apply(edit @draft.steps, step => step.id)}
+  >
+    view row(step) {
+      at = @draft.steps.find_where(other => other.id == step.id) else return
+      <StepEditor
+        number={at + 1}
+        step={edit @draft.steps[at]}
+        on.remove={@draft.steps.retain(other => other.id != step.id)}
+      />
+    }
+  </Sortable>
+  <div class="row">
+    <button on.click={@draft.add_blank()}><Icon name={icons.plus}/>"Add a step"</button>
+    <menus.Menu popup_class="shared-steps" disabled={catalog.shareable_steps.is_empty()}>
+      view label() { <Icon name={icons.git_merge}/>"Reuse a shareable step" }
+      for at, saved in catalog.shareable_steps key at {
+        <menus.MenuItem on.click={@draft.add(saved)}>{saved.step.text}</menus.MenuItem>
+      }
+    </menus.Menu>
+    <small class="muted">"Shareable steps merge if their words, screens and kind match."</small>
+  </div>
+}

@@ -12,7 +12,7 @@ h2, footer, .fields { margin: 0; padding: 0.9rem min(1.5rem, 3vw) }
 h2 { border-bottom: 1px solid var(--border) }
 h3 { margin: 0.3rem 0 0; font-size: 1rem }
 
-.fields { display: grid; grid-template-columns: minmax(0, 1fr); gap: 0.8rem; overflow-y: auto }
+.fields { display: grid; grid: auto-flow max-content / minmax(0, 1fr); gap: 0.8rem; overflow-y: auto }
 .naming { display: grid; grid-template-columns: minmax(0, 1fr) 8.5rem; gap: 0.6rem }
 .cues { display: grid; gap: 0.3rem }
 

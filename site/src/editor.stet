@@ -110,7 +110,7 @@ view Steps(edit draft: DraftFix) {
   <div>
     <h3>"Steps"</h3>
     <small class="muted">
-      "Leave out the navigation, which is added for you. These are filled in for each customer: "
+      "Navigation is added for you, and these blanks are filled in: "
       {Blank.all.map(blank => blank.mark()).join(" ")}
     </small>
   </div>

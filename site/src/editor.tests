@@ -115,3 +115,12 @@ test "fixes that are edited in two tabs at once are both kept" {
   first.reload()
   expect first.is_visible("Add Mend a 500") and first.is_visible("Add Let scripts run longer")
 }
+
+test "a long fix's steps don't cover the buttons below them" {
+  tab = open_tab("/")
+  tab.resize(1440, 900)
+  tab.click("Edit Allow larger uploads")
+  expect not tab.overflows_horizontally(css(".fields"))
+  tab.click("Add a step")
+  expect tab.value("Step 6") == ""
+}

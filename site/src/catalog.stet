@@ -24,6 +24,16 @@ pub fn save(fix: Fix) {
   finish("Saved “{fix.title}”.")
 }
 
+pub fn save_all(incoming: [Fix]) {
+  @saved.change(it => {
+    for fix in incoming { it.save(fix) }
+  })
+
+  if not @saved.has_failed {
+    toasts.show("Saved {incoming.size.with_noun("fix", "fixes")}.", kind: :success)
+  }
+}
+
 pub fn delete(id: Str) {
   @saved.change(it => it.delete(id))
   finish("The fix is deleted.")

@@ -4,6 +4,7 @@ import ./catalog
 import ./desk
 import ./editor { EditButton }
 import ./fixes { Fix, Topic }
+import ./sharing { Sharing }
 import ./shelf
 
 pub view LibraryPane() {
@@ -38,6 +39,7 @@ pub view LibraryPane() {
     >
       view row(fix) { <OfferedFix fix={fix}/> }
     </sortable.Column>
+    <Sharing/>
   </section>
 }
 

@@ -1,0 +1,75 @@
+// Passes a library between colleagues as a file, and brings back the stock fixes.
+import browser
+import icons { Icon }
+import json
+import uploads
+import widgets/dialog
+import widgets/toasts
+import ./catalog
+import ./drafts { problem_with }
+import ./library { Library }
+import ./stock { stock_fixes }
+
+pub view Sharing() {
+  <footer class="row">
+    <button class="small ghost" on.click={export_fixes()}>
+      <Icon name={icons.download}/>"Export"
+    </button>
+    <uploads.FileButton
+      class="small ghost"
+      accept=".json"
+      multiple={false}
+      on.files={for file in value { import_fixes(file) }}
+    >
+      <Icon name={icons.upload}/>"Import"
+    </uploads.FileButton>
+    <button class="small ghost" on.click={restore_stock()}>
+      <Icon name={icons.rotate_ccw}/>"Restore stock"
+    </button>
+  </footer>
+}
+
+fn export_fixes() {
+  Files.download(File([json.encode(Library(catalog.all_fixes))], "fix-library.json"))
+}
+
+action import_fixes(file: File) {
+  queue if running
+
+  text = await Files.read_text(file) else return refuse("That file couldn’t be read as text.")
+  incoming = json.try_decode<Library>(text) else return refuse("That file isn’t a fix library.")
+  for fix in incoming.fixes {
+    if problem_with(fix) is some(problem) {
+      return refuse("“{fix.title}” is incomplete. {problem}")
+    }
+  }
+
+  await take_in(incoming)
+}
+
+fn refuse(reason: Str) { toasts.show("Nothing was imported. {reason}", kind: :error) }
+
+action restore_stock() {
+  skip if running
+
+  await take_in(Library(stock_fixes))
+}
+
+// Asks before it overwrites any of the agent's fixes.
+fn take_in(incoming: Library) {
+  fresh = incoming.fixes.filter(fix => not catalog.all_fixes.has(fix))
+  if fresh.is_empty() { return toasts.show("You already have all of those fixes.") }
+
+  replaced =
+    catalog.all_fixes.filter(own => fresh.any(fix => fix.id == own.id)).map(own => own.title)
+  question = "Replace your version of {replaced.size.with_noun("fix", "fixes")}?"
+  if replaced.is_empty()
+      or await dialog.confirm(
+        question,
+        detail: replaced.join(", "),
+        accept: "Replace",
+        is_destructive: true,
+      ) {
+    catalog.save_all(fresh)
+  }
+}

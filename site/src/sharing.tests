@@ -1,0 +1,55 @@
+import test_tabs { BrowserTab, css, open_tab }
+
+with test_tabs
+
+fn rename_a_fix(tab: BrowserTab) {
+  tab.click("Edit Clear a 500 error")
+  tab.type("Title", "Mend a 500")
+  tab.click("Save fix")
+}
+
+fn import_file(tab: BrowserTab, contents: [u8]) {
+  tab.add_file("fixes.json", "application/json", contents)
+  tab.type(css("input[type=file]"), "fixes.json")
+}
+
+test "an exported library can be imported by a colleague" {
+  mine = open_tab("/")
+  rename_a_fix(mine)
+  mine.click("Export")
+  theirs = open_tab("/", browser: "colleague")
+  import_file(theirs, mine.downloads()[0].body)
+  expect theirs.is_visible("Replace your version of 1 fix?")
+  theirs.click("Replace")
+  expect theirs.is_visible("Add Mend a 500") and theirs.count(css(".offered")) == 12
+}
+
+test "a file that's wrong in any way changes nothing" {
+  tab = open_tab("/")
+  import_file(tab, "Dear Sir")
+  expect tab.is_visible("Nothing was imported. That file isn’t a fix library.")
+  import_file(tab, `{"fixes": [{"id": "a", "title": "Empty", "steps": []}]}`)
+  expect tab.is_visible("Nothing was imported. “Empty” is incomplete. Add at least one step.")
+  import_file(
+    tab,
+    `{"fixes": [{"id": "a", "title": "A", "steps": [{"step": {"text": "Go.", "screen": "signed_out"}}]}]}`,
+  )
+  expect tab.count(css(".offered")) == 12
+}
+
+test "restoring the stock fixes asks first, and keeps the agent's own" {
+  tab = open_tab("/")
+  import_file(
+    tab,
+    `{"fixes": [{"id": "a", "title": "Wait", "steps": [{"step": {"text": "Wait."}}]}]}`,
+  )
+  rename_a_fix(tab)
+  tab.click("Restore stock")
+  tab.click("Cancel")
+  expect tab.is_visible("Add Mend a 500")
+  tab.click("Restore stock")
+  tab.click("Replace")
+  expect tab.is_visible("Add Clear a 500 error") and tab.is_visible("Add Wait")
+  tab.click("Restore stock")
+  expect tab.is_visible("You already have all of those fixes.")
+}

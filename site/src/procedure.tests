@@ -56,6 +56,12 @@ test "a fix waits at a shareable step for another to catch up" {
     == "b backup a c"
 }
 
+test "she isn't sent elsewhere between a change and the shared step that saves it" {
+  save = Step { ..own("save", screen: :php), is_shareable: true }
+  careful: List<Step> = [own("backup", screen: :backups), own("b", screen: :php), save]
+  expect outline([[own("a", screen: :php), save], careful]) == "backup a b save"
+}
+
 test "when two fixes disagree on the order of shared steps, one step is repeated" {
   expect outline([[shared("x"), shared("y")], [shared("y"), shared("x")]]) == "x y x"
 }

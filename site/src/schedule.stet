@@ -27,19 +27,48 @@ pub fn next_fix(fixes: [List<Step>], done: [Size], here: Screen) -> Size? {
   unfinished.min_by(fix => rank(fixes[fix], done[fix], remainders, here))
 }
 
-// The lowest rank goes first, and a tie goes to the fix that the agent put first.
-fn rank(
-  steps: [Step],
-  done: Size,
-  remainders: [List<Step>],
-  here: Screen,
-) -> (Int, Bool, Bool, Bool) {
+// The lowest rank goes first, and a tie goes to the fix that the agent put first. The fields are
+// reasons to hold a fix back, starting with the strongest.
+data Rank {
+  stage: Int,
+  // Another fix will share a step on this screen, but has work elsewhere first. To start now would
+  // mean leaving the screen half done, perhaps with changes that aren't saved.
+  expects_company: Bool,
+  // Another fix is a few steps from sharing the next one, on the same screen.
+  is_ahead: Bool,
+  is_not_a_restart: Bool,
+  needs_navigation: Bool,
+}
+
+Rank is Ordered
+
+fn rank(steps: [Step], done: Size, remainders: [List<Step>], here: Screen) -> Rank {
   next = steps[done]
-  will_be_joined =
-    next.is_shareable and remainders.any(other => other[0] != next and other.has(next))
-  can_follow_restarts = next.kind != :restart_later
-  needs_navigation = (next.screen else here) != here
-  (Int(stage(steps, done, remainders)), will_be_joined, can_follow_restarts, needs_navigation)
+  Rank {
+    stage: Int(stage(steps, done, remainders)),
+    expects_company: first_visit(steps[done..])
+      .any(step => comes_in_a_later_visit(step, remainders)),
+    is_ahead: next.is_shareable
+      and remainders.any(other => other[0] != next and first_visit(other).has(next)),
+    is_not_a_restart: next.kind != :restart_later,
+    needs_navigation: (next.screen else here) != here,
+  }
+}
+
+// The steps at the start that are done without leaving their screen.
+fn first_visit(steps: [Step]) -> [Step] {
+  for at in 1..steps.size {
+    if steps[at].screen != steps[0].screen or steps[at - 1].leads_to is not none {
+      return steps[..at]
+    }
+  }
+
+  steps
+}
+
+fn comes_in_a_later_visit(step: Step, remainders: [List<Step>]) -> Bool {
+  step.is_shareable
+    and remainders.any(other => other.has(step) and not first_visit(other).has(step))
 }
 
 fn stage(steps: [Step], done: Size, remainders: [List<Step>]) -> Stage {

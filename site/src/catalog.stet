@@ -10,6 +10,7 @@ import ./stock { stock_fixes }
 live saved = storage.slot("library", Library(stock_fixes))
 
 pub live all_fixes = @saved.value.fixes
+pub live is_unreadable = @saved.is_unreadable
 pub live shareable_steps = @saved.value.shareable_steps()
 
 // The fix as it was when the editor opened.

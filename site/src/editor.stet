@@ -5,6 +5,7 @@ import widgets/dialog
 import widgets/menus
 import ./catalog
 import ./customers { Blank, Plan }
+import ./desk
 import ./drafts { DraftFix, problem_with }
 import ./fixes { Fix, Topic }
 import ./step_editor { StepEditor, Toggles }
@@ -49,6 +50,7 @@ pub view Editor(original: DraftFix) {
     skip if running
 
     if await dialog.confirm("Delete “{original.title}”?", accept: "Delete", is_destructive: true) {
+      desk.remove(original.id)
       catalog.delete(original.id)
     }
   }

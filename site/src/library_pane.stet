@@ -15,6 +15,11 @@ pub view LibraryPane() {
         <Icon name={icons.square_pen}/>"New fix"
       </button>
     </header>
+    if catalog.is_unreadable {
+      <p class="alert warning">
+        "Your saved library couldn’t be read, so these are the stock fixes."
+      </p>
+    }
     <input
       type="search"
       aria-label="Search fixes"

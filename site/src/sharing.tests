@@ -53,3 +53,19 @@ test "restoring the stock fixes asks first, and keeps the agent's own" {
   tab.click("Restore stock")
   expect tab.is_visible("You already have all of those fixes.")
 }
+
+test "a deleted fix is restored to the library, and not to the reply" {
+  tab = open_tab("/")
+  tab.click("Edit Allow larger uploads")
+  tab.click("Delete fix")
+  tab.click("Delete")
+  tab.click("Restore stock")
+  expect tab.is_visible("Add Allow larger uploads") and tab.count(css(".chosen")) == 3
+}
+
+test "the agent is told if the saved library is damaged" {
+  tab = open_tab("/")
+  tab.store(:local, "library", "damaged")
+  tab.reload()
+  expect tab.is_visible("Your saved library couldn’t be read, so these are the stock fixes.")
+}

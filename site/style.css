@@ -11,7 +11,7 @@
 }
 
 .app { display: grid; grid-template: auto minmax(0, 1fr) / minmax(0, 1fr); height: 100dvh }
-main { display: grid; grid-template-columns: minmax(17rem, 20.5rem) minmax(20rem, 22.5rem) minmax(33rem, 1fr) }
+main { display: grid; grid-template-columns: clamp(19rem, 23vw, 22rem) clamp(21rem, 25vw, 25rem) minmax(0, 1fr) }
 
 .masthead {
   display: flex;
@@ -56,6 +56,7 @@ main { display: grid; grid-template-columns: minmax(17rem, 20.5rem) minmax(20rem
 .block { display: flex; flex: 1; align-items: center; gap: 0.15rem; min-width: 0 }
 .block > div { flex: 1; min-width: 0; line-height: 1.3; overflow-wrap: anywhere }
 .block > svg { margin-right: 0.4rem }
+.block .ghost { color: var(--muted-foreground) }
 .block b { font-weight: 600 }
 .block small { display: flex; flex-wrap: wrap; align-items: center; gap: 0 0.3rem; color: var(--muted-foreground) }
 
@@ -63,9 +64,9 @@ main { display: grid; grid-template-columns: minmax(17rem, 20.5rem) minmax(20rem
 .toasts { --toasts-inset: 0.4rem auto auto 50%; translate: -50% 0 }
 
 .shared-steps { max-width: min(36rem, 94vw) }
-.shared-steps [role="menuitem"] { white-space: normal }
+.shared-steps [role="menuitem"] { display: grid; gap: 0; padding-block: 0.3rem; white-space: normal }
 
-@media (max-width: 70rem) {
+@media (max-width: 74rem) {
   .app { height: auto }
   main { grid-template-columns: repeat(2, minmax(0, 1fr)) }
 

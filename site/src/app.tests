@@ -109,3 +109,21 @@ test "the reply is compared with pasting its fixes one by one" {
   expect tiles.map(tile => tab.count(css(".strip:nth-child(3) {tile}"))) == [3, 12, 9, 4, 28]
   expect tiles.map(tile => tab.count(css(".strip:nth-child(6) {tile}"))) == [1, 5, 5, 4, 28]
 }
+
+test "the whole library fits in one reply, at any width" {
+  set_time_limit(120s)
+  tab = open_tab("/")
+  tab.click("Cloud VPS")
+  for title in tab.texts(css(".offered b")) { tab.click("Add {title}") }
+  expect tab.is_visible("There are no more fixes to add.") and tab.is_visible("Sign-ins 16 → 1")
+  for width in [360, 800, 1200] {
+    tab.resize(width, 800)
+    expect not tab.overflows_horizontally(css("html"))
+    expect not tab.overflows_horizontally(css(".reply"))
+  }
+}
+
+test "random use doesn't break the page" {
+  set_time_limit(120s)
+  open_tab("/").run_random_steps(150)
+}

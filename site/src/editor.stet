@@ -138,7 +138,10 @@ view Steps(edit draft: DraftFix) {
     <menus.Menu popup_class="shared-steps" disabled={catalog.shareable_steps.is_empty()}>
       view label() { <Icon name={icons.git_merge}/>"Reuse a shareable step" }
       for at, saved in catalog.shareable_steps key at {
-        <menus.MenuItem on.click={@draft.add(saved)}>{saved.step.text}</menus.MenuItem>
+        <menus.MenuItem on.click={@draft.add(saved)}>
+          {saved.step.text}
+          <small class="muted">{saved.step.screen?.label else "Any screen"}</small>
+        </menus.MenuItem>
       }
     </menus.Menu>
     <small class="muted">"Shareable steps merge if their words, screens and kind match."</small>

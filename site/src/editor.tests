@@ -16,7 +16,12 @@ test "a new fix is kept, and its reused steps merge with the stock ones" {
   tab.type("Suggest it when a message says", "shop")
   tab.press("enter")
   tab.click("Reuse a shareable step")
-  tab.click(css("[role=menuitem]", text: "Click “Apply”. This takes you back to the panel’s home."))
+  tab.click(
+    css(
+      "[role=menuitem]",
+      text: "Click “Apply”. This takes you back to the panel’s home. PHP settings",
+    )
+  )
   tab.click("Save fix")
   tab.reload()
   tab.click("Add suggested fix: Let scripts run longer")

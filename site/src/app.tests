@@ -91,6 +91,13 @@ test "each fix's track stops at its steps, and is bridged to those that share th
   expect tab.texts(css(".chosen:has(.color-1) b")) == ["Allow larger uploads"]
 }
 
+test "a track that has ended isn't drawn beside the restarts' heading" {
+  tab = open_tab("/")
+  tab.click("Add Make the www address work")
+  expect tab.count(css(".line:has(h3) .shape-passing")) == 3
+  expect tab.count(css(".line:has(h3) .color-3.shape-blank")) == 1
+}
+
 test "pointing at a chosen fix picks out its steps" {
   tab = open_tab("/")
   tab.hover(css(".chosen b", text: "Renew the SSL certificate"))

@@ -38,6 +38,15 @@ test "a step that's no longer shareable is no longer merged" {
   expect tab.texts(css(".instruction")).count(text => text.contains("beside PHP")) == 2
 }
 
+test "navigation goes on from the screen that a step is said to end on" {
+  tab = open_tab("/")
+  tab.click("Edit Renew the SSL certificate")
+  tab.type("Step 1 ends on", "Client area")
+  tab.click("Save fix")
+  expect tab.texts(css(".screen"))[7..11]
+    == ["→ Certificates", "→ Client area", "→ Services", "Services"]
+}
+
 test "a restart that can't wait stays beside its change" {
   tab = open_tab("/")
   tab.click("Edit Allow larger uploads")

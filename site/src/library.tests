@@ -1,3 +1,5 @@
+import ./steps { Step }
+
 fn titled(id: Str, title: Str) -> Fix { Fix { id, title, steps: [] } }
 
 test "a changed fix keeps its place, and a deleted one goes alone" {
@@ -6,4 +8,11 @@ test "a changed fix keeps its place, and a deleted one goes alone" {
   saved.delete("b")
   saved.delete("missing")
   expect saved.fixes.map(fix => fix.title) == ["New A", "C"]
+}
+
+test "only shareable steps are offered for reuse, once each" {
+  own = SavedStep { step: Step { text: "Change it.", screen: :dns } }
+  shared = SavedStep { step: Step { text: "Save it.", screen: :dns, is_shareable: true } }
+  first = Fix { id: "a", title: "A", steps: [own, shared] }
+  expect Library([first, Fix { ..first, id: "b" }]).shareable_steps() == [shared]
 }

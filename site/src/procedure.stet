@@ -3,7 +3,10 @@
 import ./routes { route }
 import ./schedule { next_fix }
 import ./screens { Panel, Screen }
+import ./site_map { has_link }
 import ./steps { Step }
+
+part proofs/procedure
 
 // A numbered step, and the fixes that it's done for. Navigation serves none.
 pub data Line { step: Step, begins_on: Screen, serves: List<Size> = [] }
@@ -32,6 +35,17 @@ pub spec fn is_on_its_screens(lines: [Line]) -> Bool {
   }
 }
 
+// A line that serves no fix is a link of this panel, in that link's words, and nothing more.
+pub spec fn navigates_by_links(lines: [Line], panel: Panel) -> Bool {
+  every line in lines {
+    if line.serves.is_empty() {
+      has_link(panel, line.begins_on, line.ends_on(), line.step.text)
+        and line.step.kind == :ordinary
+        and not line.step.is_shareable
+    }
+  }
+}
+
 pub spec fn merges_only_shareable(lines: [Line]) -> Bool {
   every line in lines { line.serves.size <= 1 or line.step.is_shareable }
 }
@@ -47,16 +61,23 @@ pub spec fn steps_of(lines: [Line], fix: Size) -> [Step] {
   lines.filter(line => line.serves.has(fix)).map(line => line.step)
 }
 
+pub proof fn is_among_steps_of(lines: [Line], at: Int, fix: Size) {
+  require 0 <= at < lines.size, lines[at].serves.has(fix)
+  claim steps_of(lines, fix).has(lines[at].step)
+}
+
 pub fn assemble(fixes: [List<Step>], panel: Panel) -> List<Line> {
   claim every fix in 0..fixes.size { steps_of(result, fix) == fixes[fix] }
   claim merges_only_shareable(result)
   claim is_continuous(result) and is_on_its_screens(result)
   claim serves_only(result, fixes.size)
+  claim navigates_by_links(result, panel)
 
   var lines = List<Line>()
   var done: List<Size> = List.filled(fixes.size, 0)
   while next_fix(fixes, done, screen_after(lines)) is some(leader) {
     invariant done.size == fixes.size and is_on_its_screens(lines)
+    invariant navigates_by_links(lines, panel)
     invariant every fix in 0..fixes.size {
       done[fix] <= fixes[fix].size and steps_of(lines, fix) == fixes[fix][..done[fix]]
     }
@@ -68,7 +89,15 @@ pub fn assemble(fixes: [List<Step>], panel: Panel) -> List<Line> {
       done[fix]
     })
 
-    navigate(edit lines, panel, line.begins_on)
+    trip = navigation(panel, screen_after(lines), line.begins_on)
+    prove every fix in 0..fixes.size {
+      steps_of(lines + trip + [line], fix)
+        == steps_of(lines, fix) + if line.serves.has(fix) { [line.step] } else { [] }
+    } by {
+      steps_after_turn(lines, trip, line, fix)
+    }
+
+    lines += trip
     lines.push(line)
   }
 
@@ -77,6 +106,7 @@ pub fn assemble(fixes: [List<Step>], panel: Panel) -> List<Line> {
 
 // The leader's next step. If it's shareable, every other fix that has come to it takes it too.
 fn next_line(fixes: [List<Step>], done: [Size], leader: Size, here: Screen) -> Line {
+  claim result.serves.has(leader)
   claim result.begins_on == (result.step.screen else here)
   claim result.serves.size <= 1 or result.step.is_shareable
   claim every fix in result.serves {
@@ -89,14 +119,19 @@ fn next_line(fixes: [List<Step>], done: [Size], leader: Size, here: Screen) -> L
 
   var serves = List<Size>()
   for fix, steps in fixes {
+    invariant if leader < fix { serves.has(leader) }
+
     if steps.get(done[fix]) == step { serves.push(fix) }
   }
 
   Line { step, begins_on, serves }
 }
 
-fn navigate(edit lines: List<Line>, panel: Panel, goal: Screen) {
-  lines += route(panel, screen_after(lines), goal).map(hop => Line {
+fn navigation(panel: Panel, start: Screen, goal: Screen) -> List<Line> {
+  claim every line in result { line.serves.is_empty() }
+  claim navigates_by_links(result, panel)
+
+  route(panel, start, goal).map(hop => Line {
     step: Step { text: hop.text, screen: hop.begins_on, leads_to: hop.ends_on },
     begins_on: hop.begins_on,
   })

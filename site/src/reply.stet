@@ -3,6 +3,7 @@
 import ./customers { Customer }
 import ./fixes { Fix }
 import ./procedure { Line }
+import ./site_map { has_link }
 
 pub type Reply {
   pub readonly customer: Customer,
@@ -18,6 +19,8 @@ pub type Reply {
   // No step is there for a fix that her plan doesn't have.
   claim every fix in @fixes { fix.plans.has(@customer.plan) }
   claim procedure.serves_only(@lines, @fixes.size)
+  // Any other line is a link of her own panel.
+  claim procedure.navigates_by_links(@lines, @customer.panel)
   // Once she has signed in she stays signed in, so she's never asked to do it again.
   claim every at in 1..@lines.size {
     @lines[at - 1].begins_on == :signed_out or @lines[at].begins_on != :signed_out
@@ -27,8 +30,23 @@ pub fn Reply.new(chosen: [Fix], customer: Customer) -> Reply {
   claim result.customer == customer
   claim result.fixes == chosen.filter(fix => fix.obstacle(customer) is none)
 
+  // She's never told to do something that comes only from a fix that her plan lacks.
+  claim every line in result.lines {
+    has_link(customer.panel, line.begins_on, line.ends_on(), line.step.text) or any fix in chosen {
+      fix.plans.has(customer.plan) and fix.steps_for(customer).has(line.step)
+    }
+  }
+
   fixes = chosen.filter(fix => fix.obstacle(customer) is none)
   lines = procedure.assemble(fixes.map(fix => fix.steps_for(customer)), customer.panel)
+  prove every at, line in lines {
+    if not line.serves.is_empty() {
+      chosen.has(fixes[line.serves[0]]) and fixes[line.serves[0]].steps_for(customer).has(line.step)
+    }
+  } by {
+    procedure.is_among_steps_of(lines, at, line.serves[0])
+  }
+
   Reply { customer, fixes, lines }
 }
 

@@ -1,6 +1,6 @@
 // Finds the shortest way from one screen to another.
 import ./screens { Panel, Screen }
-import ./site_map { Link, links }
+import ./site_map { Link, has_link, links }
 
 pub data Hop { text: Text, begins_on: Screen, ends_on: Screen } where ends_on != :signed_out
 
@@ -43,6 +43,7 @@ pub fn route(panel: Panel, start: Screen, goal: Screen) -> List<Hop> {
   }
 
   claim every i in 1..result.size { result[i].begins_on == result[i - 1].ends_on }
+  claim every hop in result { has_link(panel, hop.begins_on, hop.ends_on, hop.text) }
 
   var hops = List<Hop>(), here = start
   while here != goal {

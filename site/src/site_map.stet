@@ -85,3 +85,9 @@ pub fn links(panel: Panel) -> [Link] {
     :direct_admin => direct_admin_links
   }
 }
+
+// Whether the panel has a link between these screens, in just these words.
+pub spec fn has_link(panel: Panel, from: Screen, to: Screen, text: Str) -> Bool {
+  opaque
+  any link in links(panel) { link.from.has(from) and link.to == to and link.text == text }
+}

@@ -3,7 +3,7 @@
 import ./routes { route }
 import ./schedule { next_fix }
 import ./screens { Panel, Screen }
-import ./site_map { has_link }
+import ./site_map { has_link, is_within }
 import ./steps { Step }
 
 part proofs/procedure
@@ -46,6 +46,27 @@ pub spec fn navigates_by_links(lines: [Line], panel: Panel) -> Bool {
   }
 }
 
+// The lines from `start` up to `end` are all the navigation that leads to the work at `end`.
+spec fn is_trip(lines: [Line], start: Int, end: Int) -> Bool {
+  0 <= start < end < lines.size
+    and (start == 0 or not lines[start - 1].serves.is_empty())
+    and (every at in start..end { lines[at].serves.is_empty() })
+    and not lines[end].serves.is_empty()
+}
+
+// She's only sent somewhere for a step that asks for that screen, and no way there is shorter.
+pub spec fn navigates_only_as_needed(lines: [Line], panel: Panel) -> Bool {
+  opaque
+  (lines.is_empty() or not lines[lines.size - 1].serves.is_empty()) and every end in 0..lines.size {
+    every start in 0..end {
+      if is_trip(lines, start, end) {
+        lines[end].step.screen == lines[end].begins_on
+          and not is_within(panel, lines[start].begins_on, lines[end].begins_on, end - start - 1)
+      }
+    }
+  }
+}
+
 pub spec fn merges_only_shareable(lines: [Line]) -> Bool {
   every line in lines { line.serves.size <= 1 or line.step.is_shareable }
 }
@@ -71,13 +92,13 @@ pub fn assemble(fixes: [List<Step>], panel: Panel) -> List<Line> {
   claim merges_only_shareable(result)
   claim is_continuous(result) and is_on_its_screens(result)
   claim serves_only(result, fixes.size)
-  claim navigates_by_links(result, panel)
+  claim navigates_by_links(result, panel) and navigates_only_as_needed(result, panel)
 
   var lines = List<Line>()
   var done: List<Size> = List.filled(fixes.size, 0)
   while next_fix(fixes, done, screen_after(lines)) is some(leader) {
     invariant done.size == fixes.size and is_on_its_screens(lines)
-    invariant navigates_by_links(lines, panel)
+    invariant navigates_by_links(lines, panel) and navigates_only_as_needed(lines, panel)
     invariant every fix in 0..fixes.size {
       done[fix] <= fixes[fix].size and steps_of(lines, fix) == fixes[fix][..done[fix]]
     }
@@ -90,11 +111,9 @@ pub fn assemble(fixes: [List<Step>], panel: Panel) -> List<Line> {
     })
 
     trip = navigation(panel, screen_after(lines), line.begins_on)
-    prove every fix in 0..fixes.size {
-      steps_of(lines + trip + [line], fix)
-        == steps_of(lines, fix) + if line.serves.has(fix) { [line.step] } else { [] }
-    } by {
-      steps_after_turn(lines, trip, line, fix)
+    proof {
+      steps_after_turn(lines, trip, line)
+      trips_after_turn(lines, trip, line, panel)
     }
 
     lines += trip
@@ -130,6 +149,7 @@ fn next_line(fixes: [List<Step>], done: [Size], leader: Size, here: Screen) -> L
 fn navigation(panel: Panel, start: Screen, goal: Screen) -> List<Line> {
   claim every line in result { line.serves.is_empty() }
   claim navigates_by_links(result, panel)
+  claim result.is_empty() == (start == goal) and not is_within(panel, start, goal, result.size - 1)
 
   route(panel, start, goal).map(hop => Line {
     step: Step { text: hop.text, screen: hop.begins_on, leads_to: hop.ends_on },

@@ -1,6 +1,8 @@
 // Finds the shortest way from one screen to another.
 import ./screens { Panel, Screen }
-import ./site_map { Link, has_link, links }
+import ./site_map { Link, has_link, is_within, links }
+
+part proofs/routes
 
 pub data Hop { text: Text, begins_on: Screen, ends_on: Screen } where ends_on != :signed_out
 
@@ -37,6 +39,7 @@ fn first_link(panel: Panel, from: Screen, goal: Screen) -> Link {
 
 // The hops that take a customer from `start` to `goal`.
 pub fn route(panel: Panel, start: Screen, goal: Screen) -> List<Hop> {
+  claim terminates
   claim result.is_empty() == (start == goal)
   claim if start != goal {
     result[0].begins_on == start and result[result.size - 1].ends_on == goal
@@ -44,13 +47,21 @@ pub fn route(panel: Panel, start: Screen, goal: Screen) -> List<Hop> {
 
   claim every i in 1..result.size { result[i].begins_on == result[i - 1].ends_on }
   claim every hop in result { has_link(panel, hop.begins_on, hop.ends_on, hop.text) }
+  claim not is_within(panel, start, goal, result.size - 1)
 
+  proof distance_is_sound(panel, start, goal)
   var hops = List<Hop>(), here = start
   while here != goal {
+    invariant hops.size + distance(panel, here, goal) <= distance(panel, start, goal)
+    invariant distance(panel, here, goal) >= 0
+    decreases distance(panel, here, goal)
+
     link = first_link(panel, here, goal)
     hops.push(Hop { text: link.text, begins_on: here, ends_on: link.to })
     here = link.to
+    proof distance_is_sound(panel, here, goal)
   }
 
+  proof distance_is_least(panel, start, goal, hops.size - 1)
   hops
 }

@@ -91,3 +91,15 @@ pub spec fn has_link(panel: Panel, from: Screen, to: Screen, text: Str) -> Bool 
   opaque
   any link in links(panel) { link.from.has(from) and link.to == to and link.text == text }
 }
+
+// Whether the panel has any way from `start` to `goal` that takes at most this many links.
+pub spec fn is_within(panel: Panel, start: Screen, goal: Screen, most_links: Int) -> Bool {
+  opaque
+
+  decreases max(most_links + 1, 0)
+
+  if most_links < 0 { return false }
+  start == goal or any link in links(panel) {
+    link.from.has(start) and is_within(panel, link.to, goal, most_links - 1)
+  }
+}

@@ -1,10 +1,37 @@
 // Lemmas about one turn of `assemble`, which adds a trip and then a line of work.
 part of procedure
 
-proof fn steps_after_turn(lines: [Line], trip: [Line], line: Line, fix: Size) {
+proof fn steps_after_turn(lines: [Line], trip: [Line], line: Line) {
   require every hop in trip { hop.serves.is_empty() }
-  claim steps_of(lines + trip + [line], fix)
-    == steps_of(lines, fix) + if line.serves.has(fix) { [line.step] } else { [] }
+  claim every fix: Size {
+    steps_of(lines + trip + [line], fix)
+      == steps_of(lines, fix) + if line.serves.has(fix) { [line.step] } else { [] }
+  } by {
+    filter_none(trip, hop => hop.serves.has(fix))
+  }
+}
 
-  filter_none(trip, hop => hop.serves.has(fix))
+proof fn trips_after_turn(lines: [Line], trip: [Line], line: Line, panel: Panel) {
+  require navigates_only_as_needed(lines, panel)
+  require every hop in trip { hop.serves.is_empty() }
+  require not line.serves.is_empty()
+  require trip.is_empty()
+    or (line.step.screen == line.begins_on
+      and not is_within(panel, trip[0].begins_on, line.begins_on, trip.size - 1))
+  claim navigates_only_as_needed(lines + trip + [line], panel)
+
+  after = lines + trip + [line]
+  unfold navigates_only_as_needed(lines, panel)
+  unfold navigates_only_as_needed(after, panel)
+  prove every end in 0..after.size {
+    every start in 0..end {
+      if is_trip(after, start, end) {
+        if end < lines.size {
+          is_trip(lines, start, end)
+        } else {
+          start == lines.size and end == after.size - 1
+        }
+      }
+    }
+  }
 }

@@ -1,0 +1,40 @@
+// The table of distances isn't proved by how it's made. The build checks every entry of it, and
+// the proofs start from that check.
+part of routes
+
+fn is_sound(panel: Panel, from: Screen, goal: Screen) -> Bool {
+  remaining = distance(panel, from, goal)
+  if from == goal { return remaining == 0 }
+  remaining > 0
+    and links(panel)
+      .all(link => not link.from.has(from) or distance(panel, link.to, goal) >= remaining - 1)
+}
+
+const is_table_sound: Bool = Panel.all.all(
+  panel => Screen.all.all(from => Screen.all.all(goal => is_sound(panel, from, goal)))
+)
+
+proof fn distance_is_sound(panel: Panel, from: Screen, goal: Screen) {
+  claim is_sound(panel, from, goal)
+
+  prove is_table_sound
+  prove Panel.all[Int(panel)] == panel
+    and Screen.all[Int(from)] == from
+    and Screen.all[Int(goal)] == goal
+}
+
+// No link gets more than one nearer to the goal, so fewer links than the distance can't reach it.
+proof fn distance_is_least(panel: Panel, from: Screen, goal: Screen, most_links: Int) {
+  require most_links < distance(panel, from, goal)
+  decreases max(most_links + 1, 0)
+  claim not is_within(panel, from, goal, most_links)
+
+  distance_is_sound(panel, from, goal)
+  if most_links >= 0 {
+    prove every link in links(panel) {
+      if link.from.has(from) { not is_within(panel, link.to, goal, most_links - 1) }
+    } by {
+      distance_is_least(panel, link.to, goal, most_links - 1)
+    }
+  }
+}

@@ -88,6 +88,10 @@ pub proof fn is_among_steps_of(lines: [Line], at: Int, fix: Size) {
 }
 
 pub fn assemble(fixes: [List<Step>], panel: Panel) -> List<Line> {
+  proved require every steps in fixes {
+    every step in steps { step.screen != :signed_out }
+  }
+
   claim every fix in 0..fixes.size { steps_of(result, fix) == fixes[fix] }
   claim merges_only_shareable(result)
   claim is_continuous(result) and is_on_its_screens(result)
@@ -103,6 +107,9 @@ pub fn assemble(fixes: [List<Step>], panel: Panel) -> List<Line> {
       done[fix] <= fixes[fix].size and steps_of(lines, fix) == fixes[fix][..done[fix]]
     }
 
+    decreases steps_left(fixes, done)
+
+    spec before = done
     line = next_line(fixes, done, leader, screen_after(lines))
     done = List.filled_by(fixes.size, fix => if line.serves.has(fix) {
       done[fix] + 1
@@ -112,6 +119,7 @@ pub fn assemble(fixes: [List<Step>], panel: Panel) -> List<Line> {
 
     trip = navigation(panel, screen_after(lines), line.begins_on)
     proof {
+      fewer_steps_left(fixes, before, done, leader)
       steps_after_turn(lines, trip, line)
       trips_after_turn(lines, trip, line, panel)
     }
@@ -147,6 +155,7 @@ fn next_line(fixes: [List<Step>], done: [Size], leader: Size, here: Screen) -> L
 }
 
 fn navigation(panel: Panel, start: Screen, goal: Screen) -> List<Line> {
+  proved require goal != :signed_out or start == goal
   claim every line in result { line.serves.is_empty() }
   claim navigates_by_links(result, panel)
   claim result.is_empty() == (start == goal) and not is_within(panel, start, goal, result.size - 1)

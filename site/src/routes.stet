@@ -31,6 +31,10 @@ fn distance(panel: Panel, from: Screen, goal: Screen) -> Int {
 }
 
 fn first_link(panel: Panel, from: Screen, goal: Screen) -> Link {
+  proved require goal != :signed_out and goal != from
+  claim never panics
+
+  proof distance_is_sound(panel, from, goal)
   remaining = distance(panel, from, goal)
   links(panel)
       .first_where(link => link.from.has(from) and distance(panel, link.to, goal) < remaining)
@@ -39,7 +43,9 @@ fn first_link(panel: Panel, from: Screen, goal: Screen) -> Link {
 
 // The hops that take a customer from `start` to `goal`.
 pub fn route(panel: Panel, start: Screen, goal: Screen) -> List<Hop> {
+  proved require goal != :signed_out or start == goal
   claim terminates
+  claim never panics
   claim result.is_empty() == (start == goal)
   claim if start != goal {
     result[0].begins_on == start and result[result.size - 1].ends_on == goal

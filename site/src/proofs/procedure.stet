@@ -35,3 +35,25 @@ proof fn trips_after_turn(lines: [Line], trip: [Line], line: Line, panel: Panel)
     }
   }
 }
+
+spec fn steps_left(fixes: [List<Step>], done: [Size]) -> Int {
+  opaque
+
+  claim result >= 0
+
+  if fixes.is_empty() or done.is_empty() { return 0 }
+  max(fixes[0].size - done[0], 0) + steps_left(fixes[1..], done[1..])
+}
+
+proof fn fewer_steps_left(fixes: [List<Step>], before: [Size], after: [Size], leader: Int) {
+  require before.size == fixes.size, after.size == fixes.size
+  require every fix in 0..fixes.size { before[fix] <= after[fix] <= fixes[fix].size }
+  claim steps_left(fixes, after) <= steps_left(fixes, before)
+  claim if 0 <= leader < fixes.size and before[leader] < after[leader] {
+    steps_left(fixes, after) < steps_left(fixes, before)
+  }
+
+  if not fixes.is_empty() {
+    fewer_steps_left(fixes[1..], before[1..], after[1..], leader - 1)
+  }
+}

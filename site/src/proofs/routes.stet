@@ -6,21 +6,25 @@ fn is_sound(panel: Panel, from: Screen, goal: Screen) -> Bool {
   remaining = distance(panel, from, goal)
   if from == goal { return remaining == 0 }
   remaining > 0
-    and links(panel)
-      .all(link => not link.from.has(from) or distance(panel, link.to, goal) >= remaining - 1)
+    and not has_link_within(panel, from, goal, remaining - 2)
+    and (goal == :signed_out or has_link_within(panel, from, goal, remaining - 1))
 }
 
-const is_table_sound: Bool = Panel.all.all(
-  panel => Screen.all.all(from => Screen.all.all(goal => is_sound(panel, from, goal)))
-)
+fn has_link_within(panel: Panel, from: Screen, goal: Screen, most: Int) -> Bool {
+  links(panel).any(link => link.from.has(from) and distance(panel, link.to, goal) <= most)
+}
+
+const is_table_sound: Bool = Panel.all.all(panel => {
+  Screen.all.all(from => Screen.all.all(goal => is_sound(panel, from, goal)))
+})
 
 proof fn distance_is_sound(panel: Panel, from: Screen, goal: Screen) {
   claim is_sound(panel, from, goal)
 
   prove is_table_sound
-  prove Panel.all[Int(panel)] == panel
-    and Screen.all[Int(from)] == from
-    and Screen.all[Int(goal)] == goal
+  prove Panel.all.has(panel) and Screen.all.has(from) and Screen.all.has(goal)
+  prove Screen.all.all(start => Screen.all.all(end => is_sound(panel, start, end)))
+  prove Screen.all.all(end => is_sound(panel, from, end))
 }
 
 // No link gets more than one nearer to the goal, so fewer links than the distance can't reach it.

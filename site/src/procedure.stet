@@ -22,6 +22,8 @@ fn screen_after(lines: [Line]) -> Screen {
   if lines.is_empty() { :signed_out } else { lines[lines.size - 1].ends_on() }
 }
 
+fn has_restarted(lines: [Line]) -> Bool { lines.any(line => line.step.kind == :restart_later) }
+
 // Every step begins on the screen where the previous one ended.
 pub spec fn is_continuous(lines: [Line]) -> Bool {
   every i in 0..lines.size {
@@ -100,7 +102,7 @@ pub fn assemble(fixes: [List<Step>], panel: Panel) -> List<Line> {
 
   var lines = List<Line>()
   var done: List<Size> = List.filled(fixes.size, 0)
-  while next_fix(fixes, done, screen_after(lines)) is some(leader) {
+  while next_fix(fixes, done, screen_after(lines), has_restarted(lines)) is some(leader) {
     invariant done.size == fixes.size and is_on_its_screens(lines)
     invariant navigates_by_links(lines, panel) and navigates_only_as_needed(lines, panel)
     invariant every fix in 0..fixes.size {

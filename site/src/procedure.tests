@@ -1,3 +1,4 @@
+import random
 import ./routes { Hop }
 import ./steps { Kind }
 
@@ -84,7 +85,18 @@ test "the steps after a restart follow it to the end" {
 test "a shared last check waits for another fix's restart, but a fix's own work doesn't" {
   restarts: List<Step> = [own("b"), later("PHP"), shared("check")]
   expect outline([[own("a"), shared("check")], restarts]) == "a b PHP check"
-  expect outline([[shared("check"), own("a")], restarts]) == "b check a PHP check"
+  expect outline([[shared("check"), own("a")], restarts]) == "check a b PHP check"
+}
+
+test "a wait for a step that comes after the restarts doesn't spoil an earlier merge" {
+  checks_first: List<Step> = [shared("check"), shared("backup"), own("b")]
+  expect outline([[shared("backup"), own("a")], checks_first, [later("PHP"), shared("check")]])
+    == "check backup a b PHP check"
+}
+
+test "a fix that has waited for one restart doesn't push ahead of the next" {
+  checks: List<Step> = [shared("x"), shared("y")]
+  expect outline([checks, [later("PHP")] + checks, [later("web"), shared("x")]]) == "PHP web x y"
 }
 
 test "a restart that can't wait comes straight after its change" {
@@ -160,4 +172,55 @@ test "the only navigation is the route from each step to the next" (
   }
 
   expect trip.is_empty()
+}
+
+// Fixes that agree on their order, since each is a selection from one list. That list has no step
+// twice, and never comes back to a screen.
+fn agreeing_fixes(edit dice: random.Rng) -> List<List<Step>> {
+  var fixes: List<List<Step>> = List.filled(2 + dice.below(3), [])
+  var screens_ahead: List<Screen?> = [:dns, :ssl, :php, :cdn, :files, :cron, none, :plugins, :spam]
+  for number in 0..8 {
+    if dice.below(3) == 0 { _ = screens_ahead.pop() }
+    step = Step {
+      text: "{number}",
+      screen: screens_ahead[screens_ahead.size - 1],
+      kind: match dice.below(8) {
+        0 => :restart_now
+        1 | 2 => :restart_later
+        else => :ordinary
+      },
+      is_shareable: dice.below(3) > 0,
+    }
+
+    for edit steps in fixes {
+      if dice.below(2) == 0 { steps.push(step) }
+    }
+  }
+
+  fixes
+}
+
+fn repeated_steps(lines: [Line]) -> List<Step> {
+  steps =
+    lines.map(line => line.step).filter(step => step.is_shareable and step.kind != :restart_now)
+  steps.filter(step => steps.count(other => other == step) > 1)
+}
+
+test "fixes that agree on their order repeat no shareable step, except across the restarts" (
+  seed: u32,
+) {
+  var dice = random.new(seed)
+  for _ in 0..50 {
+    lines = assemble(agreeing_fixes(edit dice), :cpanel)
+    first_restart = lines.find_where(line => line.step.kind == :restart_later) else lines.size
+    (before, after) = (lines[..first_restart], lines[first_restart..])
+    expect repeated_steps(before) == []
+    expect repeated_steps(after) == []
+
+    // A step is only done on both sides if a fix needs it early, in order to go on.
+    for at, line in before {
+      if not repeated_steps(lines).has(line.step) { continue }
+      expect lines[at + 1..].any(later => later.serves.any(fix => line.serves.has(fix)))
+    }
+  }
 }

@@ -34,3 +34,14 @@ test "stock fixes never repeat a shareable step, however they're combined" (
 }
 
 expect everyone.all(customer => not repeats_a_shareable_step(Reply(stock_fixes, customer)))
+
+test "a shared last check doesn't come between two restarts" {
+  chosen = stock_fixes.filter(fix => fix.id is "memory" | "cdn" | "junk")
+  lines = Reply(chosen, Customer { plan: :business }).lines
+  expect lines[lines.size - 4..].map(line => line.step.text) == [
+    restart_php.step.text,
+    restart_mail.step.text,
+    "Open your domain in a private window, and check that all is well.",
+    check_mail.step.text,
+  ]
+}

@@ -1,7 +1,7 @@
 // Merges several fixes into one procedure. Here a fix is just a list of steps, known by its
 // position.
 import ./routes { route }
-import ./schedule { next_fix }
+import ./schedule { can_ride, has_reached_restart, is_closing, is_progress, may_lead, next_fix }
 import ./screens { Panel, Screen }
 import ./site_map { has_link, is_within }
 import ./steps { Step }
@@ -84,6 +84,35 @@ pub spec fn steps_of(lines: [Line], fix: Size) -> [Step] {
   lines.filter(line => line.serves.has(fix)).map(line => line.step)
 }
 
+// From the first restart that can wait, each step is such a restart, or one of the fixes that it
+// serves has it after one.
+pub spec fn gathers_restarts(lines: [Line]) -> Bool {
+  opaque
+
+  every at, line in lines {
+    if has_restarted(lines[..at]) and not line.serves.is_empty() {
+      any fix in line.serves {
+        steps_of(lines[..at + 1], fix).any(step => step.kind == :restart_later)
+      }
+    }
+  }
+}
+
+// Once a fix has begun and its next step is a restart that can't wait, no other kind of work is
+// done.
+pub spec fn restarts_promptly(lines: [Line], fix_count: Size) -> Bool {
+  opaque
+
+  every at, line in lines {
+    every fix in 0..fix_count {
+      if not steps_of(lines[..at], fix).is_empty()
+          and steps_of(lines[at..], fix).first()?.kind == :restart_now {
+        line.serves.is_empty() or line.step.kind == :restart_now
+      }
+    }
+  }
+}
+
 pub proof fn is_among_steps_of(lines: [Line], at: Int, fix: Size) {
   require 0 <= at < lines.size, lines[at].serves.has(fix)
   claim steps_of(lines, fix).has(lines[at].step)
@@ -99,16 +128,14 @@ pub fn assemble(fixes: [List<Step>], panel: Panel) -> List<Line> {
   claim is_continuous(result) and is_on_its_screens(result)
   claim serves_only(result, fixes.size)
   claim navigates_by_links(result, panel) and navigates_only_as_needed(result, panel)
+  claim gathers_restarts(result) and restarts_promptly(result, fixes.size)
 
   var lines = List<Line>()
   var done: List<Size> = List.filled(fixes.size, 0)
   while next_fix(fixes, done, screen_after(lines), has_restarted(lines)) is some(leader) {
-    invariant done.size == fixes.size and is_on_its_screens(lines)
+    invariant is_on_its_screens(lines)
     invariant navigates_by_links(lines, panel) and navigates_only_as_needed(lines, panel)
-    invariant every fix in 0..fixes.size {
-      done[fix] <= fixes[fix].size and steps_of(lines, fix) == fixes[fix][..done[fix]]
-    }
-
+    invariant has_taken(fixes, done, lines) and is_on_schedule(fixes, done, lines)
     decreases steps_left(fixes, done)
 
     spec before = done
@@ -122,7 +149,7 @@ pub fn assemble(fixes: [List<Step>], panel: Panel) -> List<Line> {
     trip = navigation(panel, screen_after(lines), line.begins_on)
     proof {
       fewer_steps_left(fixes, before, done, leader)
-      steps_after_turn(lines, trip, line)
+      schedule_after_turn(fixes, before, done, leader, lines, trip, line)
       trips_after_turn(lines, trip, line, panel)
     }
 
@@ -130,14 +157,23 @@ pub fn assemble(fixes: [List<Step>], panel: Panel) -> List<Line> {
     lines.push(line)
   }
 
+  proof schedule_keeps_rules(fixes, done, lines)
   lines
 }
 
 // The leader's next step. If it's shareable, every other fix that has come to it takes it too.
 fn next_line(fixes: [List<Step>], done: [Size], leader: Size, here: Screen) -> Line {
+  proved require done.size == fixes.size
+    and leader < fixes.size
+    and done[leader] < fixes[leader].size
   claim result.serves.has(leader)
   claim result.begins_on == (result.step.screen else here)
   claim result.serves.size <= 1 or result.step.is_shareable
+  claim result.step == fixes[leader][done[leader]]
+  claim every fix, steps in fixes {
+    if result.step.is_shareable and steps.get(done[fix]) == result.step { result.serves.has(fix) }
+  }
+
   claim every fix in result.serves {
     fix < fixes.size and fixes[fix].get(done[fix]) == result.step
   }
@@ -148,7 +184,9 @@ fn next_line(fixes: [List<Step>], done: [Size], leader: Size, here: Screen) -> L
 
   var serves = List<Size>()
   for fix, steps in fixes {
-    invariant if leader < fix { serves.has(leader) }
+    invariant every other in 0..fix {
+      if fixes[other].get(done[other]) == step { serves.has(other) }
+    }
 
     if steps.get(done[fix]) == step { serves.push(fix) }
   }

@@ -22,6 +22,7 @@ pub type Reply {
   // Any other line is a link of her own panel.
   claim procedure.navigates_by_links(@lines, @customer.panel)
   claim procedure.navigates_only_as_needed(@lines, @customer.panel)
+  claim procedure.gathers_restarts(@lines) and procedure.restarts_promptly(@lines, @fixes.size)
   // Once she has signed in she stays signed in, so she's never asked to do it again.
   claim every at in 1..@lines.size {
     @lines[at - 1].begins_on == :signed_out or @lines[at].begins_on != :signed_out

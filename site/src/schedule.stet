@@ -1,7 +1,10 @@
 // Decides which fix takes its next step. Whichever is chosen, procedure.stet keeps each fix's
-// order, the merging and the screens right, so this is free to be a rule of thumb.
+// order and the screens right. The stages keep the rules about restarts, and the rank within a
+// stage is a rule of thumb.
 import ./screens { Screen }
 import ./steps { Step }
+
+part proofs/schedule
 
 // A fix in an earlier stage always goes before one in a later stage.
 type Stage =
@@ -11,29 +14,90 @@ type Stage =
   | following  // Another fix will take all of its remaining steps for it.
   | finished
 
+pub spec fn is_progress(fixes: [List<Step>], done: [Size]) -> Bool {
+  done.size == fixes.size and every fix in 0..fixes.size { done[fix] <= fixes[fix].size }
+}
+
+// Whether a fix that takes `other` can take all of `steps` on its way, for another fix.
+pub spec fn can_ride(steps: [Step], other: [Step]) -> Bool {
+  opaque
+
+  decreases other.size
+  claim if result { steps.size <= other.size }
+  claim if result {
+    every step in steps { step.is_shareable and step.kind != :restart_now }
+  }
+
+  if steps.is_empty() { return true }
+  if other.is_empty() or not steps[0].is_shareable or steps[0].kind == :restart_now { return false }
+  can_ride(if steps[0] == other[0] { steps[1..] } else { steps }, other[1..])
+}
+
+// What the rules ask of the fix that goes next.
+pub spec fn may_lead(fixes: [List<Step>], done: [Size], has_restarted: Bool, leader: Int) -> Bool {
+  require is_progress(fixes, done)
+
+  0 <= leader < fixes.size and done[leader] < fixes[leader].size and every fix in 0..fixes.size {
+    not follows(fixes, done, leader, fix)
+      and (if 0 < done[fix] < fixes[fix].size and fixes[fix][done[fix]].kind == :restart_now {
+        fixes[leader][done[leader]].kind == :restart_now
+      })
+      and (if fixes[leader][done[leader]].kind == :restart_later and not has_restarted {
+        is_closing(fixes, done, fix)
+      })
+  }
+}
+
+pub spec fn follows(fixes: [List<Step>], done: [Size], fix: Int, other: Int) -> Bool {
+  require is_progress(fixes, done), 0 <= fix < fixes.size, 0 <= other < fixes.size
+
+  can_ride(fixes[fix][done[fix]..], fixes[other][done[other]..])
+    and fixes[fix].size - done[fix] < fixes[other].size - done[other]
+}
+
+// Whether a fix has taken a restart that can wait, or is about to.
+pub spec fn has_reached_restart(steps: [Step], done: Int) -> Bool {
+  any at in 0..steps.size { at <= done and steps[at].kind == :restart_later }
+}
+
+// Whether all that a fix has left may come after the restarts.
+pub spec fn is_closing(fixes: [List<Step>], done: [Size], fix: Int) -> Bool {
+  opaque
+
+  require is_progress(fixes, done), 0 <= fix < fixes.size
+
+  done[fix] == fixes[fix].size or any other in 0..fixes.size {
+    has_reached_restart(fixes[other], done[other])
+      and (other == fix or can_ride(fixes[fix][done[fix]..], fixes[other][done[other]..]))
+  }
+}
+
 // `done` counts the steps that each fix has taken, and `has_restarted` says whether any of those
 // was a restart that can wait. Returns none when they have all finished.
 pub fn next_fix(fixes: [List<Step>], done: [Size], here: Screen, has_restarted: Bool) -> Size? {
-  proved require done.size == fixes.size
-  proved require every fix in 0..fixes.size { done[fix] <= fixes[fix].size }
+  proved require is_progress(fixes, done)
   claim match result {
-    some(fix) => fix < fixes.size and done[fix] < fixes[fix].size
+    some(fix) => may_lead(fixes, done, has_restarted, fix)
     none => every fix in 0..fixes.size { done[fix] >= fixes[fix].size }
   }
 
-  remainders: List<List<Step>> = List.filled_by(fixes.size, fix => fixes[fix][done[fix]..])
-  stages = List.filled_by(
-    fixes.size,
-    fix => stage_of(remainders[fix], done[fix] > 0, remainders, has_restarted),
-  )
+  stages = stages_of(fixes, done, has_restarted)
   current = try stages.min_by(stage => Int(stage))
   if current == :finished { return none }
 
   // It's no use waiting for a step that can't be taken until a later stage.
   ready: List<Size> =
     List.filled_by(fixes.size, fix => Size(fix)).filter(fix => stages[fix] == current)
-  upcoming: List<List<Step>> = ready.map(fix => within_stage(remainders[fix], current))
-  ready.min_by(fix => rank(within_stage(remainders[fix], current), upcoming, here))
+  upcoming: List<List<Step>> = ready.map(fix => within_stage(fixes[fix][done[fix]..], current))
+  prove every fix in 0..fixes.size {
+    if stages[fix] == current { ready.has(fix) }
+  }
+
+  prove every fix in ready { may_lead(fixes, done, has_restarted, fix) } by {
+    earliest_may_lead(fixes, done, has_restarted, stages, fix)
+  }
+
+  ready.min_by(fix => rank(within_stage(fixes[fix][done[fix]..], current), upcoming, here))
 }
 
 // A working fix stops short of its first restart that can wait.
@@ -82,20 +146,44 @@ fn comes_in_a_later_visit(step: Step, upcoming: [List<Step>]) -> Bool {
   step.is_shareable and upcoming.any(other => other.has(step) and not first_visit(other).has(step))
 }
 
-fn stage_of(left: [Step], has_begun: Bool, remainders: [List<Step>], has_restarted: Bool) -> Stage {
-  next = left.first() else return :finished
-  if has_begun and next.kind == :restart_now { return :urgent }
-  if remainders.any(other => is_covered(left, other)) { return :following }
+fn stages_of(fixes: [List<Step>], done: [Size], has_restarted: Bool) -> List<Stage> {
+  proved require is_progress(fixes, done)
+  claim result.size == fixes.size
+  claim every fix in 0..fixes.size { is_in_stage(fixes, done, has_restarted, fix, result[fix]) }
+
+  List.filled_by(fixes.size, fix => stage_of(fixes, done, has_restarted, fix))
+}
+
+fn stage_of(fixes: [List<Step>], done: [Size], has_restarted: Bool, fix: Size) -> Stage {
+  proved require is_progress(fixes, done) and fix < fixes.size
+  claim is_in_stage(fixes, done, has_restarted, fix, result)
+
+  next = fixes[fix].get(done[fix]) else return :finished
+  if done[fix] > 0 and next.kind == :restart_now { return :urgent }
+  for other in 0..fixes.size {
+    invariant every earlier in 0..other { not follows(fixes, done, fix, earlier) }
+
+    if is_covered(fixes[fix][done[fix]..], fixes[other][done[other]..]) {
+      prove follows(fixes, done, fix, other)
+      return :following
+    }
+  }
+
   if has_restarted or next.kind == :restart_later { :closing } else { :working }
 }
 
 // Whether all of these steps can be shared with a longer list, which has them in the same order.
 // A restart that can't wait is never left to another fix, which might take it late.
 fn is_covered(steps: [Step], other: [Step]) -> Bool {
+  claim result == (can_ride(steps, other) and steps.size < other.size)
+
   if steps.any(step => not step.is_shareable or step.kind == :restart_now) { return false }
 
   var matched = 0
-  for step in other {
+  for at, step in other {
+    invariant 0 <= matched <= steps.size
+    invariant can_ride(steps[matched..], other[at..]) == can_ride(steps, other)
+
     if steps.get(matched) == step { matched += 1 }
   }
 

@@ -4,8 +4,9 @@ part of procedure
 proof fn steps_after_turn(lines: [Line], trip: [Line], line: Line) {
   require every hop in trip { hop.serves.is_empty() }
   claim every fix: Size {
-    steps_of(lines + trip + [line], fix)
-      == steps_of(lines, fix) + if line.serves.has(fix) { [line.step] } else { [] }
+    steps_of(lines + trip, fix) == steps_of(lines, fix)
+      and steps_of(lines + trip + [line], fix)
+        == steps_of(lines, fix) + if line.serves.has(fix) { [line.step] } else { [] }
   } by {
     filter_none(trip, hop => hop.serves.has(fix))
   }
@@ -55,5 +56,167 @@ proof fn fewer_steps_left(fixes: [List<Step>], before: [Size], after: [Size], le
 
   if not fixes.is_empty() {
     fewer_steps_left(fixes[1..], before[1..], after[1..], leader - 1)
+  }
+}
+
+spec fn has_taken(fixes: [List<Step>], done: [Size], lines: [Line]) -> Bool {
+  is_progress(fixes, done)
+    and every fix in 0..fixes.size { steps_of(lines, fix) == fixes[fix][..done[fix]] }
+}
+
+// The line is the next step of those that it serves, and they alone move on.
+spec fn is_turn(fixes: [List<Step>], before: [Size], after: [Size], line: Line) -> Bool {
+  is_progress(fixes, before) and is_progress(fixes, after) and every fix in 0..fixes.size {
+    if line.serves.has(fix) {
+      after[fix] == before[fix] + 1 and fixes[fix].get(before[fix]) == line.step
+    } else {
+      after[fix] == before[fix]
+        and not (line.step.is_shareable and fixes[fix].get(before[fix]) == line.step)
+    }
+  }
+}
+
+// What the rules ask of a line of work, given the lines above it.
+spec fn was_due(fixes: [List<Step>], above: [Line], line: Line) -> Bool {
+  opaque
+
+  (if above.any(other => other.step.kind == :restart_later) {
+    any fix in line.serves {
+      steps_of(above + [line], fix).any(step => step.kind == :restart_later)
+    }
+  }) and every fix in 0..fixes.size { suits(line, fixes[fix], steps_of(above, fix).size) }
+}
+
+spec fn suits(line: Line, steps: [Step], taken: Int) -> Bool {
+  if 0 < taken < steps.size and steps[taken].kind == :restart_now { line.step.kind == :restart_now }
+}
+
+spec fn is_on_schedule(fixes: [List<Step>], done: [Size], lines: [Line]) -> Bool {
+  opaque
+
+  require is_progress(fixes, done)
+
+  (every at, line in lines { line.serves.is_empty() or was_due(fixes, lines[..at], line) })
+    and if lines.any(line => line.step.kind == :restart_later) {
+      every fix in 0..fixes.size { is_closing(fixes, done, fix) }
+    }
+}
+
+proof fn stays_closing(fixes: [List<Step>], before: [Size], after: [Size], line: Line, fix: Int) {
+  require is_turn(fixes, before, after, line), 0 <= fix < fixes.size, is_closing(fixes, before, fix)
+  claim is_closing(fixes, after, fix)
+
+  unfold is_closing(fixes, before, fix)
+  unfold is_closing(fixes, after, fix)
+  if after[fix] == fixes[fix].size { return }
+  prove every other in 0..fixes.size {
+    if can_ride(fixes[fix][before[fix]..], fixes[other][before[other]..]) {
+      can_ride(fixes[fix][after[fix]..], fixes[other][after[other]..])
+    }
+  } by {
+    schedule.rest_can_ride(fixes[fix][before[fix]..], fixes[other][before[other]..])
+    unfold can_ride(fixes[fix][before[fix]..], fixes[other][before[other]..])
+  }
+
+  prove every other in 0..fixes.size {
+    if has_reached_restart(fixes[other], before[other]) {
+      has_reached_restart(fixes[other], after[other])
+    }
+  }
+}
+
+// A leader follows nobody, so if it hasn't come to a restart, it's level with a fix that has.
+proof fn serves_a_restarted_fix(
+  fixes: [List<Step>],
+  before: [Size],
+  after: [Size],
+  leader: Size,
+  line: Line,
+) {
+  require is_turn(fixes, before, after, line), leader < fixes.size, line.serves.has(leader)
+  require is_closing(fixes, before, leader)
+  require every fix in 0..fixes.size { not schedule.follows(fixes, before, leader, fix) }
+  claim any fix in 0..fixes.size {
+    line.serves.has(fix) and has_reached_restart(fixes[fix], before[fix])
+  }
+
+  unfold is_closing(fixes, before, leader)
+  prove every fix in 0..fixes.size {
+    if can_ride(fixes[leader][before[leader]..], fixes[fix][before[fix]..]) { line.serves.has(fix) }
+  } by {
+    prove not schedule.follows(fixes, before, leader, fix)
+    unfold can_ride(fixes[leader][before[leader]..], fixes[fix][before[fix]..])
+  }
+}
+
+proof fn schedule_after_turn(
+  fixes: [List<Step>],
+  before: [Size],
+  after: [Size],
+  leader: Size,
+  lines: [Line],
+  trip: [Line],
+  line: Line,
+) {
+  require has_taken(fixes, before, lines), is_on_schedule(fixes, before, lines)
+  require may_lead(fixes, before, has_restarted(lines), leader)
+  require is_turn(fixes, before, after, line), line.serves.has(leader)
+  require every hop in trip { hop.serves.is_empty() and hop.step.kind == :ordinary }
+  claim has_taken(fixes, after, lines + trip + [line])
+  claim is_on_schedule(fixes, after, lines + trip + [line])
+
+  longer = lines + trip + [line]
+  steps_after_turn(lines, trip, line)
+  prove has_taken(fixes, after, longer)
+  unfold is_on_schedule(fixes, before, lines)
+  if has_restarted(lines) {
+    serves_a_restarted_fix(fixes, before, after, leader, line)
+    prove any fix in line.serves {
+      steps_of(longer, fix).any(step => step.kind == :restart_later)
+    }
+  }
+
+  prove was_due(fixes, lines + trip, line) by { unfold was_due(fixes, lines + trip, line) }
+  prove every at, other in longer {
+    if not other.serves.is_empty() { was_due(fixes, longer[..at], other) }
+  } by {
+    if at < lines.size {
+      prove identical(longer[..at], lines[..at])
+    } else {
+      prove identical(longer[..at], lines + trip)
+    }
+  }
+
+  if has_restarted(lines) or line.step.kind == :restart_later {
+    prove every fix in 0..fixes.size { is_closing(fixes, after, fix) } by {
+      stays_closing(fixes, before, after, line, fix)
+    }
+  }
+
+  unfold is_on_schedule(fixes, after, longer)
+}
+
+proof fn steps_around(lines: [Line], at: Int, fix: Size) {
+  require 0 <= at <= lines.size
+  claim steps_of(lines, fix) == steps_of(lines[..at], fix) + steps_of(lines[at..], fix)
+
+  prove identical(lines, lines[..at] + lines[at..])
+
+  filter_join(lines[..at], lines[at..], line => line.serves.has(fix))
+}
+
+proof fn schedule_keeps_rules(fixes: [List<Step>], done: [Size], lines: [Line]) {
+  require is_progress(fixes, done), is_on_schedule(fixes, done, lines)
+  require every fix in 0..fixes.size { steps_of(lines, fix) == fixes[fix] }
+  claim gathers_restarts(lines)
+  claim restarts_promptly(lines, fixes.size)
+
+  unfold is_on_schedule(fixes, done, lines)
+  prove every at in 0..=lines.size {
+    every fix in 0..fixes.size {
+      fixes[fix] == steps_of(lines[..at], fix) + steps_of(lines[at..], fix)
+    }
+  } by {
+    steps_around(lines, at, fix)
   }
 }

@@ -1,0 +1,102 @@
+// Lemmas about fixes that leave their last steps to another.
+part of schedule
+
+spec fn is_in_stage(
+  fixes: [List<Step>],
+  done: [Size],
+  has_restarted: Bool,
+  fix: Int,
+  stage: Stage,
+) -> Bool {
+  require is_progress(fixes, done), 0 <= fix < fixes.size
+
+  (stage == :finished) == (done[fix] == fixes[fix].size)
+    and if stage != :finished {
+      (stage == :urgent) == (done[fix] > 0 and fixes[fix][done[fix]].kind == :restart_now)
+        and (stage == :following)
+          == (any other in 0..fixes.size { follows(fixes, done, fix, other) })
+        and if stage is :working | :closing {
+          (stage == :closing) == (has_restarted or fixes[fix][done[fix]].kind == :restart_later)
+        }
+    }
+}
+
+pub proof fn rest_can_ride(steps: [Step], other: [Step]) {
+  require not steps.is_empty(), can_ride(steps, other)
+  decreases other.size
+  claim can_ride(steps[1..], other[1..]) and can_ride(steps[1..], other)
+
+  if steps[0] != other[0] { rest_can_ride(steps, other[1..]) }
+  if steps.size > 1 { rest_can_ride(steps[1..], other[1..]) }
+}
+
+proof fn rides_are_transitive(a: [Step], b: [Step], c: [Step]) {
+  require can_ride(a, b), can_ride(b, c)
+  decreases c.size
+  claim can_ride(a, c)
+
+  if a.is_empty() { return }
+  if b[0] == c[0] {
+    rides_are_transitive(if a[0] == b[0] { a[1..] } else { a }, b[1..], c[1..])
+  } else {
+    rides_are_transitive(a, b, c[1..])
+    rest_can_ride(a, c[1..])
+  }
+}
+
+// The fix at the head of a chain of followers.
+spec fn carrier_of(fixes: [List<Step>], done: [Size], fix: Int) -> Int {
+  opaque
+
+  require is_progress(fixes, done), 0 <= fix < fixes.size
+  decreases fixes.sum(steps => steps.size) - (fixes[fix].size - done[fix])
+  claim 0 <= result < fixes.size
+  claim result == fix or can_ride(fixes[fix][done[fix]..], fixes[result][done[result]..])
+  claim every other in 0..fixes.size { not follows(fixes, done, result, other) }
+
+  for other in 0..fixes.size {
+    invariant every earlier in 0..other { not follows(fixes, done, fix, earlier) }
+
+    if follows(fixes, done, fix, other) {
+      carrier = carrier_of(fixes, done, other)
+      proof if carrier != other {
+        rides_are_transitive(
+          fixes[fix][done[fix]..],
+          fixes[other][done[other]..],
+          fixes[carrier][done[carrier]..],
+        )
+      }
+
+      return carrier
+    }
+  }
+
+  fix
+}
+
+proof fn earliest_may_lead(
+  fixes: [List<Step>],
+  done: [Size],
+  has_restarted: Bool,
+  stages: [Stage],
+  leader: Int,
+) {
+  require is_progress(fixes, done), stages.size == fixes.size, 0 <= leader < fixes.size
+  require every fix in 0..fixes.size { is_in_stage(fixes, done, has_restarted, fix, stages[fix]) }
+  require stages[leader] != :finished, every stage in stages { Int(stages[leader]) <= Int(stage) }
+  claim may_lead(fixes, done, has_restarted, leader)
+
+  prove Int(stages[carrier_of(fixes, done, leader)]) < Int(Stage.following)
+  prove stages[leader] != :following
+
+  if fixes[leader][done[leader]].kind == :restart_later and not has_restarted {
+    prove stages[leader] == :closing
+    prove every fix in 0..fixes.size {
+      if done[fix] < fixes[fix].size { is_closing(fixes, done, fix) }
+    } by {
+      carrier = carrier_of(fixes, done, fix)
+      prove stages[carrier] == :closing
+      prove has_reached_restart(fixes[carrier], done[carrier])
+    }
+  }
+}

@@ -84,6 +84,34 @@ pub spec fn steps_of(lines: [Line], fix: Size) -> [Step] {
   lines.filter(line => line.serves.has(fix)).map(line => line.step)
 }
 
+// A shareable step is done for every fix that has it next.
+pub spec fn merges_where_fixes_meet(lines: [Line], fix_count: Size) -> Bool {
+  opaque
+
+  every at, line in lines {
+    every fix in 0..fix_count {
+      if line.step.is_shareable and steps_of(lines[at..], fix).first() == line.step {
+        line.serves.has(fix)
+      }
+    }
+  }
+}
+
+// A shareable step isn't done while a fix still has it to come, unless it's a restart that can't
+// wait, or a fix needs it in order to go on.
+pub spec fn merges_last_steps(lines: [Line], fix_count: Size) -> Bool {
+  opaque
+
+  every at, line in lines {
+    every other in 0..fix_count {
+      if line.step.is_shareable and steps_of(lines[at + 1..], other).has(line.step) {
+        line.step.kind == :restart_now
+          or any fix in line.serves { not steps_of(lines[at + 1..], fix).is_empty() }
+      }
+    }
+  }
+}
+
 // From the first restart that can wait, each step is such a restart, or one of the fixes that it
 // serves has it after one.
 pub spec fn gathers_restarts(lines: [Line]) -> Bool {
@@ -125,6 +153,7 @@ pub fn assemble(fixes: [List<Step>], panel: Panel) -> List<Line> {
 
   claim every fix in 0..fixes.size { steps_of(result, fix) == fixes[fix] }
   claim merges_only_shareable(result)
+  claim merges_where_fixes_meet(result, fixes.size) and merges_last_steps(result, fixes.size)
   claim is_continuous(result) and is_on_its_screens(result)
   claim serves_only(result, fixes.size)
   claim navigates_by_links(result, panel) and navigates_only_as_needed(result, panel)

@@ -80,15 +80,40 @@ spec fn is_turn(fixes: [List<Step>], before: [Size], after: [Size], line: Line) 
 spec fn was_due(fixes: [List<Step>], above: [Line], line: Line) -> Bool {
   opaque
 
-  (if above.any(other => other.step.kind == :restart_later) {
+  is_gathered = if above.any(other => other.step.kind == :restart_later) {
     any fix in line.serves {
       steps_of(above + [line], fix).any(step => step.kind == :restart_later)
     }
-  }) and every fix in 0..fixes.size { suits(line, fixes[fix], steps_of(above, fix).size) }
+  } else {
+    true
+  }
+
+  goes_on = any fix in 0..fixes.size {
+    line.serves.has(fix) and steps_of(above, fix).size + 1 < fixes[fix].size
+  }
+
+  is_gathered and every fix in 0..fixes.size {
+    suits(line, fix, fixes[fix], steps_of(above, fix).size, goes_on)
+  }
 }
 
-spec fn suits(line: Line, steps: [Step], taken: Int) -> Bool {
-  if 0 < taken < steps.size and steps[taken].kind == :restart_now { line.step.kind == :restart_now }
+// `goes_on` says whether a fix that the line serves has more to do after it.
+spec fn suits(line: Line, fix: Size, steps: [Step], taken: Int, goes_on: Bool) -> Bool {
+  if not 0 <= taken < steps.size { return true }
+  if taken > 0 and steps[taken].kind == :restart_now and line.step.kind != :restart_now {
+    return false
+  }
+
+  if not line.step.is_shareable { return true }
+  if steps[taken] == line.step and not line.serves.has(fix) { return false }
+  goes_on or line.step.kind == :restart_now or not steps[taken + 1..].has(line.step)
+}
+
+proof fn one_step_can_ride(step: Step, other: [Step]) {
+  require step.is_shareable, step.kind != :restart_now, other.has(step)
+  claim can_ride([step], other)
+
+  if other[0] != step { one_step_can_ride(step, other[1..]) }
 }
 
 spec fn is_on_schedule(fixes: [List<Step>], done: [Size], lines: [Line]) -> Bool {
@@ -176,6 +201,18 @@ proof fn schedule_after_turn(
     }
   }
 
+  if line.step.is_shareable
+      and line.step.kind != :restart_now
+      and after[leader] == fixes[leader].size {
+    prove identical(fixes[leader][before[leader]..], [line.step])
+    prove every fix in 0..fixes.size {
+      if before[fix] < fixes[fix].size { not fixes[fix][before[fix] + 1..].has(line.step) }
+    } by {
+      one_step_can_ride(line.step, fixes[fix][before[fix]..])
+      prove schedule.follows(fixes, before, leader, fix)
+    }
+  }
+
   prove was_due(fixes, lines + trip, line) by { unfold was_due(fixes, lines + trip, line) }
   prove every at, other in longer {
     if not other.serves.is_empty() { was_due(fixes, longer[..at], other) }
@@ -199,6 +236,11 @@ proof fn schedule_after_turn(
 proof fn steps_around(lines: [Line], at: Int, fix: Size) {
   require 0 <= at <= lines.size
   claim steps_of(lines, fix) == steps_of(lines[..at], fix) + steps_of(lines[at..], fix)
+  claim if at < lines.size {
+    steps_of(lines[at..], fix)
+      == (if lines[at].serves.has(fix) { [lines[at].step] } else { [] })
+        + steps_of(lines[at + 1..], fix)
+  }
 
   prove identical(lines, lines[..at] + lines[at..])
 
@@ -208,13 +250,23 @@ proof fn steps_around(lines: [Line], at: Int, fix: Size) {
 proof fn schedule_keeps_rules(fixes: [List<Step>], done: [Size], lines: [Line]) {
   require is_progress(fixes, done), is_on_schedule(fixes, done, lines)
   require every fix in 0..fixes.size { steps_of(lines, fix) == fixes[fix] }
+  require every line in lines {
+    if line.serves.is_empty() { not line.step.is_shareable }
+  }
+
+  claim merges_where_fixes_meet(lines, fixes.size)
+  claim merges_last_steps(lines, fixes.size)
   claim gathers_restarts(lines)
   claim restarts_promptly(lines, fixes.size)
 
   unfold is_on_schedule(fixes, done, lines)
-  prove every at in 0..=lines.size {
+  prove every at, line in lines {
     every fix in 0..fixes.size {
-      fixes[fix] == steps_of(lines[..at], fix) + steps_of(lines[at..], fix)
+      taken = steps_of(lines[..at], fix).size
+      taken_after = taken + if line.serves.has(fix) { 1 } else { 0 }
+      taken_after <= fixes[fix].size
+        and steps_of(lines[at..], fix) == fixes[fix][taken..]
+        and steps_of(lines[at + 1..], fix) == fixes[fix][taken_after..]
     }
   } by {
     steps_around(lines, at, fix)

@@ -31,6 +31,8 @@ pub fn Customer.value_of(self, blank: Blank) -> Str {
 }
 
 pub fn Customer.fill_in(self, wording: Str) -> Text {
+  if not wording.has('{') { return wording }
+
   var text: Text = wording
   for blank in Blank.all { text = text.replace(blank.mark(), @value_of(blank)) }
   text

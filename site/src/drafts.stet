@@ -1,9 +1,9 @@
 // A fix while it's being edited, when it may be half written.
-import unicode
 import ./customers { Plan }
 import ./fixes { Fix, SavedStep, Topic }
 import ./screens { Panel, Screen }
 import ./steps { Kind, Step }
+import ./wording { tidy }
 
 pub data DraftStep {
   key id: Int,
@@ -78,8 +78,6 @@ fn DraftStep.finished(self) -> SavedStep {
 
   SavedStep { step, plans: @plans, panels: @panels }
 }
-
-fn tidy(text: Str) -> Text { unicode.trim(text).words().list().join(" ") }
 
 pub fn DraftFix.finished(self) -> Fix {
   steps = @steps.map(step => step.finished())

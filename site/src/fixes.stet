@@ -3,6 +3,7 @@ import json { Json }
 import ./customers { Customer, Plan }
 import ./screens { Panel }
 import ./steps { Step }
+import ./wording { tidy }
 
 pub table Topic | label: Str {
   website       | "Website"
@@ -36,8 +37,9 @@ fn SavedStep.is_for(self, customer: Customer) -> Bool {
 
 fn SavedStep.worded_for(self, customer: Customer) -> Step {
   claim Step { ..result, text: @step.text } == @step
+  claim not result.text.bytes.has('\n')
 
-  Step { ..@step, text: customer.fill_in(@step.text) }
+  Step { ..@step, text: tidy(customer.fill_in(@step.text)) }
 }
 
 // The steps that apply to this customer's plan and panel, in their saved order.

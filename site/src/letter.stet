@@ -1,5 +1,6 @@
 // The words around a reply's steps, and the plain text that the agent sends.
 import ./reply { Reply }
+import ./wording { tidy }
 
 pub const restarts_heading = "Nearly there. I’ve saved the restarts for last:"
 
@@ -45,7 +46,7 @@ pub fn Letter.text(self) -> Text {
   if @reply.lines.is_empty() { return "" }
 
   var text = "{@greeting()}\n\n{@opening()}\n\n"
-  for at, fix in @reply.fixes { text += "- {fix.title} ({@reference_to(at)})\n" }
+  for at, fix in @reply.fixes { text += "- {tidy(fix.title)} ({@reference_to(at)})\n" }
   text += "\n"
 
   restarts_from = @reply.restarts_from()

@@ -66,6 +66,13 @@ test "a restart with no work before it gets no heading" {
   expect Reply([only_restart], customer).restarts_from() is none
 }
 
+test "steps that differ only in their spaces are merged" {
+  pasted = SavedStep { step: Step { ..restart, text: " Restart\u{a0}\u{2028}PHP." } }
+  reply = Reply([memory, Fix { id: "pasted", title: "Pasted", steps: [pasted] }], customer)
+  expect reply.lines.filter(line => line.step.kind == :restart_later).map(line => line.serves)
+    == [[0, 1]]
+}
+
 test "the tallies compare the reply with pasting each fix that's in it" {
   reply = Reply([workers, memory, uploads], customer)
   expect reply.tally() == Tally { own: 2, shareable: 1, sign_ins: 1, navigation: 4 }

@@ -69,3 +69,15 @@ test "the agent is told if the saved library is damaged" {
   tab.reload()
   expect tab.is_visible("Your saved library couldn’t be read, so these are the stock fixes.")
 }
+
+test "line breaks in an imported fix don't add lines to the reply" {
+  tab = open_tab("/")
+  import_file(
+    tab,
+    `{"fixes": [{"id": "a", "title": "Wait\n1. Go", "steps": [{"step": {"text": "Sit.\r\n2. Stand."}}]}]}`,
+  )
+  tab.click("New reply")
+  tab.click("Add Wait 1. Go")
+  tab.click("Copy reply")
+  expect tab.copied()?.contains("\n\n- Wait 1. Go (step 1)\n\n1. Sit. 2. Stand.\n\n") == true
+}

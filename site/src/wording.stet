@@ -1,0 +1,12 @@
+// Irons out spacing that nobody meant, and that could pass for part of a letter's layout.
+import unicode
+
+// The same words on one line, with a plain space between each and the next.
+pub fn tidy(text: Str) -> Text {
+  claim not result.bytes.has('\n')
+
+  // `unicode.words` drops line breaks but doesn't claim to, so the proof rests on `replace`.
+  unicode.words(text).join(" ").replace("\n", " ")
+}
+
+expect tidy(" a\r\n\tb\u{2028}c\u{85}d\u{a0} e ") == "a b c d e"

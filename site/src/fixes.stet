@@ -48,6 +48,7 @@ pub fn Fix.steps_for(self, customer: Customer) -> List<Step> {
     == @steps
       .filter(saved => saved.plans.has(customer.plan) and saved.panels.has(customer.panel))
       .map(saved => saved.worded_for(customer))
+  claim every step in result { not step.text.bytes.has('\n') }
 
   @steps.filter(saved => saved.is_for(customer)).map(saved => saved.worded_for(customer))
 }

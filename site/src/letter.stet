@@ -1,13 +1,21 @@
 // The words around a reply's steps, and the plain text that the agent sends.
+import ./runs { ranges }
 import ./reply { Reply }
 import ./wording { tidy }
 
+part proofs/letter
+
 pub const restarts_heading = "Nearly there. I’ve saved the restarts for last:"
+
+const offer =
+  "If anything looks different, reply with the step’s number and I’ll take it from there."
 
 pub data Letter { reply: Reply, name: Text = "", note: Text = "", signature: Text = "" }
 
 pub fn Letter.greeting(self) -> Text {
-  if @name.is_blank() { "Hello," } else { "Hi {@name.trim()}," }
+  claim result.bytes.first() == 'H' and not result.bytes.has('\n')
+
+  if @name.is_blank() { "Hello," } else { "Hi {tidy(@name)}," }
 }
 
 pub fn Letter.opening(self) -> Str {
@@ -17,44 +25,78 @@ pub fn Letter.opening(self) -> Str {
 
 // Says where to find the fix at this position, as in "steps 4–6, 9".
 pub fn Letter.reference_to(self, fix: Size) -> Text {
+  spec named = ranges(@reply.numbers_of(fix))
+  claim result == "step {named}" or result == "steps {named}"
+  claim not result.bytes.has('\n')
+
   numbers = @reply.numbers_of(fix)
   noun = if numbers.size == 1 { "step" } else { "steps" }
   "{noun} {ranges(numbers)}"
 }
 
-fn ranges(numbers: [Int]) -> Text {
-  var text = ""
-  for number in numbers {
-    if not numbers.has(number - 1) {
-      text += if text.is_empty() { "{number}" } else { ", {number}" }
-    } else if not numbers.has(number + 1) {
-      text += "–{number}"
-    }
-  }
-
-  text
-}
-
 // The paragraphs after the steps.
 pub fn Letter.ending(self) -> List<Text> {
-  offer = "If anything looks different, reply with the step’s number and I’ll take it from there."
+  claim every text in result {
+    text == @note.trim() or text == offer or text == @signature.trim()
+  }
+
   [@note.trim(), offer, @signature.trim()].filter(text => not text.is_empty()).map(text => "{text}")
 }
 
+spec fn is_numbered(row: [u8]) -> Bool { not row.is_empty() and row[0] is '0'..='9' }
+
+spec fn is_listed(row: [u8]) -> Bool { not row.is_empty() and row[0] == '-' }
+
+// The lines of a text that a reader would take for steps, and for the list of fixes.
+spec fn numbered_rows(text: [u8]) -> [[u8]] { text.parts('\n').filter(row => is_numbered(row)) }
+spec fn listed_rows(text: [u8]) -> [[u8]] { text.parts('\n').filter(row => is_listed(row)) }
+
 // It's empty if there are no steps to send.
 pub fn Letter.text(self) -> Text {
+  claim result.is_empty() == @reply.lines.is_empty()
+
+  // She reads every step once, in order, and each fix once. Only the agent's own note or signature,
+  // below them, could look like another.
+  spec ending = @ending().join("\n\n")
+  claim result.is_empty()
+    or numbered_rows(result) == @numbered_steps().map(row => row.bytes) + numbered_rows(ending)
+  claim result.is_empty()
+    or listed_rows(result) == @contents().map(row => row.bytes) + listed_rows(ending)
+
   if @reply.lines.is_empty() { return "" }
 
-  var text = "{@greeting()}\n\n{@opening()}\n\n"
-  for at, fix in @reply.fixes { text += "- {tidy(fix.title)} ({@reference_to(at)})\n" }
-  text += "\n"
+  rows = @rows()
+  proof reads_back(rows, ending)
+  "{rows.join("\n")}\n\n{@ending().join("\n\n")}\n"
+}
 
-  restarts_from = @reply.restarts_from()
-  for at, line in @reply.lines {
-    if restarts_from == at { text += "\n{restarts_heading}\n\n" }
-    text += "{at + 1}. {line.step.text}\n"
-  }
+// The text's lines, down to the last step.
+fn Letter.rows(self) -> List<Text> {
+  claim not result.is_empty() and every row in result { not row.bytes.has('\n') }
+  claim result.filter(row => is_numbered(row)) == @numbered_steps()
+  claim result.filter(row => is_listed(row)) == @contents()
 
-  for paragraph in @ending() { text += "\n{paragraph}\n" }
-  text
+  top: List<Text> = [@greeting(), "", @opening(), ""]
+  contents = @contents()
+  steps = @numbered_steps()
+  restarts_from = @reply.restarts_from() else steps.size
+  heading: List<Text> = if restarts_from < steps.size { ["", restarts_heading, ""] } else { [] }
+  proof sorts_rows(top, contents, steps[..restarts_from], heading, steps[restarts_from..])
+  top + contents + [""] + steps[..restarts_from] + heading + steps[restarts_from..]
+}
+
+fn Letter.contents(self) -> List<Text> {
+  claim result.size == @reply.fixes.size
+  claim every at, fix in @reply.fixes { result[at] == "- {tidy(fix.title)} ({@reference_to(at)})" }
+  claim every row in result { is_listed(row) and not row.bytes.has('\n') }
+
+  List.filled_by(@reply.fixes.size, at => "- {tidy(@reply.fixes[at].title)} ({@reference_to(at)})")
+}
+
+fn Letter.numbered_steps(self) -> List<Text> {
+  claim result.size == @reply.lines.size
+  claim every at, line in @reply.lines { result[at] == "{at + 1}. {line.step.text}" }
+  claim every row in result { is_numbered(row) and not row.bytes.has('\n') }
+
+  List.filled_by(@reply.lines.size, at => "{at + 1}. {@reply.lines[at].step.text}")
 }

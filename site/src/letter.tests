@@ -78,5 +78,3 @@ test "the tallies compare the reply with pasting each fix that's in it" {
   expect reply.tally() == Tally { own: 2, shareable: 1, sign_ins: 1, navigation: 4 }
   expect reply.tally_if_pasted() == Tally { own: 2, shareable: 2, sign_ins: 2, navigation: 8 }
 }
-
-expect ranges([1, 2, 3, 5, 7, 8]) == "1–3, 5, 7–8"

@@ -25,6 +25,7 @@ pub type Reply {
   claim procedure.navigates_by_links(@lines, @customer.panel)
   claim procedure.navigates_only_as_needed(@lines, @customer.panel)
   claim procedure.gathers_restarts(@lines) and procedure.restarts_promptly(@lines, @fixes.size)
+  claim every line in @lines { not line.step.text.bytes.has('\n') }
   // Once she has signed in she stays signed in, so she's never asked to do it again.
   claim every at in 1..@lines.size {
     @lines[at - 1].begins_on == :signed_out or @lines[at].begins_on != :signed_out
@@ -57,6 +58,10 @@ pub fn Reply.new(chosen: [Fix], customer: Customer) -> Reply {
 
 // The numbers that the customer sees beside the steps of the fix at this position.
 pub fn Reply.numbers_of(self, fix: Size) -> List<Int> {
+  claim every number in result { 1 <= number <= @lines.size }
+  claim every at, line in @lines { result.has(at + 1) == line.serves.has(fix) }
+  claim every at in 1..result.size { result[at - 1] < result[at] }
+
   var numbers = List<Int>()
   for at, line in @lines {
     if line.serves.has(fix) { numbers.push(at + 1) }
@@ -67,6 +72,14 @@ pub fn Reply.numbers_of(self, fix: Size) -> List<Int> {
 
 // The position of the line that sets off for the gathered restarts, if any work comes before it.
 pub fn Reply.restarts_from(self) -> Int? {
+  claim if result is some(from) {
+    0 < from < @lines.size and any first in from..@lines.size {
+      @lines[first].step.kind == :restart_later
+        and (every at in 0..first { @lines[at].step.kind != :restart_later })
+        and (every at in from..first { @lines[at].serves.is_empty() })
+    }
+  }
+
   first_restart = try @lines.find_where(line => line.step.kind == :restart_later)
   last_work = try @lines[..first_restart].find_last_where(line => not line.is_navigation())
   last_work + 1

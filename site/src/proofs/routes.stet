@@ -14,17 +14,30 @@ fn has_link_within(panel: Panel, from: Screen, goal: Screen, most: Int) -> Bool 
   links(panel).any(link => link.from.has(from) and distance(panel, link.to, goal) <= most)
 }
 
-const is_table_sound: Bool = Panel.all.all(panel => {
-  Screen.all.all(from => Screen.all.all(goal => is_sound(panel, from, goal)))
-})
+fn holds_for_all_trips(holds: fn(Panel, Screen, Screen) -> Bool) -> Bool {
+  Panel.all.all(panel => Screen.all.all(from => Screen.all.all(goal => holds(panel, from, goal))))
+}
+
+const is_table_sound: Bool = holds_for_all_trips(is_sound)
+
+proof fn holds_for_trip(
+  holds: fn(Panel, Screen, Screen) -> Bool,
+  panel: Panel,
+  from: Screen,
+  goal: Screen,
+) {
+  require holds_for_all_trips(holds)
+  claim holds(panel, from, goal)
+
+  prove Panel.all.has(panel) and Screen.all.has(from) and Screen.all.has(goal)
+}
 
 proof fn distance_is_sound(panel: Panel, from: Screen, goal: Screen) {
   claim is_sound(panel, from, goal)
 
   prove is_table_sound
-  prove Panel.all.has(panel) and Screen.all.has(from) and Screen.all.has(goal)
-  prove Screen.all.all(start => Screen.all.all(end => is_sound(panel, start, end)))
-  prove Screen.all.all(end => is_sound(panel, from, end))
+
+  holds_for_trip(is_sound, panel, from, goal)
 }
 
 // No link gets more than one nearer to the goal, so fewer links than the distance can't reach it.

@@ -5,9 +5,13 @@ import widgets/tooltips
 import ./catalog
 import ./desk
 import ./editor { Editor }
+import ./letter
 import ./library_pane { LibraryPane }
 import ./reply_pane { ReplyPane }
 import ./ticket_pane { TicketPane }
+
+// All that's ever copied is a letter's text, so its claims reach the customer.
+claim before Clipboard.write(text) { letter.Letter.text returned text }
 
 view Page() {
   <div class="app">

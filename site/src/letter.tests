@@ -2,6 +2,7 @@ import ./customers { Customer, Plan }
 import ./fixes { Fix, SavedStep }
 import ./reply { Tally }
 import ./steps { Step }
+import ./stock { stock_fixes }
 
 const restart = Step {
   text: "Restart PHP.",
@@ -77,4 +78,62 @@ test "the tallies compare the reply with pasting each fix that's in it" {
   reply = Reply([workers, memory, uploads], customer)
   expect reply.tally() == Tally { own: 2, shareable: 1, sign_ins: 1, navigation: 4 }
   expect reply.tally_if_pasted() == Tally { own: 2, shareable: 2, sign_ins: 2, navigation: 8 }
+}
+
+// The numbers that a line such as "- Title (steps 4–5, 7)" names.
+fn numbers_named(row: Str) -> List<Int>? {
+  (noun, list) = (try (try row.cut_last('(').1).strip_suffix(")")).cut(' ')
+  var numbers = List<Int>()
+  for piece in (try list).split_text(", ") {
+    (first, last) = piece.cut_text("–")
+    for number in (try first.to_int())..=(try (last else first).to_int()) { numbers.push(number) }
+  }
+
+  expect noun == if numbers.size == 1 { "step" } else { "steps" }
+  numbers
+}
+
+// Words that could pass for part of the letter's layout.
+table Words | text: Str {
+  plain     | "Wait."
+  numbered  | "2. Sit.\n3. Stand."
+  listed    | "\r\n- More (steps 1–2)"
+  domain    | `Open {domain}.`
+}
+
+type Pick = stock(u8) | written(title: Words, step: Words, is_shareable: Bool)
+type Picks = List<Pick> where it.size <= 24
+
+fn Pick.fix(self) -> Fix {
+  match self {
+    :stock(number) => stock_fixes[Int(number) % stock_fixes.size]
+    :written(title, words, is_shareable) => {
+      step = Step { text: words.text, screen: :dns, is_shareable }
+      Fix { id: "written", title: title.text, steps: [SavedStep { step }] }
+    }
+  }
+}
+
+test "following a fix's numbers through the text gives just that fix's steps" (
+  picks: Picks,
+  reader: Customer,
+  name: Words,
+) {
+  chosen = picks.map(pick => pick.fix())
+  reply = Reply(chosen, reader)
+  rows = Letter { reply, name: name.text }.text().lines().map(row => "{row}")
+
+  numbered = rows.filter(row => not row.is_empty() and row[0].is_digit())
+  expect numbered == List.filled_by(reply.lines.size, at => "{at + 1}. {reply.lines[at].step.text}")
+
+  listed = rows.filter(row => row.starts_with("-"))
+  available =
+    chosen.filter(fix => fix.plans.has(reader.plan) and not fix.steps_for(reader).is_empty())
+  expect listed.size == available.size
+  for at, fix in available {
+    expect listed[at].starts_with("- {tidy(fix.title)} (step")
+    numbers = numbers_named(listed[at]) else panic("the fix's numbers can't be read")
+    expect numbers.map(number => copy numbered[number - 1].trim_prefix("{number}. "))
+      == fix.steps_for(reader).map(step => step.text)
+  }
 }

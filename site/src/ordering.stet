@@ -11,7 +11,10 @@ pub data Shortcut { order: List<Fix>, saved_steps: Int }
 // Swaps fixes for as long as that helps, so it may miss an order that's shorter still.
 pub fn find_shortcut(chosen: [Fix], customer: Customer) -> Shortcut? {
   claim if result is some(found) {
-    is_permutation(found.order, chosen) and found.saved_steps > 0
+    is_permutation(found.order, chosen)
+      and found.saved_steps > 0
+      and Reply(found.order, customer).lines.size + found.saved_steps
+        == Reply(chosen, customer).lines.size
   }
 
   if chosen.size > most_fixes { return none }

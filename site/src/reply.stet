@@ -33,6 +33,7 @@ pub type Reply {
 
 pub fn Reply.new(chosen: [Fix], customer: Customer) -> Reply {
   claim terminates
+  claim never panics
   claim result.customer == customer
   claim result.fixes == chosen.filter(fix => fix.obstacle(customer) is none)
 

@@ -24,11 +24,17 @@ pub const sample_ticket = Ticket {
 
 // The chosen fixes that are in the library, in the agent's order.
 pub fn Ticket.chosen_from(self, library: [Fix]) -> List<Fix> {
+  claim every fix in result { library.has(fix) }
+  claim result.map(fix => fix.id) == @fix_ids.filter(id => library.any(fix => fix.id == id))
+
   @fix_ids.filter_map(id => library.first_where(fix => fix.id == id))
 }
 
 // Adds a fix or moves it, to just before another or else to the end.
 pub fn Ticket.place(edit self, id: Str, before: Str?) {
+  claim @fix_ids.count(other => other == id) == 1
+  claim @fix_ids.filter(other => other != id) == (old @fix_ids).filter(other => other != id)
+
   @remove(id)
   @fix_ids.insert(@fix_ids.find_where(other => before == other) else @fix_ids.size, id)
 }

@@ -43,6 +43,16 @@ test "the steps and their screens follow the plan and the panel" {
   ]
 }
 
+test "a restart that can't wait is marked, and isn't announced as saved for last" {
+  tab = open_tab("/")
+  tab.click("New reply")
+  tab.click("Cloud VPS")
+  tab.click("Add Repair the database")
+  expect tab.texts(css(".step:has(.badge.warning) .instruction"))
+    == ["Click “Restart” beside the database, to unlock its tables."]
+  expect tab.count(css("article h3")) == 0
+}
+
 test "what's copied is what's shown" {
   tab = open_tab("/")
   tab.type("Name", "Ines")
@@ -55,6 +65,8 @@ test "what's copied is what's shown" {
   expect tab.count(css("article p")) == 5
   for paragraph in tab.texts(css("article p")) { expect copied.contains(paragraph) }
   for at, text in tab.texts(css(".instruction")) { expect copied.contains("\n{at + 1}. {text}\n") }
+  for entry in tab.texts(css(".contents li")) { expect copied.contains("\n- {entry}\n") }
+  expect copied.contains("\n\n{tab.texts(css("article h3"))[0]}\n\n10. ")
 
   tab.click("Plain text")
   expect tab.texts(css("pre"))[0].words().list() == copied.words().list()

@@ -28,6 +28,13 @@ test "a route is worded for its panel" {
   ]
 }
 
+test "no panel's links name another panel" {
+  for panel in Panel.all {
+    named = Panel.all.filter(other => links(panel).any(link => link.text.contains(other.label)))
+    expect named == [panel]
+  }
+}
+
 test "every route follows the panel's links, and no other is shorter" {
   for panel in Panel.all {
     for start in Screen.all {

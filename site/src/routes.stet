@@ -58,6 +58,7 @@ pub fn route(panel: Panel, start: Screen, goal: Screen) -> List<Hop> {
   proof distance_is_sound(panel, start, goal)
   var hops = List<Hop>(), here = start
   while here != goal {
+    invariant if hops.is_empty() { here == start } else { hops[0].begins_on == start }
     invariant hops.size + distance(panel, here, goal) <= distance(panel, start, goal)
     invariant distance(panel, here, goal) >= 0
     decreases distance(panel, here, goal)

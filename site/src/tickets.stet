@@ -36,7 +36,10 @@ pub fn Ticket.place(edit self, id: Str, before: Str?) {
   claim @fix_ids.filter(other => other != id) == (old @fix_ids).filter(other => other != id)
 
   @remove(id)
-  @fix_ids.insert(@fix_ids.find_where(other => before == other) else @fix_ids.size, id)
+  at = @fix_ids.find_where(other => before == other) else @fix_ids.size
+  spec others = @fix_ids
+  @fix_ids.insert(at, id)
+  prove @fix_ids == others[..at] + [id] + others[at..]
 }
 
 pub fn Ticket.remove(edit self, id: Str) { @fix_ids.retain(other => other != id) }

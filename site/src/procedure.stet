@@ -213,10 +213,6 @@ fn next_line(fixes: [List<Step>], done: [Size], leader: Size, here: Screen) -> L
 
   var serves = List<Size>()
   for fix, steps in fixes {
-    invariant every other in 0..fix {
-      if fixes[other].get(done[other]) == step { serves.has(other) }
-    }
-
     if steps.get(done[fix]) == step { serves.push(fix) }
   }
 

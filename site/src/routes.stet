@@ -55,12 +55,10 @@ pub fn route(panel: Panel, start: Screen, goal: Screen) -> List<Hop> {
   claim every hop in result { has_link(panel, hop.begins_on, hop.ends_on, hop.text) }
   claim not is_within(panel, start, goal, result.size - 1)
 
-  proof distance_is_sound(panel, start, goal)
   var hops = List<Hop>(), here = start
   while here != goal {
     invariant if hops.is_empty() { here == start } else { hops[0].begins_on == start }
     invariant hops.size + distance(panel, here, goal) <= distance(panel, start, goal)
-    invariant distance(panel, here, goal) >= 0
     decreases distance(panel, here, goal)
 
     link = first_link(panel, here, goal)

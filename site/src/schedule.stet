@@ -161,12 +161,7 @@ fn stage_of(fixes: [List<Step>], done: [Size], has_restarted: Bool, fix: Size) -
   next = fixes[fix].get(done[fix]) else return :finished
   if done[fix] > 0 and next.kind == :restart_now { return :urgent }
   for other in 0..fixes.size {
-    invariant every earlier in 0..other { not follows(fixes, done, fix, earlier) }
-
-    if is_covered(fixes[fix][done[fix]..], fixes[other][done[other]..]) {
-      prove follows(fixes, done, fix, other)
-      return :following
-    }
+    if is_covered(fixes[fix][done[fix]..], fixes[other][done[other]..]) { return :following }
   }
 
   if has_restarted or next.kind == :restart_later { :closing } else { :working }
@@ -181,7 +176,6 @@ fn is_covered(steps: [Step], other: [Step]) -> Bool {
 
   var matched = 0
   for at, step in other {
-    invariant 0 <= matched <= steps.size
     invariant can_ride(steps[matched..], other[at..]) == can_ride(steps, other)
 
     if steps.get(matched) == step { matched += 1 }

@@ -28,11 +28,6 @@ proof fn sorts_rows(
   filter_none(restarts, row => is_listed(row))
 }
 
-proof fn splits_back(rows: [Text]) {
-  require not rows.is_empty(), every row in rows { not row.bytes.has('\n') }
-  claim rows.join("\n").bytes.parts('\n') == rows.map(row => row.bytes)
-}
-
 proof fn filters_back(rows: [Text], keep: fn([u8]) -> Bool) {
   claim rows.map(row => row.bytes).filter(keep)
     == rows.filter(row => keep(row)).map(row => row.bytes)
@@ -59,7 +54,6 @@ proof fn reads_back(rows: [Text], ending: [u8]) {
   claim listed_rows(text)
     == rows.filter(row => is_listed(row)).map(row => row.bytes) + listed_rows(ending)
 
-  splits_back(rows)
   filters_back(rows, row => is_numbered(row))
   filters_back(rows, row => is_listed(row))
   filters_around_gap(rows.join("\n"), ending, row => is_numbered(row))

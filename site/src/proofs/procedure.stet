@@ -7,8 +7,6 @@ proof fn steps_after_turn(lines: [Line], trip: [Line], line: Line) {
     steps_of(lines + trip, fix) == steps_of(lines, fix)
       and steps_of(lines + trip + [line], fix)
         == steps_of(lines, fix) + if line.serves.has(fix) { [line.step] } else { [] }
-  } by {
-    filter_none(trip, hop => hop.serves.has(fix))
   }
 }
 
@@ -20,21 +18,6 @@ proof fn trips_after_turn(lines: [Line], trip: [Line], line: Line, panel: Panel)
     or (line.step.screen == line.begins_on
       and not is_within(panel, trip[0].begins_on, line.begins_on, trip.size - 1))
   claim navigates_only_as_needed(lines + trip + [line], panel)
-
-  after = lines + trip + [line]
-  unfold navigates_only_as_needed(lines, panel)
-  unfold navigates_only_as_needed(after, panel)
-  prove every end in 0..after.size {
-    every start in 0..end {
-      if is_trip(after, start, end) {
-        if end < lines.size {
-          is_trip(lines, start, end)
-        } else {
-          start == lines.size and end == after.size - 1
-        }
-      }
-    }
-  }
 }
 
 spec fn steps_left(fixes: [List<Step>], done: [Size]) -> Int {
@@ -116,6 +99,7 @@ proof fn one_step_can_ride(step: Step, other: [Step]) {
   if other[0] != step { one_step_can_ride(step, other[1..]) }
 }
 
+// Every line so far was due, and once the restarts have begun, no fix has work that was due before.
 spec fn is_on_schedule(fixes: [List<Step>], done: [Size], lines: [Line]) -> Bool {
   opaque
 
@@ -131,8 +115,6 @@ proof fn stays_closing(fixes: [List<Step>], before: [Size], after: [Size], line:
   require is_turn(fixes, before, after, line), 0 <= fix < fixes.size, is_closing(fixes, before, fix)
   claim is_closing(fixes, after, fix)
 
-  unfold is_closing(fixes, before, fix)
-  unfold is_closing(fixes, after, fix)
   if after[fix] == fixes[fix].size { return }
   prove every other in 0..fixes.size {
     if can_ride(fixes[fix][before[fix]..], fixes[other][before[other]..]) {
@@ -140,13 +122,6 @@ proof fn stays_closing(fixes: [List<Step>], before: [Size], after: [Size], line:
     }
   } by {
     schedule.rest_can_ride(fixes[fix][before[fix]..], fixes[other][before[other]..])
-    unfold can_ride(fixes[fix][before[fix]..], fixes[other][before[other]..])
-  }
-
-  prove every other in 0..fixes.size {
-    if has_reached_restart(fixes[other], before[other]) {
-      has_reached_restart(fixes[other], after[other])
-    }
   }
 }
 
@@ -163,14 +138,6 @@ proof fn serves_a_restarted_fix(
   require every fix in 0..fixes.size { not schedule.follows(fixes, before, leader, fix) }
   claim any fix in 0..fixes.size {
     line.serves.has(fix) and has_reached_restart(fixes[fix], before[fix])
-  }
-
-  unfold is_closing(fixes, before, leader)
-  prove every fix in 0..fixes.size {
-    if can_ride(fixes[leader][before[leader]..], fixes[fix][before[fix]..]) { line.serves.has(fix) }
-  } by {
-    prove not schedule.follows(fixes, before, leader, fix)
-    unfold can_ride(fixes[leader][before[leader]..], fixes[fix][before[fix]..])
   }
 }
 
@@ -190,17 +157,10 @@ proof fn schedule_after_turn(
   claim has_taken(fixes, after, lines + trip + [line])
   claim is_on_schedule(fixes, after, lines + trip + [line])
 
-  longer = lines + trip + [line]
   steps_after_turn(lines, trip, line)
-  prove has_taken(fixes, after, longer)
-  unfold is_on_schedule(fixes, before, lines)
-  if has_restarted(lines) {
-    serves_a_restarted_fix(fixes, before, after, leader, line)
-    prove any fix in line.serves {
-      steps_of(longer, fix).any(step => step.kind == :restart_later)
-    }
-  }
+  if has_restarted(lines) { serves_a_restarted_fix(fixes, before, after, leader, line) }
 
+  // If another fix had the leader's last step to come, the leader would be following it.
   if line.step.is_shareable
       and line.step.kind != :restart_now
       and after[leader] == fixes[leader].size {
@@ -209,44 +169,19 @@ proof fn schedule_after_turn(
       if before[fix] < fixes[fix].size { not fixes[fix][before[fix] + 1..].has(line.step) }
     } by {
       one_step_can_ride(line.step, fixes[fix][before[fix]..])
-      prove schedule.follows(fixes, before, leader, fix)
     }
   }
 
-  prove was_due(fixes, lines + trip, line) by { unfold was_due(fixes, lines + trip, line) }
-  prove every at, other in longer {
-    if not other.serves.is_empty() { was_due(fixes, longer[..at], other) }
-  } by {
-    if at < lines.size {
-      prove identical(longer[..at], lines[..at])
-    } else {
-      prove identical(longer[..at], lines + trip)
-    }
-  }
+  prove was_due(fixes, lines + trip, line)
 
   if has_restarted(lines) or line.step.kind == :restart_later {
     prove every fix in 0..fixes.size { is_closing(fixes, after, fix) } by {
       stays_closing(fixes, before, after, line, fix)
     }
   }
-
-  unfold is_on_schedule(fixes, after, longer)
 }
 
-proof fn steps_around(lines: [Line], at: Int, fix: Size) {
-  require 0 <= at <= lines.size
-  claim steps_of(lines, fix) == steps_of(lines[..at], fix) + steps_of(lines[at..], fix)
-  claim if at < lines.size {
-    steps_of(lines[at..], fix)
-      == (if lines[at].serves.has(fix) { [lines[at].step] } else { [] })
-        + steps_of(lines[at + 1..], fix)
-  }
-
-  prove identical(lines, lines[..at] + lines[at..])
-
-  filter_join(lines[..at], lines[at..], line => line.serves.has(fix))
-}
-
+// At the end, what a fix had left at each line is just its steps in the lines from there on.
 proof fn schedule_keeps_rules(fixes: [List<Step>], done: [Size], lines: [Line]) {
   require is_progress(fixes, done), is_on_schedule(fixes, done, lines)
   require every fix in 0..fixes.size { steps_of(lines, fix) == fixes[fix] }
@@ -268,7 +203,5 @@ proof fn schedule_keeps_rules(fixes: [List<Step>], done: [Size], lines: [Line]) 
         and steps_of(lines[at..], fix) == fixes[fix][taken..]
         and steps_of(lines[at + 1..], fix) == fixes[fix][taken_after..]
     }
-  } by {
-    steps_around(lines, at, fix)
   }
 }

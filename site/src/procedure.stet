@@ -118,7 +118,7 @@ pub spec fn gathers_restarts(lines: [Line]) -> Bool {
   opaque
 
   every at, line in lines {
-    if has_restarted(lines[..at]) and not line.serves.is_empty() {
+    if lines[..at].any(above => above.step.kind == :restart_later) and not line.serves.is_empty() {
       any fix in line.serves {
         steps_of(lines[..at + 1], fix).any(step => step.kind == :restart_later)
       }

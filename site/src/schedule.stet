@@ -14,64 +14,6 @@ type Stage =
   | following  // Another fix will take all of its remaining steps for it.
   | finished
 
-pub spec fn is_progress(fixes: [List<Step>], done: [Size]) -> Bool {
-  done.size == fixes.size and every fix in 0..fixes.size { done[fix] <= fixes[fix].size }
-}
-
-// Whether a fix that takes `other` can take all of `steps` on its way, for another fix.
-pub spec fn can_ride(steps: [Step], other: [Step]) -> Bool {
-  opaque
-
-  decreases other.size
-  claim if result { steps.size <= other.size }
-  claim if result {
-    every step in steps { step.is_shareable and step.kind != :restart_now }
-  }
-
-  if steps.is_empty() { return true }
-  if other.is_empty() or not steps[0].is_shareable or steps[0].kind == :restart_now { return false }
-  can_ride(if steps[0] == other[0] { steps[1..] } else { steps }, other[1..])
-}
-
-// What the rules ask of the fix that goes next.
-pub spec fn may_lead(fixes: [List<Step>], done: [Size], has_restarted: Bool, leader: Int) -> Bool {
-  require is_progress(fixes, done)
-
-  0 <= leader < fixes.size and done[leader] < fixes[leader].size and every fix in 0..fixes.size {
-    not follows(fixes, done, leader, fix)
-      and (if 0 < done[fix] < fixes[fix].size and fixes[fix][done[fix]].kind == :restart_now {
-        fixes[leader][done[leader]].kind == :restart_now
-      })
-      and (if fixes[leader][done[leader]].kind == :restart_later and not has_restarted {
-        is_closing(fixes, done, fix)
-      })
-  }
-}
-
-pub spec fn follows(fixes: [List<Step>], done: [Size], fix: Int, other: Int) -> Bool {
-  require is_progress(fixes, done), 0 <= fix < fixes.size, 0 <= other < fixes.size
-
-  can_ride(fixes[fix][done[fix]..], fixes[other][done[other]..])
-    and fixes[fix].size - done[fix] < fixes[other].size - done[other]
-}
-
-// Whether a fix has taken a restart that can wait, or is about to.
-pub spec fn has_reached_restart(steps: [Step], done: Int) -> Bool {
-  any at in 0..steps.size { at <= done and steps[at].kind == :restart_later }
-}
-
-// Whether all that a fix has left may come after the restarts.
-pub spec fn is_closing(fixes: [List<Step>], done: [Size], fix: Int) -> Bool {
-  opaque
-
-  require is_progress(fixes, done), 0 <= fix < fixes.size
-
-  done[fix] == fixes[fix].size or any other in 0..fixes.size {
-    has_reached_restart(fixes[other], done[other])
-      and (other == fix or can_ride(fixes[fix][done[fix]..], fixes[other][done[other]..]))
-  }
-}
-
 // `done` counts the steps that each fix has taken, and `has_restarted` says whether any of those
 // was a restart that can wait. Returns none when they have all finished.
 pub fn next_fix(fixes: [List<Step>], done: [Size], here: Screen, has_restarted: Bool) -> Size? {
@@ -160,8 +102,9 @@ fn stage_of(fixes: [List<Step>], done: [Size], has_restarted: Bool, fix: Size) -
 
   next = fixes[fix].get(done[fix]) else return :finished
   if done[fix] > 0 and next.kind == :restart_now { return :urgent }
+  left = fixes[fix][done[fix]..]
   for other in 0..fixes.size {
-    if is_covered(fixes[fix][done[fix]..], fixes[other][done[other]..]) { return :following }
+    if is_covered(left, fixes[other][done[other]..]) { return :following }
   }
 
   if has_restarted or next.kind == :restart_later { :closing } else { :working }
@@ -182,4 +125,64 @@ fn is_covered(steps: [Step], other: [Step]) -> Bool {
   }
 
   matched == steps.size and steps.size < other.size
+}
+
+// The rest of this file defines the words that the claims use.
+
+pub spec fn is_progress(fixes: [List<Step>], done: [Size]) -> Bool {
+  done.size == fixes.size and every fix in 0..fixes.size { done[fix] <= fixes[fix].size }
+}
+
+// Whether a fix that takes `other` can take all of `steps` on its way, for another fix.
+pub spec fn can_ride(steps: [Step], other: [Step]) -> Bool {
+  opaque
+
+  decreases other.size
+  claim if result { steps.size <= other.size }
+  claim if result {
+    every step in steps { step.is_shareable and step.kind != :restart_now }
+  }
+
+  if steps.is_empty() { return true }
+  if other.is_empty() or not steps[0].is_shareable or steps[0].kind == :restart_now { return false }
+  can_ride(if steps[0] == other[0] { steps[1..] } else { steps }, other[1..])
+}
+
+// What the rules ask of the fix that goes next.
+pub spec fn may_lead(fixes: [List<Step>], done: [Size], has_restarted: Bool, leader: Int) -> Bool {
+  require is_progress(fixes, done)
+
+  0 <= leader < fixes.size and done[leader] < fixes[leader].size and every fix in 0..fixes.size {
+    not follows(fixes, done, leader, fix)
+      and (if 0 < done[fix] < fixes[fix].size and fixes[fix][done[fix]].kind == :restart_now {
+        fixes[leader][done[leader]].kind == :restart_now
+      })
+      and (if fixes[leader][done[leader]].kind == :restart_later and not has_restarted {
+        is_closing(fixes, done, fix)
+      })
+  }
+}
+
+pub spec fn follows(fixes: [List<Step>], done: [Size], fix: Int, other: Int) -> Bool {
+  require is_progress(fixes, done), 0 <= fix < fixes.size, 0 <= other < fixes.size
+
+  can_ride(fixes[fix][done[fix]..], fixes[other][done[other]..])
+    and fixes[fix].size - done[fix] < fixes[other].size - done[other]
+}
+
+// Whether a fix has taken a restart that can wait, or is about to.
+pub spec fn has_reached_restart(steps: [Step], done: Int) -> Bool {
+  any at in 0..steps.size { at <= done and steps[at].kind == :restart_later }
+}
+
+// Whether all that a fix has left may come after the restarts.
+pub spec fn is_closing(fixes: [List<Step>], done: [Size], fix: Int) -> Bool {
+  opaque
+
+  require is_progress(fixes, done), 0 <= fix < fixes.size
+
+  done[fix] == fixes[fix].size or any other in 0..fixes.size {
+    has_reached_restart(fixes[other], done[other])
+      and (other == fix or can_ride(fixes[fix][done[fix]..], fixes[other][done[other]..]))
+  }
 }

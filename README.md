@@ -25,29 +25,53 @@ It's written in Stet, whose pages are experimental.
 ## The rules
 
 **Proved** for any fixes, plan and panel, as claims on the `Reply` that the page draws and copies
-(reply.stet and fixes.stet). That assembling always finishes is only tested.
+(reply.stet, with its terms in procedure.stet). Making a reply always finishes, and never panics.
 
 - Each fix has all of its steps for her plan and panel, in its own order.
-- A step is done once for several fixes only if it's the same in each, and each marks it shareable.
+- A fix that her plan lacks has no step in the reply, since every line is either a step of a chosen
+  fix on her plan or a link of her own panel, in that link's words. Every other fix on the ticket
+  is in the reply, unless it has left the library or none of its steps apply to her.
 - Every step begins on the screen where the previous one ended, which is the screen that the step
   asks for, if it asks for one. She starts signed out, and once signed in, stays so.
-- A fix that her plan lacks has no step in the reply. Every other chosen fix is in it, unless none
-  of its steps apply to her.
+- She's only sent somewhere for a step that asks for that screen, and her panel has no shorter way
+  there. That's for each trip, so the reply as a whole may not be the shortest possible.
+- A step is done once for several fixes only if it's the same in each, and each marks it shareable.
+- A shareable step is done for every fix that has it next. It comes up again only if it's a restart
+  that can't wait, or if a fix that took it the first time had more to do afterward.
+- From the first restart that can wait, all the work that's left is such restarts, and steps that
+  some fix has after one.
+- A restart that can't wait follows its fix's previous step, with only navigation and other such
+  restarts between.
+
+**Proved of the copied text** (letter.stet, runs.stet and app.stet), whenever writing it finishes.
+
+- The Copy button can only copy a letter's text. That it's the letter on the screen is tested.
+- The lines that begin with a digit are the reply's steps, each once and whole, numbered in order
+  from 1. Those that begin with a dash are its fixes. The agent's note and signature come below
+  them, and may have such lines of their own.
+- Each fix's "(steps 4–5, 7)" names all of its steps, and no others.
+
+It's also proved that an order that's offered has the same fixes and saves the steps that it says,
+and that no two fixes in the library share an id. That last rule is also checked at run time, when a
+library is loaded or imported.
 
 **Only tested:**
 
-- Navigation follows the panel's links, by a shortest route from each step to the next. Every pair
-  of screens is tried on every panel. The reply as a whole may not be the shortest possible.
-- Restarts that can wait come after the other work. One that can't wait follows its fix's previous
-  step, with only navigation and other such restarts between. Both are tried on generated fixes.
-- Shareable steps do get merged. The stock fixes repeat none in the combinations that were tried.
-- The flag on a fix that's left out, the filled-in blanks, the letter's text, the tracks, the
-  counts, the suggestions, the editor and saving.
+- Merging in the middle of a fix. Generated fixes that agree on their order, and never come back to
+  a screen, do each shareable step at most once before the restarts and once after, apart from
+  restarts that can't wait. The stock fixes repeat none in the combinations that were tried.
+- The words themselves: filling in the blanks, tidying the spaces, and the letter's greeting,
+  heading and ending. The proofs take each panel's links in site_map.stet as given.
+- All that's drawn or saved: the flag on a fix that's left out, the preview, the tracks, the
+  counts, the suggestions and the editor.
 
 ## Where the brief was silent
 
-- A fix's order comes first. So the steps after a restart that can wait go to the end with it, and
-  a shareable step is repeated if merging it would break an order or put work after the restarts.
+- A fix's order comes first, so the steps after a restart that can wait go to the end with it.
+- A shareable step is repeated if merging it would break an order, put work after the restarts,
+  delay a restart that can't wait, or leave a screen half done. Where fixes hold each other up like
+  that, a rule of thumb picks who goes first, and may repeat more steps than it had to.
+- Each step and title is sent on one line, and steps that differ only in spacing count as the same.
 - A restart is merged only if it's marked shareable, like any other step.
 - A step such as "reload your site" can be marked as working from any screen.
 - The agent is told about a fix that's left out, and the customer isn't.
@@ -57,7 +81,8 @@ It's written in Stet, whose pages are experimental.
 | | |
 |-|-|
 | The host | screens, site_map, customers, stock |
-| Making a reply | steps, fixes, routes, schedule, procedure, reply, letter |
+| Making a reply | steps, fixes, routes, schedule, procedure, reply, letter, runs, wording |
+| Lemmas | proofs/, with a file for each module that needs them |
 | Other rules | tickets, library, drafts, finding, ordering, tracks |
 | State | desk (the ticket), catalog (the library), shelf (searching and dragging) |
 | Views | app, and the rest |

@@ -57,10 +57,35 @@ test "a fix waits at a shareable step for another to catch up" {
     == "b backup a c"
 }
 
+const save = Step { ..own("save", screen: :php), is_shareable: true }
+
 test "she isn't sent elsewhere between a change and the shared step that saves it" {
-  save = Step { ..own("save", screen: :php), is_shareable: true }
   careful: List<Step> = [own("backup", screen: :backups), own("b", screen: :php), save]
   expect outline([[own("a", screen: :php), save], careful]) == "backup a b save"
+}
+
+test "a note that works from any screen doesn't part a change from its save" {
+  noted: List<Step> = [own("a", screen: :php), own("note", screen: none), save]
+  careful: List<Step> = [own("backup", screen: :backups), own("b", screen: :php), save]
+  expect outline([noted, careful]) == "a note save backup b save"
+}
+
+test "a change is saved even while the fixes that would share the save hold each other up" {
+  first: List<Step> = [shared("x"), own("b", screen: :dns), shared("y"), save]
+  second: List<Step> = [shared("y"), own("c", screen: :dns), shared("x")]
+  expect outline([[own("a", screen: :php), save], first, second]).starts_with("a save ")
+}
+
+test "another fix's urgent restart doesn't take her away from an unsaved change" {
+  urgent: List<Step> = [own("b", screen: :php), now("mail")]
+  expect outline([[own("a", screen: :php), save], urgent, [own("c", screen: :php), save]])
+    == "a c save b mail"
+}
+
+test "a step that opens a form is repeated if another fix would close it too soon" {
+  open = Step { ..own("open", screen: :php), is_shareable: true }
+  a = Step { text: "a", screen: :php, leads_to: :home }
+  expect outline([[open, a], [open, Step { ..a, text: "b" }]]) == "open a open b"
 }
 
 test "when two fixes disagree on the order of shared steps, one step is repeated" {

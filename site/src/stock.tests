@@ -45,3 +45,23 @@ test "a shared last check doesn't come between two restarts" {
     check_mail.step.text,
   ]
 }
+
+test "a change is applied before she's sent to restart for another fix" {
+  opcache = Fix {
+    id: "opcache",
+    title: "Turn on OPcache",
+    steps: [
+      step(:services, "Click “Install” beside OPcache."),
+      restart_php,
+      step(:php, "Set “opcache.enable” to 1."),
+      apply_php,
+      restart_php,
+      check_site,
+    ],
+  }
+
+  chosen = [opcache] + stock_fixes.filter(fix => fix.id == "memory")
+  lines = Reply(chosen, Customer { plan: :business, panel: :plesk }).lines
+  change = lines.find_where(line => line.step.text.contains("memory_limit")) else panic("it's lost")
+  expect lines[change + 1].step.text == apply_php.step.text
+}

@@ -5,6 +5,7 @@ import ./schedule { can_ride, has_reached_restart, is_closing, is_progress, may_
 import ./screens { Panel, Screen }
 import ./site_map { has_link, is_within }
 import ./steps { Step }
+import ./visits { held_screen }
 
 part proofs/procedure
 
@@ -84,6 +85,18 @@ pub spec fn steps_of(lines: [Line], fix: Size) -> [Step] {
   lines.filter(line => line.serves.has(fix)).map(line => line.step)
 }
 
+// While a fix is in the middle of its work on a screen, she stays there.
+pub spec fn finishes_visits(lines: [Line], fix_count: Size) -> Bool {
+  opaque
+
+  every at, line in lines {
+    every fix in 0..fix_count {
+      held = held_screen(steps_of(lines, fix), steps_of(lines[..at], fix).size)
+      held is none or (held == line.begins_on and not line.serves.is_empty())
+    }
+  }
+}
+
 // A shareable step is done for every fix that has it next.
 pub spec fn merges_where_fixes_meet(lines: [Line], fix_count: Size) -> Bool {
   opaque
@@ -155,6 +168,7 @@ pub fn assemble(fixes: [List<Step>], panel: Panel) -> List<Line> {
   claim merges_only_shareable(result)
   claim merges_where_fixes_meet(result, fixes.size) and merges_last_steps(result, fixes.size)
   claim is_continuous(result) and is_on_its_screens(result)
+  claim finishes_visits(result, fixes.size)
   claim serves_only(result, fixes.size)
   claim navigates_by_links(result, panel) and navigates_only_as_needed(result, panel)
   claim gathers_restarts(result) and restarts_promptly(result, fixes.size)

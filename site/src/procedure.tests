@@ -181,6 +181,24 @@ test "only other urgent restarts come between a change and its urgent restart" (
   }
 }
 
+test "she stays on a screen from one of a fix's steps there to the next" (
+  sketches: List<List<Sketch>>,
+) {
+  lines = assemble_sketches(sketches, :cpanel)
+  for fix in 0..sketches.size {
+    var since: Size? = none
+    for at, line in lines {
+      if not line.serves.has(fix) { continue }
+      if line.step.kind == :restart_later { since = none }
+      if since is some(from) and line.step.screen == lines[from].ends_on() {
+        expect lines[from + 1..=at].all(between => between.begins_on == line.begins_on)
+      }
+
+      if line.step.screen is not none or line.step.leads_to is not none { since = at }
+    }
+  }
+}
+
 test "the only navigation is the route from each step to the next" (
   sketches: List<List<Sketch>>,
   panel: Panel,

@@ -18,6 +18,8 @@ pub type Reply {
   claim procedure.merges_where_fixes_meet(@lines, @fixes.size)
   claim procedure.merges_last_steps(@lines, @fixes.size)
   claim procedure.is_continuous(@lines) and procedure.is_on_its_screens(@lines)
+  // She's never sent away from a change that she has yet to save.
+  claim procedure.finishes_visits(@lines, @fixes.size)
   // No step is there for a fix that her plan doesn't have.
   claim every fix in @fixes { fix.plans.has(@customer.plan) }
   claim procedure.serves_only(@lines, @fixes.size)

@@ -35,9 +35,14 @@ It's written in Stet, whose pages are experimental.
   asks for, if it asks for one. She starts signed out, and once signed in, stays so.
 - She's only sent somewhere for a step that asks for that screen, and her panel has no shorter way
   there. That's for each trip, so the reply as a whole may not be the shortest possible.
+- If a fix has two steps in a row on one screen, such as a change and its Save, she stays on that
+  screen between them. Steps that work from anywhere don't break the row, but a restart that can
+  wait does.
 - A step is done once for several fixes only if it's the same in each, and each marks it shareable.
-- A shareable step is done for every fix that has it next. It comes up again only if it's a restart
-  that can't wait, or if a fix that took it the first time had more to do afterward.
+- A shareable step is done for every fix that has it next, except perhaps one that it would commit
+  to more work on that screen, or to a restart that can't wait.
+- A shareable step comes up again only if it's a restart that can't wait, or if a fix needed it the
+  first time in order to go on, or to finish its work on that screen.
 - From the first restart that can wait, all the work that's left is such restarts, and steps that
   some fix has after one.
 - A restart that can't wait follows its fix's previous step, with only navigation and other such
@@ -57,9 +62,10 @@ library is loaded or imported.
 
 **Only tested:**
 
-- Merging in the middle of a fix. Generated fixes that agree on their order, and never come back to
-  a screen, do each shareable step at most once before the restarts and once after, apart from
-  restarts that can't wait. The stock fixes repeat none in the combinations that were tried.
+- All other merging. Generated fixes that agree on their order, and never come back to a screen, do
+  each shareable step at most once before the restarts and once after. That leaves out restarts
+  that can't wait, and replies that have both one of those and two steps in a row on a screen. The
+  stock fixes repeat no shareable step in the combinations that were tried.
 - The words themselves: filling in the blanks, tidying the spaces, and the letter's greeting,
   heading and ending. The proofs take each panel's links in site_map.stet as given.
 - All that's drawn or saved: the flag on a fix that's left out, the preview, the tracks, the
@@ -81,7 +87,7 @@ library is loaded or imported.
 | | |
 |-|-|
 | The host | screens, site_map, customers, stock |
-| Making a reply | steps, fixes, routes, schedule, procedure, reply, letter, runs, wording |
+| Making a reply | steps, fixes, routes, visits, schedule, turns, procedure, reply, letter, runs, wording |
 | Lemmas | proofs/, with a file for each module that needs them |
 | Other rules | tickets, library, drafts, finding, ordering, tracks |
 | State | desk (the ticket), catalog (the library), shelf (searching and dragging) |

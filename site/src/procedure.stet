@@ -1,11 +1,12 @@
 // Merges several fixes into one procedure. Here a fix is just a list of steps, known by its
 // position.
 import ./routes { route }
-import ./schedule { can_ride, has_reached_restart, is_closing, is_progress, may_lead, next_fix }
+import ./schedule { can_ride, has_reached_restart, is_closing, is_progress, may_lead, rides }
 import ./screens { Panel, Screen }
 import ./site_map { has_link, is_within }
 import ./steps { Step }
-import ./visits { held_screen }
+import ./turns { Progress, Turn, is_fair, is_turn, turns_for }
+import ./visits { held_screen, is_loose, is_mid_visit, is_tied_by_next, is_visiting }
 
 part proofs/procedure
 
@@ -19,11 +20,11 @@ pub fn Line.is_navigation(self) -> Bool { @serves.is_empty() }
 pub fn Line.is_merged(self) -> Bool { @serves.size > 1 }
 
 // A customer starts out signed out.
-fn screen_after(lines: [Line]) -> Screen {
+spec fn screen_after(lines: [Line]) -> Screen {
   if lines.is_empty() { :signed_out } else { lines[lines.size - 1].ends_on() }
 }
 
-fn has_restarted(lines: [Line]) -> Bool { lines.any(line => line.step.kind == :restart_later) }
+spec fn has_restarted(lines: [Line]) -> Bool { lines.any(line => line.step.kind == :restart_later) }
 
 // Every step begins on the screen where the previous one ended.
 pub spec fn is_continuous(lines: [Line]) -> Bool {
@@ -91,13 +92,17 @@ pub spec fn finishes_visits(lines: [Line], fix_count: Size) -> Bool {
 
   every at, line in lines {
     every fix in 0..fix_count {
-      held = held_screen(steps_of(lines, fix), steps_of(lines[..at], fix).size)
-      held is none or (held == line.begins_on and not line.serves.is_empty())
+      every screen: Screen {
+        if is_visiting(steps_of(lines, fix), steps_of(lines[..at], fix).size, screen) {
+          line.begins_on == screen and not line.serves.is_empty()
+        }
+      }
     }
   }
 }
 
-// A shareable step is done for every fix that has it next.
+// A shareable step is done for every fix that has it next, unless it would begin that fix's visit
+// or call for its restart that can't wait.
 pub spec fn merges_where_fixes_meet(lines: [Line], fix_count: Size) -> Bool {
   opaque
 
@@ -105,21 +110,24 @@ pub spec fn merges_where_fixes_meet(lines: [Line], fix_count: Size) -> Bool {
     every fix in 0..fix_count {
       if line.step.is_shareable and steps_of(lines[at..], fix).first() == line.step {
         line.serves.has(fix)
+          or is_tied_by_next(steps_of(lines, fix), steps_of(lines[..at], fix).size)
       }
     }
   }
 }
 
 // A shareable step isn't done while a fix still has it to come, unless it's a restart that can't
-// wait, or a fix needs it in order to go on.
+// wait, or a fix needs it in order to go on or to finish a visit.
 pub spec fn merges_last_steps(lines: [Line], fix_count: Size) -> Bool {
   opaque
 
   every at, line in lines {
     every other in 0..fix_count {
       if line.step.is_shareable and steps_of(lines[at + 1..], other).has(line.step) {
-        line.step.kind == :restart_now
-          or any fix in line.serves { not steps_of(lines[at + 1..], fix).is_empty() }
+        line.step.kind == :restart_now or any fix in line.serves {
+          not steps_of(lines[at + 1..], fix).is_empty()
+            or is_mid_visit(steps_of(lines, fix), steps_of(lines[..at], fix).size)
+        }
       }
     }
   }
@@ -173,26 +181,18 @@ pub fn assemble(fixes: [List<Step>], panel: Panel) -> List<Line> {
   claim navigates_by_links(result, panel) and navigates_only_as_needed(result, panel)
   claim gathers_restarts(result) and restarts_promptly(result, fixes.size)
 
+  turns = turns_for(fixes)
   var lines = List<Line>()
-  var done: List<Size> = List.filled(fixes.size, 0)
-  while next_fix(fixes, done, screen_after(lines), has_restarted(lines)) is some(leader) {
+  spec start = Progress.start(fixes.size)
+  for at, turn in turns {
     invariant is_on_its_screens(lines)
     invariant navigates_by_links(lines, panel) and navigates_only_as_needed(lines, panel)
-    invariant has_taken(fixes, done, lines) and is_on_schedule(fixes, done, lines)
-    decreases steps_left(fixes, done)
+    invariant has_come_to(fixes, if at == 0 { start } else { turns[at - 1].to }, lines)
 
-    spec before = done
-    line = next_line(fixes, done, leader, screen_after(lines))
-    done = List.filled_by(fixes.size, fix => if line.serves.has(fix) {
-      done[fix] + 1
-    } else {
-      done[fix]
-    })
-
-    trip = navigation(panel, screen_after(lines), line.begins_on)
+    line = Line { step: turn.step, begins_on: turn.begins_on(), serves: turn.serves }
+    trip = navigation(panel, turn.from.here, line.begins_on)
     proof {
-      fewer_steps_left(fixes, before, done, leader)
-      schedule_after_turn(fixes, before, done, leader, lines, trip, line)
+      schedule_after_turn(fixes, turn, lines, trip, line)
       trips_after_turn(lines, trip, line, panel)
     }
 
@@ -200,37 +200,8 @@ pub fn assemble(fixes: [List<Step>], panel: Panel) -> List<Line> {
     lines.push(line)
   }
 
-  proof schedule_keeps_rules(fixes, done, lines)
+  proof schedule_keeps_rules(fixes, (turns.last()?.to else start).done, lines)
   lines
-}
-
-// The leader's next step. If it's shareable, every other fix that has come to it takes it too.
-fn next_line(fixes: [List<Step>], done: [Size], leader: Size, here: Screen) -> Line {
-  proved require done.size == fixes.size
-    and leader < fixes.size
-    and done[leader] < fixes[leader].size
-  claim result.serves.has(leader)
-  claim result.begins_on == (result.step.screen else here)
-  claim result.serves.size <= 1 or result.step.is_shareable
-  claim result.step == fixes[leader][done[leader]]
-  claim every fix, steps in fixes {
-    if result.step.is_shareable and steps.get(done[fix]) == result.step { result.serves.has(fix) }
-  }
-
-  claim every fix in result.serves {
-    fix < fixes.size and fixes[fix].get(done[fix]) == result.step
-  }
-
-  step = fixes[leader][done[leader]]
-  begins_on = step.screen else here
-  if not step.is_shareable { return Line { step, begins_on, serves: [leader] } }
-
-  var serves = List<Size>()
-  for fix, steps in fixes {
-    if steps.get(done[fix]) == step { serves.push(fix) }
-  }
-
-  Line { step, begins_on, serves }
 }
 
 fn navigation(panel: Panel, start: Screen, goal: Screen) -> List<Line> {

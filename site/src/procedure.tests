@@ -6,6 +6,8 @@ fn own(text: Str, screen: Screen? = :account) -> Step { Step { text, screen } }
 
 fn shared(text: Str) -> Step { Step { ..own(text), is_shareable: true } }
 
+fn check(text: Str) -> Step { Step { ..shared(text), screen: none } }
+
 fn later(text: Str) -> Step { Step { ..shared(text), kind: :restart_later } }
 
 fn now(text: Str) -> Step { Step { ..own(text, screen: :services), kind: :restart_now } }
@@ -67,7 +69,7 @@ test "she isn't sent elsewhere between a change and the shared step that saves i
 test "a note that works from any screen doesn't part a change from its save" {
   noted: List<Step> = [own("a", screen: :php), own("note", screen: none), save]
   careful: List<Step> = [own("backup", screen: :backups), own("b", screen: :php), save]
-  expect outline([noted, careful]) == "a note save backup b save"
+  expect outline([noted, careful]) == "backup a note b save"
 }
 
 test "a change is saved even while the fixes that would share the save hold each other up" {
@@ -86,6 +88,26 @@ test "a step that opens a form is repeated if another fix would close it too soo
   open = Step { ..own("open", screen: :php), is_shareable: true }
   a = Step { text: "a", screen: :php, leads_to: :home }
   expect outline([[open, a], [open, Step { ..a, text: "b" }]]) == "open a open b"
+}
+
+test "a fix that can't share a visit doesn't keep the others from sharing it" {
+  open = Step { ..own("open", screen: :php), is_shareable: true }
+  apply = Step { ..save, leads_to: :home }
+  loner: List<Step> = [open, Step { text: "b", screen: :php, leads_to: :home }]
+  expect outline([
+    [open, own("a", screen: :php), apply],
+    loner,
+    [open, own("c", screen: :php), apply],
+  ]) == "open a c save open b"
+}
+
+test "a change that needs an urgent restart comes last in a shared visit" {
+  expect outline([[shared("open"), own("a"), now("mail")], [shared("open"), own("b")]])
+    == "open b a mail"
+}
+
+test "a step is repeated if one fix has to restart after it, and another has to stay" {
+  expect outline([[shared("open"), now("mail")], [shared("open"), own("b")]]) == "open mail open b"
 }
 
 test "when two fixes disagree on the order of shared steps, one step is repeated" {
@@ -108,9 +130,14 @@ test "the steps after a restart follow it to the end" {
 }
 
 test "a shared last check waits for another fix's restart, but a fix's own work doesn't" {
-  restarts: List<Step> = [own("b"), later("PHP"), shared("check")]
-  expect outline([[own("a"), shared("check")], restarts]) == "a b PHP check"
-  expect outline([[shared("check"), own("a")], restarts]) == "check a b PHP check"
+  restarts: List<Step> = [own("b"), later("PHP"), check("check")]
+  expect outline([[own("a"), check("check")], restarts]) == "a b PHP check"
+  expect outline([[check("check"), own("a")], restarts]) == "check a b PHP check"
+}
+
+test "a shared last step on the screen of a change doesn't wait for a restart, as it may save it" {
+  restarts: List<Step> = [own("b"), later("PHP"), shared("save")]
+  expect outline([[own("a"), shared("save")], restarts]) == "a save b PHP save"
 }
 
 test "a wait for a step that comes after the restarts doesn't spoil an earlier merge" {
@@ -120,8 +147,8 @@ test "a wait for a step that comes after the restarts doesn't spoil an earlier m
 }
 
 test "a fix that has waited for one restart doesn't push ahead of the next" {
-  checks: List<Step> = [shared("x"), shared("y")]
-  expect outline([checks, [later("PHP")] + checks, [later("web"), shared("x")]]) == "PHP web x y"
+  checks: List<Step> = [check("x"), check("y")]
+  expect outline([checks, [later("PHP")] + checks, [later("web"), check("x")]]) == "PHP web x y"
 }
 
 test "a restart that can't wait comes straight after its change" {
@@ -249,21 +276,37 @@ fn repeated_steps(lines: [Line]) -> List<Step> {
   steps.filter(step => steps.count(other => other == step) > 1)
 }
 
+// To keep an urgent restart prompt and a visit whole, any step may have to be repeated.
+fn has_urgent_restart_and_visit(fixes: [List<Step>]) -> Bool {
+  var has_urgent_restart = false, has_visit = false
+  for steps in fixes {
+    for done in 0..steps.size {
+      if visits.is_urgent(steps, done) { has_urgent_restart = true }
+      if held_screen(steps, done) is not none { has_visit = true }
+    }
+  }
+
+  has_urgent_restart and has_visit
+}
+
 test "fixes that agree on their order repeat no shareable step, except across the restarts" (
   seed: u32,
 ) {
   var dice = random.new(seed)
-  for _ in 0..50 {
-    lines = assemble(agreeing_fixes(edit dice), :cpanel)
+  for _ in 0..100 {
+    fixes = agreeing_fixes(edit dice)
+    if has_urgent_restart_and_visit(fixes) { continue }
+    lines = assemble(fixes, :cpanel)
     first_restart = lines.find_where(line => line.step.kind == :restart_later) else lines.size
     (before, after) = (lines[..first_restart], lines[first_restart..])
     expect repeated_steps(before) == []
     expect repeated_steps(after) == []
 
-    // A step is only done on both sides if a fix needs it early, in order to go on.
+    // A step is only done on both sides if a fix needs it early, to go on or to finish a visit.
     for at, line in before {
       if not repeated_steps(lines).has(line.step) { continue }
       expect lines[at + 1..].any(later => later.serves.any(fix => line.serves.has(fix)))
+        or line.serves.any(fix => visits.is_busy(fixes[fix], fixes[fix].size - 1))
     }
   }
 }

@@ -1,8 +1,8 @@
-// Decides which fix takes its next step. Whichever is chosen, procedure.stet keeps each fix's
-// order and the screens right. The stages keep the rules about restarts, and the rank within a
-// stage is a rule of thumb.
+// Decides which fixes may take their next step, and which of them had better. The stages keep the
+// rules about restarts, and the rank within a stage is a rule of thumb.
 import ./screens { Screen }
 import ./steps { Step }
+import ./visits { held_screen, is_busy, is_loose, is_urgent }
 
 part proofs/schedule
 
@@ -14,18 +14,22 @@ type Stage =
   | following  // Another fix will take all of its remaining steps for it.
   | finished
 
-// `done` counts the steps that each fix has taken, and `has_restarted` says whether any of those
-// was a restart that can wait. Returns none when they have all finished.
-pub fn next_fix(fixes: [List<Step>], done: [Size], here: Screen, has_restarted: Bool) -> Size? {
+// The fixes that may go next, best first. `done` counts the steps that each fix has taken, and
+// `has_restarted` says whether any of those was a restart that can wait.
+pub fn leaders(fixes: [List<Step>], done: [Size], here: Screen, has_restarted: Bool) -> List<Size> {
   proved require is_progress(fixes, done)
-  claim match result {
-    some(fix) => may_lead(fixes, done, has_restarted, fix)
-    none => every fix in 0..fixes.size { done[fix] >= fixes[fix].size }
+  claim every fix in result { may_lead(fixes, done, has_restarted, fix) }
+  claim if result.is_empty() {
+    every fix in 0..fixes.size { done[fix] == fixes[fix].size }
+  }
+
+  claim every fix in 0..fixes.size {
+    if is_only_busy_one(fixes, done, fix) { result.has(fix) }
   }
 
   stages = stages_of(fixes, done, has_restarted)
-  current = try stages.min_by(stage => Int(stage))
-  if current == :finished { return none }
+  current = stages.min_by(stage => Int(stage)) else return []
+  if current == :finished { return [] }
 
   // It's no use waiting for a step that can't be taken until a later stage.
   ready: List<Size> =
@@ -39,7 +43,12 @@ pub fn next_fix(fixes: [List<Step>], done: [Size], here: Screen, has_restarted: 
     earliest_may_lead(fixes, done, has_restarted, stages, fix)
   }
 
-  ready.min_by(fix => rank(within_stage(fixes[fix][done[fix]..], current), upcoming, here))
+  awaited = awaited_steps(upcoming)
+  busy = ready.filter(fix => is_busy(fixes[fix], done[fix]))
+  ready.sorted_by(fix => {
+    steps = within_stage(fixes[fix][done[fix]..], current)
+    rank(steps, upcoming, awaited, here, is_another_busy: busy.any(other => other != fix))
+  })
 }
 
 // A working fix stops short of its first restart that can wait.
@@ -51,23 +60,32 @@ fn within_stage(steps: [Step], stage: Stage) -> [Step] {
 // In a stage the lowest rank goes first, and a tie goes to the fix that the agent put first. The
 // fields are reasons to hold a fix back, starting with the strongest.
 data Rank {
-  // Another fix will share a step on this screen, but has work elsewhere first. To start now would
-  // mean leaving the screen half done, perhaps with changes that aren't saved.
+  // Another fix will share a step on this screen, but has work elsewhere first. She can't leave the
+  // screen half done, so to start now would mean doing that step twice.
   expects_company: Bool,
   // Another fix is a few steps from sharing the next one, on the same screen.
   is_ahead: Bool,
+  // Its next step calls for a restart right away, while another fix has a visit to finish.
+  would_interrupt: Bool,
   is_not_a_restart: Bool,
   needs_navigation: Bool,
 }
 
 Rank is Ordered
 
-fn rank(steps: [Step], upcoming: [List<Step>], here: Screen) -> Rank {
+fn rank(
+  steps: [Step],
+  upcoming: [List<Step>],
+  awaited: [Step],
+  here: Screen,
+  is_another_busy: Bool,
+) -> Rank {
   next = steps[0]
   Rank {
-    expects_company: first_visit(steps).any(step => comes_in_a_later_visit(step, upcoming)),
+    expects_company: first_visit(steps).any(step => awaited.has(step)),
     is_ahead: next.is_shareable
       and upcoming.any(other => other.first() != next and first_visit(other).has(next)),
+    would_interrupt: is_another_busy and is_urgent(steps, 1),
     is_not_a_restart: next.kind != :restart_later,
     needs_navigation: (next.screen else here) != here,
   }
@@ -76,16 +94,31 @@ fn rank(steps: [Step], upcoming: [List<Step>], here: Screen) -> Rank {
 // The steps at the start that are done without leaving their screen.
 fn first_visit(steps: [Step]) -> [Step] {
   for at in 1..steps.size {
-    if steps[at].screen != steps[0].screen or steps[at - 1].leads_to is not none {
-      return steps[..at]
-    }
+    stays = steps[at].screen == steps[0].screen and steps[at - 1].leads_to is none
+    if not stays and held_screen(steps, at) is none { return steps[..at] }
   }
 
   steps
 }
 
+// The shareable steps that some fix isn't ready for. One that waits for such a step isn't ready for
+// the rest of that visit either.
+fn awaited_steps(upcoming: [List<Step>]) -> List<Step> {
+  shareable = upcoming.map(steps => first_visit(steps).filter(step => step.is_shareable))
+  var awaited =
+    shareable.flat_map(visit => visit.filter(step => comes_in_a_later_visit(step, upcoming)))
+  for _ in shareable {
+    stalled = shareable.first_where(
+      visit => visit.any(step => awaited.has(step)) and not visit.all(step => awaited.has(step))
+    ) else break
+    awaited += stalled
+  }
+
+  awaited
+}
+
 fn comes_in_a_later_visit(step: Step, upcoming: [List<Step>]) -> Bool {
-  step.is_shareable and upcoming.any(other => other.has(step) and not first_visit(other).has(step))
+  upcoming.any(other => other.has(step) and not first_visit(other).has(step))
 }
 
 fn stages_of(fixes: [List<Step>], done: [Size], has_restarted: Bool) -> List<Stage> {
@@ -101,10 +134,12 @@ fn stage_of(fixes: [List<Step>], done: [Size], has_restarted: Bool, fix: Size) -
   claim is_in_stage(fixes, done, has_restarted, fix, result)
 
   next = fixes[fix].get(done[fix]) else return :finished
-  if done[fix] > 0 and next.kind == :restart_now { return :urgent }
+  if is_urgent(fixes[fix], done[fix]) { return :urgent }
   left = fixes[fix][done[fix]..]
   for other in 0..fixes.size {
-    if is_covered(left, fixes[other][done[other]..]) { return :following }
+    if is_covered(left, fixes[other][done[other]..]) and is_loose(fixes[fix], done[fix]) {
+      return :following
+    }
   }
 
   if has_restarted or next.kind == :restart_later { :closing } else { :working }
@@ -166,8 +201,20 @@ pub spec fn may_lead(fixes: [List<Step>], done: [Size], has_restarted: Bool, lea
 pub spec fn follows(fixes: [List<Step>], done: [Size], fix: Int, other: Int) -> Bool {
   require is_progress(fixes, done), 0 <= fix < fixes.size, 0 <= other < fixes.size
 
-  can_ride(fixes[fix][done[fix]..], fixes[other][done[other]..])
-    and fixes[fix].size - done[fix] < fixes[other].size - done[other]
+  rides(fixes, done, fix, other) and fixes[fix].size - done[fix] < fixes[other].size - done[other]
+}
+
+// A fix can't leave its steps to another if it has a visit to finish, which the other might break.
+pub spec fn rides(fixes: [List<Step>], done: [Size], fix: Int, other: Int) -> Bool {
+  require is_progress(fixes, done), 0 <= fix < fixes.size, 0 <= other < fixes.size
+
+  is_loose(fixes[fix], done[fix]) and can_ride(fixes[fix][done[fix]..], fixes[other][done[other]..])
+}
+
+pub spec fn is_only_busy_one(fixes: [List<Step>], done: [Size], fix: Int) -> Bool {
+  require is_progress(fixes, done), 0 <= fix < fixes.size
+
+  every other in 0..fixes.size { is_busy(fixes[other], done[other]) == (other == fix) }
 }
 
 // Whether a fix has taken a restart that can wait, or is about to.
@@ -183,6 +230,6 @@ pub spec fn is_closing(fixes: [List<Step>], done: [Size], fix: Int) -> Bool {
 
   done[fix] == fixes[fix].size or any other in 0..fixes.size {
     has_reached_restart(fixes[other], done[other])
-      and (other == fix or can_ride(fixes[fix][done[fix]..], fixes[other][done[other]..]))
+      and (other == fix or rides(fixes, done, fix, other))
   }
 }

@@ -20,43 +20,16 @@ proof fn trips_after_turn(lines: [Line], trip: [Line], line: Line, panel: Panel)
   claim navigates_only_as_needed(lines + trip + [line], panel)
 }
 
-spec fn steps_left(fixes: [List<Step>], done: [Size]) -> Int {
-  opaque
-
-  claim result >= 0
-
-  if fixes.is_empty() or done.is_empty() { return 0 }
-  max(fixes[0].size - done[0], 0) + steps_left(fixes[1..], done[1..])
-}
-
-proof fn fewer_steps_left(fixes: [List<Step>], before: [Size], after: [Size], leader: Int) {
-  require before.size == fixes.size, after.size == fixes.size
-  require every fix in 0..fixes.size { before[fix] <= after[fix] <= fixes[fix].size }
-  claim steps_left(fixes, after) <= steps_left(fixes, before)
-  claim if 0 <= leader < fixes.size and before[leader] < after[leader] {
-    steps_left(fixes, after) < steps_left(fixes, before)
-  }
-
-  if not fixes.is_empty() {
-    fewer_steps_left(fixes[1..], before[1..], after[1..], leader - 1)
-  }
-}
-
 spec fn has_taken(fixes: [List<Step>], done: [Size], lines: [Line]) -> Bool {
   is_progress(fixes, done)
     and every fix in 0..fixes.size { steps_of(lines, fix) == fixes[fix][..done[fix]] }
 }
 
-// The line is the next step of those that it serves, and they alone move on.
-spec fn is_turn(fixes: [List<Step>], before: [Size], after: [Size], line: Line) -> Bool {
-  is_progress(fixes, before) and is_progress(fixes, after) and every fix in 0..fixes.size {
-    if line.serves.has(fix) {
-      after[fix] == before[fix] + 1 and fixes[fix].get(before[fix]) == line.step
-    } else {
-      after[fix] == before[fix]
-        and not (line.step.is_shareable and fixes[fix].get(before[fix]) == line.step)
-    }
-  }
+spec fn has_come_to(fixes: [List<Step>], now: Progress, lines: [Line]) -> Bool {
+  has_taken(fixes, now.done, lines)
+    and is_on_schedule(fixes, now.done, lines)
+    and now.here == screen_after(lines)
+    and now.has_restarted == has_restarted(lines)
 }
 
 // What the rules ask of a line of work, given the lines above it.
@@ -71,25 +44,46 @@ spec fn was_due(fixes: [List<Step>], above: [Line], line: Line) -> Bool {
     true
   }
 
-  goes_on = any fix in 0..fixes.size {
-    line.serves.has(fix) and steps_of(above, fix).size + 1 < fixes[fix].size
+  is_needed = any fix in 0..fixes.size {
+    taken = steps_of(above, fix).size
+    line.serves.has(fix)
+      and taken < fixes[fix].size
+      and (taken + 1 < fixes[fix].size or is_mid_visit(fixes[fix], taken))
   }
 
   is_gathered and every fix in 0..fixes.size {
-    suits(line, fix, fixes[fix], steps_of(above, fix).size, goes_on)
+    suits(line, fix, fixes[fix], steps_of(above, fix).size, is_needed)
   }
 }
 
-// `goes_on` says whether a fix that the line serves has more to do after it.
-spec fn suits(line: Line, fix: Size, steps: [Step], taken: Int, goes_on: Bool) -> Bool {
+// `is_needed` says whether a fix that the line serves needs it to go on, or to finish a visit.
+spec fn suits(line: Line, fix: Size, steps: [Step], taken: Int, is_needed: Bool) -> Bool {
   if not 0 <= taken < steps.size { return true }
   if taken > 0 and steps[taken].kind == :restart_now and line.step.kind != :restart_now {
     return false
   }
 
   if not line.step.is_shareable { return true }
-  if steps[taken] == line.step and not line.serves.has(fix) { return false }
-  goes_on or line.step.kind == :restart_now or not steps[taken + 1..].has(line.step)
+  if steps[taken] == line.step and not line.serves.has(fix) and not is_tied_by_next(steps, taken) {
+    return false
+  }
+
+  is_needed
+    or line.step.kind == :restart_now
+    or not steps[taken + if line.serves.has(fix) { 1 } else { 0 }..].has(line.step)
+}
+
+// The line is work on the screen of every visit that's under way.
+spec fn keeps_visits(fixes: [List<Step>], above: [Line], line: Line) -> Bool {
+  opaque
+
+  every fix in 0..fixes.size {
+    every screen: Screen {
+      if is_visiting(fixes[fix], steps_of(above, fix).size, screen) {
+        line.begins_on == screen and not line.serves.is_empty()
+      }
+    }
+  }
 }
 
 proof fn one_step_can_ride(step: Step, other: [Step]) {
@@ -106,69 +100,98 @@ spec fn is_on_schedule(fixes: [List<Step>], done: [Size], lines: [Line]) -> Bool
   require is_progress(fixes, done)
 
   (every at, line in lines { line.serves.is_empty() or was_due(fixes, lines[..at], line) })
+    and (every at, line in lines { keeps_visits(fixes, lines[..at], line) })
     and if lines.any(line => line.step.kind == :restart_later) {
       every fix in 0..fixes.size { is_closing(fixes, done, fix) }
     }
 }
 
-proof fn stays_closing(fixes: [List<Step>], before: [Size], after: [Size], line: Line, fix: Int) {
-  require is_turn(fixes, before, after, line), 0 <= fix < fixes.size, is_closing(fixes, before, fix)
-  claim is_closing(fixes, after, fix)
+proof fn stays_closing(fixes: [List<Step>], turn: Turn, fix: Int) {
+  require is_turn(fixes, turn), 0 <= fix < fixes.size, is_closing(fixes, turn.from.done, fix)
+  claim is_closing(fixes, turn.to.done, fix)
 
+  (before, after) = (turn.from.done, turn.to.done)
   if after[fix] == fixes[fix].size { return }
   prove every other in 0..fixes.size {
-    if can_ride(fixes[fix][before[fix]..], fixes[other][before[other]..]) {
-      can_ride(fixes[fix][after[fix]..], fixes[other][after[other]..])
-    }
+    if rides(fixes, before, fix, other) { rides(fixes, after, fix, other) }
   } by {
     schedule.rest_can_ride(fixes[fix][before[fix]..], fixes[other][before[other]..])
   }
 }
 
 // A leader follows nobody, so if it hasn't come to a restart, it's level with a fix that has.
-proof fn serves_a_restarted_fix(
+proof fn serves_a_restarted_fix(fixes: [List<Step>], turn: Turn) {
+  require is_turn(fixes, turn), is_closing(fixes, turn.from.done, turn.leader)
+  require may_lead(fixes, turn.from.done, turn.from.has_restarted, turn.leader)
+  claim any fix in 0..fixes.size {
+    turn.serves.has(fix) and has_reached_restart(fixes[fix], turn.from.done[fix])
+  }
+
+  (before, leader) = (turn.from.done, turn.leader)
+  prove every fix in 0..fixes.size {
+    if rides(fixes, before, leader, fix) { turn.serves.has(fix) }
+  } by {
+    prove not schedule.follows(fixes, before, leader, fix)
+    schedule.level_riders_are_equal(fixes[leader][before[leader]..], fixes[fix][before[fix]..])
+    visits.same_rest_stays_loose(fixes[leader], before[leader], fixes[fix], before[fix])
+  }
+}
+
+proof fn visits_after_turn(
   fixes: [List<Step>],
-  before: [Size],
-  after: [Size],
-  leader: Size,
+  turn: Turn,
+  lines: [Line],
+  trip: [Line],
   line: Line,
 ) {
-  require is_turn(fixes, before, after, line), leader < fixes.size, line.serves.has(leader)
-  require is_closing(fixes, before, leader)
-  require every fix in 0..fixes.size { not schedule.follows(fixes, before, leader, fix) }
-  claim any fix in 0..fixes.size {
-    line.serves.has(fix) and has_reached_restart(fixes[fix], before[fix])
+  require has_taken(fixes, turn.from.done, lines), is_fair(fixes, turn)
+  require line.begins_on == turn.begins_on(), not line.serves.is_empty()
+  require every hop in trip { hop.serves.is_empty() }
+  require trip.is_empty() == (turn.from.here == line.begins_on)
+  claim every at in 0..trip.size { keeps_visits(fixes, lines + trip[..at], trip[at]) }
+  claim keeps_visits(fixes, lines + trip, line)
+
+  steps_after_turn(lines, trip, line)
+  prove every at in 0..trip.size { keeps_visits(fixes, lines + trip[..at], trip[at]) } by {
+    steps_after_turn(lines, trip[..at], line)
   }
 }
 
 proof fn schedule_after_turn(
   fixes: [List<Step>],
-  before: [Size],
-  after: [Size],
-  leader: Size,
+  turn: Turn,
   lines: [Line],
   trip: [Line],
   line: Line,
 ) {
-  require has_taken(fixes, before, lines), is_on_schedule(fixes, before, lines)
-  require may_lead(fixes, before, has_restarted(lines), leader)
-  require is_turn(fixes, before, after, line), line.serves.has(leader)
+  require has_come_to(fixes, turn.from, lines), is_fair(fixes, turn)
+  require line.step == turn.step, line.serves == turn.serves, line.begins_on == turn.begins_on()
   require every hop in trip { hop.serves.is_empty() and hop.step.kind == :ordinary }
-  claim has_taken(fixes, after, lines + trip + [line])
-  claim is_on_schedule(fixes, after, lines + trip + [line])
+  require trip.is_empty() == (turn.from.here == line.begins_on)
+  claim has_come_to(fixes, turn.to, lines + trip + [line])
 
+  (before, after, leader) = (turn.from.done, turn.to.done, turn.leader)
   steps_after_turn(lines, trip, line)
-  if has_restarted(lines) { serves_a_restarted_fix(fixes, before, after, leader, line) }
+  visits_after_turn(fixes, turn, lines, trip, line)
+  if has_restarted(lines) { serves_a_restarted_fix(fixes, turn) }
 
   // If another fix had the leader's last step to come, the leader would be following it.
   if line.step.is_shareable
       and line.step.kind != :restart_now
-      and after[leader] == fixes[leader].size {
+      and after[leader] == fixes[leader].size
+      and held_screen(fixes[leader], before[leader]) is none {
     prove identical(fixes[leader][before[leader]..], [line.step])
+    prove is_loose(fixes[leader], before[leader])
     prove every fix in 0..fixes.size {
-      if before[fix] < fixes[fix].size { not fixes[fix][before[fix] + 1..].has(line.step) }
+      if before[fix] < fixes[fix].size {
+        not fixes[fix][before[fix] + 1..].has(line.step)
+          and (fixes[fix][before[fix]] != line.step or line.serves.has(fix))
+      }
     } by {
-      one_step_can_ride(line.step, fixes[fix][before[fix]..])
+      prove not schedule.follows(fixes, before, leader, fix)
+      if fixes[fix][before[fix]..].has(line.step) {
+        one_step_can_ride(line.step, fixes[fix][before[fix]..])
+      }
     }
   }
 
@@ -176,9 +199,12 @@ proof fn schedule_after_turn(
 
   if has_restarted(lines) or line.step.kind == :restart_later {
     prove every fix in 0..fixes.size { is_closing(fixes, after, fix) } by {
-      stays_closing(fixes, before, after, line, fix)
+      stays_closing(fixes, turn, fix)
     }
   }
+
+  prove has_taken(fixes, after, lines + trip + [line])
+  prove is_on_schedule(fixes, after, lines + trip + [line])
 }
 
 // At the end, what a fix had left at each line is just its steps in the lines from there on.
@@ -191,6 +217,7 @@ proof fn schedule_keeps_rules(fixes: [List<Step>], done: [Size], lines: [Line]) 
 
   claim merges_where_fixes_meet(lines, fixes.size)
   claim merges_last_steps(lines, fixes.size)
+  claim finishes_visits(lines, fixes.size)
   claim gathers_restarts(lines)
   claim restarts_promptly(lines, fixes.size)
 

@@ -30,6 +30,14 @@ pub proof fn rest_can_ride(steps: [Step], other: [Step]) {
   if steps.size > 1 { rest_can_ride(steps[1..], other[1..]) }
 }
 
+pub proof fn level_riders_are_equal(steps: [Step], other: [Step]) {
+  require can_ride(steps, other), steps.size == other.size
+  decreases other.size
+  claim steps == other
+
+  if not steps.is_empty() { level_riders_are_equal(steps[1..], other[1..]) }
+}
+
 proof fn rides_are_transitive(a: [Step], b: [Step], c: [Step]) {
   require can_ride(a, b), can_ride(b, c)
   decreases c.size
@@ -51,7 +59,7 @@ spec fn carrier_of(fixes: [List<Step>], done: [Size], fix: Int) -> Int {
   require is_progress(fixes, done), 0 <= fix < fixes.size
   decreases fixes.sum(steps => steps.size) - (fixes[fix].size - done[fix])
   claim 0 <= result < fixes.size
-  claim result == fix or can_ride(fixes[fix][done[fix]..], fixes[result][done[result]..])
+  claim result == fix or rides(fixes, done, fix, result)
   claim every other in 0..fixes.size { not follows(fixes, done, result, other) }
 
   for other in 0..fixes.size {

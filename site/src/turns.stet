@@ -1,0 +1,248 @@
+// Puts the fixes' steps in one order, without ever taking her off a screen in mid-visit.
+//
+// It goes in rounds, each of which lasts until no fix is busy. Fixes that are busy together can
+// come to a deadlock, as when each has to leave the screen by a different button. So a round is
+// tried out before it's kept, and a fix that would spoil it waits for a later one.
+import ./schedule { is_only_busy_one, is_progress, leaders, may_lead }
+import ./screens { Screen }
+import ./steps { Step }
+import ./visits { gets_busy, held_screen, is_busy }
+
+part proofs/turns
+
+// `done` counts the steps that each fix has taken, and `has_restarted` says whether any of those
+// was a restart that can wait.
+pub data Progress { done: List<Size>, here: Screen, has_restarted: Bool }
+
+pub fn Progress.start(fix_count: Size) -> Progress {
+  Progress { done: List.filled(fix_count, 0), here: :signed_out, has_restarted: false }
+}
+
+// The leader's next step, and all the fixes that it's done for.
+pub data Turn { from: Progress, leader: Size, step: Step, serves: List<Size>, to: Progress }
+
+pub fn Turn.begins_on(self) -> Screen { @step.screen else @from.here }
+
+pub fn turns_for(fixes: [List<Step>]) -> List<Turn> {
+  spec start = Progress.start(fixes.size)
+  claim is_run(fixes, start, result)
+  claim every fix, steps in fixes { reached(start, result).done.get(fix) == steps.size }
+
+  var turns = List<Turn>(), now = Progress.start(fixes.size)
+  while leaders(fixes, now.done, now.here, now.has_restarted).first() is some(opener) {
+    invariant is_run(fixes, start, turns) and now == reached(start, turns)
+    invariant is_progress(fixes, now.done) and not is_any_busy(fixes, now.done)
+    decreases steps_left(fixes, now.done)
+
+    round = fullest_round(fixes, now, opener)
+    proof joined_runs(fixes, start, turns, round)
+    now = round[round.size - 1].to
+    turns += round
+  }
+
+  turns
+}
+
+// Lets in every fix if it can, and otherwise those that get along with the opener and each other.
+fn fullest_round(fixes: [List<Step>], from: Progress, opener: Size) -> List<Turn> {
+  proved require is_progress(fixes, from.done) and can_open(fixes, from, opener)
+  claim is_round(fixes, from, result)
+
+  everyone: List<Size> = List.filled_by(fixes.size, fix => Size(fix))
+  if round_among(fixes, from, opener, everyone) is some(round) { return round }
+
+  var members: List<Size> = [opener]
+  var best =
+    round_among(fixes, from, opener, members) else panic("a fix alone can finish its visit")
+  for fix in everyone {
+    invariant is_round(fixes, from, best) and members.has(opener)
+
+    if fix == opener { continue }
+    members.push(fix)
+    if round_among(fixes, from, opener, members) is some(round) {
+      best = round
+    } else {
+      _ = members.pop()
+    }
+  }
+
+  best
+}
+
+// Only the members may lead or get busy. Returns none if they come to a deadlock.
+fn round_among(fixes: [List<Step>], from: Progress, opener: Size, members: [Size]) -> List<Turn>? {
+  proved require is_progress(fixes, from.done) and can_open(fixes, from, opener)
+  proved require members.has(opener)
+  claim match result {
+    some(turns) => is_round(fixes, from, turns)
+    none => members != [opener]
+  }
+
+  var last = turn_of(fixes, from, opener, members)
+  proof {
+    fewer_steps_left(fixes, from.done, last.to.done, opener)
+    opener_keeps_visits(fixes, last)
+  }
+
+  var turns: List<Turn> = [last]
+  while is_any_busy(fixes, last.to.done) {
+    invariant is_run(fixes, from, turns) and turns.last() == last
+    invariant is_progress(fixes, last.to.done) and holds_only(fixes, last.to.done, last.to.here)
+    invariant steps_left(fixes, last.to.done) < steps_left(fixes, from.done)
+    invariant is_busy_only_among(fixes, last.to.done, members)
+    decreases steps_left(fixes, last.to.done)
+
+    last = try next_turn(fixes, last.to, members)
+    proof {
+      fewer_steps_left(fixes, last.from.done, last.to.done, last.leader)
+      joined_runs(fixes, from, turns, [last])
+    }
+
+    turns.push(last)
+  }
+
+  turns
+}
+
+// The best turn that leaves every visit whole.
+fn next_turn(fixes: [List<Step>], from: Progress, members: [Size]) -> Turn? {
+  proved require is_progress(fixes, from.done) and holds_only(fixes, from.done, from.here)
+  proved require is_busy_only_among(fixes, from.done, members) and is_any_busy(fixes, from.done)
+  claim match result {
+    some(turn) => turn.from == from
+      and is_fair(fixes, turn)
+      and is_busy_only_among(fixes, turn.to.done, members)
+    none => members.size != 1
+  }
+
+  ready = leaders(fixes, from.done, from.here, from.has_restarted)
+  prove if members.size == 1 {
+    members[0] < fixes.size and is_only_busy_one(fixes, from.done, members[0])
+  }
+
+  for at, leader in ready {
+    invariant not (members.size == 1 and ready[..at].has(members[0]))
+
+    if not members.has(leader) { continue }
+    turn = turn_of(fixes, from, leader, members)
+    proof if members.size == 1 { solo_keeps_visits(fixes, turn, members) }
+    if holds_only(fixes, from.done, turn.begins_on())
+        and holds_only(fixes, turn.to.done, turn.to.here) {
+      return turn
+    }
+  }
+
+  none
+}
+
+fn turn_of(fixes: [List<Step>], from: Progress, leader: Size, members: [Size]) -> Turn {
+  proved require is_progress(fixes, from.done) and members.has(leader)
+  proved require leader < fixes.size and from.done[leader] < fixes[leader].size
+  claim result.from == from and result.leader == leader and is_turn(fixes, result)
+  claim if is_busy_only_among(fixes, from.done, members) {
+    is_busy_only_among(fixes, result.to.done, members)
+  }
+
+  step = fixes[leader][from.done[leader]]
+  serves: List<Size> = if step.is_shareable {
+    sharers(fixes, from.done, step, members)
+  } else {
+    [leader]
+  }
+
+  to = Progress {
+    done: List.filled_by(fixes.size, fix => from.done[fix] + if serves.has(fix) { 1 } else { 0 }),
+    here: step.leads_to else step.screen else from.here,
+    has_restarted: from.has_restarted or step.kind == :restart_later,
+  }
+
+  Turn { from: copy from, leader, step, serves, to }
+}
+
+// The fixes that have come to this step, apart from any outsiders that it would make busy.
+fn sharers(fixes: [List<Step>], done: [Size], step: Step, members: [Size]) -> List<Size> {
+  proved require is_progress(fixes, done)
+  claim every fix in result { fix < fixes.size }
+  claim every fix, steps in fixes {
+    result.has(fix)
+      == (steps.get(done[fix]) == step and (members.has(fix) or not gets_busy(steps, done[fix])))
+  }
+
+  var found = List<Size>()
+  for fix, steps in fixes {
+    if steps.get(done[fix]) == step and (members.has(fix) or not gets_busy(steps, done[fix])) {
+      found.push(fix)
+    }
+  }
+
+  found
+}
+
+fn is_any_busy(fixes: [List<Step>], done: [Size]) -> Bool {
+  proved require is_progress(fixes, done)
+  claim result == any fix in 0..fixes.size { is_busy(fixes[fix], done[fix]) }
+
+  for fix, steps in fixes {
+    if is_busy(steps, done[fix]) { return true }
+  }
+
+  false
+}
+
+// Whether all the visits that are under way are on this screen.
+pub fn holds_only(fixes: [List<Step>], done: [Size], screen: Screen) -> Bool {
+  proved require is_progress(fixes, done)
+  claim result
+    == every fix, steps in fixes { (held_screen(steps, done[fix]) else screen) == screen }
+
+  for fix, steps in fixes {
+    if held_screen(steps, done[fix]) is some(held) and held != screen { return false }
+  }
+
+  true
+}
+
+// The rest of this file defines the words that the claims use.
+
+// The step is next for those that it serves, and they alone move on.
+pub spec fn is_turn(fixes: [List<Step>], turn: Turn) -> Bool {
+  (before, after, step) = (turn.from.done, turn.to.done, turn.step)
+  is_progress(fixes, before)
+    and is_progress(fixes, after)
+    and turn.serves.has(turn.leader)
+    and (turn.serves.size <= 1 or step.is_shareable)
+    and turn.to.here == (step.leads_to else turn.begins_on())
+    and turn.to.has_restarted == (turn.from.has_restarted or step.kind == :restart_later)
+    and (every fix in turn.serves { fix < fixes.size })
+    and every fix, steps in fixes {
+      if turn.serves.has(fix) {
+        after[fix] == before[fix] + 1 and steps.get(before[fix]) == step
+      } else {
+        after[fix] == before[fix]
+          and (gets_busy(steps, before[fix])
+            or not (step.is_shareable and steps.get(before[fix]) == step))
+      }
+    }
+}
+
+// It keeps the rules about restarts, and breaks no visit.
+pub spec fn is_fair(fixes: [List<Step>], turn: Turn) -> Bool {
+  opaque
+
+  is_turn(fixes, turn)
+    and may_lead(fixes, turn.from.done, turn.from.has_restarted, turn.leader)
+    and holds_only(fixes, turn.from.done, turn.from.here)
+    and holds_only(fixes, turn.from.done, turn.begins_on())
+    and holds_only(fixes, turn.to.done, turn.to.here)
+}
+
+// Each turn is fair, and goes on from the one before.
+pub spec fn is_run(fixes: [List<Step>], start: Progress, turns: [Turn]) -> Bool {
+  every at, turn in turns {
+    is_fair(fixes, turn) and turn.from == if at == 0 { start } else { turns[at - 1].to }
+  }
+}
+
+pub spec fn reached(start: Progress, turns: [Turn]) -> Progress {
+  if turns.is_empty() { start } else { turns[turns.size - 1].to }
+}

@@ -189,6 +189,8 @@ pub fn assemble(fixes: [List<Step>], panel: Panel) -> List<Line> {
     invariant navigates_by_links(lines, panel) and navigates_only_as_needed(lines, panel)
     invariant has_come_to(fixes, if at == 0 { start } else { turns[at - 1].to }, lines)
 
+    prove turn.step == fixes[turn.leader][turn.from.done[turn.leader]]
+    prove turn.step.screen != :signed_out
     line = Line { step: turn.step, begins_on: turn.begins_on(), serves: turn.serves }
     trip = navigation(panel, turn.from.here, line.begins_on)
     proof {

@@ -35,7 +35,6 @@ pub fn turns_for(fixes: [List<Step>]) -> List<Turn> {
     decreases steps_left(fixes, now.done)
 
     round = fullest_round(fixes, now, opener)
-    proof joined_runs(fixes, start, turns, round)
     now = round[round.size - 1].to
     turns += round
   }
@@ -87,15 +86,16 @@ fn round_among(fixes: [List<Step>], from: Progress, opener: Size, members: [Size
   var turns: List<Turn> = [last]
   while is_any_busy(fixes, last.to.done) {
     invariant is_run(fixes, from, turns) and turns.last() == last
-    invariant is_progress(fixes, last.to.done) and holds_only(fixes, last.to.done, last.to.here)
     invariant steps_left(fixes, last.to.done) < steps_left(fixes, from.done)
+
+    // With one member, only that fix is ever busy, so nothing can stand in its way.
     invariant is_busy_only_among(fixes, last.to.done, members)
+    invariant is_progress(fixes, last.to.done) and holds_only(fixes, last.to.done, last.to.here)
     decreases steps_left(fixes, last.to.done)
 
     last = try next_turn(fixes, last.to, members)
     proof {
       fewer_steps_left(fixes, last.from.done, last.to.done, last.leader)
-      joined_runs(fixes, from, turns, [last])
     }
 
     turns.push(last)
@@ -116,9 +116,6 @@ fn next_turn(fixes: [List<Step>], from: Progress, members: [Size]) -> Turn? {
   }
 
   ready = leaders(fixes, from.done, from.here, from.has_restarted)
-  prove if members.size == 1 {
-    members[0] < fixes.size and is_only_busy_one(fixes, from.done, members[0])
-  }
 
   for at, leader in ready {
     invariant not (members.size == 1 and ready[..at].has(members[0]))

@@ -3,8 +3,6 @@
 import ./screens { Screen }
 import ./steps { Step }
 
-part proofs/visits
-
 // The screen that she has to stay on once a fix has taken `done` steps, if it's in mid-visit.
 pub fn held_screen(steps: [Step], done: Size) -> Screen? {
   proved require done <= steps.size

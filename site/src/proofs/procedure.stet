@@ -131,9 +131,7 @@ proof fn serves_a_restarted_fix(fixes: [List<Step>], turn: Turn) {
   prove every fix in 0..fixes.size {
     if rides(fixes, before, leader, fix) { turn.serves.has(fix) }
   } by {
-    prove not schedule.follows(fixes, before, leader, fix)
     schedule.level_riders_are_equal(fixes[leader][before[leader]..], fixes[fix][before[fix]..])
-    visits.same_rest_stays_loose(fixes[leader], before[leader], fixes[fix], before[fix])
   }
 }
 
@@ -151,7 +149,6 @@ proof fn visits_after_turn(
   claim every at in 0..trip.size { keeps_visits(fixes, lines + trip[..at], trip[at]) }
   claim keeps_visits(fixes, lines + trip, line)
 
-  steps_after_turn(lines, trip, line)
   prove every at in 0..trip.size { keeps_visits(fixes, lines + trip[..at], trip[at]) } by {
     steps_after_turn(lines, trip[..at], line)
   }
@@ -203,7 +200,6 @@ proof fn schedule_after_turn(
     }
   }
 
-  prove has_taken(fixes, after, lines + trip + [line])
   prove is_on_schedule(fixes, after, lines + trip + [line])
 }
 
@@ -221,7 +217,6 @@ proof fn schedule_keeps_rules(fixes: [List<Step>], done: [Size], lines: [Line]) 
   claim gathers_restarts(lines)
   claim restarts_promptly(lines, fixes.size)
 
-  unfold is_on_schedule(fixes, done, lines)
   prove every at, line in lines {
     every fix in 0..fixes.size {
       taken = steps_of(lines[..at], fix).size

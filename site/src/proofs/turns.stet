@@ -1,4 +1,5 @@
-// Lemmas that show that the turns come to an end.
+// Lemmas that show that a fix alone can always finish its round, and that the rounds come to an
+// end.
 part of turns
 
 spec fn steps_left(fixes: [List<Step>], done: [Size]) -> Int {
@@ -44,11 +45,6 @@ spec fn is_busy_only_among(fixes: [List<Step>], done: [Size], members: [Size]) -
   every fix, steps in fixes { members.has(fix) or not is_busy(steps, done[fix]) }
 }
 
-proof fn joined_runs(fixes: [List<Step>], start: Progress, first: [Turn], second: [Turn]) {
-  require is_run(fixes, start, first), is_run(fixes, reached(start, first), second)
-  claim is_run(fixes, start, first + second)
-}
-
 proof fn solo_keeps_visits(fixes: [List<Step>], turn: Turn, members: [Size]) {
   require is_turn(fixes, turn), members == [turn.leader]
   require is_busy_only_among(fixes, turn.from.done, members)
@@ -56,19 +52,9 @@ proof fn solo_keeps_visits(fixes: [List<Step>], turn: Turn, members: [Size]) {
   require holds_only(fixes, turn.from.done, turn.from.here)
   claim holds_only(fixes, turn.from.done, turn.begins_on())
   claim holds_only(fixes, turn.to.done, turn.to.here)
-
-  visits.own_step_keeps_visit(fixes[turn.leader], turn.from.done[turn.leader])
 }
 
 proof fn opener_keeps_visits(fixes: [List<Step>], turn: Turn) {
   require is_turn(fixes, turn), can_open(fixes, turn.from, turn.leader)
   claim is_fair(fixes, turn)
-
-  prove every fix, steps in fixes {
-    if turn.serves.has(fix) {
-      (held_screen(steps, turn.to.done[fix]) else turn.to.here) == turn.to.here
-    }
-  } by {
-    visits.own_step_keeps_visit(steps, turn.from.done[fix])
-  }
 }

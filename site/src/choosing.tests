@@ -92,3 +92,13 @@ test "her message suggests the fixes that aren't chosen yet" {
   expect tab.texts(css(".suggestions button")) == ["Make room in a full mailbox"]
   expect tab.texts(css(".contents b")).last() == "Bring back missing pages"
 }
+
+test "undoing a new reply asks before it replaces what has been entered since" {
+  tab = open_tab("/")
+  tab.click("New reply")
+  tab.type("Closing note", "A note for Ines.")
+  tab.click("Undo")
+  expect tab.value("Closing note") == "A note for Ines."
+  tab.click("Replace")
+  expect tab.value("Name") == "Maya" and tab.value("Closing note") == ""
+}

@@ -130,6 +130,24 @@ test "fixes that are edited in two tabs at once are both kept" {
   expect first.is_visible("Add Mend a 500") and first.is_visible("Add Let scripts run longer")
 }
 
+test "saving a fix asks before it replaces a change that another tab made to it" {
+  first = open_tab("/")
+  second = open_tab("/")
+  first.click("Edit Allow larger uploads")
+  second.click("Edit Allow larger uploads")
+  first.type("Step 5", "Upload a photo.")
+  second.type("Title", "Allow big photos")
+  first.click("Save fix")
+  second.click("Save fix")
+  expect first.is_visible("Upload a photo.")
+
+  second.click("Keep editing")
+  expect second.value("Title") == "Allow big photos"
+  second.click("Save fix")
+  second.click("Replace")
+  expect first.is_visible("Edit Allow big photos") and first.is_visible("Try your upload again.")
+}
+
 test "a long fix's steps don't cover the buttons below them" {
   tab = open_tab("/")
   tab.resize(1440, 900)

@@ -1,5 +1,6 @@
 // The ticket that's being answered, and the reply that follows from it.
 import storage
+import widgets/dialog
 import widgets/toasts
 import ./customers { Plan }
 import ./letter { Letter }
@@ -42,7 +43,18 @@ pub action start_over() {
 
   previous = copy @ticket
   @saved_ticket.set(Ticket {})
-  if await toasts.show_with_button("Started a new reply.", "Undo") { @saved_ticket.set(previous) }
+  if not await toasts.show_with_button("Started a new reply.", "Undo") { return }
+
+  // The next ticket may have been begun by now, in this tab or another.
+  if @is_blank
+      or await dialog.confirm(
+        "Replace the new reply with the one before?",
+        detail: "What has been entered since will be lost.",
+        accept: "Replace",
+        is_destructive: true,
+      ) {
+    @saved_ticket.set(previous)
+  }
 }
 
 pub action copy_reply() {

@@ -25,11 +25,30 @@ pub view Editor(original: DraftFix) {
   var draft = original
   var has_tried_saving = false
   live problem = problem_with(@draft.finished())
-  live is_new = not catalog.all_fixes.any(fix => fix.id == original.id)
+  live in_library = catalog.all_fixes.first_where(fix => fix.id == original.id)
+  live is_new = @in_library is none
 
-  fn save() {
+  // The version that the draft is based on. The library has another if a second tab has saved one.
+  var seen: Fix? = @in_library
+
+  action save() {
+    skip if running
+
     @has_tried_saving = true
-    if @problem is none { catalog.save(@draft.finished()) }
+    if @problem is not none { return }
+    if @is_new
+        or @in_library == @seen
+        or await dialog.confirm(
+          "Replace the newer version of this fix?",
+          detail: "It was changed in another tab after you opened it here.",
+          accept: "Replace",
+          decline: "Keep editing",
+          is_destructive: true,
+        ) {
+      fix = @draft.finished()
+      @seen = fix
+      catalog.save(fix)
+    }
   }
 
   action leave() {

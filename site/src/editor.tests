@@ -98,6 +98,19 @@ test "a half-written fix is only thrown away after asking" {
   expect tab.count(css("dialog")) == 0 and tab.count(css(".offered")) == 12
 }
 
+test "the browser asks before a reload loses a half-written fix, and only then" {
+  tab = begin_writing()
+  tab.reload()
+  expect tab.browser_messages() == ["Leave site?"]
+  tab.click("Edit Allow larger uploads")
+  tab.reload()
+  tab.click("Edit Allow larger uploads")
+  tab.type("Title", "Allow big photos")
+  tab.click("Save fix")
+  tab.reload()
+  expect tab.browser_messages() == ["Leave site?"]
+}
+
 test "the editor stays open if the browser can't save" {
   tab = begin_writing()
   tab.set_storage_full(true)

@@ -80,8 +80,8 @@ library is loaded or imported.
 - Each step and title is sent on one line, and steps that differ only in spacing count as the same.
 - A restart is merged only if it's marked shareable, like any other step.
 - A step such as "reload your site" can be marked as working from any screen.
-- The page asks before Undo replaces a ticket that has been begun since, and before a Save replaces
-  what another tab has saved to the same fix.
+- The page asks before Undo replaces a ticket that has been begun since, before a Save replaces what
+  another tab has saved to the same fix, and before a reload loses a half-written fix.
 - The agent is told about a fix that's left out, and the customer isn't.
 
 ## The code, in site/src

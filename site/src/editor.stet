@@ -1,4 +1,5 @@
 import icons { Icon }
+import router
 import extra/sortable { Sortable }
 import widgets/combobox
 import widgets/dialog
@@ -30,6 +31,13 @@ pub view Editor(original: DraftFix) {
 
   // The version that the draft is based on. The library has another if a second tab has saved one.
   var seen: Fix? = @in_library
+
+  // The draft isn't stored anywhere until it's saved.
+  task guard_draft {
+    run while @draft != original
+
+    await router.ask_before_leaving("Discard your changes?")
+  }
 
   action save() {
     skip if running

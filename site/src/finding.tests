@@ -9,3 +9,14 @@ test "a cue isn't found inside a word, and one with no words is never found" {
   expect not is_suggested(fix, "A micron?")
   expect not is_suggested(fix, "")
 }
+
+test "a cue is found in a message that was pasted from an email" {
+  expect is_suggested(fix, "It says Not\u{a0}secure")
+  expect is_suggested(fix, "The *cron* job")
+  expect is_suggested(fix, ">cron fails")
+  expect is_suggested(fix, "It says «Not secure»")
+}
+
+test "a search's words may be parted by a no-break space" {
+  expect matches(fix, "secure\u{a0}cron")
+}

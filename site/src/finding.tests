@@ -20,3 +20,15 @@ test "a cue is found in a message that was pasted from an email" {
 test "a search's words may be parted by a no-break space" {
   expect matches(fix, "secure\u{a0}cron")
 }
+
+test "any space, mark of punctuation or symbol can come before a cue, and no letter can" (c: Char) {
+  if c.is_space() or unicode.is_punctuation_or_symbol(c) {
+    expect is_suggested(fix, "a{c}cron")
+  } else if unicode.is_letter(c) {
+    expect not is_suggested(fix, "a{c}cron")
+  }
+
+  if c.is_space() {
+    expect is_suggested(fix, "not{c}secure") and matches(fix, "secure{c}cron")
+  }
+}

@@ -6,7 +6,7 @@ import ./fixes { Fix }
 pub fn matches(fix: Fix, search: Str) -> Bool {
   steps = fix.steps.map(saved => saved.step.text).join(" ")
   haystack = unicode.lower("{fix.title} {fix.topic.label} {fix.cues.join(" ")} {steps}")
-  unicode.lower(search).words().all(word => haystack.contains(word))
+  unicode.words(unicode.lower(search)).all(word => haystack.contains(word))
 }
 
 // A cue has to begin a word of the message, so "upload" is in "uploads" but "cron" isn't in
@@ -18,9 +18,17 @@ pub fn is_suggested(fix: Fix, message: Str) -> Bool {
 
 const punctuation = `.,:;!?()[]/-_"'“”‘’–—…`
 
-// The text in lower case, without its punctuation, and with a space before each word.
+// The text in lower case, without its common punctuation, and with a space before each word. Any
+// other mark is a word of its own, so "*slow*" has the cue "slow", and "cron" hasn't the cue "c#".
 fn spaced_words(text: Str) -> Text {
-  var plain = unicode.lower(text)
-  for mark in punctuation.chars { plain = plain.replace("{mark}", " ") }
-  plain.words().list().map(word => " {word}").join("")
+  var plain = ""
+  for c in unicode.lower(text).chars {
+    if not unicode.is_punctuation_or_symbol(c) {
+      plain.push_char(c)
+    } else {
+      plain.add(if punctuation.contains("{c}") { " " } else { " {c} " })
+    }
+  }
+
+  unicode.words(plain).map(word => " {word}").join("")
 }

@@ -32,3 +32,8 @@ test "any space, mark of punctuation or symbol can come before a cue, and no let
     expect is_suggested(fix, "not{c}secure") and matches(fix, "secure{c}cron")
   }
 }
+
+test "a symbol in a cue has to be in the message too" {
+  sharp = Fix { ..fix, cues: ["c#"] }
+  expect is_suggested(sharp, "My C# app") and not is_suggested(sharp, "My cron job")
+}

@@ -11,9 +11,13 @@ pub fn matches(fix: Fix, search: Str) -> Bool {
 
 // A cue has to begin a word of the message, so "upload" is in "uploads" but "cron" isn't in
 // "micron".
-pub fn is_suggested(fix: Fix, message: Str) -> Bool {
+pub fn suggestions(fixes: [Fix], message: Str) -> List<Fix> {
   words = spaced_words(message)
-  fix.cues.map(cue => spaced_words(cue)).any(cue => not cue.is_empty() and words.contains(cue))
+  fixes.filter(
+    fix => fix.cues
+      .map(cue => spaced_words(cue))
+      .any(cue => not cue.is_empty() and words.contains(cue))
+  )
 }
 
 const punctuation = `.,:;!?()[]/-_"'“”‘’–—…`

@@ -1,5 +1,9 @@
 const fix = Fix { id: "a", title: "A", cues: ["cron", "Not secure", "?"], steps: [] }
 
+fn is_suggested(candidate: Fix, message: Str) -> Bool {
+  suggestions([candidate], message) == [candidate]
+}
+
 test "a cue is found whatever its case, ending or surroundings" {
   expect is_suggested(fix, "It says “NOT\nSECURE”!")
   expect is_suggested(fix, "cronjobs fail")

@@ -15,7 +15,7 @@ pub live traced = desk.assembled.fixes.find_where(fix => @pointed_id == fix.id)
 
 live unchosen = catalog.all_fixes.filter(fix => not desk.ticket.fix_ids.has(fix.id))
 pub live offered = @unchosen.filter(fix => finding.matches(fix, @search))
-pub live suggested = @unchosen.filter(fix => finding.is_suggested(fix, desk.ticket.message))
+pub live suggested = finding.suggestions(@unchosen, desk.ticket.message)
 
 pub live board =
   sortable.board([@offered, desk.chosen], fix => fix.id, fix => fix.title, on.move: drop(value))

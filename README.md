@@ -22,10 +22,24 @@ It's written in Stet, whose pages are experimental.
     stet prove          # proves the claims
     stet release        # writes the site to site/dist
 
+## Open questions for the owner
+
+- Should a step be able to have several lines? They're joined without a warning, which spoils text
+  that she has to paste: "# rule" with "Deny all" below it becomes one comment.
+- Should the editor warn about a blank that it won't fill? A mistyped `{Domain}`, or any blank in a
+  title, reaches the customer as it's written.
+- Should a fix be able to keep other work out across several screens? With "Turn off a broken
+  plugin" before "Speed up WordPress with Redis", she activates Redis while Safe mode is on.
+- Should the editor refuse a restart that can wait between a change and its Save? As it is, the Save
+  goes to the end with the restart, and she may be sent elsewhere first.
+- Should a ticket flag a fix that has left the library? If the saved library is damaged, the page
+  says so, but the agent's own fixes drop out of the reply unnamed.
+
 ## The rules
 
 **Proved** for any fixes, plan and panel, as claims on the `Reply` that the page draws and copies
-(reply.stet, with its terms in procedure.stet). Making a reply always finishes, and never panics.
+(reply.stet, with its terms in procedure.stet and visits.stet). Making a reply always finishes, and
+never panics.
 
 - Each fix has all of its steps for her plan and panel, in its own order.
 - A fix that her plan lacks has no step in the reply, since every line is either a step of a chosen
@@ -36,8 +50,8 @@ It's written in Stet, whose pages are experimental.
 - She's only sent somewhere for a step that asks for that screen, and her panel has no shorter way
   there. That's for each trip, so the reply as a whole may not be the shortest possible.
 - If a fix has two steps in a row on one screen, such as a change and its Save, she stays on that
-  screen between them. Steps that work from anywhere don't break the row, but a restart that can
-  wait does.
+  screen between them, though she may do other fixes' steps there. Steps that work from anywhere
+  don't break the row, but a restart that can wait does.
 - A step is done once for several fixes only if it's the same in each, and each marks it shareable.
 - A shareable step is done for every fix that has it next, except perhaps one that it would commit
   to more work on that screen, or to a restart that can't wait.
@@ -68,6 +82,7 @@ library is loaded or imported.
   stock fixes repeat no shareable step in the combinations that were tried.
 - The words themselves: filling in the blanks, tidying the spaces, and the letter's greeting,
   heading and ending. The proofs take each panel's links in site_map.stet as given.
+- That the reply is made from the plan, the panel and the fixes that the page shows.
 - All that's drawn or saved: the flag on a fix that's left out, the preview, the tracks, the
   counts, the suggestions and the editor.
 

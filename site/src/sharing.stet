@@ -10,6 +10,8 @@ import ./drafts { problem_with }
 import ./library { Library }
 import ./stock { stock_fixes }
 
+var files_to_import: List<File> = []
+
 pub view Sharing() {
   <footer class="row">
     <button class="small ghost" on.click={export_fixes()}>
@@ -19,7 +21,7 @@ pub view Sharing() {
       class="small ghost"
       accept=".json"
       multiple={false}
-      on.files={for file in value { import_fixes(file) }}
+      on.files={@files_to_import += value}
     >
       <Icon name={icons.upload}/>"Import"
     </uploads.FileButton>
@@ -33,9 +35,18 @@ fn export_fixes() {
   Files.download(File([json.encode(Library(catalog.all_fixes))], "fix-library.json"))
 }
 
-action import_fixes(file: File) {
-  queue if running
+// This is a task because, on a page that uses the router, a question that's asked from the file
+// button's own handler is withdrawn at once.
+task import_files {
+  run while not @files_to_import.is_empty()
 
+  while @files_to_import.first() is some(file) {
+    await import_fixes(file)
+    _ = @files_to_import.remove(0)
+  }
+}
+
+fn import_fixes(file: File) {
   text = await Files.read_text(file) else return refuse("That file couldn’t be read as text.")
   incoming = json.try_decode<Library>(text) else return refuse("That file isn’t a fix library.")
   for fix in incoming.fixes {

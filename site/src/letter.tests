@@ -74,6 +74,20 @@ test "steps that differ only in their spaces are merged" {
     == [[0, 1]]
 }
 
+fn pasting(text: Str) -> Fix {
+  step = Step { text, screen: :files, is_shareable: true }
+  Fix { id: text, title: "Paste", steps: [SavedStep { step }] }
+}
+
+test "steps merge only if their lines match" {
+  work = Reply(
+    [pasting("Paste:\nabc"), pasting("Paste: \r\n\n abc"), pasting("Paste: abc")],
+    customer,
+  ).lines.filter(line => not line.is_navigation())
+  expect work.map(line => line.step.text) == ["Paste:\nabc", "Paste: abc"]
+  expect work.map(line => line.serves) == [[0, 1], [2]]
+}
+
 test "the tallies compare the reply with pasting each fix that's in it" {
   reply = Reply([workers, memory, uploads], customer)
   expect reply.tally() == Tally { own: 2, shareable: 1, sign_ins: 1, navigation: 4 }

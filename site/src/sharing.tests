@@ -81,3 +81,32 @@ test "line breaks in an imported fix don't add lines to the reply" {
   tab.click("Copy reply")
   expect tab.copied()?.contains("\n\n- Wait 1. Go (step 1)\n\n1. Sit. 2. Stand.\n\n") == true
 }
+
+fn copied_reply(tab: BrowserTab) -> Text {
+  tab.click("Copy reply")
+  tab.copied() else panic("nothing was copied")
+}
+
+test "a step keeps its lines when it's written, reloaded, exported and imported" {
+  mine = open_tab("/")
+  mine.click("New reply")
+  mine.click("New fix")
+  mine.type("Title", "Block bots")
+  mine.type("Step 1", "Add these lines:\n\n# Block   bots\n2. Deny from all\n- end")
+  mine.type("Step 1 begins on", "Files")
+  mine.click("Save fix")
+  mine.click("Add Block bots")
+  reply = copied_reply(mine)
+  expect reply.contains(
+    "\n4. Add these lines:\n    # Block bots\n    2. Deny from all\n    - end\n\nIf anything"
+  )
+  mine.reload()
+  expect copied_reply(mine) == reply
+
+  mine.click("Export")
+  theirs = open_tab("/", browser: "colleague")
+  import_file(theirs, mine.downloads()[0].body)
+  theirs.click("New reply")
+  theirs.click("Add Block bots")
+  expect copied_reply(theirs) == reply
+}

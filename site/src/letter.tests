@@ -1,4 +1,5 @@
 import ./customers { Customer, Plan }
+import ./drafts { DraftFix }
 import ./fixes { Fix, SavedStep }
 import ./reply { Tally }
 import ./steps { Step }
@@ -149,5 +150,51 @@ test "following a fix's numbers through the text gives just that fix's steps" (
     numbers = numbers_named(listed[at]) else panic("the fix's numbers can't be read")
     expect numbers.map(number => copy numbered[number - 1].trim_prefix("{number}. "))
       == fix.steps_for(reader).map(step => step.text)
+  }
+}
+
+// A line of a step as it's typed, and as she should get it, if at all.
+table Typed | text: Str               | sent: Str? {
+  plain     | "Deny from all"         | "Deny from all"
+  comment   | "# Block   bots"        | "# Block bots"
+  numbered  | "2. Sit."               | "2. Sit."
+  listed    | "\t- More (steps 1–2) " | "- More (steps 1–2)"
+  filled    | `  memory = {memory}`   | "memory = 512M"
+  empty     | ""                      | none
+  spaces    | " \u{a0}\t"             | none
+}
+
+table Break | text: Str {
+  unix      | "\n"
+  windows   | "\r\n"
+  old_mac   | "\r"
+}
+
+// The lines of each step, as a reader would tell them from the layout.
+fn steps_read(text: Str) -> List<List<Text>> {
+  var steps = List<List<Text>>()
+  for row in text.lines() {
+    if not row.is_empty() and row[0].is_digit() {
+      steps.push([row.strip_prefix("{steps.size + 1}. ") else panic("a number is out of turn")])
+    } else if row.strip_prefix("    ") is some(rest) {
+      steps[steps.size - 1].push(rest)
+    }
+  }
+
+  steps
+}
+
+test "she reads every line of every step, in order, however it was typed" (
+  typed: List<List<(Typed, Break)>>,
+) {
+  written = typed.filter(lines => lines.any(((line, _)) => line.sent is not none))
+  steps = written.map(lines => SavedStep {
+    step: Step { text: lines.map(((line, end)) => "{line.text}{end.text}").join(""), screen: none },
+  })
+
+  imported = Fix { id: "a", title: "A", steps }
+  for fix in [imported, DraftFix.of(imported).finished()] {
+    expect steps_read(Letter { reply: Reply([fix], customer) }.text())
+      == written.map(lines => lines.filter_map(((line, _)) => line.sent.map(sent => "{sent}")))
   }
 }

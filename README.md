@@ -24,8 +24,6 @@ It's written in Stet, whose pages are experimental.
 
 ## Open questions for the owner
 
-- Should a step be able to have several lines? They're joined without a warning, which spoils text
-  that she has to paste: "# rule" with "Deny all" below it becomes one comment.
 - Should the editor warn about a blank that it won't fill? A mistyped `{Domain}`, or any blank in a
   title, reaches the customer as it's written.
 - Should a fix be able to keep other work out across several screens? With "Turn off a broken
@@ -65,9 +63,10 @@ never panics.
 **Proved of the copied text** (letter.stet, runs.stet and app.stet), whenever writing it finishes.
 
 - The Copy button can only copy a letter's text. That it's the letter on the screen is tested.
-- The lines that begin with a digit are the reply's steps, each once and whole, numbered in order
-  from 1. Those that begin with a dash are its fixes. The agent's note and signature come below
-  them, and may have such lines of their own.
+- The lines that begin with a digit or a space are the reply's steps, with every line of each once
+  and in order. A step's first line follows its number, counting from 1, and the others are indented
+  by four spaces, so they can't be taken for steps. The lines that begin with a dash are its fixes.
+  The agent's note and signature come below them, and may have such lines of their own.
 - Each fix's "(steps 4–5, 7)" names all of its steps, and no others.
 
 It's also proved that an order that's offered has the same fixes and saves the steps that it says,
@@ -80,8 +79,9 @@ library is loaded or imported.
   each shareable step at most once before the restarts and once after. That leaves out restarts
   that can't wait, and replies that have both one of those and two steps in a row on a screen. The
   stock fixes repeat no shareable step in the combinations that were tried.
-- The words themselves: filling in the blanks, tidying the spaces, and the letter's greeting,
-  heading and ending. The proofs take each panel's links in site_map.stet as given.
+- The words themselves: filling in the blanks, tidying a saved step without losing a line, and the
+  letter's greeting, heading and ending. The proofs take each panel's links in site_map.stet as
+  given.
 - That the reply is made from the plan, the panel and the fixes that the page shows.
 - All that's drawn or saved: the flag on a fix that's left out, the preview, the tracks, the
   counts, the suggestions and the editor.
@@ -92,7 +92,9 @@ library is loaded or imported.
 - A shareable step is repeated if merging it would break an order, put work after the restarts,
   delay a restart that can't wait, or leave a screen half done. Where fixes hold each other up like
   that, a rule of thumb picks who goes first, and may repeat more steps than it had to.
-- Each step and title is sent on one line, and steps that differ only in spacing count as the same.
+- A step keeps its lines, apart from blank ones, and a title is sent on one line. A line ends at a
+  line feed or a carriage return, and any other spacing, indentation included, is tidied. Steps
+  count as the same if their lines then match.
 - A restart is merged only if it's marked shareable, like any other step.
 - A step such as "reload your site" can be marked as working from any screen.
 - The page asks before Undo replaces a ticket that has been begun since, before a Save replaces what

@@ -64,7 +64,7 @@ main { display: grid; grid-template-columns: clamp(19rem, 23vw, 22rem) clamp(21r
 .toasts { --toasts-inset: 0.4rem auto auto 50%; translate: -50% 0 }
 
 .shared-steps { max-width: min(36rem, 94vw) }
-.shared-steps [role="menuitem"] { display: grid; gap: 0; padding-block: 0.3rem; white-space: normal }
+.shared-steps [role="menuitem"] { display: grid; gap: 0; padding-block: 0.3rem; white-space: pre-line }
 
 @media (max-width: 74rem) {
   .app { height: auto }

@@ -3,7 +3,7 @@ import ./customers { Plan }
 import ./fixes { Fix, SavedStep, Topic }
 import ./screens { Panel, Screen }
 import ./steps { Kind, Step }
-import ./wording { tidy }
+import ./wording { tidy, tidy_lines }
 
 pub data DraftStep {
   key id: Int,
@@ -69,7 +69,7 @@ fn DraftStep.ends_on(self) -> Screen? {
 // Steps only merge when they're equal, so differences that nobody could see are ironed out.
 fn DraftStep.finished(self) -> SavedStep {
   step = Step {
-    text: tidy(@text),
+    text: tidy_lines(@text),
     screen: @screen,
     leads_to: if @ends_on() == @screen { none } else { @leads_to },
     kind: @kind,

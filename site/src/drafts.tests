@@ -7,9 +7,9 @@ test "a stock fix comes through the editor unchanged, with no problems" {
   }
 }
 
-test "a step is saved on one line, and only leads somewhere if it starts somewhere else" {
+test "a step is saved with its lines tidied, and only leads somewhere if it starts somewhere else" {
   typed = DraftStep { id: 0, text: " Click\n Save. ", screen: :dns, leads_to: :dns }
-  expect typed.finished().step == Step { text: "Click Save.", screen: :dns }
+  expect typed.finished().step == Step { text: "Click\nSave.", screen: :dns }
   expect DraftStep { ..typed, screen: none }.finished().step.leads_to is none
   expect DraftStep { ..typed, screen: :php }.finished().step.leads_to == :dns
 }

@@ -169,3 +169,17 @@ test "a long fix's steps don't cover the buttons below them" {
   tab.click("Add a step")
   expect tab.value("Step 6") == ""
 }
+
+test "the editor and the preview show each of a step's lines" {
+  tab = begin_writing()
+  tab.resize(1440, 900)
+  one_line = tab.bounding_box("Step 1").height
+  tab.type("Step 1", "Paste:\n\na\nb")
+  expect tab.bounding_box("Step 1").height > 2.0 * one_line
+  tab.click("Save fix")
+  tab.click("Add Let scripts run longer")
+  expect tab.bounding_box(css(".instruction", text: "Paste: a b")).height
+    > 3.0 * tab.bounding_box(css(".instruction", text: "Try your upload again.")).height
+  tab.click("Edit Let scripts run longer")
+  expect tab.value("Step 1") == "Paste:\na\nb"
+}

@@ -3,7 +3,7 @@ import json { Json }
 import ./customers { Customer, Plan }
 import ./screens { Panel }
 import ./steps { Step }
-import ./wording { tidy }
+import ./wording { tidy_lines }
 
 pub table Topic | label: Str {
   website       | "Website"
@@ -37,9 +37,8 @@ fn SavedStep.is_for(self, customer: Customer) -> Bool {
 
 fn SavedStep.worded_for(self, customer: Customer) -> Step {
   claim Step { ..result, text: @step.text } == @step
-  claim not result.text.bytes.has('\n')
 
-  Step { ..@step, text: tidy(customer.fill_in(@step.text)) }
+  Step { ..@step, text: tidy_lines(customer.fill_in(@step.text)) }
 }
 
 // The steps that apply to this customer's plan and panel, in their saved order.
@@ -48,7 +47,6 @@ pub fn Fix.steps_for(self, customer: Customer) -> List<Step> {
     == @steps
       .filter(saved => saved.plans.has(customer.plan) and saved.panels.has(customer.panel))
       .map(saved => saved.worded_for(customer))
-  claim every step in result { not step.text.bytes.has('\n') }
 
   @steps.filter(saved => saved.is_for(customer)).map(saved => saved.worded_for(customer))
 }

@@ -45,21 +45,25 @@ pub fn Letter.ending(self) -> List<Text> {
 
 spec fn is_numbered(row: [u8]) -> Bool { not row.is_empty() and row[0] is '0'..='9' }
 
+spec fn is_indented(row: [u8]) -> Bool { not row.is_empty() and row[0] == ' ' }
+
+spec fn is_in_step(row: [u8]) -> Bool { is_numbered(row) or is_indented(row) }
+
 spec fn is_listed(row: [u8]) -> Bool { not row.is_empty() and row[0] == '-' }
 
-// The lines of a text that a reader would take for steps, and for the list of fixes.
-spec fn numbered_rows(text: [u8]) -> [[u8]] { text.parts('\n').filter(row => is_numbered(row)) }
+// The lines of a text that a reader would take for part of a step, and for the list of fixes.
+spec fn step_rows(text: [u8]) -> [[u8]] { text.parts('\n').filter(row => is_in_step(row)) }
 spec fn listed_rows(text: [u8]) -> [[u8]] { text.parts('\n').filter(row => is_listed(row)) }
 
 // It's empty if there are no steps to send.
 pub fn Letter.text(self) -> Text {
   claim result.is_empty() == @reply.lines.is_empty()
 
-  // She reads every step once, in order, and each fix once. Only the agent's own note or signature,
-  // below them, could look like another.
+  // She reads every line of every step once, in order, and each fix once. Only the agent's own note
+  // or signature, below them, could look like another.
   spec ending = @ending().join("\n\n")
-  claim result.is_empty()
-    or numbered_rows(result) == @numbered_steps().map(row => row.bytes) + numbered_rows(ending)
+  spec steps = @numbered_steps().flat_map(step => step)
+  claim result.is_empty() or step_rows(result) == steps.map(row => row.bytes) + step_rows(ending)
   claim result.is_empty()
     or listed_rows(result) == @contents().map(row => row.bytes) + listed_rows(ending)
 
@@ -73,7 +77,7 @@ pub fn Letter.text(self) -> Text {
 // The text's lines, down to the last step.
 fn Letter.rows(self) -> List<Text> {
   claim not result.is_empty() and every row in result { not row.bytes.has('\n') }
-  claim result.filter(row => is_numbered(row)) == @numbered_steps()
+  claim result.filter(row => is_in_step(row)) == @numbered_steps().flat_map(step => step)
   claim result.filter(row => is_listed(row)) == @contents()
 
   top: List<Text> = [@greeting(), "", @opening(), ""]
@@ -81,8 +85,16 @@ fn Letter.rows(self) -> List<Text> {
   steps = @numbered_steps()
   restarts_from = @reply.restarts_from() else steps.size
   heading: List<Text> = if restarts_from < steps.size { ["", restarts_heading, ""] } else { [] }
-  proof sorts_rows(top, contents, steps[..restarts_from], heading, steps[restarts_from..])
-  top + contents + [""] + steps[..restarts_from] + heading + steps[restarts_from..]
+  work = steps[..restarts_from].flat_map(step => step)
+  restarts = steps[restarts_from..].flat_map(step => step)
+  proof {
+    sorts_rows(top, contents, work, heading, restarts)
+    flat_map_join(steps[..restarts_from], steps[restarts_from..], step => step)
+  }
+
+  prove identical(steps[..restarts_from] + steps[restarts_from..], steps)
+  prove work + restarts == steps.flat_map(step => step)
+  top + contents + [""] + work + heading + restarts
 }
 
 fn Letter.contents(self) -> List<Text> {
@@ -93,10 +105,25 @@ fn Letter.contents(self) -> List<Text> {
   List.filled_by(@reply.fixes.size, at => "- {tidy(@reply.fixes[at].title)} ({@reference_to(at)})")
 }
 
-fn Letter.numbered_steps(self) -> List<Text> {
+fn Letter.numbered_steps(self) -> List<List<Text>> {
   claim result.size == @reply.lines.size
-  claim every at, line in @reply.lines { result[at] == "{at + 1}. {line.step.text}" }
-  claim every row in result { is_numbered(row) and not row.bytes.has('\n') }
+  claim every at, line in @reply.lines { result[at] == lay_out(at + 1, line.step.text) }
 
-  List.filled_by(@reply.lines.size, at => "{at + 1}. {@reply.lines[at].step.text}")
+  List.filled_by(@reply.lines.size, at => lay_out(at + 1, @reply.lines[at].step.text))
+}
+
+// A step's lines, of which only the first can be taken for a numbered step.
+fn lay_out(number: Size, step: Str) -> List<Text> {
+  spec written = step.bytes.parts('\n')
+  claim result.size == written.size and result[0].bytes == "{number}. ".bytes + written[0]
+  claim every at in 1..result.size { result[at].bytes == "    ".bytes + written[at] }
+  claim every at, row in result { is_numbered(row) == (at == 0) }
+  claim every row in result { is_in_step(row) and not row.bytes.has('\n') }
+
+  lines = step.split('\n').list()
+  List.filled_by(lines.size, at => if at == 0 {
+    "{number}. {lines[at]}"
+  } else {
+    "    {lines[at]}"
+  })
 }

@@ -136,10 +136,11 @@ test "following a fix's numbers through the text gives just that fix's steps" (
 ) {
   chosen = picks.map(pick => pick.fix())
   reply = Reply(chosen, reader)
-  rows = Letter { reply, name: name.text }.text().lines().map(row => "{row}")
+  text = Letter { reply, name: name.text }.text()
+  rows = text.lines()
 
-  numbered = rows.filter(row => not row.is_empty() and row[0].is_digit())
-  expect numbered == List.filled_by(reply.lines.size, at => "{at + 1}. {reply.lines[at].step.text}")
+  numbered = steps_read(text).map(lines => lines.join("\n"))
+  expect numbered == reply.lines.map(line => line.step.text)
 
   listed = rows.filter(row => row.starts_with("-"))
   available =
@@ -148,7 +149,7 @@ test "following a fix's numbers through the text gives just that fix's steps" (
   for at, fix in available {
     expect listed[at].starts_with("- {tidy(fix.title)} (step")
     numbers = numbers_named(listed[at]) else panic("the fix's numbers can't be read")
-    expect numbers.map(number => copy numbered[number - 1].trim_prefix("{number}. "))
+    expect numbers.map(number => numbered[number - 1])
       == fix.steps_for(reader).map(step => step.text)
   }
 }

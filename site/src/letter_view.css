@@ -13,7 +13,7 @@ h3 { margin: 0; padding-block: 0.9rem 0.4rem; font: inherit; font-weight: 700 }
 .navigation .count { font-weight: 400 }
 .words, .count { transition: opacity 0.15s }
 .dimmed .words, .dimmed .count { opacity: 0.3 }
-.instruction { margin-right: 0.5rem }
+.instruction { margin-right: 0.5rem; white-space: pre-line }
 
 /* The notes stay out of a selection, so that copying by hand doesn't send them. */
 .badge, .screen, .screens-title { user-select: none }

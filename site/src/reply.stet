@@ -27,8 +27,6 @@ pub type Reply {
   claim procedure.navigates_by_links(@lines, @customer.panel)
   claim procedure.navigates_only_as_needed(@lines, @customer.panel)
   claim procedure.gathers_restarts(@lines) and procedure.restarts_promptly(@lines, @fixes.size)
-  // A line break in a step could make the rest of it read as another.
-  claim every line in @lines { not line.step.text.bytes.has('\n') }
   // Once she has signed in she stays signed in, so she's never asked to do it again.
   claim every at in 1..@lines.size {
     @lines[at - 1].begins_on == :signed_out or @lines[at].begins_on != :signed_out

@@ -70,7 +70,7 @@ test "the agent is told if the saved library is damaged" {
   expect tab.is_visible("Your saved library couldn’t be read, so these are the stock fixes.")
 }
 
-test "line breaks in an imported fix don't add lines to the reply" {
+test "line breaks in an imported fix don't add steps to the reply" {
   tab = open_tab("/")
   import_file(
     tab,
@@ -79,7 +79,7 @@ test "line breaks in an imported fix don't add lines to the reply" {
   tab.click("New reply")
   tab.click("Add Wait 1. Go")
   tab.click("Copy reply")
-  expect tab.copied()?.contains("\n\n- Wait 1. Go (step 1)\n\n1. Sit. 2. Stand.\n\n") == true
+  expect tab.copied()?.contains("\n\n- Wait 1. Go (step 1)\n\n1. Sit.\n    2. Stand.\n\n") == true
 }
 
 fn copied_reply(tab: BrowserTab) -> Text {

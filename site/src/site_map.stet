@@ -2,8 +2,7 @@
 import ./screens { Area, Panel, Screen }
 
 // One instruction that leads to `to`. A link in a menu can be followed from several screens.
-pub data Link { from: List<Screen>, to: Screen, text: Text }
-  where to != :signed_out and not text.bytes.has('\n')
+pub data Link { from: List<Screen>, to: Screen, text: Text } where to != :signed_out
 
 const in_account = Area.account.screens()
 const in_panel = Area.panel.screens()
@@ -90,8 +89,6 @@ pub fn links(panel: Panel) -> [Link] {
 // Whether the panel has a link between these screens, in just these words.
 pub spec fn has_link(panel: Panel, from: Screen, to: Screen, text: Str) -> Bool {
   opaque
-
-  claim if result { not text.bytes.has('\n') }
 
   any link in links(panel) { link.from.has(from) and link.to == to and link.text == text }
 }

@@ -2,7 +2,7 @@
 part of letter
 
 spec fn is_prose(rows: [Text]) -> Bool {
-  every row in rows { not is_numbered(row) and not is_listed(row) }
+  every row in rows { not is_in_step(row) and not is_listed(row) }
 }
 
 proof fn sorts_rows(
@@ -14,11 +14,11 @@ proof fn sorts_rows(
 ) {
   require is_prose(top), is_prose(heading)
   require every row in contents { is_listed(row) }
-  require every row in work { is_numbered(row) }
-  require every row in restarts { is_numbered(row) }
+  require every row in work { is_in_step(row) }
+  require every row in restarts { is_in_step(row) }
 
   spec rows = top + contents + [""] + work + heading + restarts
-  claim rows.filter(row => is_numbered(row)) == work + restarts
+  claim rows.filter(row => is_in_step(row)) == work + restarts
   claim rows.filter(row => is_listed(row)) == contents
 
   filter_none(top, row => is_listed(row))
@@ -49,13 +49,13 @@ proof fn reads_back(rows: [Text], ending: [u8]) {
   require not rows.is_empty(), every row in rows { not row.bytes.has('\n') }
 
   spec text = rows.join("\n") + "\n\n" + ending + "\n"
-  claim numbered_rows(text)
-    == rows.filter(row => is_numbered(row)).map(row => row.bytes) + numbered_rows(ending)
+  claim step_rows(text)
+    == rows.filter(row => is_in_step(row)).map(row => row.bytes) + step_rows(ending)
   claim listed_rows(text)
     == rows.filter(row => is_listed(row)).map(row => row.bytes) + listed_rows(ending)
 
-  filters_back(rows, row => is_numbered(row))
+  filters_back(rows, row => is_in_step(row))
   filters_back(rows, row => is_listed(row))
-  filters_around_gap(rows.join("\n"), ending, row => is_numbered(row))
+  filters_around_gap(rows.join("\n"), ending, row => is_in_step(row))
   filters_around_gap(rows.join("\n"), ending, row => is_listed(row))
 }

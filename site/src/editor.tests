@@ -183,3 +183,41 @@ test "the editor and the preview show each of a step's lines" {
   tab.click("Edit Let scripts run longer")
   expect tab.value("Step 1") == "Paste:\na\nb"
 }
+
+test "a title's blanks are filled, and the agent is warned of one that's mistyped" {
+  tab = open_tab("/")
+  tab.click("New reply")
+  tab.type("Domain", "a.example")
+  tab.click("New fix")
+  tab.type("Title", `Secure {domain}`)
+  tab.type("Step 1", `Send %{HTTP_HOST} and ${HOME} to {Domain}, not {domain}.`)
+  tab.type("Step 1 begins on", "Any screen")
+  warning = `{Domain} isn’t a blank, so it’s sent as written.`
+  expect tab.texts(css("dialog .false-blanks")) == [warning]
+  tab.click("Save fix")
+  tab.click(`Add Secure {domain}`)
+  expect tab.texts(css(".chosen .false-blanks")) == [warning]
+  expect tab.texts(css(".contents li")) == ["Secure a.example (step 1)"]
+  tab.click("Copy reply")
+  rows = (tab.copied() else panic("nothing was copied")).lines().map(row => "{row}")
+  expect rows.has("- Secure a.example (step 1)")
+  expect rows.has(`1. Send %{HTTP_HOST} and ${HOME} to {Domain}, not a.example.`)
+}
+
+test "a chosen fix only has a warning for what would be in this reply" {
+  tab = begin_writing()
+  tab.type("Title", `Mend {domian}`)
+  tab.click("Available on Starter")
+  tab.click("Add a step")
+  tab.type("Step 2", `Open {Panel}.`)
+  tab.click("Step 2 is for cPanel")
+  both = `{domian} and {Panel} aren’t blanks, so they’re sent as written.`
+  expect tab.texts(css(".false-blanks")) == [both]
+  tab.click("Save fix")
+  tab.click(`Add Mend {domian}`)
+  expect tab.texts(css(".false-blanks")) == [`{domian} isn’t a blank, so it’s sent as written.`]
+  tab.click("Plesk")
+  expect tab.texts(css(".false-blanks")) == [both]
+  tab.click("Starter")
+  expect tab.count(css(".false-blanks")) == 0
+}

@@ -1,4 +1,4 @@
-import ./customers { Customer, Plan }
+import ./customers { Blank, Customer, Plan }
 import ./drafts { DraftFix }
 import ./fixes { Fix, SavedStep }
 import ./reply { Tally }
@@ -198,4 +198,11 @@ test "she reads every line of every step, in order, however it was typed" (
     expect steps_read(Letter { reply: Reply([fix], customer) }.text())
       == written.map(lines => lines.filter_map(((line, _)) => line.sent.map(sent => "{sent}")))
   }
+}
+
+test "no blank is left anywhere in a letter" (in_title: List<Blank>, in_step: Blank, plan: Plan) {
+  step = Step { text: "Type:\n{in_step.mark()}", screen: :files }
+  title = in_title.map(blank => blank.mark()).join(" ")
+  fix = Fix { id: "a", title, steps: [SavedStep { step }] }
+  expect not Letter { reply: Reply([fix], Customer { plan }) }.text().has('{')
 }

@@ -24,8 +24,6 @@ It's written in Stet, whose pages are experimental.
 
 ## Open questions for the owner
 
-- Should the editor warn about a blank that it won't fill? A mistyped `{Domain}`, or any blank in a
-  title, reaches the customer as it's written.
 - Should a fix be able to keep other work out across several screens? With "Turn off a broken
   plugin" before "Speed up WordPress with Redis", she activates Redis while Safe mode is on.
 - Should the editor refuse a restart that can wait between a change and its Save? As it is, the Save
@@ -84,7 +82,7 @@ library is loaded or imported.
   given.
 - That the reply is made from the plan, the panel and the fixes that the page shows.
 - All that's drawn or saved: the flag on a fix that's left out, the preview, the tracks, the
-  counts, the suggestions and the editor.
+  counts, the suggestions, the warnings about blanks, and the editor.
 
 ## Where the brief was silent
 
@@ -95,6 +93,9 @@ library is loaded or imported.
 - A step keeps its lines, apart from blank ones, and a title is sent on one line. A line ends at a
   line feed or a carriage return, and any other spacing, indentation included, is tidied. Steps
   count as the same if their lines then match.
+- Blanks are filled in the letter's titles and steps. Any other run of letters in braces, such as
+  `{Domain}`, is sent as written. Unless it follows % or $, it's named in the editor, and beside the
+  chosen fix if it's in this reply. That warning blocks nothing.
 - A restart is merged only if it's marked shareable, like any other step.
 - A step such as "reload your site" can be marked as working from any screen.
 - The page asks before Undo replaces a ticket that has been begun since, before a Save replaces what

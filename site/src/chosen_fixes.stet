@@ -1,7 +1,7 @@
 import icons { Icon }
 import extra/sortable
 import ./desk
-import ./editor { EditButton }
+import ./editor { EditButton, FalseBlanks }
 import ./fixes { Fix }
 import ./ordering
 import ./shelf
@@ -54,6 +54,7 @@ view ChosenFix(fix: Fix) {
           ) => "Left out. It has no steps for {desk.customer.plan.label} with {desk.customer.panel.label}."
         }
       </small>
+      <FalseBlanks marks={fix.false_blanks_for(desk.customer)}/>
     </div>
     <EditButton fix={fix}/>
     <button

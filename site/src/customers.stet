@@ -1,5 +1,6 @@
 // Who a reply is for, and how a step's wording is fitted to her.
 import json { Json }
+import unicode
 import ./screens { Panel }
 
 pub table Plan | label: Str  | memory: Str | upload: Str | mailbox: Str | backups: Str {
@@ -36,4 +37,26 @@ pub fn Customer.fill_in(self, wording: Str) -> Text {
   var text: Text = wording
   for blank in Blank.all { text = text.replace(blank.mark(), @value_of(blank)) }
   text
+}
+
+// Each run of letters in braces that isn't a blank, once. One that follows % or $ is left out,
+// since that's how a server's or a shell's variable is written.
+pub fn false_blanks_in(wordings: [Text]) -> List<Text> {
+  var found = List<Text>()
+  for wording in wordings {
+    pieces = wording.split('{').list()
+    for at in 1..pieces.size {
+      if pieces[at - 1].ends_with("%") or pieces[at - 1].ends_with("$") { continue }
+      (name, rest) = unicode.split_prefix_where(pieces[at], is_letter_or_accent)
+      if name.is_empty() or not rest.starts_with("}") { continue }
+      mark = "\{{name}}"
+      if Blank.from_name(name) is none and not found.has(mark) { found.push(mark) }
+    }
+  }
+
+  found
+}
+
+fn is_letter_or_accent(c: Char) -> Bool {
+  unicode.is_letter(c) or unicode.mark_category(c) is not none
 }

@@ -18,3 +18,7 @@ h3 { margin: 0.3rem 0 0; font-size: 1rem }
 
 footer { display: flex; flex-wrap: wrap; align-items: center; gap: 0.5rem; border-top: 1px solid var(--border) }
 footer p { flex: auto; margin: 0; text-align: right }
+footer div { flex: 0 0 100% }
+footer div:empty { position: absolute }
+
+.false-blanks { display: block; max-height: 6rem; overflow-y: auto; overflow-wrap: anywhere; font-size: 0.8rem }

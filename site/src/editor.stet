@@ -22,6 +22,19 @@ pub view EditButton(fix: Fix) {
   </button>
 }
 
+pub view FalseBlanks(marks: [Text]) {
+  if marks.is_empty() { return }
+
+  <span class="false-blanks warning">
+    {marks.join(" and ")}
+    if marks.size == 1 {
+      " isn’t a blank, so it’s sent as written."
+    } else {
+      " aren’t blanks, so they’re sent as written."
+    }
+  </span>
+}
+
 pub view Editor(original: DraftFix) {
   var draft = original
   var has_tried_saving = false
@@ -91,6 +104,7 @@ pub view Editor(original: DraftFix) {
       <Steps draft={edit @draft}/>
     </div>
     <footer>
+      <div role="status"><FalseBlanks marks={@draft.finished().false_blanks()}/></div>
       if not @is_new {
         <button class="ghost danger" on.click={delete()}>"Delete fix"</button>
       }

@@ -1,6 +1,6 @@
 // Saved fixes, and what each one becomes for a particular customer.
 import json { Json }
-import ./customers { Customer, Plan }
+import ./customers { Customer, Plan, false_blanks_in }
 import ./screens { Panel }
 import ./steps { Step }
 import ./wording { tidy_lines }
@@ -61,4 +61,15 @@ pub fn Fix.obstacle(self, customer: Customer) -> Obstacle? {
   if not @plans.has(customer.plan) { return :not_on_plan }
   if not @steps.any(saved => saved.is_for(customer)) { return :no_steps }
   none
+}
+
+// What looks like a blank in its title or steps, but won't be filled in.
+pub fn Fix.false_blanks(self) -> List<Text> {
+  false_blanks_in([@title] + @steps.map(saved => saved.step.text))
+}
+
+// Those of its false blanks that would be in this customer's reply.
+pub fn Fix.false_blanks_for(self, customer: Customer) -> List<Text> {
+  if @obstacle(customer) is not none { return [] }
+  Fix { ..self, steps: @steps.filter(saved => saved.is_for(customer)) }.false_blanks()
 }

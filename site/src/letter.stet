@@ -23,6 +23,14 @@ pub fn Letter.opening(self) -> Str {
   "Thanks for getting in touch. I’ve put these fixes into one list, so you can do them in one go:"
 }
 
+// The title of the fix at this position, with its blanks filled in.
+pub fn Letter.title_of(self, fix: Size) -> Text {
+  require fix < @reply.fixes.size
+  claim not result.bytes.has('\n')
+
+  tidy(@reply.customer.fill_in(@reply.fixes[fix].title))
+}
+
 // Says where to find the fix at this position, as in "steps 4–6, 9".
 pub fn Letter.reference_to(self, fix: Size) -> Text {
   spec named = ranges(@reply.numbers_of(fix))
@@ -99,10 +107,10 @@ fn Letter.rows(self) -> List<Text> {
 
 fn Letter.contents(self) -> List<Text> {
   claim result.size == @reply.fixes.size
-  claim every at, fix in @reply.fixes { result[at] == "- {tidy(fix.title)} ({@reference_to(at)})" }
+  claim every at, row in result { row == "- {@title_of(at)} ({@reference_to(at)})" }
   claim every row in result { is_listed(row) and not row.bytes.has('\n') }
 
-  List.filled_by(@reply.fixes.size, at => "- {tidy(@reply.fixes[at].title)} ({@reference_to(at)})")
+  List.filled_by(@reply.fixes.size, at => "- {@title_of(at)} ({@reference_to(at)})")
 }
 
 fn Letter.numbered_steps(self) -> List<List<Text>> {

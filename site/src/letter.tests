@@ -147,7 +147,7 @@ test "following a fix's numbers through the text gives just that fix's steps" (
     chosen.filter(fix => fix.plans.has(reader.plan) and not fix.steps_for(reader).is_empty())
   expect listed.size == available.size
   for at, fix in available {
-    expect listed[at].starts_with("- {tidy(fix.title)} (step")
+    expect listed[at].starts_with("- {tidy(reader.fill_in(fix.title))} (step")
     numbers = numbers_named(listed[at]) else panic("the fix's numbers can't be read")
     expect numbers.map(number => numbered[number - 1])
       == fix.steps_for(reader).map(step => step.text)

@@ -15,7 +15,7 @@ pub view LetterView(draft: Letter, traced: Size?) {
       for at, fix in draft.reply.fixes {
         <li class="line">
           <Tracks pieces={tracks.beside_title(draft.reply, at)}/>
-          <span class="words"><b>{fix.title}</b>" ({draft.reference_to(at)})"</span>
+          <span class="words"><b>{draft.title_of(at)}</b>" ({draft.reference_to(at)})"</span>
         </li>
       }
     </ul>

@@ -9,6 +9,7 @@ test "every stock fix has steps for each panel on its plans, with no blank left 
   for customer in everyone {
     for fix in stock_fixes {
       expect fix.obstacle(customer) != :no_steps
+      expect fix.false_blanks().is_empty()
       expect fix.steps_for(customer).all(step => not step.text.contains(`{`))
     }
   }

@@ -1,4 +1,4 @@
-import test_tabs { css, open_tab, wait }
+import test_tabs { BrowserTab, css, open_tab, wait }
 
 with test_tabs
 
@@ -101,4 +101,53 @@ test "undoing a new reply asks before it replaces what has been entered since" {
   expect tab.value("Closing note") == "A note for Ines."
   tab.click("Replace")
   expect tab.value("Name") == "Maya" and tab.value("Closing note") == ""
+}
+
+const is_missing = "Left out. It’s no longer in the library."
+
+fn delete_uploads(tab: BrowserTab) {
+  tab.click("Edit Allow larger uploads")
+  tab.click("Delete fix")
+  tab.click("Delete")
+}
+
+test "a fix that has left the library is flagged in its place, until it's back" {
+  tab = open_tab("/")
+  tab.click("New reply")
+  delete_uploads(tab)
+  tab.click("Undo")
+  expect tab.count(css(".chosen")) == 4
+  expect tab.texts(css(".chosen"))[1] == "Allow larger uploads {is_missing}"
+  expect tab.count(css(".flagged")) == 2 and tab.is_visible("2 fixes left out")
+  tab.click("Restore stock")
+  expect tab.is_visible("1 fix left out") and tab.count(css(".step")) == 15
+}
+
+test "a missing fix has the title that it was added under, and can be removed" {
+  tab = open_tab("/")
+  tab.click("New reply")
+  tab.click("New fix")
+  tab.type("Title", "Mine")
+  tab.type("Step 1", "Wait.")
+  tab.click("Save fix")
+  tab.click("Add Mine")
+  tab.click("Edit Mine")
+  tab.type("Title", "Renamed")
+  tab.click("Save fix")
+  expect tab.texts(css(".chosen b")) == ["Renamed"]
+  tab.store(:local, "library", "damaged")
+  tab.reload()
+  expect tab.texts(css(".chosen")) == ["Mine {is_missing}"] and tab.is_visible("1 fix left out")
+  tab.click("Remove Mine")
+  expect tab.count(css(".chosen")) == 0 and tab.is_disabled("New reply")
+}
+
+test "a missing fix on a ticket without titles is “A fix”, and keeps its place in a reorder" {
+  tab = open_tab("/")
+  tab.store(:local, "ticket", `{"fix_ids":["permalinks","gone","nameservers"]}`)
+  tab.reload()
+  tab.click("Reorder to save 1 step")
+  expect tab.texts(css(".chosen b"))
+    == ["Point your domain to us", "A fix", "Bring back missing pages"]
+  expect tab.is_visible(is_missing)
 }

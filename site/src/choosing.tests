@@ -1,4 +1,8 @@
+import json
+import random
 import test_tabs { BrowserTab, css, open_tab, wait }
+import ./library { Library }
+import ./stock { stock_fixes }
 
 with test_tabs
 
@@ -150,4 +154,21 @@ test "a missing fix on a ticket without titles is “A fix”, and keeps its pla
   expect tab.texts(css(".chosen b"))
     == ["Point your domain to us", "A fix", "Bring back missing pages"]
   expect tab.is_visible(is_missing)
+}
+
+test "every fix on the ticket is in the reply or flagged, whatever the library holds" {
+  set_time_limit(120s)
+  tab = open_tab("/")
+  tab.click("Add Purge the CDN cache")
+  titles = tab.texts(css(".chosen b"))
+  var dice = random.new(1)
+  for _ in 0..12 {
+    kept = stock_fixes.filter(_ => dice.below(2) == 0)
+    tab.store(:local, "library", json.encode(Library(kept)))
+    tab.click(["Starter", "Business", "Cloud VPS"][dice.below(3)])
+    (sent, flagged) = (tab.texts(css(".contents b")), tab.texts(css(".flagged b")))
+    expect (sent + flagged).sorted() == titles.sorted()
+    expect tab.texts(css(".chosen b")) == titles
+    expect flagged.is_empty() or tab.is_visible("{flagged.size.with_noun("fix", "fixes")} left out")
+  }
 }

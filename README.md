@@ -28,8 +28,6 @@ It's written in Stet, whose pages are experimental.
   plugin" before "Speed up WordPress with Redis", she activates Redis while Safe mode is on.
 - Should the editor refuse a restart that can wait between a change and its Save? As it is, the Save
   goes to the end with the restart, and she may be sent elsewhere first.
-- Should a ticket flag a fix that has left the library? If the saved library is damaged, the page
-  says so, but the agent's own fixes drop out of the reply unnamed.
 
 ## The rules
 
@@ -67,9 +65,10 @@ never panics.
   The agent's note and signature come below them, and may have such lines of their own.
 - Each fix's "(steps 4–5, 7)" names all of its steps, and no others.
 
-It's also proved that an order that's offered has the same fixes and saves the steps that it says,
-and that no two fixes in the library share an id. That last rule is also checked at run time, when a
-library is loaded or imported.
+It's also proved that the ticket's list has every chosen fix in its place, whatever the library
+holds, and that reordering loses none of them. An order that's offered has the same fixes and saves
+the steps that it says, and no two fixes in the library share an id. That last rule is also checked
+at run time, when a library is loaded or imported.
 
 **Only tested:**
 
@@ -101,6 +100,9 @@ library is loaded or imported.
 - The page asks before Undo replaces a ticket that has been begun since, before a Save replaces what
   another tab has saved to the same fix, and before a reload loses a half-written fix.
 - The agent is told about a fix that's left out, and the customer isn't.
+- A fix that has left the library keeps its place on the ticket, flagged as left out, and rejoins the
+  reply if it comes back. It has the title that it was added under, or "A fix" if the ticket didn't
+  record one. Deleting a fix takes it off the current ticket.
 
 ## The code, in site/src
 

@@ -172,3 +172,11 @@ test "every fix on the ticket is in the reply or flagged, whatever the library h
     expect flagged.is_empty() or tab.is_visible("{flagged.size.with_noun("fix", "fixes")} left out")
   }
 }
+
+test "a missing fix can be dragged off the ticket" {
+  tab = open_tab("/")
+  tab.resize(1440, 1000)
+  tab.store(:local, "ticket", `{"fix_ids":["gone","memory"]}`)
+  tab.drag(css(".chosen b", text: "A fix"), css(".offered b", text: "Repair the database"))
+  expect tab.texts(css(".chosen b")) == ["Raise the PHP memory limit"]
+}

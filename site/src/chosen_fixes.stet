@@ -5,6 +5,7 @@ import ./editor { EditButton, FalseBlanks }
 import ./fixes { Fix }
 import ./ordering
 import ./shelf
+import ./tickets { Entry }
 import ./tracks_view { Swatch }
 
 pub view ChosenFixes() {
@@ -17,7 +18,7 @@ pub view ChosenFixes() {
       label="Fixes for this reply"
       class="blocks"
     >
-      view row(fix) { <ChosenFix fix={fix}/> }
+      view row(entry) { <ChosenFix entry={entry}/> }
     </sortable.Column>
     <p class="muted">"Drop fixes here from the library"</p>
   </div>
@@ -29,41 +30,47 @@ pub view ChosenFixes() {
   }
 }
 
-view ChosenFix(fix: Fix) {
-  live obstacle = fix.obstacle(desk.customer)
+view ChosenFix(entry: Entry) {
+  live position = desk.assembled.fixes.find_where(fix => fix.id == entry.id)
 
   <div
     class="block chosen"
-    class.flagged={@obstacle is not none}
-    on.pointerenter={shelf.point_at(fix.id)}
+    class.flagged={@position is none}
+    on.pointerenter={shelf.point_at(entry.id)}
   >
-    match desk.assembled.fixes.find_where(other => other.id == fix.id) {
-      some(position) => <Swatch fix={position}/>
+    match @position {
+      some(at) => <Swatch fix={at}/>
       none => <Icon name={icons.triangle_alert}/>
     }
     <div>
-      <b>{fix.title}</b>
-      <small>
-        match @obstacle {
-          none => "{fix.steps_for(desk.customer).size.with_noun("step", "steps")}"
-          some(
-            :not_on_plan
-          ) => "Left out. It needs {fix.plans.map(plan => plan.label).join(" or ")}."
-          some(
-            :no_steps
-          ) => "Left out. It has no steps for {desk.customer.plan.label} with {desk.customer.panel.label}."
-        }
-      </small>
-      <FalseBlanks marks={fix.false_blanks_for(desk.customer)}/>
+      <b>{entry.title}</b>
+      match entry.fix {
+        some(fix) => <Standing fix={fix}/>
+        none => <small>"Left out. It’s no longer in the library."</small>
+      }
     </div>
-    <EditButton fix={fix}/>
+    if entry.fix is some(fix) { <EditButton fix={fix}/> }
     <button
       class="icon small ghost"
-      aria-label="Remove {fix.title}"
+      aria-label="Remove {entry.title}"
       data-tip="Remove from the reply"
-      on.click={desk.remove(fix.id)}
+      on.click={desk.remove(entry.id)}
     >
       <Icon name={icons.x}/>
     </button>
   </div>
+}
+
+// What a fix adds to this reply, or why it's left out.
+view Standing(fix: Fix) {
+  <small>
+    match fix.obstacle(desk.customer) {
+      none => "{fix.steps_for(desk.customer).size.with_noun("step", "steps")}"
+      some(:not_on_plan) => "Left out. It needs {fix.plans.map(plan => plan.label).join(" or ")}."
+      some(
+        :no_steps
+      ) => "Left out. It has no steps for {desk.customer.plan.label} with {desk.customer.panel.label}."
+    }
+  </small>
+  <FalseBlanks marks={fix.false_blanks_for(desk.customer)}/>
 }

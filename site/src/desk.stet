@@ -16,6 +16,7 @@ pub live ticket = @saved_ticket.value
 pub live is_blank = @ticket == Ticket {}
 pub live signature = @saved_signature.value
 pub live customer = @ticket.customer
+pub live entries = @ticket.entries_from(catalog.all_fixes)
 pub live chosen = @ticket.chosen_from(catalog.all_fixes)
 pub live assembled = Reply(@chosen, @customer)
 
@@ -34,8 +35,12 @@ pub fn set_message(message: Str) { @saved_ticket.change(it => it.message = messa
 pub fn set_note(note: Str) { @saved_ticket.change(it => it.note = note) }
 pub fn set_signature(text: Str) { @saved_signature.set(text) }
 
-pub fn place(id: Str, before: Str? = none) { @saved_ticket.change(it => it.place(id, before)) }
-pub fn reorder(ids: [Text]) { @saved_ticket.change(it => it.fix_ids = ids) }
+pub fn place(id: Str, before: Str? = none) {
+  title: Text? = catalog.all_fixes.first_where(fix => fix.id == id)?.title
+  @saved_ticket.change(it => it.place(id, title, before))
+}
+
+pub fn reorder(ids: [Text]) { @saved_ticket.change(it => it.reorder(ids)) }
 pub fn remove(id: Str) { @saved_ticket.change(it => it.remove(id)) }
 
 pub action start_over() {

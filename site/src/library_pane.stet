@@ -42,7 +42,10 @@ pub view LibraryPane() {
       label="Fixes on offer"
       class="blocks"
     >
-      view row(fix) { <OfferedFix fix={fix}/> }
+      view row(entry) {
+        // A missing fix is drawn here too, while it's being dragged off the ticket.
+        if entry.fix is some(fix) { <OfferedFix fix={fix}/> } else { <b>{entry.title}</b> }
+      }
     </sortable.Column>
     <Sharing/>
   </section>

@@ -12,7 +12,7 @@ table Format | label: Str {
 
 pub view ReplyPane() {
   var format = Format.preview
-  live left_out = desk.chosen.size - desk.assembled.fixes.size
+  live left_out = desk.entries.size - desk.assembled.fixes.size
   live is_empty = desk.assembled.lines.is_empty()
 
   <section class="pane reply" aria-label="Reply">

@@ -3,6 +3,7 @@ import extra/sortable
 import ./desk
 import ./finding
 import ./catalog
+import ./tickets { Entry }
 
 pub const offered_list = 0
 pub const chosen_list = 1
@@ -17,8 +18,12 @@ live unchosen = catalog.all_fixes.filter(fix => not desk.ticket.fix_ids.has(fix.
 pub live offered = @unchosen.filter(fix => finding.matches(fix, @search))
 pub live suggested = finding.suggestions(@unchosen, desk.ticket.message)
 
-pub live board =
-  sortable.board([@offered, desk.chosen], fix => fix.id, fix => fix.title, on.move: drop(value))
+pub live board = sortable.board(
+  [@offered.map(fix => Entry.of(fix)), desk.entries],
+  entry => entry.id,
+  entry => entry.title,
+  on.move: drop(value),
+)
 
 pub fn point_at(id: Text?) { @pointed_id = id }
 

@@ -110,3 +110,29 @@ test "a step keeps its lines when it's written, reloaded, exported and imported"
   theirs.click("Add Block bots")
   expect copied_reply(theirs) == reply
 }
+
+test "a file with a misspelled field is refused, and the field is named" {
+  tab = open_tab("/")
+  tab.click("New reply")
+  file = `{"fixes":[{"id":"a","title":"Wait","plans":["vps"],"steps":[{"step":{"text":"Wait."}}]}]}`
+  import_file(tab, file.replace("plans", "plan"))
+  expect not tab.is_visible("Add Wait") and tab.has_text(css(".toasts"), "“fixes[0].plan”")
+  import_file(tab, file.replace(`"text"`, `"shareable":true,"text"`))
+  expect not tab.is_visible("Add Wait")
+  expect tab.has_text(css(".toasts"), "“fixes[0].steps[0].step.shareable”")
+  import_file(tab, file)
+  tab.click("Add Wait")
+  expect tab.is_visible("Left out. It needs Cloud VPS.")
+}
+
+test "an unknown field at any depth keeps the file's other fixes out too" {
+  tab = open_tab("/")
+  sound = `{"id":"a","title":"Sound","steps":[{"step":{"text":"Sit."}}]}`
+  file = `{<1>"fixes":[SOUND,{<2>"id":"b","title":"B","steps":[{<3>"step":{<4>"text":"Go."}}]}]}`
+  for depth in 1..=4 {
+    var text = file.replace("SOUND", sound).replace("<{depth}>", "\"odd_{depth}\":null,")
+    for other in 1..=4 { text = text.replace("<{other}>", "") }
+    import_file(tab, text)
+    expect tab.count(css(".offered")) == 12 and tab.has_text(css(".toasts"), "odd_{depth}")
+  }
+}

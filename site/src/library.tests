@@ -16,3 +16,8 @@ test "only shareable steps are offered for reuse, once each" {
   first = Fix { id: "a", title: "A", steps: [own, shared] }
   expect Library([first, Fix { ..first, id: "b" }]).shareable_steps() == [shared]
 }
+
+test "whatever is exported has only the fields that an import knows" (fixes: List<Fix>) {
+  library = Library(fixes)
+  expect json.decode_strict<Library>(json.encode(library)) == library
+}

@@ -48,7 +48,13 @@ task import_files {
 
 fn import_fixes(file: File) {
   text = await Files.read_text(file) else return refuse("That file couldn’t be read as text.")
-  incoming = json.try_decode<Library>(text) else return refuse("That file isn’t a fix library.")
+
+  // A misspelled field would otherwise be skipped, and leave a default such as "every plan".
+  incoming = json.decode_strict<Library>(text) catch e {
+    if e.path.is_empty() { return refuse("That file isn’t a fix library.") }
+    return refuse("There’s a mistake at “{e.path}”: {e.reason}")
+  }
+
   for fix in incoming.fixes {
     if problem_with(fix) is some(problem) {
       return refuse("“{fix.title}” is incomplete. {problem}")

@@ -122,6 +122,38 @@ test "the editor stays open if the browser can't save" {
   expect tab.count(css(".offered")) == 13
 }
 
+test "a save or a delete that the browser refuses says so, and changes nothing" {
+  tab = open_tab("/")
+  tab.set_storage_full(true)
+  tab.click("New fix")
+  tab.type("Title", "Mine")
+  tab.type("Step 1", "Wait.")
+  tab.click("Save fix")
+  tab.click("Cancel")
+  tab.click("Discard")
+  expect not tab.is_visible("Add Mine") and tab.count(css(".offered")) == 12
+  expect tab.has_text(css(".toasts"), "The fix couldn’t be saved.")
+
+  tab.click("Edit Allow larger uploads")
+  tab.click("Delete fix")
+  tab.click("Delete")
+  expect tab.has_text(css(".toasts"), "The fix couldn’t be deleted.")
+  expect tab.value("Title") == "Allow larger uploads"
+  expect tab.count(css(".chosen")) == 4 and tab.count(css(".step")) == 15
+}
+
+test "a refused change can be saved later, and isn't taken for another tab's" {
+  tab = open_tab("/")
+  tab.set_storage_full(true)
+  tab.click("Edit Allow larger uploads")
+  tab.type("Title", "Allow big photos")
+  tab.click("Save fix")
+  expect tab.texts(css(".chosen b"))[1] == "Allow larger uploads"
+  tab.set_storage_full(false)
+  tab.click("Save fix")
+  expect tab.count(css("dialog")) == 0 and tab.texts(css(".chosen b"))[1] == "Allow big photos"
+}
+
 test "a deleted fix leaves both the library and the reply" {
   tab = open_tab("/")
   tab.click("Edit Allow larger uploads")

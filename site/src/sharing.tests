@@ -1,4 +1,4 @@
-import test_tabs { BrowserTab, css, open_tab }
+import test_tabs { BrowserTab, css, open_tab, wait }
 
 with test_tabs
 
@@ -135,4 +135,58 @@ test "an unknown field at any depth keeps the file's other fixes out too" {
     import_file(tab, text)
     expect tab.count(css(".offered")) == 12 and tab.has_text(css(".toasts"), "odd_{depth}")
   }
+}
+
+type Change = write | rename | delete | import_one | restore
+
+fn attempt(tab: BrowserTab, change: Change) {
+  match change {
+    :write => {
+      tab.click("New fix")
+      tab.type("Title", "Mine")
+      tab.type("Step 1", "Wait.")
+      tab.click("Save fix")
+    }
+    :rename => {
+      tab.click("Edit Renew the SSL certificate")
+      tab.type("Title", "Mine")
+      tab.click("Save fix")
+    }
+    :delete => {
+      tab.click("Edit Allow larger uploads")
+      tab.click("Delete fix")
+      tab.click("Delete")
+    }
+    :import_one => {
+      import_file(tab, `{"fixes":[{"id":"a","title":"Wait","steps":[{"step":{"text":"Wait."}}]}]}`)
+    }
+    :restore => {
+      tab.click("Restore stock")
+      tab.click("Replace")
+    }
+  }
+}
+
+test "no refused change to the library shows, or is saved along with a later one" {
+  set_time_limit(120s)
+  tab = open_tab("/")
+  rename_a_fix(tab)
+  shown = tab.texts(css(".block"))
+  stored = tab.stored(:local, "library")
+  tab.set_storage_full(true)
+  for at, change in Change.all {
+    attempt(tab, change)
+    expect tab.texts(css(".block")) == shown
+    expect tab.count(css(".toasts [data-kind=error]")) == 1
+    expect tab.count(css("dialog.editor")) == if at < 3 { 1 } else { 0 }
+    if tab.is_visible("Cancel") { tab.click("Cancel") }
+    if tab.is_visible("Discard") { tab.click("Discard") }
+    wait(10s)
+  }
+
+  tab.set_storage_full(false)
+  tab.click("Edit Mend a 500")
+  tab.click("Save fix")
+  tab.reload()
+  expect tab.texts(css(".block")) == shown and tab.stored(:local, "library") == stored
 }

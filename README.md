@@ -101,6 +101,8 @@ at run time, when a library is loaded or imported.
   another tab has saved to the same fix, and before a reload loses a half-written fix.
 - An import is refused whole if it has an unknown field, or a null where a list or a switch should
   be, and the page names the first such field.
+- If the browser refuses a save, a delete, an import or Restore stock, the page says so, and the
+  library, the ticket and the editor stay as they were.
 - The agent is told about a fix that's left out, and the customer isn't.
 - A fix that has left the library keeps its place on the ticket, flagged as left out, and rejoins the
   reply if it comes back. It has the title that it was added under, or "A fix" if the ticket didn't

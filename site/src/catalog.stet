@@ -7,7 +7,10 @@ import ./fixes { Fix }
 import ./library { Library }
 import ./stock { stock_fixes }
 
+// A slot goes on showing a change that the browser has refused. So one slot does the writing, and
+// the page shows another, which only hears of what has been stored.
 live saved = storage.slot("library", Library(stock_fixes))
+live writer = storage.slot("library", Library(stock_fixes), shows_notice: false)
 
 pub live all_fixes = @saved.value.fixes
 pub live is_unreadable = @saved.is_unreadable
@@ -20,29 +23,43 @@ pub fn open(fix: Fix) { @opened = DraftFix.of(fix) }
 pub fn open_new() { @opened = DraftFix { id: page.uuid() } }
 pub fn close() { @opened = none }
 
+// If the browser refuses, the editor stays open so that nothing typed is lost.
 pub fn save(fix: Fix) {
-  @saved.change(it => it.save(fix))
+  if not store(it => it.save(fix)) { return refuse("The fix couldn’t be saved.") }
   finish("Saved “{fix.title}”.")
 }
 
 pub fn save_all(incoming: [Fix]) {
-  @saved.change(it => {
+  count = incoming.size.with_noun("fix", "fixes")
+  is_stored = store(it => {
     for fix in incoming { it.save(fix) }
   })
 
-  if not @saved.has_failed {
-    toasts.show("Saved {incoming.size.with_noun("fix", "fixes")}.", kind: :success)
-  }
+  if not is_stored { return refuse("{count} couldn’t be saved.") }
+  toasts.show("Saved {count}.", kind: :success)
 }
 
-pub fn delete(id: Str) {
-  @saved.change(it => it.delete(id))
-  finish("The fix is deleted.")
+// Returns false if the browser refuses.
+pub fn delete(id: Str) -> Bool {
+  is_stored = store(it => it.delete(id))
+  if is_stored { finish("The fix is deleted.") } else { refuse("The fix couldn’t be deleted.") }
+  is_stored
 }
 
-// If the browser refused to save, the editor stays open so that nothing typed is lost.
+// Makes a change to the newest stored library, or returns false if the browser refuses it.
+fn store(change: fn(edit Library)) -> Bool {
+  @saved.read_again()
+  var library = copy @saved.value
+  change(edit library)
+  @writer.set(library)
+  not @writer.has_failed
+}
+
 fn finish(news: Str) {
-  if @saved.has_failed { return }
   close()
   toasts.show(news, kind: :success)
+}
+
+fn refuse(news: Str) {
+  toasts.show("{news} The browser refused, and its storage may be full.", kind: :error)
 }

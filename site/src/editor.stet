@@ -66,9 +66,7 @@ pub view Editor(original: DraftFix) {
           decline: "Keep editing",
           is_destructive: true,
         ) {
-      fix = @draft.finished()
-      @seen = fix
-      catalog.save(fix)
+      catalog.save(@draft.finished())
     }
   }
 
@@ -90,8 +88,7 @@ pub view Editor(original: DraftFix) {
     skip if running
 
     if await dialog.confirm("Delete “{original.title}”?", accept: "Delete", is_destructive: true) {
-      desk.remove(original.id)
-      catalog.delete(original.id)
+      if catalog.delete(original.id) { desk.remove(original.id) }
     }
   }
 

@@ -1,4 +1,4 @@
-import test_tabs { BrowserTab, css, open_tab }
+import test_tabs { BrowserTab, css, open_tab, wait }
 
 with test_tabs
 
@@ -140,6 +140,11 @@ test "a save or a delete that the browser refuses says so, and changes nothing" 
   expect tab.has_text(css(".toasts"), "The fix couldn’t be deleted.")
   expect tab.value("Title") == "Allow larger uploads"
   expect tab.count(css(".chosen")) == 4 and tab.count(css(".step")) == 15
+
+  tab.set_storage_full(false)
+  wait(10m)
+  tab.reload()
+  expect tab.stored(:local, "library") is none and tab.browser_messages().is_empty()
 }
 
 test "a refused change can be saved later, and isn't taken for another tab's" {

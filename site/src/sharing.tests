@@ -70,6 +70,18 @@ test "the agent is told if the saved library is damaged" {
   expect tab.is_visible("Your saved library couldn’t be read, so these are the stock fixes.")
 }
 
+test "a damaged library outlasts a refused save, and is set aside by one that works" {
+  tab = open_tab("/")
+  tab.store(:local, "library", "damaged")
+  tab.set_storage_full(true)
+  rename_a_fix(tab)
+  expect tab.stored(:local, "library") == "damaged" and tab.count(css(".library .alert")) == 1
+  tab.set_storage_full(false)
+  tab.click("Save fix")
+  expect tab.stored(:local, "library.unread") == "damaged"
+    and tab.count(css(".library .alert")) == 0
+}
+
 test "line breaks in an imported fix don't add steps to the reply" {
   tab = open_tab("/")
   import_file(

@@ -60,3 +60,19 @@ test "a fix's words are only replaced from an editor that has shown them" {
     expect tabs.all(each_tab => each_tab.texts(css(".instruction")).last() == saved)
   }
 }
+
+test "a tab whose save was refused still hears the other's, and doesn't erase it" {
+  first = open_tab("/")
+  second = open_tab("/")
+  first.click("Edit Allow larger uploads")
+  first.type("Title", "Allow big photos")
+  first.set_storage_full(true)
+  first.click("Save fix")
+  first.set_storage_full(false)
+  second.click("Edit Renew the SSL certificate")
+  second.type("Title", "Renew it")
+  second.click("Save fix")
+  expect first.texts(css(".chosen b"))[1..3] == ["Allow larger uploads", "Renew it"]
+  first.click("Save fix")
+  expect second.texts(css(".chosen b"))[1..3] == ["Allow big photos", "Renew it"]
+}

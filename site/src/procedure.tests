@@ -110,6 +110,17 @@ test "a step is repeated if one fix has to restart after it, and another has to 
   expect outline([[shared("open"), now("mail")], [shared("open"), own("b")]]) == "open mail open b"
 }
 
+test "a check that follows an urgent restart waits for another fix that has it" {
+  running = Step { ..own("check", screen: :services), is_shareable: true }
+  a: List<Step> = [own("limit", screen: :php), now("restart"), running]
+  b: List<Step> = [own("record", screen: :dns), running]
+  lines = assemble([a, b], :cpanel)
+  expect lines.size == 11
+  expect [4, 7, 10, 11].map(number => lines[number - 1].step.text)
+    == ["record", "limit", "restart", "check"]
+  expect outline([b, a]) == "record limit restart check"
+}
+
 test "when two fixes disagree on the order of shared steps, one step is repeated" {
   expect outline([[shared("x"), shared("y")], [shared("y"), shared("x")]]) == "x y x"
 }

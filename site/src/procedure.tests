@@ -281,41 +281,61 @@ fn agreeing_fixes(edit dice: random.Rng) -> List<List<Step>> {
   fixes
 }
 
+// A restart that can't wait is done whenever a change calls for it.
+fn is_due_once(step: Step) -> Bool { step.is_shareable and step.kind != :restart_now }
+
 fn repeated_steps(lines: [Line]) -> List<Step> {
-  steps =
-    lines.map(line => line.step).filter(step => step.is_shareable and step.kind != :restart_now)
+  steps = lines.map(line => line.step).filter(is_due_once)
   steps.filter(step => steps.count(other => other == step) > 1)
 }
 
-// To keep an urgent restart prompt and a visit whole, any step may have to be repeated.
-fn has_urgent_restart_and_visit(fixes: [List<Step>]) -> Bool {
-  var has_urgent_restart = false, has_visit = false
-  for steps in fixes {
-    for done in 0..steps.size {
-      if visits.is_urgent(steps, done) { has_urgent_restart = true }
-      if held_screen(steps, done) is not none { has_visit = true }
-    }
+// Whether any order repeats no shareable step, and yet parts no change from its Save or from its
+// urgent restart. It tries them all, and knows nothing of how the page chooses one.
+fn can_avoid_repeats(rests: [List<Step>], fixes: [List<Step>]) -> Bool {
+  if rests.all(rest => rest.is_empty()) { return true }
+
+  done: List<Size> = List.filled_by(fixes.size, fix => fixes[fix].size - rests[fix].size)
+  everyone: List<Size> = List.filled_by(fixes.size, fix => Size(fix))
+  urgent = everyone.filter(fix => visits.is_urgent(fixes[fix], done[fix]))
+  held = everyone.filter_map(fix => held_screen(fixes[fix], done[fix]))
+  for leader in if urgent.is_empty() { everyone } else { urgent } {
+    step = rests[leader].first() else continue
+    if held.any(screen => (step.screen else screen) != screen) { continue }
+    after: List<List<Step>> = List.filled_by(fixes.size, fix => {
+      is_served = fix == leader or (step.is_shareable and rests[fix].first() == step)
+      rests[fix][if is_served { 1 } else { 0 }..]
+    })
+
+    if is_due_once(step) and after.any(rest => rest.has(step)) { continue }
+    if can_avoid_repeats(after, fixes) { return true }
   }
 
-  has_urgent_restart and has_visit
+  false
 }
 
-test "fixes that agree on their order repeat no shareable step, except across the restarts" (
+fn needs_a_repeat(fixes: [List<Step>]) -> Bool { not can_avoid_repeats(fixes, fixes) }
+
+expect needs_a_repeat([[shared("open"), now("mail")], [shared("open"), own("b")]])
+expect not needs_a_repeat([[shared("open"), own("a"), now("mail")], [shared("open"), own("b")]])
+
+test "fixes that agree on their order repeat a shareable step only if every order would" (
   seed: u32,
 ) {
   var dice = random.new(seed)
   for _ in 0..100 {
     fixes = agreeing_fixes(edit dice)
-    if has_urgent_restart_and_visit(fixes) { continue }
     lines = assemble(fixes, :cpanel)
     first_restart = lines.find_where(line => line.step.kind == :restart_later) else lines.size
     (before, after) = (lines[..first_restart], lines[first_restart..])
-    expect repeated_steps(before) == []
-    expect repeated_steps(after) == []
+    for half in [before, after] {
+      expect repeated_steps(half) == [] or needs_a_repeat(List.filled_by(fixes.size, fix => {
+        half.filter(line => line.serves.has(fix)).map(line => line.step)
+      }))
+    }
 
     // A step is only done on both sides if a fix needs it early, to go on or to finish a visit.
     for at, line in before {
-      if not repeated_steps(lines).has(line.step) { continue }
+      if not is_due_once(line.step) or not after.any(later => later.step == line.step) { continue }
       expect lines[at + 1..].any(later => later.serves.any(fix => line.serves.has(fix)))
         or line.serves.any(fix => visits.is_busy(fixes[fix], fixes[fix].size - 1))
     }

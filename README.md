@@ -73,9 +73,9 @@ at run time, when a library is loaded or imported.
 **Only tested:**
 
 - All other merging. Generated fixes that agree on their order, and never come back to a screen, do
-  each shareable step at most once before the restarts and once after. That leaves out restarts
-  that can't wait, and replies that have both one of those and two steps in a row on a screen. The
-  stock fixes repeat no shareable step in the combinations that were tried.
+  each shareable step at most once before the restarts and once after, within the limit on repeats
+  below. That doesn't count restarts that can't wait. The stock fixes repeat no shareable step in
+  the combinations that were tried.
 - The words themselves: filling in the blanks, tidying a saved step without losing a line, and the
   letter's greeting, heading and ending. The proofs take each panel's links in site_map.stet as
   given.
@@ -83,12 +83,18 @@ at run time, when a library is loaded or imported.
 - All that's drawn or saved: the flag on a fix that's left out, the preview, the tracks, the
   counts, the suggestions, the warnings about blanks, and the editor.
 
+## Limits
+
+- **Fixes that agree on their order repeat a shareable step only if every order without a repeat
+  would part a change from its Save, or from its restart that can't wait.** That goes for the steps
+  before the gathered restarts, and separately for the rest. The search for such an order gives up
+  after 500 moves, which only a large tangle of fixes needs.
+
 ## Where the brief was silent
 
 - A fix's order comes first, so the steps after a restart that can wait go to the end with it.
 - A shareable step is repeated if merging it would break an order, put work after the restarts,
-  delay a restart that can't wait, or leave a screen half done. Where fixes hold each other up like
-  that, a rule of thumb picks who goes first, and may repeat more steps than it had to.
+  delay a restart that can't wait, or leave a screen half done.
 - A step keeps its lines, apart from blank ones, and a title is sent on one line. A line ends at a
   line feed or a carriage return, and any other spacing, indentation included, is tidied. Steps
   count as the same if their lines then match.

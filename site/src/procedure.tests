@@ -121,6 +121,22 @@ test "a check that follows an urgent restart waits for another fix that has it" 
   expect outline([b, a]) == "record limit restart check"
 }
 
+test "a fix that will share a step after the restarts doesn't keep others from sharing it before" {
+  running = Step { ..own("check", screen: :services), is_shareable: true }
+  flush = Step { ..check("flush"), kind: :restart_now }
+  mail = Step { ..now("mail"), is_shareable: true }
+  expect outline([
+    [later("PHP"), flush, mail, running],
+    [flush, mail, running],
+    [own("a", screen: :dns), mail, running],
+    [own("b", screen: :dns), flush, own("c", screen: :cron), running],
+  ])
+      .words()
+      .list()
+      .count(word => word == "check")
+    == 2
+}
+
 test "when two fixes disagree on the order of shared steps, one step is repeated" {
   expect outline([[shared("x"), shared("y")], [shared("y"), shared("x")]]) == "x y x"
 }

@@ -145,6 +145,16 @@ fn stage_of(fixes: [List<Step>], done: [Size], has_restarted: Bool, fix: Size) -
   if has_restarted or next.kind == :restart_later { :closing } else { :working }
 }
 
+// Whether the step at `at` is left until the restarts that can wait. It is if it follows one, or if
+// another fix will take it and the rest of these steps after one.
+pub fn is_put_off(fixes: [List<Step>], steps: [Step], at: Size) -> Bool {
+  proved require at < steps.size
+
+  if within_stage(steps, :working).size <= at { return true }
+  is_loose(steps, at)
+    and fixes.any(other => is_covered(steps[at..], other[within_stage(other, :working).size..]))
+}
+
 // Whether all of these steps can be shared with a longer list, which has them in the same order.
 // A restart that can't wait is never left to another fix, which might take it late.
 fn is_covered(steps: [Step], other: [Step]) -> Bool {

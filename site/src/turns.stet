@@ -3,12 +3,18 @@
 // It goes in rounds, each of which lasts until no fix is busy. Fixes that are busy together can
 // come to a deadlock, as when each has to leave the screen by a different button. So a round is
 // tried out before it's kept, and a fix that would spoil it waits for a later one.
-import ./schedule { is_only_busy_one, is_progress, leaders, may_lead }
+//
+// A rule of thumb picks each turn. If that repeats a shareable step, the rounds are made again with
+// a search for ones that don't.
+import ./schedule { is_only_busy_one, is_progress, is_put_off, leaders, may_lead }
 import ./screens { Screen }
 import ./steps { Step }
 import ./visits { gets_busy, held_screen, is_busy }
 
 part proofs/turns
+
+// Busy fixes can take turns in a great many orders, so a reply's searches only make this many moves.
+const most_moves = 500
 
 // `done` counts the steps that each fix has taken, and `has_restarted` says whether any of those
 // was a restart that can wait.
@@ -28,18 +34,99 @@ pub fn turns_for(fixes: [List<Step>]) -> List<Turn> {
   claim is_run(fixes, start, result)
   claim every fix, steps in fixes { reached(start, result).done.get(fix) == steps.size }
 
-  var turns = List<Turn>(), now = Progress.start(fixes.size)
+  plain = take_rounds(fixes, searches: false)
+  if waste(fixes, plain).0 == 0 { return plain }
+  searched = take_rounds(fixes, searches: true)
+  if waste(fixes, searched) < waste(fixes, plain) { searched } else { plain }
+}
+
+// How many sides of the restarts that can wait have a repeat, and then how many steps there are.
+fn waste(fixes: [List<Step>], turns: [Turn]) -> (Int, Int) {
+  proved require is_run(fixes, Progress.start(fixes.size), turns)
+
+  sides = turns.filter(turn => is_premature(fixes, turn)).map(turn => turn.to.has_restarted)
+  (Set.of(sides).size, turns.size)
+}
+
+fn take_rounds(fixes: [List<Step>], searches: Bool) -> List<Turn> {
+  spec start = Progress.start(fixes.size)
+  claim is_run(fixes, start, result)
+  claim every fix, steps in fixes { reached(start, result).done.get(fix) == steps.size }
+
+  var turns = List<Turn>(), now = Progress.start(fixes.size), moves_left: Size = most_moves
   while leaders(fixes, now.done, now.here, now.has_restarted).first() is some(opener) {
     invariant is_run(fixes, start, turns) and now == reached(start, turns)
     invariant is_progress(fixes, now.done) and not is_any_busy(fixes, now.done)
     decreases steps_left(fixes, now.done)
 
-    round = fullest_round(fixes, now, opener)
+    var round = fullest_round(fixes, now, opener)
+    if searches
+        and round.any(turn => is_premature(fixes, turn))
+        and round_without_repeats(fixes, now, edit moves_left) is some(better) {
+      round = better
+    }
+
     now = round[round.size - 1].to
     turns += round
   }
 
   turns
+}
+
+// Whether another fix will have to do this shareable step again, on the same side of the restarts
+// that can wait. A restart that can't wait is never too early.
+fn is_premature(fixes: [List<Step>], turn: Turn) -> Bool {
+  proved require is_progress(fixes, turn.to.done)
+
+  if not turn.step.is_shareable or turn.step.kind == :restart_now { return false }
+  for fix, steps in fixes {
+    if turn.serves.has(fix) { continue }
+    done = turn.to.done[fix]
+    at = done + (steps[done..].find(turn.step) else continue)
+    if turn.to.has_restarted or not is_put_off(fixes, steps, at) { return true }
+  }
+
+  false
+}
+
+// Takes the best turn that isn't premature, and goes back from any dead end.
+fn round_without_repeats(fixes: [List<Step>], from: Progress, edit moves_left: Size) -> List<Turn>? {
+  proved require is_progress(fixes, from.done) and not is_any_busy(fixes, from.done)
+  claim if result is some(turns) { is_round(fixes, from, turns) }
+
+  var turns = List<Turn>(), dead_ends = Set<List<Size>>()
+  while moves_left > 0 {
+    invariant is_run(fixes, from, turns)
+    invariant every turn in turns { steps_left(fixes, turn.to.done) < steps_left(fixes, from.done) }
+    decreases moves_left
+
+    moves_left -= 1
+    match timely_turn(fixes, turns.last()?.to else from, dead_ends) {
+      some(turn) => {
+        proof fewer_steps_left(fixes, turn.from.done, turn.to.done, turn.leader)
+        is_over = not is_any_busy(fixes, turn.to.done)
+        turns.push(turn)
+        if is_over { return turns }
+      }
+      none => dead_ends.add((try turns.pop()).to.done)
+    }
+  }
+
+  none
+}
+
+fn timely_turn(fixes: [List<Step>], from: Progress, dead_ends: Set<List<Size>>) -> Turn? {
+  proved require is_progress(fixes, from.done) and holds_only(fixes, from.done, from.here)
+  claim if result is some(turn) { turn.from == from and is_fair(fixes, turn) }
+
+  everyone: List<Size> = List.filled_by(fixes.size, fix => Size(fix))
+  for leader in leaders(fixes, from.done, from.here, from.has_restarted) {
+    turn = turn_of(fixes, from, leader, everyone)
+    if dead_ends.has(turn.to.done) { continue }
+    if leaves_visits_whole(fixes, turn) and not is_premature(fixes, turn) { return turn }
+  }
+
+  none
 }
 
 // Lets in every fix if it can, and otherwise those that get along with the opener and each other.
@@ -123,13 +210,16 @@ fn next_turn(fixes: [List<Step>], from: Progress, members: [Size]) -> Turn? {
     if not members.has(leader) { continue }
     turn = turn_of(fixes, from, leader, members)
     proof if members.size == 1 { solo_keeps_visits(fixes, turn, members) }
-    if holds_only(fixes, from.done, turn.begins_on())
-        and holds_only(fixes, turn.to.done, turn.to.here) {
-      return turn
-    }
+    if leaves_visits_whole(fixes, turn) { return turn }
   }
 
   none
+}
+
+fn leaves_visits_whole(fixes: [List<Step>], turn: Turn) -> Bool {
+  proved require is_progress(fixes, turn.from.done) and is_progress(fixes, turn.to.done)
+
+  holds_only(fixes, turn.from.done, turn.begins_on()) and holds_only(fixes, turn.to.done, turn.to.here)
 }
 
 fn turn_of(fixes: [List<Step>], from: Progress, leader: Size, members: [Size]) -> Turn {

@@ -22,13 +22,6 @@ It's written in Stet, whose pages are experimental.
     stet prove          # proves the claims
     stet release        # writes the site to site/dist
 
-## Open questions for the owner
-
-- Should a fix be able to keep other work out across several screens? With "Turn off a broken
-  plugin" before "Speed up WordPress with Redis", she activates Redis while Safe mode is on.
-- Should the editor refuse a restart that can wait between a change and its Save? As it is, the Save
-  goes to the end with the restart, and she may be sent elsewhere first.
-
 ## The rules
 
 **Proved** for any fixes, plan and panel, as claims on the `Reply` that the page draws and copies
@@ -89,6 +82,12 @@ at run time, when a library is loaded or imported.
   would part a change from its Save, or from its restart that can't wait.** That goes for the steps
   before the gathered restarts, and separately for the rest. The search for such an order gives up
   after 500 moves, which only a large tangle of fixes needs.
+- A reply needn't be the shortest possible. Where one repeat can't be avoided, or fixes disagree on
+  their order, it may repeat more steps than it had to.
+- A restart that can wait may stand between two steps on a screen, since nothing tells a Save from a
+  later check. The second step then goes to the end with the restart.
+- A fix doesn't keep other work out across several screens. With "Turn off a broken plugin" before
+  "Speed up WordPress with Redis", she activates Redis while Safe mode is on.
 
 ## Where the brief was silent
 

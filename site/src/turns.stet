@@ -4,8 +4,8 @@
 // come to a deadlock, as when each has to leave the screen by a different button. So a round is
 // tried out before it's kept, and a fix that would spoil it waits for a later one.
 //
-// A rule of thumb picks each turn. If that repeats a shareable step, the rounds are made again with
-// a search for ones that don't.
+// A rule of thumb picks each turn. If its round would leave a shareable step to be done again, a
+// search looks for one that wouldn't. What's found is only kept if the whole order gains by it.
 import ./schedule { is_only_busy_one, is_progress, is_put_off, leaders, may_lead }
 import ./screens { Screen }
 import ./steps { Step }
@@ -13,7 +13,8 @@ import ./visits { gets_busy, held_screen, is_busy }
 
 part proofs/turns
 
-// Busy fixes can take turns in a great many orders, so a reply's searches only make this many moves.
+// Busy fixes can take turns in a great many orders, so a reply's searches only make this many
+// moves.
 const most_moves = 500
 
 // `done` counts the steps that each fix has taken, and `has_restarted` says whether any of those
@@ -34,10 +35,10 @@ pub fn turns_for(fixes: [List<Step>]) -> List<Turn> {
   claim is_run(fixes, start, result)
   claim every fix, steps in fixes { reached(start, result).done.get(fix) == steps.size }
 
-  plain = take_rounds(fixes, searches: false)
-  if waste(fixes, plain).0 == 0 { return plain }
-  searched = take_rounds(fixes, searches: true)
-  if waste(fixes, searched) < waste(fixes, plain) { searched } else { plain }
+  searched = take_rounds(fixes, most_moves)
+  if not searched.has_found { return searched.turns }
+  plain = take_rounds(fixes, 0).turns
+  if waste(fixes, searched.turns) < waste(fixes, plain) { searched.turns } else { plain }
 }
 
 // How many sides of the restarts that can wait have a repeat, and then how many steps there are.
@@ -48,29 +49,32 @@ fn waste(fixes: [List<Step>], turns: [Turn]) -> (Int, Int) {
   (Set.of(sides).size, turns.size)
 }
 
-fn take_rounds(fixes: [List<Step>], searches: Bool) -> List<Turn> {
-  spec start = Progress.start(fixes.size)
-  claim is_run(fixes, start, result)
-  claim every fix, steps in fixes { reached(start, result).done.get(fix) == steps.size }
+// `has_found` says whether a search replaced any round.
+data Rounds { turns: List<Turn>, has_found: Bool }
 
-  var turns = List<Turn>(), now = Progress.start(fixes.size), moves_left: Size = most_moves
+fn take_rounds(fixes: [List<Step>], moves: Size) -> Rounds {
+  spec start = Progress.start(fixes.size)
+  claim is_run(fixes, start, result.turns)
+  claim every fix, steps in fixes { reached(start, result.turns).done.get(fix) == steps.size }
+
+  var turns = List<Turn>(), now = Progress.start(fixes.size), moves_left = moves, has_found = false
   while leaders(fixes, now.done, now.here, now.has_restarted).first() is some(opener) {
     invariant is_run(fixes, start, turns) and now == reached(start, turns)
     invariant is_progress(fixes, now.done) and not is_any_busy(fixes, now.done)
     decreases steps_left(fixes, now.done)
 
     var round = fullest_round(fixes, now, opener)
-    if searches
-        and round.any(turn => is_premature(fixes, turn))
+    if round.any(turn => is_premature(fixes, turn))
         and round_without_repeats(fixes, now, edit moves_left) is some(better) {
       round = better
+      has_found = true
     }
 
     now = round[round.size - 1].to
     turns += round
   }
 
-  turns
+  Rounds { turns, has_found }
 }
 
 // Whether another fix will have to do this shareable step again, on the same side of the restarts
@@ -90,14 +94,21 @@ fn is_premature(fixes: [List<Step>], turn: Turn) -> Bool {
 }
 
 // Takes the best turn that isn't premature, and goes back from any dead end.
-fn round_without_repeats(fixes: [List<Step>], from: Progress, edit moves_left: Size) -> List<Turn>? {
+fn round_without_repeats(
+  fixes: [List<Step>],
+  from: Progress,
+  edit moves_left: Size,
+) -> List<Turn>? {
   proved require is_progress(fixes, from.done) and not is_any_busy(fixes, from.done)
   claim if result is some(turns) { is_round(fixes, from, turns) }
 
   var turns = List<Turn>(), dead_ends = Set<List<Size>>()
   while moves_left > 0 {
     invariant is_run(fixes, from, turns)
-    invariant every turn in turns { steps_left(fixes, turn.to.done) < steps_left(fixes, from.done) }
+    invariant every turn in turns {
+      steps_left(fixes, turn.to.done) < steps_left(fixes, from.done)
+    }
+
     decreases moves_left
 
     moves_left -= 1
@@ -219,7 +230,8 @@ fn next_turn(fixes: [List<Step>], from: Progress, members: [Size]) -> Turn? {
 fn leaves_visits_whole(fixes: [List<Step>], turn: Turn) -> Bool {
   proved require is_progress(fixes, turn.from.done) and is_progress(fixes, turn.to.done)
 
-  holds_only(fixes, turn.from.done, turn.begins_on()) and holds_only(fixes, turn.to.done, turn.to.here)
+  holds_only(fixes, turn.from.done, turn.begins_on())
+    and holds_only(fixes, turn.to.done, turn.to.here)
 }
 
 fn turn_of(fixes: [List<Step>], from: Progress, leader: Size, members: [Size]) -> Turn {

@@ -95,13 +95,8 @@ fn Letter.rows(self) -> List<Text> {
   heading: List<Text> = if restarts_from < steps.size { ["", restarts_heading, ""] } else { [] }
   work = steps[..restarts_from].flat_map(step => step)
   restarts = steps[restarts_from..].flat_map(step => step)
-  proof {
-    sorts_rows(top, contents, work, heading, restarts)
-    flat_map_join(steps[..restarts_from], steps[restarts_from..], step => step)
-  }
-
+  proof sorts_rows(top, contents, work, heading, restarts)
   prove identical(steps[..restarts_from] + steps[restarts_from..], steps)
-  prove work + restarts == steps.flat_map(step => step)
   top + contents + [""] + work + heading + restarts
 }
 

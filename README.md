@@ -80,8 +80,8 @@ at run time, when a library is loaded or imported.
 
 - **Fixes that agree on their order repeat a shareable step only if every order without a repeat
   would part a change from its Save, or from its restart that can't wait.** That goes for the steps
-  before the gathered restarts, and separately for the rest. The search for such an order gives up
-  after 500 moves, which only a large tangle of fixes needs.
+  before the gathered restarts, and separately for the rest, and it's tested as described above.
+  The search for an order without a repeat gives up after 500 moves, which takes a large tangle.
 - A reply needn't be the shortest possible. Where one repeat can't be avoided, or fixes disagree on
   their order, it may repeat more steps than it had to.
 - A restart that can wait may stand between two steps on a screen, since nothing tells a Save from a

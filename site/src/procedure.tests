@@ -137,6 +137,16 @@ test "a fix that will share a step after the restarts doesn't keep others from s
     == 2
 }
 
+test "a tangle that's too large to search still keeps each change with its save" {
+  fixes: List<List<Step>> = List.filled_by(20, fix => [
+    own("set", screen: :php),
+    save,
+    Step { text: "leave{fix}", screen: :php, leads_to: :home },
+  ])
+
+  expect outline(fixes) == List.filled_by(20, fix => "set save leave{fix}").join(" ")
+}
+
 test "when two fixes disagree on the order of shared steps, one step is repeated" {
   expect outline([[shared("x"), shared("y")], [shared("y"), shared("x")]]) == "x y x"
 }

@@ -76,18 +76,36 @@ at run time, when a library is loaded or imported.
 - All that's drawn or saved: the flag on a fix that's left out, the preview, the tracks, the
   counts, the suggestions, the warnings about blanks, and the editor.
 
+## Links between fixes
+
+In the editor, a fix can name others that it **goes after**, and others that it **needs**.
+
+- If B goes after A and both are in the reply, no step is done for B until A's steps are done. A
+  shareable step that both have neither waits nor holds anything back. Nor do A's restarts that can
+  wait, and its steps after the first of those, hold anything back. Only direct links count.
+- The ticket and the letter's list keep the agent's order, and the page says "Goes after “A”."
+- If B needs A, it goes after A, and is left out unless A is in the reply. The flag gives B's own
+  plan or lack of steps first, and otherwise its first unmet need.
+- Adding B adds what it needs, and what those need, just before it. A fix that isn't on her plan
+  brings nothing with it.
+- A save or an import that would leave a loop of links is refused whole, and names the fixes in it.
+- A link to a fix that isn't in the library is kept, and works again if that fix returns. In a file,
+  links are a fix's optional `after` and `needs`, each a list of ids.
+- Three stock fixes go after others. A library that was saved earlier gets that by Restore stock.
+
 ## Limits
 
 - **Fixes that agree on their order repeat a shareable step only if every order without a repeat
-  would part a change from its Save, or from its restart that can't wait.** That goes for the steps
-  before the gathered restarts, and separately for the rest, and it's tested as described above.
-  The search for an order without a repeat gives up after 500 moves, which takes a large tangle.
+  would part a change from its Save, or from its restart that can't wait, or put a fix ahead of one
+  that it goes after.** That goes for the steps before the gathered restarts, and separately for the
+  rest, and it's tested as described above. The search for an order without a repeat gives up after
+  500 moves, which takes a large tangle.
 - A reply needn't be the shortest possible. Where one repeat can't be avoided, or fixes disagree on
   their order, it may repeat more steps than it had to.
 - A restart that can wait may stand between two steps on a screen, since nothing tells a Save from a
   later check. The second step then goes to the end with the restart.
-- A fix doesn't keep other work out across several screens. With "Turn off a broken plugin" before
-  "Speed up WordPress with Redis", she activates Redis while Safe mode is on.
+- A fix doesn't keep other work out across several screens, unless that work goes after it. So she
+  may do an unlinked fix's steps while "Turn off a broken plugin" has Safe mode on.
 
 ## Where the brief was silent
 

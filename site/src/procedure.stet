@@ -7,6 +7,7 @@ import ./site_map { has_link, is_within }
 import ./steps { Step }
 import ./turns { Progress, Turn, is_fair, is_turn, turns_for }
 import ./visits { held_screen, is_loose, is_mid_visit, is_tied_by_next, is_visiting }
+import ./waits { Wait, is_due_before, is_sound }
 
 part proofs/procedure
 
@@ -101,9 +102,37 @@ pub spec fn finishes_visits(lines: [Line], fix_count: Size) -> Bool {
   }
 }
 
-// A shareable step is done for every fix that has it next, unless it would begin that fix's visit
-// or call for its restart that can't wait.
-pub spec fn merges_where_fixes_meet(lines: [Line], fix_count: Size) -> Bool {
+// Once a step has been done for `then`, none is done for `first`, unless either step is a shareable
+// one that both have, or `first` has come to a restart that can wait.
+pub spec fn keeps_order(lines: [Line], first: Size, then: Size) -> Bool {
+  opaque
+
+  every later in 0..lines.size {
+    every earlier in 0..=later {
+      if lines[earlier].serves.has(then) and lines[later].serves.has(first) {
+        is_shared_with(lines, first, lines[earlier].step)
+          or is_shared_with(lines, then, lines[later].step)
+          or steps_of(lines[..later + 1], first).any(step => step.kind == :restart_later)
+      }
+    }
+  }
+}
+
+spec fn is_shared_with(lines: [Line], fix: Size, step: Step) -> Bool {
+  step.is_shareable and steps_of(lines, fix).has(step)
+}
+
+// Whether, as the line at `at` begins, the first fix of this wait is holding the other back.
+spec fn is_pending_at(lines: [Line], wait: Wait, at: Int) -> Bool {
+  require 0 <= at <= lines.size
+
+  taken = steps_of(lines[..at], wait.first).size
+  is_due_before(steps_of(lines, wait.first), taken, steps_of(lines, wait.then))
+}
+
+// A shareable step is done for every fix that has it next, unless it would begin that fix's visit,
+// call for its restart that can't wait, or put it ahead of a fix that it goes after.
+pub spec fn merges_where_fixes_meet(lines: [Line], fix_count: Size, waits: [Wait]) -> Bool {
   opaque
 
   every at, line in lines {
@@ -111,14 +140,20 @@ pub spec fn merges_where_fixes_meet(lines: [Line], fix_count: Size) -> Bool {
       if line.step.is_shareable and steps_of(lines[at..], fix).first() == line.step {
         line.serves.has(fix)
           or is_tied_by_next(steps_of(lines, fix), steps_of(lines[..at], fix).size)
+          or any wait in waits {
+            wait.then == fix
+              and is_pending_at(lines, wait, at)
+              and not is_shared_with(lines, wait.first, line.step)
+          }
       }
     }
   }
 }
 
 // A shareable step isn't done while a fix still has it to come, unless it's a restart that can't
-// wait, or a fix needs it in order to go on or to finish a visit.
-pub spec fn merges_last_steps(lines: [Line], fix_count: Size) -> Bool {
+// wait, or a fix needs it in order to go on, to finish a visit, or to let one that goes after it
+// begin.
+pub spec fn merges_last_steps(lines: [Line], fix_count: Size, waits: [Wait]) -> Bool {
   opaque
 
   every at, line in lines {
@@ -127,6 +162,7 @@ pub spec fn merges_last_steps(lines: [Line], fix_count: Size) -> Bool {
         line.step.kind == :restart_now or any fix in line.serves {
           not steps_of(lines[at + 1..], fix).is_empty()
             or is_mid_visit(steps_of(lines, fix), steps_of(lines[..at], fix).size)
+            or any wait in waits { wait.first == fix and is_pending_at(lines, wait, at) }
         }
       }
     }
@@ -167,34 +203,37 @@ pub proof fn is_among_steps_of(lines: [Line], at: Int, fix: Size) {
   claim steps_of(lines, fix).has(lines[at].step)
 }
 
-pub fn assemble(fixes: [List<Step>], panel: Panel) -> List<Line> {
+pub fn assemble(fixes: [List<Step>], panel: Panel, waits: [Wait] = []) -> List<Line> {
+  proved require is_sound(waits, fixes.size)
   proved require every steps in fixes {
     every step in steps { step.screen != :signed_out }
   }
 
   claim every fix in 0..fixes.size { steps_of(result, fix) == fixes[fix] }
+  claim every wait in waits { keeps_order(result, wait.first, wait.then) }
   claim merges_only_shareable(result)
-  claim merges_where_fixes_meet(result, fixes.size) and merges_last_steps(result, fixes.size)
+  claim merges_where_fixes_meet(result, fixes.size, waits)
+  claim merges_last_steps(result, fixes.size, waits)
   claim is_continuous(result) and is_on_its_screens(result)
   claim finishes_visits(result, fixes.size)
   claim serves_only(result, fixes.size)
   claim navigates_by_links(result, panel) and navigates_only_as_needed(result, panel)
   claim gathers_restarts(result) and restarts_promptly(result, fixes.size)
 
-  turns = turns_for(fixes)
+  turns = turns_for(fixes, waits)
   var lines = List<Line>()
   spec start = Progress.start(fixes.size)
   for at, turn in turns {
     invariant is_on_its_screens(lines)
     invariant navigates_by_links(lines, panel) and navigates_only_as_needed(lines, panel)
-    invariant has_come_to(fixes, if at == 0 { start } else { turns[at - 1].to }, lines)
+    invariant has_come_to(fixes, waits, if at == 0 { start } else { turns[at - 1].to }, lines)
 
     prove turn.step == fixes[turn.leader][turn.from.done[turn.leader]]
     prove turn.step.screen != :signed_out
     line = Line { step: turn.step, begins_on: turn.begins_on(), serves: turn.serves }
     trip = navigation(panel, turn.from.here, line.begins_on)
     proof {
-      schedule_after_turn(fixes, turn, lines, trip, line)
+      schedule_after_turn(fixes, waits, turn, lines, trip, line)
       trips_after_turn(lines, trip, line, panel)
     }
 
@@ -202,7 +241,7 @@ pub fn assemble(fixes: [List<Step>], panel: Panel) -> List<Line> {
     lines.push(line)
   }
 
-  proof schedule_keeps_rules(fixes, (turns.last()?.to else start).done, lines)
+  proof schedule_keeps_rules(fixes, waits, (turns.last()?.to else start).done, lines)
   lines
 }
 

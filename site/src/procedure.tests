@@ -13,8 +13,8 @@ fn later(text: Str) -> Step { Step { ..shared(text), kind: :restart_later } }
 fn now(text: Str) -> Step { Step { ..own(text, screen: :services), kind: :restart_now } }
 
 // The procedure without its navigation.
-fn outline(fixes: [List<Step>]) -> Text {
-  assemble(fixes, :cpanel)
+fn outline(fixes: [List<Step>], waits: [Wait] = []) -> Text {
+  assemble(fixes, :cpanel, waits)
     .filter(line => not line.is_navigation())
     .map(line => line.step.text)
     .join(" ")
@@ -203,6 +203,77 @@ test "a later fix's work is done while the customer is on its screen" {
     == "a c b"
 }
 
+const second_first: List<Wait> = [Wait { first: 1, then: 0 }]
+
+test "a fix waits for one that it goes after, even on the screen that she's on" {
+  fixes: List<List<Step>> = [[own("b")], [own("a1"), own("a2", screen: :dns)]]
+  expect outline(fixes) == "b a1 a2"
+  expect outline(fixes, waits: second_first) == "a1 a2 b"
+}
+
+test "a shareable step that both fixes have neither waits nor holds anything back" {
+  fixes: List<List<Step>> = [
+    [shared("open"), own("b"), shared("save")],
+    [shared("open"), own("a"), shared("save")],
+  ]
+  expect outline(fixes, waits: second_first) == "open a b save"
+}
+
+test "a restart that can wait, and what follows it, hold nothing back" {
+  expect outline([[own("b")], [own("a"), later("PHP"), own("try")]], waits: second_first)
+    == "a b PHP try"
+  expect outline([[own("b")], [own("a"), now("mail"), own("try")]], waits: second_first)
+    == "a mail try b"
+}
+
+test "a step is repeated if the fix that waits can't finish its visit yet" {
+  fixes: List<List<Step>> = [[shared("open"), own("b")], [shared("open"), own("a", screen: :dns)]]
+  expect outline(fixes) == "open b a"
+  expect outline(fixes, waits: second_first) == "open a open b"
+}
+
+test "a last check isn't left until after the restarts if a fix is waiting for it" {
+  checked: List<Step> = [own("a"), check("check")]
+  restarts: List<Step> = [own("c"), later("PHP"), check("check")]
+  expect outline([[own("b")], checked, restarts], waits: second_first) == "a check b c PHP check"
+  expect outline([[own("b"), check("check")], checked, restarts], waits: second_first)
+    == "a b c PHP check"
+}
+
+test "a third fix holds a shareable step for one that's waiting" {
+  expect outline([[check("x")], [own("a", screen: :dns)], [check("x")]], waits: second_first)
+    == "a x"
+  expect outline(
+    [[check("x"), own("b")], [own("a", screen: :dns)], [check("x"), own("c")]],
+    waits: second_first,
+  ) == "a x b c"
+}
+
+test "a shared urgent restart doesn't begin a visit that a waiting fix has yet to join" {
+  flush = Step { ..shared("flush"), kind: :restart_now }
+  fixes: List<List<Step>> = [
+    [shared("open"), own("b")],
+    [flush, own("a", screen: :dns)],
+    [flush, shared("open")],
+  ]
+  expect outline(fixes, waits: second_first) == "flush a flush open b"
+}
+
+test "a fix that has waited can catch up in among another's urgent restarts" {
+  mail = Step { ..now("mail"), is_shareable: true }
+  running = Step { ..own("check", screen: :services), is_shareable: true }
+  fixes: List<List<Step>> = [
+    [Step { ..now("b"), screen: :php }, mail, running],
+    [own("a"), mail, running],
+  ]
+  expect outline(fixes, waits: second_first) == "a b mail check"
+}
+
+test "only direct links count" {
+  chain: List<Wait> = [Wait { first: 2, then: 1 }, Wait { first: 1, then: 0 }]
+  expect outline([[own("c")], [later("PHP")], [own("a")]], waits: chain) == "c a PHP"
+}
+
 // There are few possible steps, so that generated fixes often have some in common.
 data Sketch { spot: Spot, moves_on: Bool, kind: Kind, is_shareable: Bool }
 
@@ -219,6 +290,49 @@ fn Sketch.step(self) -> Step {
 
 fn assemble_sketches(sketches: [List<Sketch>], panel: Panel) -> List<Line> {
   assemble(sketches.map(fix => fix.map(sketch => sketch.step())), panel)
+}
+
+// Links about half of the pairs, in an order that has nothing to do with the agent's.
+fn random_waits(fix_count: Size, edit dice: random.Rng) -> List<Wait> {
+  var order: List<Size> = List.filled_by(fix_count, fix => Size(fix)), found = List<Wait>()
+  dice.shuffle(edit order)
+  for at, then in order {
+    for first in order[..at] {
+      if dice.below(2) == 0 { found.push(Wait { first, then }) }
+    }
+  }
+
+  found
+}
+
+// The ticket's rule, for a step of `wait.then` that's done while `wait.first` has `rest` left.
+fn is_too_soon(step: Step, rest: [Step], wait: Wait, fixes: [List<Step>]) -> Bool {
+  both_share = fixes[wait.first].filter(it => it.is_shareable and fixes[wait.then].has(it))
+  not both_share.has(step) and rest.any(left => not both_share.has(left))
+}
+
+fn before_restarts(steps: [Step]) -> [Step] {
+  steps[..steps.find_where(step => step.kind == :restart_later) else steps.size]
+}
+
+test "no fix gets ahead of one that it goes after, and each keeps all of its steps" (
+  sketches: List<List<Sketch>>,
+  seed: u32,
+) {
+  var dice = random.new(seed)
+  fixes: List<List<Step>> = sketches.map(fix => fix.map(sketch => sketch.step()))
+  links = random_waits(fixes.size, edit dice)
+  var taken: List<List<Step>> = List.filled(fixes.size, [])
+  for line in assemble(fixes, :cpanel, links) {
+    for wait in links.filter(it => line.serves.has(it.then)) {
+      work = before_restarts(fixes[wait.first])
+      expect not is_too_soon(line.step, work[min(taken[wait.first].size, work.size)..], wait, fixes)
+    }
+
+    for fix in line.serves { taken[fix].push(line.step) }
+  }
+
+  expect taken == fixes
 }
 
 test "after a restart that could wait, only such restarts and what follows them are left" (
@@ -316,8 +430,14 @@ fn repeated_steps(lines: [Line]) -> List<Step> {
 }
 
 // Whether any order repeats no shareable step, and yet parts no change from its Save or from its
-// urgent restart. It tries them all, and knows nothing of how the page chooses one.
-fn can_avoid_repeats(rests: [List<Step>], fixes: [List<Step>]) -> Bool {
+// urgent restart, and keeps the links. It tries them all, and knows nothing of how the page chooses
+// one. `fixes` has the steps on one side of the restarts, and `whole` has those on both.
+fn can_avoid_repeats(
+  rests: [List<Step>],
+  fixes: [List<Step>],
+  links: [Wait],
+  whole: [List<Step>],
+) -> Bool {
   if rests.all(rest => rest.is_empty()) { return true }
 
   done: List<Size> = List.filled_by(fixes.size, fix => fixes[fix].size - rests[fix].size)
@@ -327,43 +447,67 @@ fn can_avoid_repeats(rests: [List<Step>], fixes: [List<Step>]) -> Bool {
   for leader in if urgent.is_empty() { everyone } else { urgent } {
     step = rests[leader].first() else continue
     if held.any(screen => (step.screen else screen) != screen) { continue }
+    barred =
+      links.filter(wait => is_too_soon(step, rests[wait.first], wait, whole)).map(wait => wait.then)
+    if barred.has(leader) { continue }
     after: List<List<Step>> = List.filled_by(fixes.size, fix => {
-      is_served = fix == leader or (step.is_shareable and rests[fix].first() == step)
+      is_served =
+        fix == leader or (step.is_shareable and rests[fix].first() == step and not barred.has(fix))
       rests[fix][if is_served { 1 } else { 0 }..]
     })
 
     if is_due_once(step) and after.any(rest => rest.has(step)) { continue }
-    if can_avoid_repeats(after, fixes) { return true }
+    if can_avoid_repeats(after, fixes, links, whole) { return true }
   }
 
   false
 }
 
-fn needs_a_repeat(fixes: [List<Step>]) -> Bool { not can_avoid_repeats(fixes, fixes) }
+fn needs_a_repeat(fixes: [List<Step>]) -> Bool { not can_avoid_repeats(fixes, fixes, [], fixes) }
 
 expect needs_a_repeat([[shared("open"), now("mail")], [shared("open"), own("b")]])
 expect not needs_a_repeat([[shared("open"), own("a"), now("mail")], [shared("open"), own("b")]])
+
+fn expect_only_forced_repeats(fixes: [List<Step>], links: [Wait]) {
+  lines = assemble(fixes, :cpanel, links)
+  first_restart = lines.find_where(line => line.step.kind == :restart_later) else lines.size
+  (before, after) = (lines[..first_restart], lines[first_restart..])
+  for at, half in [before, after] {
+    if repeated_steps(half) == [] { continue }
+    steps: List<List<Step>> = List.filled_by(fixes.size, fix => {
+      half.filter(line => line.serves.has(fix)).map(line => line.step)
+    })
+
+    // Nothing is held back once the restarts have begun, so there a link is no excuse.
+    expect not can_avoid_repeats(steps, steps, if at == 0 { links } else { [] }, fixes)
+  }
+
+  // A step is only done on both sides if a fix needs it early, to go on or to finish a visit, or if
+  // a fix that goes after it is waiting for that step.
+  for at, line in before {
+    if not is_due_once(line.step) or not after.any(later => later.step == line.step) { continue }
+    expect lines[at + 1..].any(later => later.serves.any(fix => line.serves.has(fix)))
+      or line.serves.any(fix => visits.is_busy(fixes[fix], fixes[fix].size - 1))
+      or links.any(
+        wait => line.serves.has(wait.first)
+          and fixes[wait.then].any(step => is_too_soon(step, [line.step], wait, fixes))
+      )
+  }
+}
 
 test "fixes that agree on their order repeat a shareable step only if every order would" (
   seed: u32,
 ) {
   var dice = random.new(seed)
+  for _ in 0..100 { expect_only_forced_repeats(agreeing_fixes(edit dice), []) }
+}
+
+test "linked fixes repeat a shareable step only if every order that keeps the links would" (
+  seed: u32,
+) {
+  var dice = random.new(seed)
   for _ in 0..100 {
     fixes = agreeing_fixes(edit dice)
-    lines = assemble(fixes, :cpanel)
-    first_restart = lines.find_where(line => line.step.kind == :restart_later) else lines.size
-    (before, after) = (lines[..first_restart], lines[first_restart..])
-    for half in [before, after] {
-      expect repeated_steps(half) == [] or needs_a_repeat(List.filled_by(fixes.size, fix => {
-        half.filter(line => line.serves.has(fix)).map(line => line.step)
-      }))
-    }
-
-    // A step is only done on both sides if a fix needs it early, to go on or to finish a visit.
-    for at, line in before {
-      if not is_due_once(line.step) or not after.any(later => later.step == line.step) { continue }
-      expect lines[at + 1..].any(later => later.serves.any(fix => line.serves.has(fix)))
-        or line.serves.any(fix => visits.is_busy(fixes[fix], fixes[fix].size - 1))
-    }
+    expect_only_forced_repeats(fixes, random_waits(fixes.size, edit dice))
   }
 }

@@ -15,8 +15,8 @@ pub type Reply {
     procedure.steps_of(@lines, at) == @fixes[at].steps_for(@customer)
   }
   claim procedure.merges_only_shareable(@lines)
-  claim procedure.merges_where_fixes_meet(@lines, @fixes.size)
-  claim procedure.merges_last_steps(@lines, @fixes.size)
+  claim procedure.merges_where_fixes_meet(@lines, @fixes.size, [])
+  claim procedure.merges_last_steps(@lines, @fixes.size, [])
   claim procedure.is_continuous(@lines) and procedure.is_on_its_screens(@lines)
   // She's never sent away from a change that she has yet to save.
   claim procedure.finishes_visits(@lines, @fixes.size)

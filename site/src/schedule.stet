@@ -3,6 +3,7 @@
 import ./screens { Screen }
 import ./steps { Step }
 import ./visits { held_screen, is_busy, is_loose, is_urgent }
+import ./waits { Wait, is_awaited, is_free, is_sound, is_waiting }
 
 part proofs/schedule
 
@@ -16,18 +17,24 @@ type Stage =
 
 // The fixes that may go next, best first. `done` counts the steps that each fix has taken, and
 // `has_restarted` says whether any of those was a restart that can wait.
-pub fn leaders(fixes: [List<Step>], done: [Size], here: Screen, has_restarted: Bool) -> List<Size> {
-  proved require is_progress(fixes, done)
-  claim every fix in result { may_lead(fixes, done, has_restarted, fix) }
-  claim if result.is_empty() {
-    every fix in 0..fixes.size { done[fix] == fixes[fix].size }
-  }
+pub fn leaders(
+  fixes: [List<Step>],
+  waits: [Wait],
+  done: [Size],
+  here: Screen,
+  has_restarted: Bool,
+) -> List<Size> {
+  proved require is_progress(fixes, done) and is_sound(waits, fixes.size)
+  claim every fix in result { may_lead(fixes, waits, done, has_restarted, fix) }
+  claim (any fix in result { is_free(fixes, waits, done, fix) })
+    or (any fix in 0..fixes.size { is_busy(fixes[fix], done[fix]) })
+    or every fix in 0..fixes.size { done[fix] == fixes[fix].size }
 
   claim every fix in 0..fixes.size {
-    if is_only_busy_one(fixes, done, fix) { result.has(fix) }
+    if is_only_busy_one(fixes, done, fix) and is_free(fixes, waits, done, fix) { result.has(fix) }
   }
 
-  stages = stages_of(fixes, done, has_restarted)
+  stages = stages_of(fixes, waits, done, has_restarted)
   current = stages.min_by(stage => Int(stage)) else return []
   if current == :finished { return [] }
 
@@ -39,13 +46,15 @@ pub fn leaders(fixes: [List<Step>], done: [Size], here: Screen, has_restarted: B
     if stages[fix] == current { ready.has(fix) }
   }
 
-  prove every fix in ready { may_lead(fixes, done, has_restarted, fix) } by {
-    earliest_may_lead(fixes, done, has_restarted, stages, fix)
+  // A fix that's waiting can't lead, but it still counts as company for the others.
+  able = ready.filter(fix => not is_waiting(fixes, waits, done, fix))
+  prove every fix in able { may_lead(fixes, waits, done, has_restarted, fix) } by {
+    earliest_may_lead(fixes, waits, done, has_restarted, stages, fix)
   }
 
   awaited = awaited_steps(upcoming)
   busy = ready.filter(fix => is_busy(fixes[fix], done[fix]))
-  ready.sorted_by(fix => {
+  able.sorted_by(fix => {
     steps = within_stage(fixes[fix][done[fix]..], current)
     rank(steps, upcoming, awaited, here, is_another_busy: busy.any(other => other != fix))
   })
@@ -121,23 +130,37 @@ fn comes_in_a_later_visit(step: Step, upcoming: [List<Step>]) -> Bool {
   upcoming.any(other => other.has(step) and not first_visit(other).has(step))
 }
 
-fn stages_of(fixes: [List<Step>], done: [Size], has_restarted: Bool) -> List<Stage> {
-  proved require is_progress(fixes, done)
+fn stages_of(fixes: [List<Step>], waits: [Wait], done: [Size], has_restarted: Bool) -> List<Stage> {
+  proved require is_progress(fixes, done) and is_sound(waits, fixes.size)
   claim result.size == fixes.size
-  claim every fix in 0..fixes.size { is_in_stage(fixes, done, has_restarted, fix, result[fix]) }
+  claim every fix in 0..fixes.size {
+    is_in_stage(fixes, waits, done, has_restarted, fix, result[fix])
+  }
 
-  List.filled_by(fixes.size, fix => stage_of(fixes, done, has_restarted, fix))
+  List.filled_by(fixes.size, fix => stage_of(fixes, waits, done, has_restarted, fix))
 }
 
-fn stage_of(fixes: [List<Step>], done: [Size], has_restarted: Bool, fix: Size) -> Stage {
-  proved require is_progress(fixes, done) and fix < fixes.size
-  claim is_in_stage(fixes, done, has_restarted, fix, result)
+fn stage_of(
+  fixes: [List<Step>],
+  waits: [Wait],
+  done: [Size],
+  has_restarted: Bool,
+  fix: Size,
+) -> Stage {
+  proved require is_progress(fixes, done) and is_sound(waits, fixes.size) and fix < fixes.size
+  claim is_in_stage(fixes, waits, done, has_restarted, fix, result)
 
   next = fixes[fix].get(done[fix]) else return :finished
   if is_urgent(fixes[fix], done[fix]) { return :urgent }
   left = fixes[fix][done[fix]..]
   for other in 0..fixes.size {
-    if is_covered(left, fixes[other][done[other]..]) and is_loose(fixes[fix], done[fix]) {
+    rest = fixes[other][done[other]..]
+    if not is_covered(left, rest) or not is_loose(fixes[fix], done[fix]) { continue }
+
+    // The other fix might take a step too late for one that's waiting for it.
+    if is_awaited(fixes, waits, fix, done[fix]) { continue }
+    if left.size < rest.size
+        or (is_waiting(fixes, waits, done, other) and not is_waiting(fixes, waits, done, fix)) {
       return :following
     }
   }
@@ -145,20 +168,23 @@ fn stage_of(fixes: [List<Step>], done: [Size], has_restarted: Bool, fix: Size) -
   if has_restarted or next.kind == :restart_later { :closing } else { :working }
 }
 
-// Whether the step at `at` is left until the restarts that can wait. It is if it follows one, or if
-// another fix will take it and the rest of these steps after one.
-pub fn is_put_off(fixes: [List<Step>], steps: [Step], at: Size) -> Bool {
-  proved require at < steps.size
+// Whether a fix's step at `at` is left until the restarts that can wait. It is if it follows one,
+// or if another fix will take it and the rest of these steps after one.
+pub fn is_put_off(fixes: [List<Step>], waits: [Wait], fix: Size, at: Size) -> Bool {
+  proved require is_sound(waits, fixes.size) and fix < fixes.size and at < fixes[fix].size
 
+  steps = fixes[fix]
   if within_stage(steps, :working).size <= at { return true }
-  is_loose(steps, at)
-    and fixes.any(other => is_covered(steps[at..], other[within_stage(other, :working).size..]))
+  is_loose(steps, at) and not is_awaited(fixes, waits, fix, at) and fixes.any(other => {
+    ending = other[within_stage(other, :working).size..]
+    steps.size - at < ending.size and is_covered(steps[at..], ending)
+  })
 }
 
-// Whether all of these steps can be shared with a longer list, which has them in the same order.
+// Whether all of these steps can be shared with another list, which has them in the same order.
 // A restart that can't wait is never left to another fix, which might take it late.
 fn is_covered(steps: [Step], other: [Step]) -> Bool {
-  claim result == (can_ride(steps, other) and steps.size < other.size)
+  claim result == can_ride(steps, other)
 
   if steps.any(step => not step.is_shareable or step.kind == :restart_now) { return false }
 
@@ -169,7 +195,7 @@ fn is_covered(steps: [Step], other: [Step]) -> Bool {
     if steps.get(matched) == step { matched += 1 }
   }
 
-  matched == steps.size and steps.size < other.size
+  matched == steps.size
 }
 
 // The rest of this file defines the words that the claims use.
@@ -194,24 +220,50 @@ pub spec fn can_ride(steps: [Step], other: [Step]) -> Bool {
 }
 
 // What the rules ask of the fix that goes next.
-pub spec fn may_lead(fixes: [List<Step>], done: [Size], has_restarted: Bool, leader: Int) -> Bool {
-  require is_progress(fixes, done)
+pub spec fn may_lead(
+  fixes: [List<Step>],
+  waits: [Wait],
+  done: [Size],
+  has_restarted: Bool,
+  leader: Int,
+) -> Bool {
+  require is_progress(fixes, done), is_sound(waits, fixes.size)
 
-  0 <= leader < fixes.size and done[leader] < fixes[leader].size and every fix in 0..fixes.size {
-    not follows(fixes, done, leader, fix)
-      and (if 0 < done[fix] < fixes[fix].size and fixes[fix][done[fix]].kind == :restart_now {
-        fixes[leader][done[leader]].kind == :restart_now
-      })
-      and (if fixes[leader][done[leader]].kind == :restart_later and not has_restarted {
-        is_closing(fixes, done, fix)
-      })
-  }
+  0 <= leader < fixes.size
+    and done[leader] < fixes[leader].size
+    and not is_waiting(fixes, waits, done, leader)
+    and every fix in 0..fixes.size {
+      not follows(fixes, waits, done, leader, fix)
+        and (if 0 < done[fix] < fixes[fix].size and fixes[fix][done[fix]].kind == :restart_now {
+          fixes[leader][done[leader]].kind == :restart_now
+        })
+        and (if fixes[leader][done[leader]].kind == :restart_later and not has_restarted {
+          is_closing(fixes, done, fix) and is_free(fixes, waits, done, fix)
+        })
+    }
 }
 
-pub spec fn follows(fixes: [List<Step>], done: [Size], fix: Int, other: Int) -> Bool {
-  require is_progress(fixes, done), 0 <= fix < fixes.size, 0 <= other < fixes.size
+pub spec fn follows(
+  fixes: [List<Step>],
+  waits: [Wait],
+  done: [Size],
+  fix: Int,
+  other: Int,
+) -> Bool {
+  require is_progress(fixes, done), is_sound(waits, fixes.size)
+  require 0 <= fix < fixes.size, 0 <= other < fixes.size
 
-  rides(fixes, done, fix, other) and fixes[fix].size - done[fix] < fixes[other].size - done[other]
+  rides(fixes, done, fix, other)
+    and not is_awaited(fixes, waits, fix, done[fix])
+    and lag(fixes, waits, done, fix) < lag(fixes, waits, done, other)
+}
+
+// How far a fix is from its end. Of two that have as many steps left, one that's waiting is
+// further.
+pub spec fn lag(fixes: [List<Step>], waits: [Wait], done: [Size], fix: Int) -> Int {
+  require is_progress(fixes, done), is_sound(waits, fixes.size), 0 <= fix < fixes.size
+
+  2 * (fixes[fix].size - done[fix]) + if is_waiting(fixes, waits, done, fix) { 1 } else { 0 }
 }
 
 // A fix can't leave its steps to another if it has a visit to finish, which the other might break.

@@ -25,15 +25,15 @@ spec fn has_taken(fixes: [List<Step>], done: [Size], lines: [Line]) -> Bool {
     and every fix in 0..fixes.size { steps_of(lines, fix) == fixes[fix][..done[fix]] }
 }
 
-spec fn has_come_to(fixes: [List<Step>], now: Progress, lines: [Line]) -> Bool {
+spec fn has_come_to(fixes: [List<Step>], waits: [Wait], now: Progress, lines: [Line]) -> Bool {
   has_taken(fixes, now.done, lines)
-    and is_on_schedule(fixes, now.done, lines)
+    and is_on_schedule(fixes, waits, now.done, lines)
     and now.here == screen_after(lines)
     and now.has_restarted == has_restarted(lines)
 }
 
 // What the rules ask of a line of work, given the lines above it.
-spec fn was_due(fixes: [List<Step>], above: [Line], line: Line) -> Bool {
+spec fn was_due(fixes: [List<Step>], waits: [Wait], above: [Line], line: Line) -> Bool {
   opaque
 
   is_gathered = if above.any(other => other.step.kind == :restart_later) {
@@ -94,20 +94,22 @@ proof fn one_step_can_ride(step: Step, other: [Step]) {
 }
 
 // Every line so far was due, and once the restarts have begun, no fix has work that was due before.
-spec fn is_on_schedule(fixes: [List<Step>], done: [Size], lines: [Line]) -> Bool {
+spec fn is_on_schedule(fixes: [List<Step>], waits: [Wait], done: [Size], lines: [Line]) -> Bool {
   opaque
 
   require is_progress(fixes, done)
 
-  (every at, line in lines { line.serves.is_empty() or was_due(fixes, lines[..at], line) })
+  (every at, line in lines {
+    line.serves.is_empty() or was_due(fixes, waits, lines[..at], line)
+  })
     and (every at, line in lines { keeps_visits(fixes, lines[..at], line) })
     and if lines.any(line => line.step.kind == :restart_later) {
       every fix in 0..fixes.size { is_closing(fixes, done, fix) }
     }
 }
 
-proof fn stays_closing(fixes: [List<Step>], turn: Turn, fix: Int) {
-  require is_turn(fixes, turn), 0 <= fix < fixes.size, is_closing(fixes, turn.from.done, fix)
+proof fn stays_closing(fixes: [List<Step>], waits: [Wait], turn: Turn, fix: Int) {
+  require is_turn(fixes, waits, turn), 0 <= fix < fixes.size, is_closing(fixes, turn.from.done, fix)
   claim is_closing(fixes, turn.to.done, fix)
 
   (before, after) = (turn.from.done, turn.to.done)
@@ -120,9 +122,9 @@ proof fn stays_closing(fixes: [List<Step>], turn: Turn, fix: Int) {
 }
 
 // A leader follows nobody, so if it hasn't come to a restart, it's level with a fix that has.
-proof fn serves_a_restarted_fix(fixes: [List<Step>], turn: Turn) {
-  require is_turn(fixes, turn), is_closing(fixes, turn.from.done, turn.leader)
-  require may_lead(fixes, turn.from.done, turn.from.has_restarted, turn.leader)
+proof fn serves_a_restarted_fix(fixes: [List<Step>], waits: [Wait], turn: Turn) {
+  require is_turn(fixes, waits, turn), is_closing(fixes, turn.from.done, turn.leader)
+  require may_lead(fixes, waits, turn.from.done, turn.from.has_restarted, turn.leader)
   claim any fix in 0..fixes.size {
     turn.serves.has(fix) and has_reached_restart(fixes[fix], turn.from.done[fix])
   }
@@ -137,12 +139,13 @@ proof fn serves_a_restarted_fix(fixes: [List<Step>], turn: Turn) {
 
 proof fn visits_after_turn(
   fixes: [List<Step>],
+  waits: [Wait],
   turn: Turn,
   lines: [Line],
   trip: [Line],
   line: Line,
 ) {
-  require has_taken(fixes, turn.from.done, lines), is_fair(fixes, turn)
+  require has_taken(fixes, turn.from.done, lines), is_fair(fixes, waits, turn)
   require line.begins_on == turn.begins_on(), not line.serves.is_empty()
   require every hop in trip { hop.serves.is_empty() }
   require trip.is_empty() == (turn.from.here == line.begins_on)
@@ -156,21 +159,22 @@ proof fn visits_after_turn(
 
 proof fn schedule_after_turn(
   fixes: [List<Step>],
+  waits: [Wait],
   turn: Turn,
   lines: [Line],
   trip: [Line],
   line: Line,
 ) {
-  require has_come_to(fixes, turn.from, lines), is_fair(fixes, turn)
+  require has_come_to(fixes, waits, turn.from, lines), is_fair(fixes, waits, turn)
   require line.step == turn.step, line.serves == turn.serves, line.begins_on == turn.begins_on()
   require every hop in trip { hop.serves.is_empty() and hop.step.kind == :ordinary }
   require trip.is_empty() == (turn.from.here == line.begins_on)
-  claim has_come_to(fixes, turn.to, lines + trip + [line])
+  claim has_come_to(fixes, waits, turn.to, lines + trip + [line])
 
   (before, after, leader) = (turn.from.done, turn.to.done, turn.leader)
   steps_after_turn(lines, trip, line)
-  visits_after_turn(fixes, turn, lines, trip, line)
-  if has_restarted(lines) { serves_a_restarted_fix(fixes, turn) }
+  visits_after_turn(fixes, waits, turn, lines, trip, line)
+  if has_restarted(lines) { serves_a_restarted_fix(fixes, waits, turn) }
 
   // If another fix had the leader's last step to come, the leader would be following it.
   if line.step.is_shareable
@@ -185,34 +189,34 @@ proof fn schedule_after_turn(
           and (fixes[fix][before[fix]] != line.step or line.serves.has(fix))
       }
     } by {
-      prove not schedule.follows(fixes, before, leader, fix)
+      prove not schedule.follows(fixes, waits, before, leader, fix)
       if fixes[fix][before[fix]..].has(line.step) {
         one_step_can_ride(line.step, fixes[fix][before[fix]..])
       }
     }
   }
 
-  prove was_due(fixes, lines + trip, line)
+  prove was_due(fixes, waits, lines + trip, line)
 
   if has_restarted(lines) or line.step.kind == :restart_later {
     prove every fix in 0..fixes.size { is_closing(fixes, after, fix) } by {
-      stays_closing(fixes, turn, fix)
+      stays_closing(fixes, waits, turn, fix)
     }
   }
 
-  prove is_on_schedule(fixes, after, lines + trip + [line])
+  prove is_on_schedule(fixes, waits, after, lines + trip + [line])
 }
 
 // At the end, what a fix had left at each line is just its steps in the lines from there on.
-proof fn schedule_keeps_rules(fixes: [List<Step>], done: [Size], lines: [Line]) {
-  require is_progress(fixes, done), is_on_schedule(fixes, done, lines)
+proof fn schedule_keeps_rules(fixes: [List<Step>], waits: [Wait], done: [Size], lines: [Line]) {
+  require is_progress(fixes, done), is_on_schedule(fixes, waits, done, lines)
   require every fix in 0..fixes.size { steps_of(lines, fix) == fixes[fix] }
   require every line in lines {
     if line.serves.is_empty() { not line.step.is_shareable }
   }
 
-  claim merges_where_fixes_meet(lines, fixes.size)
-  claim merges_last_steps(lines, fixes.size)
+  claim merges_where_fixes_meet(lines, fixes.size, waits)
+  claim merges_last_steps(lines, fixes.size, waits)
   claim finishes_visits(lines, fixes.size)
   claim gathers_restarts(lines)
   claim restarts_promptly(lines, fixes.size)

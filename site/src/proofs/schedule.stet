@@ -3,18 +3,19 @@ part of schedule
 
 spec fn is_in_stage(
   fixes: [List<Step>],
+  waits: [Wait],
   done: [Size],
   has_restarted: Bool,
   fix: Int,
   stage: Stage,
 ) -> Bool {
-  require is_progress(fixes, done), 0 <= fix < fixes.size
+  require is_progress(fixes, done), is_sound(waits, fixes.size), 0 <= fix < fixes.size
 
   (stage == :finished) == (done[fix] == fixes[fix].size)
     and if stage != :finished {
       (stage == :urgent) == (done[fix] > 0 and fixes[fix][done[fix]].kind == :restart_now)
         and (stage == :following)
-          == (any other in 0..fixes.size { follows(fixes, done, fix, other) })
+          == (any other in 0..fixes.size { follows(fixes, waits, done, fix, other) })
         and if stage is :working | :closing {
           (stage == :closing) == (has_restarted or fixes[fix][done[fix]].kind == :restart_later)
         }
@@ -53,20 +54,20 @@ proof fn rides_are_transitive(a: [Step], b: [Step], c: [Step]) {
 }
 
 // The fix at the head of a chain of followers.
-spec fn carrier_of(fixes: [List<Step>], done: [Size], fix: Int) -> Int {
+spec fn carrier_of(fixes: [List<Step>], waits: [Wait], done: [Size], fix: Int) -> Int {
   opaque
 
-  require is_progress(fixes, done), 0 <= fix < fixes.size
-  decreases fixes.sum(steps => steps.size) - (fixes[fix].size - done[fix])
+  require is_progress(fixes, done), is_sound(waits, fixes.size), 0 <= fix < fixes.size
+  decreases 2 * fixes.sum(steps => steps.size) + 1 - lag(fixes, waits, done, fix)
   claim 0 <= result < fixes.size
   claim result == fix or rides(fixes, done, fix, result)
-  claim every other in 0..fixes.size { not follows(fixes, done, result, other) }
+  claim every other in 0..fixes.size { not follows(fixes, waits, done, result, other) }
 
   for other in 0..fixes.size {
-    invariant every earlier in 0..other { not follows(fixes, done, fix, earlier) }
+    invariant every earlier in 0..other { not follows(fixes, waits, done, fix, earlier) }
 
-    if follows(fixes, done, fix, other) {
-      carrier = carrier_of(fixes, done, other)
+    if follows(fixes, waits, done, fix, other) {
+      carrier = carrier_of(fixes, waits, done, other)
       proof if carrier != other {
         rides_are_transitive(
           fixes[fix][done[fix]..],
@@ -84,17 +85,23 @@ spec fn carrier_of(fixes: [List<Step>], done: [Size], fix: Int) -> Int {
 
 proof fn earliest_may_lead(
   fixes: [List<Step>],
+  waits: [Wait],
   done: [Size],
   has_restarted: Bool,
   stages: [Stage],
   leader: Int,
 ) {
+  require is_sound(waits, fixes.size)
   require is_progress(fixes, done), stages.size == fixes.size, 0 <= leader < fixes.size
-  require every fix in 0..fixes.size { is_in_stage(fixes, done, has_restarted, fix, stages[fix]) }
-  require stages[leader] != :finished, every stage in stages { Int(stages[leader]) <= Int(stage) }
-  claim may_lead(fixes, done, has_restarted, leader)
+  require every fix in 0..fixes.size {
+    is_in_stage(fixes, waits, done, has_restarted, fix, stages[fix])
+  }
 
-  prove Int(stages[carrier_of(fixes, done, leader)]) < Int(Stage.following)
+  require stages[leader] != :finished, every stage in stages { Int(stages[leader]) <= Int(stage) }
+  require not is_waiting(fixes, waits, done, leader)
+  claim may_lead(fixes, waits, done, has_restarted, leader)
+
+  prove Int(stages[carrier_of(fixes, waits, done, leader)]) < Int(Stage.following)
   prove stages[leader] != :following
 
   if fixes[leader][done[leader]].kind == :restart_later and not has_restarted {
@@ -102,7 +109,7 @@ proof fn earliest_may_lead(
     prove every fix in 0..fixes.size {
       if done[fix] < fixes[fix].size { is_closing(fixes, done, fix) }
     } by {
-      carrier = carrier_of(fixes, done, fix)
+      carrier = carrier_of(fixes, waits, done, fix)
       prove stages[carrier] == :closing
       prove has_reached_restart(fixes[carrier], done[carrier])
     }

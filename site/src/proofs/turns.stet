@@ -24,16 +24,18 @@ proof fn fewer_steps_left(fixes: [List<Step>], before: [Size], after: [Size], le
   }
 }
 
-spec fn can_open(fixes: [List<Step>], from: Progress, fix: Size) -> Bool {
-  require is_progress(fixes, from.done)
+spec fn can_open(fixes: [List<Step>], waits: [Wait], from: Progress, fix: Size) -> Bool {
+  require is_progress(fixes, from.done), is_sound(waits, fixes.size)
 
-  not is_any_busy(fixes, from.done) and may_lead(fixes, from.done, from.has_restarted, fix)
+  not is_any_busy(fixes, from.done)
+    and may_lead(fixes, waits, from.done, from.has_restarted, fix)
+    and is_free(fixes, waits, from.done, fix)
 }
 
-spec fn is_round(fixes: [List<Step>], from: Progress, turns: [Turn]) -> Bool {
+spec fn is_round(fixes: [List<Step>], waits: [Wait], from: Progress, turns: [Turn]) -> Bool {
   done = reached(from, turns).done
   not turns.is_empty()
-    and is_run(fixes, from, turns)
+    and is_run(fixes, waits, from, turns)
     and is_progress(fixes, done)
     and not is_any_busy(fixes, done)
     and steps_left(fixes, done) < steps_left(fixes, from.done)
@@ -45,8 +47,8 @@ spec fn is_busy_only_among(fixes: [List<Step>], done: [Size], members: [Size]) -
   every fix, steps in fixes { members.has(fix) or not is_busy(steps, done[fix]) }
 }
 
-proof fn solo_keeps_visits(fixes: [List<Step>], turn: Turn, members: [Size]) {
-  require is_turn(fixes, turn), members == [turn.leader]
+proof fn solo_keeps_visits(fixes: [List<Step>], waits: [Wait], turn: Turn, members: [Size]) {
+  require is_turn(fixes, waits, turn), members == [turn.leader]
   require is_busy_only_among(fixes, turn.from.done, members)
   require is_busy_only_among(fixes, turn.to.done, members)
   require holds_only(fixes, turn.from.done, turn.from.here)
@@ -54,7 +56,7 @@ proof fn solo_keeps_visits(fixes: [List<Step>], turn: Turn, members: [Size]) {
   claim holds_only(fixes, turn.to.done, turn.to.here)
 }
 
-proof fn opener_keeps_visits(fixes: [List<Step>], turn: Turn) {
-  require is_turn(fixes, turn), can_open(fixes, turn.from, turn.leader)
-  claim is_fair(fixes, turn)
+proof fn opener_keeps_visits(fixes: [List<Step>], waits: [Wait], turn: Turn) {
+  require is_turn(fixes, waits, turn), can_open(fixes, waits, turn.from, turn.leader)
+  claim is_fair(fixes, waits, turn)
 }

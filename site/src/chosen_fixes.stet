@@ -72,5 +72,10 @@ view Standing(fix: Fix) {
       ) => "Left out. It has no steps for {desk.customer.plan.label} with {desk.customer.panel.label}."
     }
   </small>
+  if desk.assembled.fixes.any(other => other.id == fix.id) {
+    for other in desk.assembled.fixes if fix.goes_after(other) {
+      <small class="goes-after">"Goes after “{other.title}”."</small>
+    }
+  }
   <FalseBlanks marks={fix.false_blanks_for(desk.customer)}/>
 }

@@ -22,6 +22,8 @@ pub data DraftFix {
   topic: Topic = :website,
   cues: List<Text> = [],
   plans: List<Plan> = Plan.all,
+  after: List<Text> = [],
+  needs: List<Text> = [],
   steps: List<DraftStep> = [DraftStep { id: 0, screen: :home }],
 }
 
@@ -32,6 +34,8 @@ pub fn DraftFix.of(fix: Fix) -> DraftFix {
     topic: fix.topic,
     cues: fix.cues,
     plans: fix.plans,
+    after: fix.after,
+    needs: fix.needs,
     steps: [],
   }
 
@@ -81,7 +85,16 @@ fn DraftStep.finished(self) -> SavedStep {
 
 pub fn DraftFix.finished(self) -> Fix {
   steps = @steps.map(step => step.finished())
-  Fix { id: @id, title: tidy(@title), topic: @topic, cues: @cues, plans: @plans, steps }
+  Fix {
+    id: @id,
+    title: tidy(@title),
+    topic: @topic,
+    cues: @cues,
+    plans: @plans,
+    after: @after,
+    needs: @needs,
+    steps,
+  }
 }
 
 // The first thing to mend before this fix can be saved.

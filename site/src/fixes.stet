@@ -24,6 +24,9 @@ pub data Fix {
   // Words or phrases in a customer's message that suggest this fix.
   cues: List<Text> = [],
   plans: List<Plan> = Plan.all,
+  // The ids of the fixes that it goes after, and of those that it needs. The library may lack them.
+  after: List<Text> = [],
+  needs: List<Text> = [],
   steps: List<SavedStep>,
 }
 
@@ -50,6 +53,9 @@ pub fn Fix.steps_for(self, customer: Customer) -> List<Step> {
 
   @steps.filter(saved => saved.is_for(customer)).map(saved => saved.worded_for(customer))
 }
+
+// A fix also goes after each one that it needs.
+pub fn Fix.goes_after(self, other: Fix) -> Bool { @after.has(other.id) or @needs.has(other.id) }
 
 pub type Obstacle = not_on_plan | no_steps
 

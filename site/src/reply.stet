@@ -2,21 +2,32 @@
 // Reply keeps the claims below.
 import ./customers { Customer }
 import ./fixes { Fix }
+import ./links
 import ./procedure { Line }
 import ./site_map { has_link }
+import ./waits { Wait }
 
 pub type Reply {
   pub readonly customer: Customer,
   pub readonly fixes: List<Fix>,
   pub readonly lines: List<Line>,
+  waits: List<Wait>,
 }
   // Each fix has all of its steps, in its own order.
   claim every at in 0..@fixes.size {
     procedure.steps_of(@lines, at) == @fixes[at].steps_for(@customer)
   }
+  // She never does a fix ahead of one that it goes after. No library is saved with a loop.
+  claim links.has_loop(@fixes) or every then in 0..@fixes.size {
+    every first in 0..@fixes.size {
+      if @fixes[then].goes_after(@fixes[first]) { procedure.keeps_order(@lines, first, then) }
+    }
+  }
+  // Only a direct link between two of these fixes can stand in the way of a merge.
+  claim links.are_links(@waits, @fixes)
   claim procedure.merges_only_shareable(@lines)
-  claim procedure.merges_where_fixes_meet(@lines, @fixes.size, [])
-  claim procedure.merges_last_steps(@lines, @fixes.size, [])
+  claim procedure.merges_where_fixes_meet(@lines, @fixes.size, @waits)
+  claim procedure.merges_last_steps(@lines, @fixes.size, @waits)
   claim procedure.is_continuous(@lines) and procedure.is_on_its_screens(@lines)
   // She's never sent away from a change that she has yet to save.
   claim procedure.finishes_visits(@lines, @fixes.size)
@@ -46,7 +57,8 @@ pub fn Reply.new(chosen: [Fix], customer: Customer) -> Reply {
   }
 
   fixes = chosen.filter(fix => fix.obstacle(customer) is none)
-  lines = procedure.assemble(fixes.map(fix => fix.steps_for(customer)), customer.panel)
+  waits = links.waits_among(fixes)
+  lines = procedure.assemble(fixes.map(fix => fix.steps_for(customer)), customer.panel, waits)
   prove every at, line in lines {
     if not line.serves.is_empty() {
       chosen.has(fixes[line.serves[0]]) and fixes[line.serves[0]].steps_for(customer).has(line.step)
@@ -55,7 +67,7 @@ pub fn Reply.new(chosen: [Fix], customer: Customer) -> Reply {
     procedure.is_among_steps_of(lines, at, line.serves[0])
   }
 
-  Reply { customer, fixes, lines }
+  Reply { customer, fixes, lines, waits }
 }
 
 // The numbers that the customer sees beside the steps of the fix at this position.

@@ -83,6 +83,7 @@ const website_fixes: List<Fix> = [
     title: "Renew the SSL certificate",
     topic: :website,
     cues: ["not secure", "ssl", "certificate", "padlock"],
+    after: ["nameservers", "www"],
     steps: [
       step(:ssl, `Tick {domain}, and click “Run AutoSSL”.`, panels: [:cpanel]),
       step(:ssl, "Click “Reissue Certificate”, then “Get it free”.", panels: [:plesk]),
@@ -168,6 +169,7 @@ const wordpress_fixes: List<Fix> = [
     title: "Bring back missing pages",
     topic: :wordpress,
     cues: ["404", "not found", "permalink"],
+    after: ["server-error", "plugin"],
     steps: [
       step(:permalinks, "Click “Save Changes” without changing anything, to rebuild your links."),
       check_site,
@@ -179,9 +181,10 @@ const wordpress_fixes: List<Fix> = [
     topic: :wordpress,
     cues: ["slow", "speed", "redis"],
     plans: [:vps],
+    after: ["plugin"],
     steps: [
-      step(:services, "Click “Start” beside Redis."),
       back_up,
+      step(:services, "Click “Start” beside Redis."),
       step(:plugins, "Click “Activate” under Redis Object Cache."),
       restart_php,
       check_site,

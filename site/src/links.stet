@@ -1,0 +1,66 @@
+// The links among a list of fixes. One that names a fix outside the list counts for nothing here.
+import ./fixes { Fix }
+import ./waits { Wait, is_sound }
+
+// A wait for each link, unless the links have a loop, which no library is saved with.
+pub fn waits_among(fixes: [Fix]) -> List<Wait> {
+  claim is_sound(result, fixes.size) and are_links(result, fixes)
+  claim has_loop(fixes) or every then in 0..fixes.size {
+    every first in 0..fixes.size {
+      if fixes[then].goes_after(fixes[first]) { result.has(Wait { first, then }) }
+    }
+  }
+
+  var found = List<Wait>()
+  for then in line_up(fixes).placed {
+    for first, fix in fixes {
+      if fixes[then].goes_after(fix) { found.push(Wait { first, then }) }
+    }
+  }
+
+  found
+}
+
+// Positions of fixes. Each that's placed comes after all that it goes after, and those that are
+// stuck are in a loop or behind one.
+data Lineup { placed: List<Size>, stuck: List<Size> }
+
+fn line_up(fixes: [Fix]) -> Lineup {
+  var placed = List<Size>()
+  var left: List<Size> = List.filled_by(fixes.size, at => Size(at))
+  loop {
+    ids = Set.of(left.map(at => fixes[at].id))
+    stuck = left.filter(at => names_any(fixes[at], ids))
+    if stuck.size == left.size { return Lineup { placed, stuck } }
+    placed += left.filter(at => not names_any(fixes[at], ids))
+    left = stuck
+  }
+}
+
+fn names_any(fix: Fix, ids: Set<Text>) -> Bool {
+  fix.after.any(id => ids.has(id)) or fix.needs.any(id => ids.has(id))
+}
+
+// The rest of this file defines the words that the claims use.
+
+pub spec fn are_links(waits: [Wait], fixes: [Fix]) -> Bool {
+  every wait in waits {
+    wait.first < fixes.size
+      and wait.then < fixes.size
+      and fixes[wait.then].goes_after(fixes[wait.first])
+  }
+}
+
+// Each of these fixes goes after one of them, so none of them can be first.
+spec fn is_knot(knot: [Fix]) -> Bool {
+  not knot.is_empty() and every fix in knot {
+    any other in knot { fix.goes_after(other) }
+  }
+}
+
+// Some fix goes after itself, directly or by a chain.
+pub spec fn has_loop(fixes: [Fix]) -> Bool {
+  any knot: List<Fix> {
+    is_knot(knot) and every fix in knot { fixes.has(fix) }
+  }
+}

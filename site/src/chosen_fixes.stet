@@ -1,5 +1,6 @@
 import icons { Icon }
 import extra/sortable
+import ./catalog
 import ./desk
 import ./editor { EditButton, FalseBlanks }
 import ./fixes { Fix }
@@ -63,19 +64,27 @@ view ChosenFix(entry: Entry) {
 
 // What a fix adds to this reply, or why it's left out.
 view Standing(fix: Fix) {
-  <small>
-    match fix.obstacle(desk.customer) {
-      none => "{fix.steps_for(desk.customer).size.with_noun("step", "steps")}"
-      some(:not_on_plan) => "Left out. It needs {fix.plans.map(plan => plan.label).join(" or ")}."
-      some(
-        :no_steps
-      ) => "Left out. It has no steps for {desk.customer.plan.label} with {desk.customer.panel.label}."
-    }
-  </small>
-  if desk.assembled.fixes.any(other => other.id == fix.id) {
-    for other in desk.assembled.fixes if fix.goes_after(other) {
-      <small class="goes-after">"Goes after “{other.title}”."</small>
+  match fix.obstacle(desk.customer) {
+    some(:not_on_plan) => <small>"Left out. It needs {fix.plans.map(plan => plan.label).join(" or ")}."</small>
+    some(:no_steps) => <small>"Left out. It has no steps for {desk.customer.plan.label} with {desk.customer.panel.label}."</small>
+    none => match fix.unmet_need(desk.assembled.fixes) {
+      some(id) => <UnmetNeed id={id}/>
+      none => <Included fix={fix}/>
     }
   }
+}
+
+view Included(fix: Fix) {
+  <small>{fix.steps_for(desk.customer).size.with_noun("step", "steps")}</small>
+  for other in desk.assembled.fixes if fix.goes_after(other) {
+    <small class="goes-after">"Goes after “{other.title}”."</small>
+  }
   <FalseBlanks marks={fix.false_blanks_for(desk.customer)}/>
+}
+
+view UnmetNeed(id: Str) {
+  match catalog.all_fixes.first_where(fix => fix.id == id) {
+    some(needed) => <small>"Left out. It needs “{needed.title}”."</small>
+    none => <small>"Left out. It needs a fix that isn’t in the library."</small>
+  }
 }

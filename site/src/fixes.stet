@@ -57,6 +57,13 @@ pub fn Fix.steps_for(self, customer: Customer) -> List<Step> {
 // A fix also goes after each one that it needs.
 pub fn Fix.goes_after(self, other: Fix) -> Bool { @after.has(other.id) or @needs.has(other.id) }
 
+// The id of the first fix that it needs and that isn't one of these.
+pub fn Fix.unmet_need(self, fixes: [Fix]) -> Text? {
+  claim (result is none) == every id in @needs { fixes.any(fix => fix.id == id) }
+
+  @needs.first_where(id => not fixes.any(fix => fix.id == id))
+}
+
 pub type Obstacle = not_on_plan | no_steps
 
 // Why this fix can't go in the customer's reply, or none if it can.

@@ -2,6 +2,17 @@
 import ./fixes { Fix }
 import ./waits { Wait, is_sound }
 
+// Leaves out each fix that needs one that isn't there, or that has been left out itself.
+pub fn with_needs_met(take fixes: List<Fix>) -> List<Fix> {
+  claim result == (old fixes).filter(fix => fix.unmet_need(result) is none)
+
+  while fixes.any(fix => fix.unmet_need(fixes) is not none) {
+    fixes = fixes.filter(fix => fix.unmet_need(fixes) is none)
+  }
+
+  fixes
+}
+
 // A wait for each link, unless the links have a loop, which no library is saved with.
 pub fn waits_among(fixes: [Fix]) -> List<Wait> {
   claim is_sound(result, fixes.size) and are_links(result, fixes)

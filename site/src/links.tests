@@ -1,4 +1,9 @@
 import test_tabs { BrowserTab, css, open_tab }
+import ./customers { Customer }
+import ./fixes { SavedStep }
+import ./library { Library }
+import ./reply { Reply }
+import ./steps { Step }
 
 with test_tabs
 
@@ -70,4 +75,80 @@ test "there's a note for each fix that one goes after, while both are in the rep
   expect tab.count(css(".goes-after")) == 2
   tab.click("Cloud VPS")
   expect tab.count(css(".goes-after")) == 3
+}
+
+const secure_file = `{"fixes":[`
+  + `{"id":"https","title":"Force HTTPS","needs":["certificate"],"steps":[{"step":{"text":"Add the redirect.","screen":"files"}}]},`
+  + `{"id":"hsts","title":"Turn on HSTS","needs":["https","cdn"],"steps":[{"step":{"text":"Add the header.","screen":"files"}}]}]}`
+
+fn import_file(tab: BrowserTab, contents: [u8]) {
+  tab.add_file("fixes.json", "application/json", contents)
+  tab.type(css("input[type=file]"), "fixes.json")
+}
+
+test "a fix's own obstacle is given before its needs, and one that's left out has no warning" {
+  tab = new_reply([])
+  import_file(
+    tab,
+    `{"fixes":[{"id":"a","title":"Mend {x}","plans":["business"],"needs":["gone","cdn"],`
+      + `"steps":[{"step":{"text":"Wait."},"panels":["cpanel"]}]}]}`,
+  )
+  tab.click(`Add Mend {x}`)
+  expect tab.texts(css(".flagged small")) == ["Left out. It needs a fix that isn’t in the library."]
+  expect tab.is_visible("1 fix left out") and tab.count(css(".false-blanks")) == 0
+  tab.click("Plesk")
+  expect tab.texts(css(".flagged small")) == ["Left out. It has no steps for Business with Plesk."]
+  tab.click("Cloud VPS")
+  expect tab.texts(css(".flagged small")) == ["Left out. It needs Business."]
+}
+
+// There are few ids, so that generated links often meet a fix, and often make a loop.
+type Id = a | b | c | d | e | f
+
+data Outline { id: Id, after: Id?, needs: List<Id>, is_on_plan: Bool }
+
+fn Outline.fix(self) -> Fix {
+  Fix {
+    id: @id.name,
+    title: @id.name,
+    plans: if @is_on_plan { [:starter] } else { [:vps] },
+    after: Id.all.filter(id => @after == id).map(id => "{id.name}"),
+    needs: @needs[..min(@needs.size, 2)].map(id => "{id.name}"),
+    steps: [SavedStep { step: Step { text: @id.name, screen: none } }],
+  }
+}
+
+// Keeps only the links to earlier letters, so there's no loop.
+fn without_loops(outlines: [Outline]) -> List<Fix> {
+  Library(outlines.map(it => it.fix()).map(fix => Fix {
+    ..fix,
+    after: fix.after.filter(id => id < fix.id),
+    needs: fix.needs.filter(id => id < fix.id),
+  })).fixes
+}
+
+fn can_be_sent(id: Str, chosen: [Fix]) -> Bool {
+  chosen.any(
+    fix => fix.id == id
+      and fix.plans.has(:starter)
+      and fix.needs.all(need => can_be_sent(need, chosen))
+  )
+}
+
+test "a reply has the fixes whose chains of needs are met, each after those that it names" (
+  outlines: List<Outline>,
+) {
+  chosen = without_loops(outlines)
+  reply = Reply(chosen, Customer {})
+  expect reply.fixes == chosen.filter(fix => can_be_sent(fix.id, chosen))
+  done = reply.lines.map(line => line.step.text)
+  for fix in reply.fixes {
+    at = done.find(fix.id) else panic("its step is lost")
+    expect (fix.after + fix.needs).all(id => not done[at..].has(id))
+  }
+}
+
+test "a library that was given a loop by hand still makes a whole reply" (outlines: List<Outline>) {
+  reply = Reply(outlines.map(it => it.fix()), Customer {})
+  expect reply.lines.size == reply.fixes.size
 }

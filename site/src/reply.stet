@@ -34,6 +34,10 @@ pub type Reply {
   // No step is there for a fix that her plan doesn't have.
   claim every fix in @fixes { fix.plans.has(@customer.plan) }
   claim procedure.serves_only(@lines, @fixes.size)
+  // No fix is there without everything that it needs.
+  claim every fix in @fixes {
+    every id in fix.needs { @fixes.any(other => other.id == id) }
+  }
   // Any other line is a link of her own panel.
   claim procedure.navigates_by_links(@lines, @customer.panel)
   claim procedure.navigates_only_as_needed(@lines, @customer.panel)
@@ -47,7 +51,7 @@ pub fn Reply.new(chosen: [Fix], customer: Customer) -> Reply {
   claim terminates
   claim never panics
   claim result.customer == customer
-  claim result.fixes == chosen.filter(fix => fix.obstacle(customer) is none)
+  claim result.fixes == chosen.filter(fix => fix.obstacle(customer) is none).filter(fix => fix.unmet_need(result.fixes) is none)
 
   // She's never told to do something that comes only from a fix that her plan lacks.
   claim every line in result.lines {
@@ -56,7 +60,7 @@ pub fn Reply.new(chosen: [Fix], customer: Customer) -> Reply {
     }
   }
 
-  fixes = chosen.filter(fix => fix.obstacle(customer) is none)
+  fixes = links.with_needs_met(chosen.filter(fix => fix.obstacle(customer) is none))
   waits = links.waits_among(fixes)
   lines = procedure.assemble(fixes.map(fix => fix.steps_for(customer)), customer.panel, waits)
   prove every at, line in lines {
@@ -117,5 +121,5 @@ pub fn Reply.tally(self) -> Tally { tally(@lines) }
 
 // What she'd be asked to do if each fix were pasted in as an answer of its own.
 pub fn Reply.tally_if_pasted(self) -> Tally {
-  tally(@fixes.flat_map(fix => Reply([fix], @customer).lines))
+  tally(@fixes.flat_map(fix => Reply([Fix { ..fix, needs: [] }], @customer).lines))
 }

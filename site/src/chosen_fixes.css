@@ -12,3 +12,4 @@
 
 .flagged { color: var(--caution) }
 .flagged small { color: inherit }
+.add-need { margin-top: 0.25rem }

@@ -68,7 +68,7 @@ view Standing(fix: Fix) {
     some(:not_on_plan) => <small>"Left out. It needs {fix.plans.map(plan => plan.label).join(" or ")}."</small>
     some(:no_steps) => <small>"Left out. It has no steps for {desk.customer.plan.label} with {desk.customer.panel.label}."</small>
     none => match fix.unmet_need(desk.assembled.fixes) {
-      some(id) => <UnmetNeed id={id}/>
+      some(id) => <UnmetNeed fix={fix} id={id}/>
       none => <Included fix={fix}/>
     }
   }
@@ -82,9 +82,16 @@ view Included(fix: Fix) {
   <FalseBlanks marks={fix.false_blanks_for(desk.customer)}/>
 }
 
-view UnmetNeed(id: Str) {
-  match catalog.all_fixes.first_where(fix => fix.id == id) {
-    some(needed) => <small>"Left out. It needs “{needed.title}”."</small>
+view UnmetNeed(fix: Fix, id: Str) {
+  match catalog.all_fixes.first_where(other => other.id == id) {
+    some(needed) => {
+      <small>"Left out. It needs “{needed.title}”."</small>
+      if not desk.ticket.fix_ids.has(id) {
+        <button class="small add-need" aria-label="Add needed fix: {needed.title}" on.click={desk.place(id, before: fix.id)}>
+          <Icon name={icons.plus}/>"Add"
+        </button>
+      }
+    }
     none => <small>"Left out. It needs a fix that isn’t in the library."</small>
   }
 }

@@ -36,8 +36,8 @@ pub fn set_note(note: Str) { @saved_ticket.change(it => it.note = note) }
 pub fn set_signature(text: Str) { @saved_signature.set(text) }
 
 pub fn place(id: Str, before: Str? = none) {
-  title: Text? = catalog.all_fixes.first_where(fix => fix.id == id)?.title
-  @saved_ticket.change(it => it.place(id, title, before))
+  library = catalog.all_fixes
+  @saved_ticket.change(it => it.choose(id, library, before))
 }
 
 pub fn reorder(ids: [Text]) { @saved_ticket.change(it => it.reorder(ids)) }

@@ -87,7 +87,9 @@ pub view Editor(original: DraftFix) {
   action delete() {
     skip if running
 
-    if await dialog.confirm("Delete “{original.title}”?", accept: "Delete", is_destructive: true) {
+    needing = catalog.all_fixes.filter(fix => fix.needs.has(original.id)).map(fix => "“{fix.title}”")
+    detail = if needing.is_empty() { "" } else { "It’s needed by {needing.join(" and ")}." }
+    if await dialog.confirm("Delete “{original.title}”?", detail: detail, accept: "Delete", is_destructive: true) {
       if catalog.delete(original.id) { desk.remove(original.id) }
     }
   }

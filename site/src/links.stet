@@ -1,4 +1,5 @@
 // The links among a list of fixes. One that names a fix outside the list counts for nothing here.
+import ./customers { Plan }
 import ./fixes { Fix }
 import ./waits { Wait, is_sound }
 
@@ -11,6 +12,24 @@ pub fn with_needs_met(take fixes: List<Fix>) -> List<Fix> {
   }
 
   fixes
+}
+
+// This fix and all that it brings from the library, each after what it needs, and otherwise in the
+// order listed. A fix that isn't on the plan brings nothing.
+pub fn with_its_needs(fix: Fix, library: [Fix], plan: Plan) -> List<Fix> {
+  var found = List<Fix>(), seen = Set<Text>(), path: List<Fix> = [fix]
+  seen.add(fix.id)
+  while path.pop() is some(last) {
+    if last.plans.has(plan) and last.needs.first_where(id => not seen.has(id)) is some(id) {
+      seen.add(id)
+      path.push(last)
+      if library.first_where(other => other.id == id) is some(needed) { path.push(needed) }
+    } else {
+      found.push(last)
+    }
+  }
+
+  found
 }
 
 // A wait for each link, unless the links have a loop, which no library is saved with.

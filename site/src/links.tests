@@ -86,6 +86,64 @@ fn import_file(tab: BrowserTab, contents: [u8]) {
   tab.type(css("input[type=file]"), "fixes.json")
 }
 
+const needs_certificate = "Left out. It needs “{certificate}”."
+const needs_missing = "Left out. It needs a fix that isn’t in the library."
+
+test "a fix brings its chain of needs, and is left out while any of it is" {
+  tab = new_reply([])
+  import_file(tab, secure_file)
+  tab.click("Add Turn on HSTS")
+  all_four: List<Text> = [certificate, "Force HTTPS", "Purge the CDN cache", "Turn on HSTS"]
+  expect tab.texts(css(".chosen b")) == all_four and tab.count(css(".flagged")) == 0
+  expect tab.texts(css(".savings b"))[0] == "20 steps"
+  expect tab.texts(css(".goes-after")) == all_four[..3].map(title => "Goes after “{title}”.")
+
+  tab.click("Starter")
+  expect tab.is_visible("2 fixes left out") and tab.count(css(".add-need")) == 0
+  expect tab.texts(css(".flagged small"))[1] == "Left out. It needs “Purge the CDN cache”."
+
+  tab.click("Business")
+  tab.click("Remove {certificate}")
+  expect tab.texts(css(".contents b")) == ["Purge the CDN cache"]
+  expect tab.texts(css(".flagged"))
+    == ["Force HTTPS {needs_certificate} Add", "Turn on HSTS Left out. It needs “Force HTTPS”."]
+
+  tab.click("Add needed fix: {certificate}")
+  expect tab.texts(css(".chosen b")) == all_four and tab.texts(css(".contents b")) == all_four
+}
+
+test "a fix brings its needs when it's dragged in or suggested" {
+  tab = new_reply([domain])
+  tab.resize(1440, 1400)
+  import_file(tab, secure_file.replace(`"needs"`, `"cues":["http"],"needs"`))
+  tab.type("Search fixes", "force")
+  tab.drag(css(".offered b", text: "Force HTTPS"), css(".chosen b", text: domain))
+  expect tab.texts(css(".chosen b")) == [certificate, "Force HTTPS", domain]
+  tab.type("Message", "It opens over http.")
+  tab.click("Add suggested fix: Turn on HSTS")
+  expect tab.texts(css(".chosen b"))[3..] == ["Purge the CDN cache", "Turn on HSTS"]
+}
+
+test "a link to a deleted fix is kept, and works again when that fix is back" {
+  tab = new_reply([])
+  import_file(tab, secure_file)
+  tab.click("Add Force HTTPS")
+  tab.click("Edit {certificate}")
+  tab.click("Delete fix")
+  expect tab.is_visible("It’s needed by “Force HTTPS”.")
+  tab.click("Delete")
+  expect tab.texts(css(".chosen")) == ["Force HTTPS {needs_missing}"]
+    and tab.is_disabled("Copy reply")
+
+  tab.click("Edit Force HTTPS")
+  tab.type("Title", "Always HTTPS")
+  tab.click("Save fix")
+  tab.reload()
+  expect tab.texts(css(".chosen")) == ["Always HTTPS {needs_missing}"]
+  tab.click("Restore stock")
+  expect tab.texts(css(".chosen")) == ["Always HTTPS {needs_certificate} Add"]
+}
+
 test "a fix's own obstacle is given before its needs, and one that's left out has no warning" {
   tab = new_reply([])
   import_file(
@@ -94,7 +152,7 @@ test "a fix's own obstacle is given before its needs, and one that's left out ha
       + `"steps":[{"step":{"text":"Wait."},"panels":["cpanel"]}]}]}`,
   )
   tab.click(`Add Mend {x}`)
-  expect tab.texts(css(".flagged small")) == ["Left out. It needs a fix that isn’t in the library."]
+  expect tab.texts(css(".flagged small")) == [needs_missing]
   expect tab.is_visible("1 fix left out") and tab.count(css(".false-blanks")) == 0
   tab.click("Plesk")
   expect tab.texts(css(".flagged small")) == ["Left out. It has no steps for Business with Plesk."]

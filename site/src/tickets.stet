@@ -2,6 +2,7 @@
 import json { Json }
 import ./customers { Customer }
 import ./fixes { Fix }
+import ./links
 import ./stock { stock_fixes }
 
 pub data Ticket {
@@ -67,6 +68,17 @@ pub fn Ticket.place(edit self, id: Str, title: Str?, before: Str?) {
   spec others = @fix_ids
   @fix_ids.insert(at, id)
   prove @fix_ids == others[..at] + [id] + others[at..]
+}
+
+// Places a fix. If it's new to the ticket, what it needs and the ticket lacks goes just before it.
+pub fn Ticket.choose(edit self, id: Str, library: [Fix], before: Str?) {
+  if not @fix_ids.has(id) and library.first_where(fix => fix.id == id) is some(chosen) {
+    for fix in links.with_its_needs(chosen, library, @customer.plan) {
+      if not @fix_ids.has(fix.id) { @place(fix.id, fix.title, before) }
+    }
+  } else {
+    @place(id, none, before)
+  }
 }
 
 // Puts these fixes in this order, among the places that they have. Any other stays where it is.

@@ -23,20 +23,32 @@ pub fn open(fix: Fix) { @opened = DraftFix.of(fix) }
 pub fn open_new() { @opened = DraftFix { id: page.uuid() } }
 pub fn close() { @opened = none }
 
-// If the browser refuses, the editor stays open so that nothing typed is lost.
+// Describes the loop of links that saving these fixes would leave, if any.
+pub fn loop_from(incoming: [Fix]) -> Text? {
+  var library = copy @saved.value
+  library.save_all(incoming) catch found { return found.message() }
+  none
+}
+
+// If the save is refused, the editor stays open so that nothing typed is lost.
 pub fn save(fix: Fix) {
-  if not store(it => it.save(fix)) { return refuse("The fix couldn’t be saved.") }
-  finish("Saved “{fix.title}”.")
+  if store_fixes([fix], "The fix couldn’t be saved.") { finish("Saved “{fix.title}”.") }
 }
 
 pub fn save_all(incoming: [Fix]) {
   count = incoming.size.with_noun("fix", "fixes")
-  is_stored = store(it => {
-    for fix in incoming { it.save(fix) }
-  })
+  if store_fixes(incoming, "{count} couldn’t be saved.") { toasts.show("Saved {count}.", kind: :success) }
+}
 
-  if not is_stored { return refuse("{count} couldn’t be saved.") }
-  toasts.show("Saved {count}.", kind: :success)
+// Another tab may have added a link since these were checked, so a loop can still turn up here.
+fn store_fixes(incoming: [Fix], bad_news: Str) -> Bool {
+  is_stored = store(it => it.save_all(incoming)) catch found {
+    toasts.show("{bad_news} {found.message()}", kind: :error)
+    return false
+  }
+
+  if not is_stored { refuse(bad_news) }
+  is_stored
 }
 
 // Returns false if the browser refuses.
@@ -47,7 +59,7 @@ pub fn delete(id: Str) -> Bool {
 }
 
 // Makes a change to the newest stored library, or returns false if the browser refuses it.
-fn store(change: fn(edit Library)) -> Bool {
+fn store<E>(change: fn(edit Library) fails E) -> Bool {
   @saved.read_again()
   var library = copy @saved.value
   change(edit library)

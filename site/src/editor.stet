@@ -38,7 +38,7 @@ pub view FalseBlanks(marks: [Text]) {
 pub view Editor(original: DraftFix) {
   var draft = original
   var has_tried_saving = false
-  live problem = problem_with(@draft.finished())
+  live problem = problem_with(@draft.finished()) else catalog.loop_from([@draft.finished()])
   live in_library = catalog.all_fixes.first_where(fix => fix.id == original.id)
   live is_new = @in_library is none
 

@@ -1,6 +1,7 @@
 // The saved fixes, which an agent can add to and change.
 import json { Json }
 import ./fixes { Fix, SavedStep }
+import ./links
 
 pub type Library { pub readonly fixes: List<Fix> }
   // A ticket names its fixes by id, so no two may share one.
@@ -18,7 +19,7 @@ pub fn Library.new(fixes: [Fix]) -> Library {
 }
 
 // Replaces the fix that has the same id, or else adds this one at the end.
-pub fn Library.save(edit self, fix: Fix) {
+fn Library.save(edit self, fix: Fix) {
   claim @fixes.has(fix)
   claim every other in old @fixes { other.id == fix.id or @fixes.has(other) }
 
@@ -26,6 +27,17 @@ pub fn Library.save(edit self, fix: Fix) {
     some(at) => @fixes[at] = fix
     none => @fixes.push(fix)
   }
+}
+
+// Fails with a loop of links, if the library would be left with one. Only the outcome counts, since
+// one fix may undo the link that another reverses.
+pub fn Library.save_all(edit self, incoming: [Fix]) {
+  claim if fails { identical(self, old self) } else { not links.has_loop(@fixes) }
+
+  var changed = copy self
+  for fix in incoming { changed.save(fix) }
+  if links.find_loop(changed.fixes) is some(found) { fail found }
+  self = changed
 }
 
 pub fn Library.delete(edit self, id: Str) {

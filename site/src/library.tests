@@ -21,3 +21,11 @@ test "whatever is exported has only the fields that an import knows" (fixes: Lis
   library = Library(fixes)
   expect json.decode_strict<Library>(json.encode(library)) == library
 }
+
+test "a link can be reversed by saving both fixes at once, but not one alone" {
+  (a, b) = (titled("a", "A"), titled("b", "B"))
+  var saved = Library([a, Fix { ..b, after: ["a"] }])
+  expect saved.save_all([Fix { ..a, needs: ["b"] }]) fails links.Loop { .. }
+  saved.save_all([Fix { ..a, needs: ["b"] }, b])
+  expect saved.fixes == [Fix { ..a, needs: ["b"] }, b]
+}

@@ -51,6 +51,34 @@ pub fn waits_among(fixes: [Fix]) -> List<Wait> {
   found
 }
 
+// Each of these fixes goes after the next, and the last goes after the first.
+pub data Loop { fixes: List<Fix> }
+
+pub fn Loop.message(self) -> Text {
+  titles = @fixes.map(fix => "“{fix.title}”")
+  "The links make a loop: {titles[0]} goes after {(titles[1..] + titles[..1]).join(", which goes after ")}."
+}
+
+pub fn find_loop(fixes: [Fix]) -> Loop? {
+  claim (result is not none) == has_loop(fixes)
+  claim if result is some(found) {
+    not found.fixes.is_empty() and every at, fix in found.fixes {
+      fixes.has(fix)
+        and fix.goes_after(found.fixes[if at + 1 < found.fixes.size { at + 1 } else { 0 }])
+    }
+  }
+
+  stuck = line_up(fixes).stuck
+  var path: List<Size> = [try stuck.first()]
+  loop {
+    last = fixes[path[path.size - 1]]
+    next = stuck.first_where(at => last.goes_after(fixes[at]))
+      else panic("a stuck fix goes after another")
+    if path.find(next) is some(from) { return Loop { fixes: path[from..].map(at => fixes[at]) } }
+    path.push(next)
+  }
+}
+
 // Positions of fixes. Each that's placed comes after all that it goes after, and those that are
 // stuck are in a loop or behind one.
 data Lineup { placed: List<Size>, stuck: List<Size> }

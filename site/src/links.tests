@@ -144,6 +144,36 @@ test "a link to a deleted fix is kept, and works again when that fix is back" {
   expect tab.texts(css(".chosen")) == ["Always HTTPS {needs_certificate} Add"]
 }
 
+const looping_file = `{"fixes":[`
+  + `{"id":"wait","title":"Wait","steps":[{"step":{"text":"Wait."}}]},`
+  + `{"id":"https","title":"Force HTTPS","after":["hsts"],"steps":[{"step":{"text":"Add the redirect.","screen":"files"}}]}]}`
+
+test "an import that would leave a loop is refused whole, and names its fixes" {
+  tab = new_reply([])
+  import_file(tab, secure_file)
+  stored = tab.stored(:local, "library")
+  import_file(tab, looping_file)
+  expect tab.is_visible(
+    "Nothing was imported. The links make a loop: “Force HTTPS” goes after “Turn on HSTS”, which goes after “Force HTTPS”."
+  )
+  import_file(tab, looping_file.replace("hsts", "https"))
+  expect tab.has_text(css(".toasts"), "loop: “Force HTTPS” goes after “Force HTTPS”.")
+  expect not tab.is_visible("Add Wait") and tab.stored(:local, "library") == stored
+}
+
+test "an import is refused if another tab has completed its loop while it was asking" {
+  (first, second) = (open_tab("/"), open_tab("/"))
+  file = `{"fixes":[{"id":"<1>","title":"<1>","after":["<2>"],"steps":[{"step":{"text":"Go."}}]}]}`
+  import_file(first, file.replace("<1>", "cdn").replace("<2>", "mine"))
+  import_file(second, file.replace("<1>", "mine").replace("<2>", "cdn"))
+  stored = second.stored(:local, "library")
+  first.click("Replace")
+  expect first.is_visible(
+    "1 fix couldn’t be saved. The links make a loop: “cdn” goes after “mine”, which goes after “cdn”."
+  )
+  expect second.stored(:local, "library") == stored
+}
+
 test "a fix's own obstacle is given before its needs, and one that's left out has no warning" {
   tab = new_reply([])
   import_file(
@@ -209,4 +239,20 @@ test "a reply has the fixes whose chains of needs are met, each after those that
 test "a library that was given a loop by hand still makes a whole reply" (outlines: List<Outline>) {
   reply = Reply(outlines.map(it => it.fix()), Customer {})
   expect reply.lines.size == reply.fixes.size
+}
+
+test "a loop is found just when there is one, and has no bystander" (outlines: List<Outline>) {
+  fixes = Library(outlines.map(it => it.fix())).fixes
+  looped = fixes.filter(fix => {
+    var reached = fix.after + fix.needs
+    for _ in fixes {
+      reached += fixes.filter(it => reached.has(it.id)).flat_map(it => it.after + it.needs)
+    }
+
+    reached.has(fix.id)
+  })
+
+  named = find_loop(fixes)?.fixes else []
+  expect named.is_empty() == looped.is_empty() and named.all(fix => looped.has(fix))
+  expect Set.of(named.map(fix => fix.id)).size == named.size
 }

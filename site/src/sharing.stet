@@ -61,6 +61,7 @@ fn import_fixes(file: File) {
     }
   }
 
+  if catalog.loop_from(incoming.fixes) is some(problem) { return refuse(problem) }
   await take_in(incoming)
 }
 

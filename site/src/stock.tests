@@ -1,4 +1,5 @@
 import ./customers { Customer }
+import ./links
 import ./reply { Reply }
 
 const everyone = Plan.all.flat_map(plan => Panel.all.map(panel => Customer { plan, panel }))
@@ -66,3 +67,9 @@ test "a change is applied before she's sent to restart for another fix" {
   change = lines.find_where(line => line.step.text.contains("memory_limit")) else panic("it's lost")
   expect lines[change + 1].step.text == apply_php.step.text
 }
+
+expect links.find_loop(stock_fixes) is none
+
+expect stock_fixes
+  .flat_map(fix => fix.after + fix.needs)
+  .all(id => stock_fixes.any(fix => fix.id == id))

@@ -1,5 +1,6 @@
 import icons { Icon }
 import router
+import unicode
 import extra/sortable { Sortable }
 import widgets/combobox
 import widgets/dialog
@@ -87,9 +88,15 @@ pub view Editor(original: DraftFix) {
   action delete() {
     skip if running
 
-    needing = catalog.all_fixes.filter(fix => fix.needs.has(original.id)).map(fix => "“{fix.title}”")
+    needing =
+      catalog.all_fixes.filter(fix => fix.needs.has(original.id)).map(fix => "“{fix.title}”")
     detail = if needing.is_empty() { "" } else { "It’s needed by {needing.join(" and ")}." }
-    if await dialog.confirm("Delete “{original.title}”?", detail: detail, accept: "Delete", is_destructive: true) {
+    if await dialog.confirm(
+      "Delete “{original.title}”?",
+      detail: detail,
+      accept: "Delete",
+      is_destructive: true,
+    ) {
       if catalog.delete(original.id) { desk.remove(original.id) }
     }
   }
@@ -137,6 +144,10 @@ view Details(edit draft: DraftFix) {
       on.change={@draft.cues = value.map(option => option.value)}
     />
   </div>
+  <div class="links">
+    <LinkField id="after" label="Goes after" own_id={@draft.id} ids={edit @draft.after}/>
+    <LinkField id="needs" label="Needs" own_id={@draft.id} ids={edit @draft.needs}/>
+  </div>
   <div class="row">
     <b>"Available on"</b>
     <Toggles
@@ -146,6 +157,31 @@ view Details(edit draft: DraftFix) {
       chosen={edit @draft.plans}
     />
   </div>
+}
+
+view LinkField(id: HtmlName, label: Str, own_id: Str, edit ids: List<Text>) {
+  var search = ""
+  live matching = catalog.all_fixes.filter(
+    fix => fix.id != own_id and unicode.lower(fix.title).contains(unicode.lower(@search.trim()))
+  )
+
+  <div>
+    <label for={id}>{label}</label>
+    <combobox.MultiSelect
+      id={id}
+      options={@matching.map(fix => combobox.Option { value: fix.id, label: fix.title })}
+      no_options="No other fix matches that."
+      chosen={Set.of(@ids)
+        .map(linked => combobox.Option { value: linked, label: link_label(linked) })}
+      on.search={@search = value}
+      on.change={@ids = value.map(option => option.value)}
+    />
+  </div>
+}
+
+fn link_label(id: Str) -> Text {
+  catalog.all_fixes.first_where(fix => fix.id == id)?.title
+    else "A fix that isn’t in the library ({id})"
 }
 
 view Steps(edit draft: DraftFix) {

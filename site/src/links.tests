@@ -174,6 +174,120 @@ test "an import is refused if another tab has completed its loop while it was as
   expect second.stored(:local, "library") == stored
 }
 
+fn link(tab: BrowserTab, field: Str, title: Str) {
+  tab.type(field, title)
+  tab.click(css("[role=option]", text: title))
+}
+
+test "a fix that's edited to go after another still shares its steps with it" {
+  tab = new_reply([])
+  tab.click("Edit Raise the PHP memory limit")
+  link(tab, "Goes after", "Allow larger uploads")
+  tab.click("Save fix")
+  tab.click("Add Raise the PHP memory limit")
+  tab.click("Add Allow larger uploads")
+  expect tab.count(css(".step")) == 12
+  expect ["“Options”", "upload_max", "memory_limit", "“Apply”", "“Restart”"].map(
+    words => numbers_of(tab, words)
+  ) == [[4], [5], [6], [7], [10]]
+  expect tab.texts(css(".step:has(.badge.primary) .count")) == ["4.", "7.", "10."]
+  expect numbers_of(tab, "Try your upload again.")[0] > 10
+}
+
+test "keeping the order comes before merging" {
+  tab = new_reply([])
+  backup = `{"step":{"text":"Back up.","screen":"backups","is_shareable":true}}`
+  import_file(
+    tab,
+    (
+      `{"fixes":[`
+        + `{"id":"a","title":"A","steps":[BACKUP,{"step":{"text":"Edit the file.","screen":"files"}}]},`
+        + `{"id":"b","title":"B","steps":[{"step":{"text":"Add the job.","screen":"cron"}},BACKUP]}]}`
+    ).replace("BACKUP", backup),
+  )
+  tab.click("Add A")
+  tab.click("Add B")
+  expect tab.count(css(".step")) == 10 and numbers_of(tab, "Back up.").size == 1
+  tab.click("Edit B")
+  link(tab, "Goes after", "A")
+  tab.click("Save fix")
+  expect tab.count(css(".step")) == 13
+  expect ["Back up.", "Edit the file.", "Add the job."].map(words => numbers_of(tab, words))
+    == [[4, 13], [7], [10]]
+}
+
+test "a save that would leave a loop is refused, and the editor stays open" {
+  tab = new_reply([])
+  import_file(tab, secure_file)
+  stored = tab.stored(:local, "library")
+  tab.click("Edit {domain}")
+  link(tab, "Goes after", "Force HTTPS")
+  tab.click("Save fix")
+  expect tab.texts(css("dialog footer [role=alert]")) == [
+    "The links make a loop: “{certificate}” goes after “{domain}”, which goes after “Force HTTPS”, which goes after “{certificate}”.",
+  ]
+  tab.click("Cancel")
+  tab.click("Discard")
+  expect tab.stored(:local, "library") == stored
+}
+
+test "links outlast a new title, a reload, and an export and import" {
+  mine = new_reply([])
+  mine.click("Edit Allow larger uploads")
+  link(mine, "Needs", domain)
+  link(mine, "Goes after", "Repair the database")
+  mine.click("Save fix")
+  mine.click("Edit {domain}")
+  mine.type("Title", "Move the domain")
+  mine.click("Save fix")
+  mine.reload()
+  mine.click("Export")
+
+  theirs = open_tab("/", browser: "colleague")
+  import_file(theirs, mine.downloads()[0].body)
+  theirs.click("Replace")
+  theirs.click("New reply")
+  theirs.click("Add Allow larger uploads")
+  expect theirs.texts(css(".chosen b")) == ["Move the domain", "Allow larger uploads"]
+  theirs.click("Add Repair the database")
+  expect theirs.texts(css(".goes-after"))
+    == ["Goes after “Move the domain”.", "Goes after “Repair the database”."]
+}
+
+test "the editor shows a link to a missing fix, even a repeated one, and can remove it" {
+  tab = new_reply([])
+  import_file(tab, secure_file.replace(`["certificate"]`, `["gone","gone"]`))
+  tab.click("Add Force HTTPS")
+  tab.click("Edit Force HTTPS")
+  expect tab.texts(css(".links")) == ["Goes after Needs A fix that isn’t in the library (gone) ×"]
+  tab.click(css(".links span", text: "×"))
+  tab.click("Save fix")
+  expect tab.texts(css(".chosen")) == ["Force HTTPS 1 step"]
+}
+
+test "the editor offers the other fixes whose titles match, and not the fix itself" {
+  tab = new_reply([])
+  tab.click("Edit Add PHP workers")
+  tab.type("Needs", "php")
+  expect tab.texts(css("[role=option]")) == ["Raise the PHP memory limit"]
+}
+
+test "a library from before links opens without them, and gets the stock ones by Restore stock" {
+  tab = new_reply([certificate, domain])
+  tab.store(
+    :local,
+    "library",
+    `{"fixes":[`
+      + `{"id":"certificate","title":"Renew it","steps":[{"step":{"text":"Renew."}}]},`
+      + `{"id":"nameservers","title":"Point it","steps":[{"step":{"text":"Point."}}]}]}`,
+  )
+  tab.reload()
+  expect tab.texts(css(".instruction")) == ["Renew.", "Point."]
+  tab.click("Restore stock")
+  tab.click("Replace")
+  expect tab.texts(css(".goes-after")) == ["Goes after “{domain}”."]
+}
+
 test "a fix's own obstacle is given before its needs, and one that's left out has no warning" {
   tab = new_reply([])
   import_file(

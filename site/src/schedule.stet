@@ -158,7 +158,7 @@ fn stage_of(
     if not is_covered(left, rest) or not is_loose(fixes[fix], done[fix]) { continue }
 
     // The other fix might take a step too late for one that's waiting for it.
-    if is_awaited(fixes, waits, fix, done[fix]) { continue }
+    if is_awaited(fixes, waits, fix, done[fix]) { break }
     if left.size < rest.size
         or (is_waiting(fixes, waits, done, other) and not is_waiting(fixes, waits, done, fix)) {
       return :following

@@ -37,7 +37,9 @@ pub fn save(fix: Fix) {
 
 pub fn save_all(incoming: [Fix]) {
   count = incoming.size.with_noun("fix", "fixes")
-  if store_fixes(incoming, "{count} couldn’t be saved.") { toasts.show("Saved {count}.", kind: :success) }
+  if store_fixes(incoming, "{count} couldn’t be saved.") {
+    toasts.show("Saved {count}.", kind: :success)
+  }
 }
 
 // Another tab may have added a link since these were checked, so a loop can still turn up here.

@@ -65,8 +65,12 @@ view ChosenFix(entry: Entry) {
 // What a fix adds to this reply, or why it's left out.
 view Standing(fix: Fix) {
   match fix.obstacle(desk.customer) {
-    some(:not_on_plan) => <small>"Left out. It needs {fix.plans.map(plan => plan.label).join(" or ")}."</small>
-    some(:no_steps) => <small>"Left out. It has no steps for {desk.customer.plan.label} with {desk.customer.panel.label}."</small>
+    some(:not_on_plan) => <small>
+      "Left out. It needs {fix.plans.map(plan => plan.label).join(" or ")}."
+    </small>
+    some(:no_steps) => <small>
+      "Left out. It has no steps for {desk.customer.plan.label} with {desk.customer.panel.label}."
+    </small>
     none => match fix.unmet_need(desk.assembled.fixes) {
       some(id) => <UnmetNeed fix={fix} id={id}/>
       none => <Included fix={fix}/>
@@ -87,7 +91,11 @@ view UnmetNeed(fix: Fix, id: Str) {
     some(needed) => {
       <small>"Left out. It needs “{needed.title}”."</small>
       if not desk.ticket.fix_ids.has(id) {
-        <button class="small add-need" aria-label="Add needed fix: {needed.title}" on.click={desk.place(id, before: fix.id)}>
+        <button
+          class="small add-need"
+          aria-label="Add needed fix: {needed.title}"
+          on.click={desk.place(id, before: fix.id)}
+        >
           <Icon name={icons.plus}/>"Add"
         </button>
       }

@@ -3,15 +3,25 @@ import ./customers { Plan }
 import ./fixes { Fix }
 import ./waits { Wait, is_sound }
 
-// Leaves out each fix that needs one that isn't there, or that has been left out itself.
-pub fn with_needs_met(take fixes: List<Fix>) -> List<Fix> {
-  claim result == (old fixes).filter(fix => fix.unmet_need(result) is none)
+part proofs/links
 
-  while fixes.any(fix => fix.unmet_need(fixes) is not none) {
-    fixes = fixes.filter(fix => fix.unmet_need(fixes) is none)
+// Leaves out each fix that needs one that isn't there, or that has been left out itself.
+pub fn with_needs_met(fixes: [Fix]) -> List<Fix> {
+  claim result == fixes.filter(fix => fix.unmet_need(result) is none)
+
+  var kept: List<Fix> = fixes
+  while kept.any(fix => fix.unmet_need(kept) is not none) {
+    invariant kept == fixes.filter(fix => kept.has(fix))
+    invariant every fix in fixes { kept.has(fix) or fix.unmet_need(kept) is not none }
+    decreases kept.size
+
+    fewer = kept.filter(fix => fix.unmet_need(kept) is none)
+    proof still_a_selection(fixes, kept, fewer)
+    kept = fewer
   }
 
-  fixes
+  proof filters_agree(fixes, kept, kept)
+  kept
 }
 
 // This fix and all that it brings from the library, each after what it needs, and otherwise in the
@@ -41,11 +51,34 @@ pub fn waits_among(fixes: [Fix]) -> List<Wait> {
     }
   }
 
+  Lineup { placed, stuck } = line_up(fixes)
+  proof stuck_fixes_have_a_loop(fixes, stuck)
   var found = List<Wait>()
-  for then in line_up(fixes).placed {
-    for first, fix in fixes {
-      if fixes[then].goes_after(fix) { found.push(Wait { first, then }) }
+  for at, then in placed {
+    invariant is_sound(found, fixes.size) and are_links(found, fixes)
+    invariant every wait in found { placed[..at].has(wait.then) }
+    invariant every done in placed[..at] {
+      every first in 0..fixes.size {
+        if fixes[done].goes_after(fixes[first]) { found.has(Wait { first, then: done }) }
+      }
     }
+
+    found += waits_of(fixes, then)
+  }
+
+  found
+}
+
+fn waits_of(fixes: [Fix], then: Size) -> List<Wait> {
+  proved require then < fixes.size
+  claim are_links(result, fixes) and every wait in result { wait.then == then }
+  claim every first in 0..fixes.size {
+    if fixes[then].goes_after(fixes[first]) { result.has(Wait { first, then }) }
+  }
+
+  var found = List<Wait>()
+  for first, fix in fixes {
+    if fixes[then].goes_after(fix) { found.push(Wait { first, then }) }
   }
 
   found
@@ -68,9 +101,18 @@ pub fn find_loop(fixes: [Fix]) -> Loop? {
     }
   }
 
-  stuck = line_up(fixes).stuck
+  Lineup { placed, stuck } = line_up(fixes)
+  proof if stuck.is_empty() {
+    placed_fixes_have_no_loop(fixes, placed)
+  } else {
+    stuck_fixes_have_a_loop(fixes, stuck)
+  }
+
   var path: List<Size> = [try stuck.first()]
   loop {
+    invariant not path.is_empty() and every at in path { stuck.has(at) }
+    invariant every at in 1..path.size { fixes[path[at - 1]].goes_after(fixes[path[at]]) }
+
     last = fixes[path[path.size - 1]]
     next = stuck.first_where(at => last.goes_after(fixes[at]))
       else panic("a stuck fix goes after another")
@@ -84,9 +126,17 @@ pub fn find_loop(fixes: [Fix]) -> Loop? {
 data Lineup { placed: List<Size>, stuck: List<Size> }
 
 fn line_up(fixes: [Fix]) -> Lineup {
+  claim is_lineup(fixes, result.placed, result.stuck)
+  claim every at in result.stuck {
+    any other in result.stuck { fixes[at].goes_after(fixes[other]) }
+  }
+
   var placed = List<Size>()
   var left: List<Size> = List.filled_by(fixes.size, at => Size(at))
   loop {
+    invariant is_lineup(fixes, placed, left)
+    decreases left.size
+
     ids = Set.of(left.map(at => fixes[at].id))
     stuck = left.filter(at => names_any(fixes[at], ids))
     if stuck.size == left.size { return Lineup { placed, stuck } }

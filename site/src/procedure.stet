@@ -7,7 +7,7 @@ import ./site_map { has_link, is_within }
 import ./steps { Step }
 import ./turns { Progress, Turn, is_fair, is_turn, turns_for }
 import ./visits { held_screen, is_loose, is_mid_visit, is_tied_by_next, is_visiting }
-import ./waits { Wait, is_due_before, is_sound }
+import ./waits { Wait, is_awaited, is_due_before, is_settled, is_sound, waits_only_end }
 
 part proofs/procedure
 

@@ -51,7 +51,9 @@ pub fn Reply.new(chosen: [Fix], customer: Customer) -> Reply {
   claim terminates
   claim never panics
   claim result.customer == customer
-  claim result.fixes == chosen.filter(fix => fix.obstacle(customer) is none).filter(fix => fix.unmet_need(result.fixes) is none)
+  claim result.fixes == chosen
+    .filter(fix => fix.obstacle(customer) is none)
+    .filter(fix => fix.unmet_need(result.fixes) is none)
 
   // She's never told to do something that comes only from a fix that her plan lacks.
   claim every line in result.lines {

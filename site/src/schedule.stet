@@ -3,7 +3,10 @@
 import ./screens { Screen }
 import ./steps { Step }
 import ./visits { held_screen, is_busy, is_loose, is_urgent }
-import ./waits { Wait, is_awaited, is_free, is_sound, is_waiting }
+import ./waits {
+  Wait, has_waiter, is_awaited, is_free, is_settled, is_sound, is_waiting, must_wait,
+  some_awaited_fix_is_free,
+}
 
 part proofs/schedule
 
@@ -50,6 +53,15 @@ pub fn leaders(
   able = ready.filter(fix => not is_waiting(fixes, waits, done, fix))
   prove every fix in able { may_lead(fixes, waits, done, has_restarted, fix) } by {
     earliest_may_lead(fixes, waits, done, has_restarted, stages, fix)
+  }
+
+  proof earliest_has_a_free_fix(fixes, waits, done, has_restarted, stages, current)
+  prove every fix in 0..fixes.size {
+    if stages[fix] == current and is_free(fixes, waits, done, fix) { able.has(fix) }
+  }
+
+  prove every fix in 0..fixes.size {
+    if is_only_busy_one(fixes, done, fix) { stages[fix] == current }
   }
 
   awaited = awaited_steps(upcoming)
@@ -238,7 +250,7 @@ pub spec fn may_lead(
           fixes[leader][done[leader]].kind == :restart_now
         })
         and (if fixes[leader][done[leader]].kind == :restart_later and not has_restarted {
-          is_closing(fixes, done, fix) and is_free(fixes, waits, done, fix)
+          is_closing(fixes, done, fix) and is_settled(fixes, waits, done)
         })
     }
 }
@@ -254,16 +266,9 @@ pub spec fn follows(
   require 0 <= fix < fixes.size, 0 <= other < fixes.size
 
   rides(fixes, done, fix, other)
-    and not is_awaited(fixes, waits, fix, done[fix])
-    and lag(fixes, waits, done, fix) < lag(fixes, waits, done, other)
-}
-
-// How far a fix is from its end. Of two that have as many steps left, one that's waiting is
-// further.
-pub spec fn lag(fixes: [List<Step>], waits: [Wait], done: [Size], fix: Int) -> Int {
-  require is_progress(fixes, done), is_sound(waits, fixes.size), 0 <= fix < fixes.size
-
-  2 * (fixes[fix].size - done[fix]) + if is_waiting(fixes, waits, done, fix) { 1 } else { 0 }
+    and not has_waiter(fixes, waits, fix, done[fix])
+    and (fixes[fix].size - done[fix] < fixes[other].size - done[other]
+      or (must_wait(fixes, waits, done, other) and not must_wait(fixes, waits, done, fix)))
 }
 
 // A fix can't leave its steps to another if it has a visit to finish, which the other might break.

@@ -11,7 +11,7 @@ import ./schedule { is_only_busy_one, is_progress, is_put_off, leaders, may_lead
 import ./screens { Screen }
 import ./steps { Step }
 import ./visits { gets_busy, held_screen, is_busy }
-import ./waits { Wait, is_free, is_sound, is_waiting }
+import ./waits { Wait, is_free, is_sound, is_waiting, waits_only_end }
 
 part proofs/turns
 
@@ -152,6 +152,7 @@ fn timely_turn(
 
   everyone: List<Size> = List.filled_by(fixes.size, fix => Size(fix))
   for leader in leaders(fixes, waits, from.done, from.here, from.has_restarted) {
+    prove everyone[leader] == leader
     turn = turn_of(fixes, waits, from, leader, everyone)
     if is_timely(fixes, waits, turn, dead_ends) { return turn }
   }
@@ -223,6 +224,7 @@ fn round_among(
   var last = turn_of(fixes, waits, from, opener, members)
   proof {
     fewer_steps_left(fixes, from.done, last.to.done, opener)
+    waits_only_end(fixes, waits, from.done, last.to.done)
     opener_keeps_visits(fixes, waits, last)
   }
 
@@ -234,11 +236,13 @@ fn round_among(
     // With one member, only that fix is ever busy, so nothing can stand in its way.
     invariant is_busy_only_among(fixes, last.to.done, members)
     invariant is_progress(fixes, last.to.done) and holds_only(fixes, last.to.done, last.to.here)
+    invariant is_free(fixes, waits, last.to.done, opener)
     decreases steps_left(fixes, last.to.done)
 
     last = try next_turn(fixes, waits, last.to, members)
     proof {
       fewer_steps_left(fixes, last.from.done, last.to.done, last.leader)
+      waits_only_end(fixes, waits, last.from.done, last.to.done)
     }
 
     turns.push(last)
@@ -256,7 +260,7 @@ fn next_turn(fixes: [List<Step>], waits: [Wait], from: Progress, members: [Size]
     some(turn) => turn.from == from
       and is_fair(fixes, waits, turn)
       and is_busy_only_among(fixes, turn.to.done, members)
-    none => members.size != 1
+    none => members.size != 1 or not is_free(fixes, waits, from.done, members[0])
   }
 
   ready = leaders(fixes, waits, from.done, from.here, from.has_restarted)

@@ -33,6 +33,7 @@ fn Wait.is_pending(self, fixes: [List<Step>], done: [Size]) -> Bool {
 // Whether another fix is waiting for a step that this one has left.
 pub fn is_awaited(fixes: [List<Step>], waits: [Wait], fix: Size, done: Size) -> Bool {
   proved require is_sound(waits, fixes.size) and fix < fixes.size
+  claim result == has_waiter(fixes, waits, fix, done)
 
   waits.any(wait => wait.first == fix and holds_back(fixes[fix], done, fixes[wait.then]))
 }
@@ -40,6 +41,7 @@ pub fn is_awaited(fixes: [List<Step>], waits: [Wait], fix: Size, done: Size) -> 
 // Whether this fix's next step has to wait.
 pub fn is_waiting(fixes: [List<Step>], waits: [Wait], done: [Size], fix: Size) -> Bool {
   proved require is_progress(fixes, done) and is_sound(waits, fixes.size) and fix < fixes.size
+  claim result == must_wait(fixes, waits, done, fix)
 
   next = fixes[fix].get(done[fix]) else return false
   waits.any(
@@ -52,6 +54,9 @@ pub fn is_waiting(fixes: [List<Step>], waits: [Wait], done: [Size], fix: Size) -
 // Whether none of this fix's steps has to wait any longer.
 pub fn is_free(fixes: [List<Step>], waits: [Wait], done: [Size], fix: Size) -> Bool {
   proved require is_progress(fixes, done) and is_sound(waits, fixes.size)
+  claim result == every wait in waits {
+    wait.then != fix or not is_due_before(fixes[wait.first], done[wait.first], fixes[fix])
+  }
 
   not waits.any(wait => wait.then == fix and wait.is_pending(fixes, done))
 }
@@ -69,9 +74,67 @@ pub spec fn is_sound(waits: [Wait], fix_count: Int) -> Bool {
 // From `done` on, `first` has a step of its own ahead of any restart that can wait, and `then` has
 // a step of its own to wait for it.
 pub spec fn is_due_before(first: [Step], done: Int, then: [Step]) -> Bool {
+  opaque
+
+  claim if result and done >= 0 { done < first.size and first[done].kind != :restart_later }
+
   (any step in then { not (step.is_shareable and first.has(step)) }) and any at, step in first {
     done <= at
       and not (step.is_shareable and then.has(step))
       and every before in 0..=at { first[before].kind != :restart_later }
+  }
+}
+
+// From `done` on, this fix has a step that's due before those of one that goes after it.
+pub spec fn has_waiter(fixes: [List<Step>], waits: [Wait], fix: Int, done: Int) -> Bool {
+  require is_sound(waits, fixes.size), 0 <= fix < fixes.size
+
+  any wait in waits {
+    wait.first == fix and is_due_before(fixes[fix], done, fixes[wait.then])
+  }
+}
+
+// A fix that it goes after has a step left that's due before its next one.
+pub spec fn must_wait(fixes: [List<Step>], waits: [Wait], done: [Size], fix: Int) -> Bool {
+  require is_progress(fixes, done), is_sound(waits, fixes.size), 0 <= fix < fixes.size
+
+  next = fixes[fix].get(done[fix]) else return false
+  any wait in waits {
+    wait.then == fix
+      and is_due_before(fixes[wait.first], done[wait.first], fixes[fix])
+      and not (next.is_shareable and fixes[wait.first].has(next))
+  }
+}
+
+// No fix is holding another back.
+pub spec fn is_settled(fixes: [List<Step>], waits: [Wait], done: [Size]) -> Bool {
+  require is_progress(fixes, done), is_sound(waits, fixes.size)
+
+  every wait in waits {
+    not is_due_before(fixes[wait.first], done[wait.first], fixes[wait.then])
+  }
+}
+
+pub proof fn waits_only_end(fixes: [List<Step>], waits: [Wait], before: [Size], after: [Size]) {
+  require is_progress(fixes, before), is_progress(fixes, after), is_sound(waits, fixes.size)
+  require every fix in 0..fixes.size { before[fix] <= after[fix] }
+  claim every wait in waits {
+    if is_due_before(fixes[wait.first], after[wait.first], fixes[wait.then]) {
+      is_due_before(fixes[wait.first], before[wait.first], fixes[wait.then])
+    }
+  }
+}
+
+// The first fix in the list that's holding another back has nothing to wait for itself.
+pub proof fn some_awaited_fix_is_free(fixes: [List<Step>], waits: [Wait], done: [Size]) {
+  require is_progress(fixes, done), is_sound(waits, fixes.size), not is_settled(fixes, waits, done)
+  claim any fix in 0..fixes.size {
+    is_awaited(fixes, waits, fix, done[fix]) and is_free(fixes, waits, done, fix)
+  }
+
+  if waits.find_where(wait => is_due_before(fixes[wait.first], done[wait.first], fixes[wait.then]))
+      is some(at) {
+    prove is_free(fixes, waits, done, waits[at].first)
+    prove is_awaited(fixes, waits, waits[at].first, done[waits[at].first])
   }
 }

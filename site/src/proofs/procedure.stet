@@ -27,6 +27,7 @@ spec fn has_taken(fixes: [List<Step>], done: [Size], lines: [Line]) -> Bool {
 
 spec fn has_come_to(fixes: [List<Step>], waits: [Wait], now: Progress, lines: [Line]) -> Bool {
   has_taken(fixes, now.done, lines)
+    and is_sound(waits, fixes.size)
     and is_on_schedule(fixes, waits, now.done, lines)
     and now.here == screen_after(lines)
     and now.has_restarted == has_restarted(lines)
@@ -48,23 +49,71 @@ spec fn was_due(fixes: [List<Step>], waits: [Wait], above: [Line], line: Line) -
     taken = steps_of(above, fix).size
     line.serves.has(fix)
       and taken < fixes[fix].size
-      and (taken + 1 < fixes[fix].size or is_mid_visit(fixes[fix], taken))
+      and (taken + 1 < fixes[fix].size
+        or is_mid_visit(fixes[fix], taken)
+        or any wait in waits { wait.first == fix and is_pending_below(fixes, wait, above) })
   }
 
   is_gathered and every fix in 0..fixes.size {
-    suits(line, fix, fixes[fix], steps_of(above, fix).size, is_needed)
+    suits(
+      line,
+      fix,
+      fixes[fix],
+      steps_of(above, fix).size,
+      is_needed,
+      is_barred(fixes, waits, above, line.step, fix),
+    )
   }
 }
 
-// `is_needed` says whether a fix that the line serves needs it to go on, or to finish a visit.
-spec fn suits(line: Line, fix: Size, steps: [Step], taken: Int, is_needed: Bool) -> Bool {
+spec fn is_pending_below(fixes: [List<Step>], wait: Wait, above: [Line]) -> Bool {
+  wait.first < fixes.size
+    and wait.then < fixes.size
+    and is_due_before(fixes[wait.first], steps_of(above, wait.first).size, fixes[wait.then])
+}
+
+// Below these lines, the step can't yet be done for this fix.
+spec fn is_barred(
+  fixes: [List<Step>],
+  waits: [Wait],
+  above: [Line],
+  step: Step,
+  fix: Size,
+) -> Bool {
+  any wait in waits {
+    wait.then == fix
+      and is_pending_below(fixes, wait, above)
+      and not (step.is_shareable and fixes[wait.first].has(step))
+  }
+}
+
+// The line serves no fix that has to wait.
+spec fn keeps_waits(fixes: [List<Step>], waits: [Wait], above: [Line], line: Line) -> Bool {
+  opaque
+
+  every fix in line.serves { not is_barred(fixes, waits, above, line.step, fix) }
+}
+
+// `is_needed` says whether a fix that the line serves needs it to go on, to finish a visit, or to
+// let another begin. `must_wait` says whether this fix can't take it yet.
+spec fn suits(
+  line: Line,
+  fix: Size,
+  steps: [Step],
+  taken: Int,
+  is_needed: Bool,
+  must_wait: Bool,
+) -> Bool {
   if not 0 <= taken < steps.size { return true }
   if taken > 0 and steps[taken].kind == :restart_now and line.step.kind != :restart_now {
     return false
   }
 
   if not line.step.is_shareable { return true }
-  if steps[taken] == line.step and not line.serves.has(fix) and not is_tied_by_next(steps, taken) {
+  if steps[taken] == line.step
+      and not line.serves.has(fix)
+      and not is_tied_by_next(steps, taken)
+      and not must_wait {
     return false
   }
 
@@ -97,19 +146,21 @@ proof fn one_step_can_ride(step: Step, other: [Step]) {
 spec fn is_on_schedule(fixes: [List<Step>], waits: [Wait], done: [Size], lines: [Line]) -> Bool {
   opaque
 
-  require is_progress(fixes, done)
+  require is_progress(fixes, done), is_sound(waits, fixes.size)
 
   (every at, line in lines {
-    line.serves.is_empty() or was_due(fixes, waits, lines[..at], line)
+    line.serves.is_empty()
+      or (was_due(fixes, waits, lines[..at], line) and keeps_waits(fixes, waits, lines[..at], line))
   })
     and (every at, line in lines { keeps_visits(fixes, lines[..at], line) })
     and if lines.any(line => line.step.kind == :restart_later) {
-      every fix in 0..fixes.size { is_closing(fixes, done, fix) }
+      is_settled(fixes, waits, done) and every fix in 0..fixes.size { is_closing(fixes, done, fix) }
     }
 }
 
 proof fn stays_closing(fixes: [List<Step>], waits: [Wait], turn: Turn, fix: Int) {
   require is_turn(fixes, waits, turn), 0 <= fix < fixes.size, is_closing(fixes, turn.from.done, fix)
+  require is_settled(fixes, waits, turn.from.done)
   claim is_closing(fixes, turn.to.done, fix)
 
   (before, after) = (turn.from.done, turn.to.done)
@@ -125,6 +176,7 @@ proof fn stays_closing(fixes: [List<Step>], waits: [Wait], turn: Turn, fix: Int)
 proof fn serves_a_restarted_fix(fixes: [List<Step>], waits: [Wait], turn: Turn) {
   require is_turn(fixes, waits, turn), is_closing(fixes, turn.from.done, turn.leader)
   require may_lead(fixes, waits, turn.from.done, turn.from.has_restarted, turn.leader)
+  require is_settled(fixes, waits, turn.from.done)
   claim any fix in 0..fixes.size {
     turn.serves.has(fix) and has_reached_restart(fixes[fix], turn.from.done[fix])
   }
@@ -180,7 +232,8 @@ proof fn schedule_after_turn(
   if line.step.is_shareable
       and line.step.kind != :restart_now
       and after[leader] == fixes[leader].size
-      and held_screen(fixes[leader], before[leader]) is none {
+      and held_screen(fixes[leader], before[leader]) is none
+      and not is_awaited(fixes, waits, leader, before[leader]) {
     prove identical(fixes[leader][before[leader]..], [line.step])
     prove is_loose(fixes[leader], before[leader])
     prove every fix in 0..fixes.size {
@@ -197,6 +250,8 @@ proof fn schedule_after_turn(
   }
 
   prove was_due(fixes, waits, lines + trip, line)
+  prove keeps_waits(fixes, waits, lines + trip, line)
+  waits_only_end(fixes, waits, before, after)
 
   if has_restarted(lines) or line.step.kind == :restart_later {
     prove every fix in 0..fixes.size { is_closing(fixes, after, fix) } by {
@@ -207,14 +262,64 @@ proof fn schedule_after_turn(
   prove is_on_schedule(fixes, waits, after, lines + trip + [line])
 }
 
+// A step that's done for `first` at or below a line was still to come at that line.
+proof fn later_step_is_due(lines: [Line], first: Size, then: Size, earlier: Int, later: Int) {
+  require 0 <= earlier <= later < lines.size,
+    lines[earlier].serves.has(then),
+    lines[later].serves.has(first)
+  require not is_shared_with(lines, first, lines[earlier].step),
+    not is_shared_with(lines, then, lines[later].step)
+  require not steps_of(lines[..later + 1], first).any(step => step.kind == :restart_later)
+  claim is_due_before(
+    steps_of(lines, first),
+    steps_of(lines[..earlier], first).size,
+    steps_of(lines, then),
+  )
+
+  is_among_steps_of(lines, earlier, then)
+  at = steps_of(lines[..later], first).size
+  prove steps_of(lines[..earlier], first).size <= at
+  prove steps_of(lines, first)[..at + 1] == steps_of(lines[..later + 1], first)
+  prove steps_of(lines, first)[at] == lines[later].step
+}
+
+proof fn waits_keep_order(fixes: [List<Step>], waits: [Wait], lines: [Line], wait: Wait) {
+  require waits.has(wait), wait.first < fixes.size, wait.then < fixes.size
+  require steps_of(lines, wait.first) == fixes[wait.first],
+    steps_of(lines, wait.then) == fixes[wait.then]
+  require every at, line in lines {
+    line.serves.is_empty() or keeps_waits(fixes, waits, lines[..at], line)
+  }
+
+  claim keeps_order(lines, wait.first, wait.then)
+
+  prove every later in 0..lines.size {
+    every earlier in 0..=later {
+      if lines[earlier].serves.has(wait.then)
+          and lines[later].serves.has(wait.first)
+          and not is_shared_with(lines, wait.first, lines[earlier].step)
+          and not is_shared_with(lines, wait.then, lines[later].step) {
+        steps_of(lines[..later + 1], wait.first).any(step => step.kind == :restart_later)
+      }
+    }
+  } by {
+    if not steps_of(lines[..later + 1], wait.first).any(step => step.kind == :restart_later) {
+      later_step_is_due(lines, wait.first, wait.then, earlier, later)
+    }
+  }
+}
+
 // At the end, what a fix had left at each line is just its steps in the lines from there on.
 proof fn schedule_keeps_rules(fixes: [List<Step>], waits: [Wait], done: [Size], lines: [Line]) {
-  require is_progress(fixes, done), is_on_schedule(fixes, waits, done, lines)
+  require is_progress(fixes, done),
+    is_sound(waits, fixes.size),
+    is_on_schedule(fixes, waits, done, lines)
   require every fix in 0..fixes.size { steps_of(lines, fix) == fixes[fix] }
   require every line in lines {
     if line.serves.is_empty() { not line.step.is_shareable }
   }
 
+  claim every wait in waits { keeps_order(lines, wait.first, wait.then) }
   claim merges_where_fixes_meet(lines, fixes.size, waits)
   claim merges_last_steps(lines, fixes.size, waits)
   claim finishes_visits(lines, fixes.size)
@@ -229,5 +334,9 @@ proof fn schedule_keeps_rules(fixes: [List<Step>], waits: [Wait], done: [Size], 
         and steps_of(lines[at..], fix) == fixes[fix][taken..]
         and steps_of(lines[at + 1..], fix) == fixes[fix][taken_after..]
     }
+  }
+
+  prove every wait in waits { keeps_order(lines, wait.first, wait.then) } by {
+    waits_keep_order(fixes, waits, lines, wait)
   }
 }

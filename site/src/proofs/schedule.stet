@@ -58,7 +58,10 @@ spec fn carrier_of(fixes: [List<Step>], waits: [Wait], done: [Size], fix: Int) -
   opaque
 
   require is_progress(fixes, done), is_sound(waits, fixes.size), 0 <= fix < fixes.size
-  decreases 2 * fixes.sum(steps => steps.size) + 1 - lag(fixes, waits, done, fix)
+  decreases (
+    fixes.sum(steps => steps.size) - (fixes[fix].size - done[fix]),
+    if must_wait(fixes, waits, done, fix) { 0 } else { 1 },
+  )
   claim 0 <= result < fixes.size
   claim result == fix or rides(fixes, done, fix, result)
   claim every other in 0..fixes.size { not follows(fixes, waits, done, result, other) }
@@ -81,6 +84,35 @@ spec fn carrier_of(fixes: [List<Step>], waits: [Wait], done: [Size], fix: Int) -
   }
 
   fix
+}
+
+// The waits never hold up a whole stage, unless a fix is urgent, and they end before the restarts.
+proof fn earliest_has_a_free_fix(
+  fixes: [List<Step>],
+  waits: [Wait],
+  done: [Size],
+  has_restarted: Bool,
+  stages: [Stage],
+  earliest: Stage,
+) {
+  require is_progress(fixes, done), is_sound(waits, fixes.size), stages.size == fixes.size
+  require every fix in 0..fixes.size {
+    is_in_stage(fixes, waits, done, has_restarted, fix, stages[fix])
+  }
+
+  require stages.has(earliest), every stage in stages { Int(earliest) <= Int(stage) }
+  claim earliest == :urgent
+    or any fix in 0..fixes.size { stages[fix] == earliest and is_free(fixes, waits, done, fix) }
+  claim if earliest == :closing and not has_restarted { is_settled(fixes, waits, done) }
+
+  if earliest == :urgent or is_settled(fixes, waits, done) { return }
+  some_awaited_fix_is_free(fixes, waits, done)
+  prove every fix in 0..fixes.size {
+    if is_awaited(fixes, waits, fix, done[fix]) {
+      stages[fix] == earliest
+        and earliest == if has_restarted { Stage.closing } else { Stage.working }
+    }
+  }
 }
 
 proof fn earliest_may_lead(
@@ -106,6 +138,7 @@ proof fn earliest_may_lead(
 
   if fixes[leader][done[leader]].kind == :restart_later and not has_restarted {
     prove stages[leader] == :closing
+    earliest_has_a_free_fix(fixes, waits, done, has_restarted, stages, :closing)
     prove every fix in 0..fixes.size {
       if done[fix] < fixes[fix].size { is_closing(fixes, done, fix) }
     } by {

@@ -50,7 +50,7 @@ pub fn leaders(
   }
 
   // A fix that's waiting can't lead, but it still counts as company for the others.
-  able = ready.filter(fix => not is_waiting(fixes, waits, done, fix))
+  able = not_waiting(fixes, waits, done, ready)
   prove every fix in able { may_lead(fixes, waits, done, has_restarted, fix) } by {
     earliest_may_lead(fixes, waits, done, has_restarted, stages, fix)
   }
@@ -70,6 +70,20 @@ pub fn leaders(
     steps = within_stage(fixes[fix][done[fix]..], current)
     rank(steps, upcoming, awaited, here, is_another_busy: busy.any(other => other != fix))
   })
+}
+
+fn not_waiting(fixes: [List<Step>], waits: [Wait], done: [Size], among: [Size]) -> List<Size> {
+  proved require is_progress(fixes, done) and is_sound(waits, fixes.size)
+  proved require every fix in among { fix < fixes.size }
+  claim every fix in result { among.has(fix) and not must_wait(fixes, waits, done, fix) }
+  claim every fix in among { result.has(fix) or must_wait(fixes, waits, done, fix) }
+
+  var found = List<Size>()
+  for fix in among {
+    if not is_waiting(fixes, waits, done, fix) { found.push(fix) }
+  }
+
+  found
 }
 
 // A working fix stops short of its first restart that can wait.

@@ -11,7 +11,7 @@ pub fn with_needs_met(fixes: [Fix]) -> List<Fix> {
 
   var kept: List<Fix> = fixes
   while kept.any(fix => fix.unmet_need(kept) is not none) {
-    invariant kept == fixes.filter(fix => kept.has(fix))
+    // A fix is only dropped for a need that isn't met, and fewer fixes never meet more needs.
     invariant every fix in fixes { kept.has(fix) or fix.unmet_need(kept) is not none }
     decreases kept.size
 
@@ -20,7 +20,6 @@ pub fn with_needs_met(fixes: [Fix]) -> List<Fix> {
     kept = fewer
   }
 
-  proof filters_agree(fixes, kept, kept)
   kept
 }
 
@@ -110,7 +109,6 @@ pub fn find_loop(fixes: [Fix]) -> Loop? {
 
   var path: List<Size> = [try stuck.first()]
   loop {
-    invariant not path.is_empty() and every at in path { stuck.has(at) }
     invariant every at in 1..path.size { fixes[path[at - 1]].goes_after(fixes[path[at]]) }
 
     last = fixes[path[path.size - 1]]

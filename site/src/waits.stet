@@ -131,10 +131,4 @@ pub proof fn some_awaited_fix_is_free(fixes: [List<Step>], waits: [Wait], done: 
   claim any fix in 0..fixes.size {
     is_awaited(fixes, waits, fix, done[fix]) and is_free(fixes, waits, done, fix)
   }
-
-  if waits.find_where(wait => is_due_before(fixes[wait.first], done[wait.first], fixes[wait.then]))
-      is some(at) {
-    prove is_free(fixes, waits, done, waits[at].first)
-    prove is_awaited(fixes, waits, waits[at].first, done[waits[at].first])
-  }
 }

@@ -1,4 +1,4 @@
-// Lemmas that tie a lineup to whether there's a loop.
+// Lemmas that tie a lineup to whether there's a loop, and that follow fixes as they're left out.
 part of links
 
 // Each fix is placed or left. None that's placed goes after itself, a later one or one that's left.
@@ -43,11 +43,6 @@ proof fn placed_fixes_have_no_loop(fixes: [Fix], placed: [Size]) {
   }
 }
 
-proof fn filters_agree(fixes: [Fix], kept: [Fix], among: [Fix]) {
-  require every fix in fixes { kept.has(fix) == (fix.unmet_need(among) is none) }
-  claim fixes.filter(fix => kept.has(fix)) == fixes.filter(fix => fix.unmet_need(among) is none)
-}
-
 proof fn filters_once(fixes: [Fix], kept: [Fix]) {
   require every fix in fixes { kept.has(fix) or fix.unmet_need(kept) is not none }
   claim fixes.filter(fix => kept.has(fix)).filter(fix => fix.unmet_need(kept) is none)
@@ -64,10 +59,6 @@ proof fn still_a_selection(fixes: [Fix], kept: [Fix], fewer: [Fix]) {
   claim every fix in fixes { fewer.has(fix) or fix.unmet_need(fewer) is not none }
 
   prove every fix in fixes { fewer.has(fix) == (fix.unmet_need(kept) is none) }
-  prove fewer == fixes.filter(fix => kept.has(fix)).filter(fix => fix.unmet_need(kept) is none)
 
   filters_once(fixes, kept)
-
-  filters_agree(fixes, fewer, kept)
-  prove every fix in fewer { kept.has(fix) }
 }

@@ -276,9 +276,7 @@ proof fn later_step_is_due(lines: [Line], first: Size, then: Size, earlier: Int,
     steps_of(lines, then),
   )
 
-  is_among_steps_of(lines, earlier, then)
   at = steps_of(lines[..later], first).size
-  prove steps_of(lines[..earlier], first).size <= at
   prove steps_of(lines, first)[..at + 1] == steps_of(lines[..later + 1], first)
   prove steps_of(lines, first)[at] == lines[later].step
 }

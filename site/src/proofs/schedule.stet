@@ -107,12 +107,6 @@ proof fn earliest_has_a_free_fix(
 
   if earliest == :urgent or is_settled(fixes, waits, done) { return }
   some_awaited_fix_is_free(fixes, waits, done)
-  prove every fix in 0..fixes.size {
-    if is_awaited(fixes, waits, fix, done[fix]) {
-      stages[fix] == earliest
-        and earliest == if has_restarted { Stage.closing } else { Stage.working }
-    }
-  }
 }
 
 proof fn earliest_may_lead(

@@ -25,13 +25,17 @@ It's written in Stet, whose pages are experimental.
 ## The rules
 
 **Proved** for any fixes, plan and panel, as claims on the `Reply` that the page draws and copies
-(reply.stet, with its terms in procedure.stet and visits.stet). Making a reply always finishes, and
-never panics.
+(reply.stet, with its terms in procedure.stet, visits.stet, waits.stet and links.stet). Making a
+reply always finishes, and never panics.
 
 - Each fix has all of its steps for her plan and panel, in its own order.
 - A fix that her plan lacks has no step in the reply, since every line is either a step of a chosen
   fix on her plan or a link of her own panel, in that link's words. Every other fix on the ticket
-  is in the reply, unless it has left the library or none of its steps apply to her.
+  is in the reply, unless it has left the library, none of its steps apply to her, or it needs a fix
+  that isn't in the reply.
+- No fix is in a reply without everything that it needs.
+- She never does a fix ahead of one that it goes after, beyond the two exceptions below. That's for
+  fixes whose links make no loop, and the page saves no library that has one.
 - Every step begins on the screen where the previous one ended, which is the screen that the step
   asks for, if it asks for one. She starts signed out, and once signed in, stays so.
 - She's only sent somewhere for a step that asks for that screen, and her panel has no shorter way
@@ -41,9 +45,11 @@ never panics.
   don't break the row, but a restart that can wait does.
 - A step is done once for several fixes only if it's the same in each, and each marks it shareable.
 - A shareable step is done for every fix that has it next, except perhaps one that it would commit
-  to more work on that screen, or to a restart that can't wait.
+  to more work on that screen or to a restart that can't wait, or put ahead of a fix that it goes
+  after.
 - A shareable step comes up again only if it's a restart that can't wait, or if a fix needed it the
-  first time in order to go on, or to finish its work on that screen.
+  first time in order to go on, to finish its work on that screen, or because a fix that goes after
+  it was waiting for that step.
 - From the first restart that can wait, all the work that's left is such restarts, and steps that
   some fix has after one.
 - A restart that can't wait follows its fix's previous step, with only navigation and other such
@@ -63,18 +69,23 @@ holds, and that reordering loses none of them. An order that's offered has the s
 the steps that it says, and no two fixes in the library share an id. That last rule is also checked
 at run time, when a library is loaded or imported.
 
+Each save and import checks for a loop of links. It's proved that the check finds one just when
+there is one, that each fix it names goes after the next, and that a refused change leaves the
+library as it was.
+
 **Only tested:**
 
 - All other merging. Generated fixes that agree on their order, and never come back to a screen, do
   each shareable step at most once before the restarts and once after, within the limit on repeats
-  below. That doesn't count restarts that can't wait. The stock fixes repeat no shareable step in
-  the combinations that were tried.
+  below. They're tried with links and without. That doesn't count restarts that can't wait. The
+  stock fixes repeat no shareable step in the combinations that were tried.
+- Which fixes are added along with another, and where they go.
 - The words themselves: filling in the blanks, tidying a saved step without losing a line, and the
   letter's greeting, heading and ending. The proofs take each panel's links in site_map.stet as
   given.
 - That the reply is made from the plan, the panel and the fixes that the page shows.
-- All that's drawn or saved: the flag on a fix that's left out, the preview, the tracks, the
-  counts, the suggestions, the warnings about blanks, and the editor.
+- All that's drawn or saved: the flag on a fix that's left out, the "Goes after" notes, the preview,
+  the tracks, the counts, the suggestions, the warnings about blanks, and the editor.
 
 ## Links between fixes
 
@@ -87,7 +98,7 @@ In the editor, a fix can name others that it **goes after**, and others that it 
 - If B needs A, it goes after A, and is left out unless A is in the reply. The flag gives B's own
   plan or lack of steps first, and otherwise its first unmet need.
 - Adding B adds what it needs, and what those need, just before it. A fix that isn't on her plan
-  brings nothing with it.
+  brings nothing with it. The question before a delete names the fixes that need this one.
 - A save or an import that would leave a loop of links is refused whole, and names the fixes in it.
 - A link to a fix that isn't in the library is kept, and works again if that fix returns. In a file,
   links are a fix's optional `after` and `needs`, each a list of ids.
@@ -106,12 +117,20 @@ In the editor, a fix can name others that it **goes after**, and others that it 
   later check. The second step then goes to the end with the restart.
 - A fix doesn't keep other work out across several screens, unless that work goes after it. So she
   may do an unlinked fix's steps while "Turn off a broken plugin" has Safe mode on.
+- A reply with hundreds of linked fixes is slow to make. A chain of 100 took under a second in an
+  optimized test, 200 took about nine, and 500 hadn't finished in eight minutes.
 
 ## Where the brief was silent
 
 - A fix's order comes first, so the steps after a restart that can wait go to the end with it.
 - A shareable step is repeated if merging it would break an order, put work after the restarts,
   delay a restart that can't wait, or leave a screen half done.
+- A step that holds another fix back is done before the gathered restarts, even if it's a last check
+  that a third fix repeats after them.
+- Adding a fix follows its needs through fixes that are already on the ticket, and adds what those
+  lack. Moving a fix, or editing its needs, adds nothing.
+- The question before a delete names only the fixes that need this one directly. If a change would
+  make several loops, the page names one of them.
 - A step keeps its lines, apart from blank ones, and a title is sent on one line. A line ends at a
   line feed or a carriage return, and any other spacing, indentation included, is tidied. Steps
   count as the same if their lines then match.
@@ -136,7 +155,7 @@ In the editor, a fix can name others that it **goes after**, and others that it 
 | | |
 |-|-|
 | The host | screens, site_map, customers, stock |
-| Making a reply | steps, fixes, routes, visits, schedule, turns, procedure, reply, letter, runs, wording |
+| Making a reply | steps, fixes, links, routes, visits, waits, schedule, turns, procedure, reply, letter, runs, wording |
 | Lemmas | proofs/, with a file for each module that needs them |
 | Other rules | tickets, library, drafts, finding, ordering, tracks |
 | State | desk (the ticket), catalog (the library), shelf (searching and dragging) |

@@ -181,6 +181,7 @@ fn stage_of(
   left = fixes[fix][done[fix]..]
   for other in 0..fixes.size {
     rest = fixes[other][done[other]..]
+    if other == fix or rest.size < left.size { continue }
     if not is_covered(left, rest) or not is_loose(fixes[fix], done[fix]) { continue }
 
     // The other fix might take a step too late for one that's waiting for it.

@@ -104,6 +104,22 @@ In the editor, a fix can name others that it **goes after**, and others that it 
   links are a fix's optional `after` and `needs`, each a list of ids.
 - Three stock fixes go after others. A library that was saved earlier gets that by Restore stock.
 
+## Sending just one fix
+
+When a reply has two or more fixes, each of them has an **Only this** button, which narrows the
+letter to that fix. The preview, Plain text and Copy reply all give the narrowed letter.
+
+- It's a letter of its own, as if the other fixes had never been chosen, and it follows changes to
+  the customer, the sign-off and the fix. Above it, the page says "Showing only “A”."
+- **A fix that needs others keeps them,** and what those need, since no fix is sent without its
+  needs. The page names them. A fix that it only goes after isn't kept.
+- Each track keeps its color. The comparison with pasting and the offer to reorder are hidden. The
+  ticket's list, its notes and flags, and the count of fixes left out are those of the whole reply.
+- The whole reply comes back on **Show all**, on New reply, on a reload, when this fix comes to be
+  left out, and when a fix is added to the ticket or removed from it, in any tab. It then stays
+  whole. Moving a fix doesn't bring it back, and nor does another fix's being left out.
+- Narrowing changes nothing on the ticket and isn't saved, so other tabs show the whole reply.
+
 ## Limits
 
 - **Fixes that agree on their order repeat a shareable step only if every order without a repeat

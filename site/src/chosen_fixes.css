@@ -12,4 +12,4 @@
 
 .flagged { color: var(--caution) }
 .flagged small { color: inherit }
-.add-need { margin-top: 0.25rem }
+.add-need, .only-this { margin-top: 0.25rem }

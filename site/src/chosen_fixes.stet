@@ -23,7 +23,7 @@ pub view ChosenFixes() {
     </sortable.Column>
     <p class="muted">"Drop fixes here from the library"</p>
   </div>
-  if @shortcut is some(shortcut) {
+  if desk.only_fix is none and @shortcut is some(shortcut) {
     <button on.click={desk.reorder(shortcut.order.map(fix => fix.id))}>
       <Icon name={icons.arrow_down_up}/>
       "Reorder to save {shortcut.saved_steps.with_noun("step", "steps")}"
@@ -84,6 +84,15 @@ view Included(fix: Fix) {
     <small class="goes-after">"Goes after “{other.title}”."</small>
   }
   <FalseBlanks marks={fix.false_blanks_for(desk.customer)}/>
+  if desk.assembled.fixes.size > 1 {
+    <button
+      class="small only-this"
+      aria-label="Only this: {fix.title}"
+      on.click={desk.show_only(fix.id)}
+    >
+      "Only this"
+    </button>
+  }
 }
 
 view UnmetNeed(fix: Fix, id: Str) {

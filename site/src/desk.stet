@@ -4,6 +4,7 @@ import widgets/dialog
 import widgets/toasts
 import ./customers { Plan }
 import ./letter { Letter }
+import ./narrowing { Narrowing, narrow }
 import ./reply { Reply }
 import ./screens { Panel }
 import ./catalog
@@ -20,8 +21,21 @@ pub live entries = @ticket.entries_from(catalog.all_fixes)
 pub live chosen = @ticket.chosen_from(catalog.all_fixes)
 pub live assembled = Reply(@chosen, @customer)
 
+// This isn't saved, so other tabs and a reload show the whole reply.
+var picked: Narrowing? = none
+
+pub live only_fix = @picked?.fix_in(@assembled, @ticket.fix_ids)
+pub live shown = if @only_fix is some(fix) { narrow(@assembled, fix) } else { @assembled }
+
+// Once the whole reply is back it stays, even if what brought it back is undone.
+task forget_pick {
+  run while @picked is not none and @only_fix is none
+
+  show_all()
+}
+
 pub live draft = Letter {
-  reply: @assembled,
+  reply: @shown,
   name: @ticket.name,
   note: @ticket.note,
   signature: @signature,
@@ -42,6 +56,12 @@ pub fn place(id: Str, before: Str? = none) {
 
 pub fn reorder(ids: [Text]) { @saved_ticket.change(it => it.reorder(ids)) }
 pub fn remove(id: Str) { @saved_ticket.change(it => it.remove(id)) }
+
+pub fn show_only(id: Str) {
+  @picked = Narrowing { fix_id: id, ticket_ids: @ticket.fix_ids }
+}
+
+pub fn show_all() { @picked = none }
 
 pub action start_over() {
   restart if running

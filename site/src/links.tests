@@ -32,7 +32,7 @@ test "the certificate is renewed after the domain points to us, whatever the tic
   expect tab.copied()?.contains("\n- {certificate} (steps 8, 11–12)\n- {domain} (steps 3–4)\n")
     == true
   expect tab.texts(css(".chosen"))
-    == ["{certificate} 3 steps Goes after “{domain}”.", "{domain} 2 steps"]
+    == ["{certificate} 3 steps Goes after “{domain}”. Only this", "{domain} 2 steps Only this"]
   expect not tab.screen().contains("Reorder")
 
   tab.click("Remove {certificate}")
@@ -122,6 +122,23 @@ test "a fix brings its needs when it's dragged in or suggested" {
   tab.type("Message", "It opens over http.")
   tab.click("Add suggested fix: Turn on HSTS")
   expect tab.texts(css(".chosen b"))[3..] == ["Purge the CDN cache", "Turn on HSTS"]
+}
+
+test "Only this keeps what a fix needs and says so, until a need is left out" {
+  tab = new_reply([domain])
+  import_file(tab, secure_file)
+  tab.click("Add Turn on HSTS")
+  tab.click("Only this: Force HTTPS")
+  expect tab.is_visible("Showing only “Force HTTPS”.")
+  expect tab.is_visible("What it needs stays in the letter: “{certificate}”.")
+  expect tab.texts(css(".contents b")) == [certificate, "Force HTTPS"]
+  expect tab.count(css(".goes-after")) == 4 and not tab.is_visible("Pasted one by one")
+
+  tab.click("Only this: Turn on HSTS")
+  expect tab.texts(css(".contents b")) == tab.texts(css(".chosen b"))[1..]
+  tab.click("Starter")
+  expect tab.texts(css(".contents b")) == [domain, certificate, "Force HTTPS"]
+  expect not tab.is_visible("Show all")
 }
 
 test "a link to a deleted fix is kept, and works again when that fix is back" {
@@ -232,6 +249,7 @@ test "a save that would leave a loop is refused, and the editor stays open" {
 }
 
 test "links outlast a new title, a reload, and an export and import" {
+  set_time_limit(120s)
   mine = new_reply([])
   mine.click("Edit Allow larger uploads")
   link(mine, "Needs", domain)

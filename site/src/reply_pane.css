@@ -15,6 +15,10 @@ header {
 
 header > :global(:first-child) { margin-right: auto }
 
+.showing-only { display: flex; align-items: center; justify-content: space-between; gap: 0.75rem }
+.showing-only div { display: grid; overflow-wrap: anywhere }
+.showing-only button { flex: none }
+
 .paper {
   padding: 1.5rem 1.75rem;
   border: 1px solid var(--border);

@@ -1,6 +1,7 @@
 import icons { Icon }
 import widgets/tabs
 import ./desk
+import ./fixes { Fix }
 import ./letter_view { LetterView }
 import ./savings { Savings }
 import ./shelf
@@ -15,7 +16,7 @@ pub view ReplyPane() {
   live left_out = desk.entries.size - desk.assembled.fixes.size
   live is_empty = desk.assembled.lines.is_empty()
 
-  <section class="pane reply" aria-label="Reply">
+  <section class="pane reply" aria-label="Reply" tabindex="-1">
     <header>
       <tabs.Tabs
         id="format"
@@ -33,7 +34,11 @@ pub view ReplyPane() {
         <Icon name={icons.clipboard}/>"Copy reply"
       </button>
     </header>
-    if desk.assembled.fixes.size > 1 { <Savings assembled={desk.assembled}/> }
+    if desk.only_fix is some(fix) {
+      <ShowingOnly fix={fix}/>
+    } else if desk.assembled.fixes.size > 1 {
+      <Savings assembled={desk.assembled}/>
+    }
     <tabs.Panel id="format" class="paper">
       if @is_empty {
         <div class="empty">
@@ -50,4 +55,18 @@ pub view ReplyPane() {
       }
     </tabs.Panel>
   </section>
+}
+
+view ShowingOnly(fix: Fix) {
+  live needed = desk.shown.fixes.filter(other => other.id != fix.id).map(other => "“{other.title}”")
+
+  <div class="showing-only">
+    <div role="status">
+      <b>"Showing only “{fix.title}”."</b>
+      if not @needed.is_empty() {
+        <small class="muted">"What it needs stays in the letter: {@needed.join(" and ")}."</small>
+      }
+    </div>
+    <button class="small" on.click={desk.show_all()}>"Show all"</button>
+  </div>
 }

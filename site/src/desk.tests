@@ -80,6 +80,8 @@ test "Only this switches between fixes, and Show all gives the first letter agai
   tab.click("Only this: {certificate}")
   expect shows_only(tab, certificate, 8)
   expect tab.texts(css(".contents li")) == ["{certificate} (steps 4, 7–8)"]
+  expect tab.count(css(".track")) == 11 and tab.count(css(".track.color-2")) == 11
+  expect tab.texts(css(".chosen:has(.color-2) b")) == [certificate]
   tab.click("Show all")
   expect is_whole(tab, 15) and copy_from(tab) == whole
   expect tab.stored(:local, "ticket") is none
@@ -176,6 +178,8 @@ test "narrowing outlasts a new order, and the other fixes' being left out" {
   tab = narrowed_to(uploads)
   tab.store(:local, "ticket", `{"fix_ids":["redis","certificate","uploads","memory"]}`)
   expect shows_only(tab, uploads, 7)
+  tab.store(:local, "ticket", `{"fix_ids":["redis","certificate","memory","uploads"]}`)
+  expect tab.texts(css(".contents li:has(.color-2) b")) == [uploads]
   tab.store(:local, "ticket", `{"fix_ids":["cdn","uploads"]}`)
   tab.click("Business")
   tab.click("Only this: {uploads}")
@@ -183,4 +187,12 @@ test "narrowing outlasts a new order, and the other fixes' being left out" {
   expect shows_only(tab, uploads, 7) and tab.count(css(".only-this")) == 0
   tab.click("Business")
   expect shows_only(tab, uploads, 10)
+}
+
+test "pointing at a fix picks out its steps in a narrowed letter, if it has any there" {
+  tab = narrowed_to(certificate)
+  tab.hover(css(".chosen b", text: certificate))
+  expect tab.texts(css(".step:not(.dimmed) .count")) == ["4.", "7.", "8."]
+  tab.hover(css(".chosen b", text: memory))
+  expect tab.count(css(".dimmed")) == 0
 }

@@ -5,7 +5,7 @@ import ./tracks
 import ./tracks_view { Tracks }
 
 // If `traced` is a fix's position, the steps that don't serve it are dimmed.
-pub view LetterView(draft: Letter, traced: Size?) {
+pub view LetterView(draft: Letter, colors: [Size], traced: Size?) {
   live restarts_from = draft.reply.restarts_from()
 
   <article>
@@ -14,13 +14,13 @@ pub view LetterView(draft: Letter, traced: Size?) {
     <ul class="contents">
       for at, fix in draft.reply.fixes {
         <li class="line">
-          <Tracks pieces={tracks.beside_title(draft.reply, at)}/>
+          <Tracks pieces={tracks.beside_title(draft.reply, at)} colors={colors}/>
           <span class="words"><b>{draft.title_of(at)}</b>" ({draft.reference_to(at)})"</span>
         </li>
       }
     </ul>
     <div class="line">
-      <Tracks pieces={tracks.above_line(draft.reply, 0)}/>
+      <Tracks pieces={tracks.above_line(draft.reply, 0)} colors={colors}/>
       <span class="screens-title">"Customer’s screen"</span>
     </div>
     <ol>
@@ -28,7 +28,7 @@ pub view LetterView(draft: Letter, traced: Size?) {
         <li>
           if @restarts_from == at {
             <div class="line">
-              <Tracks pieces={tracks.above_line(draft.reply, at)}/>
+              <Tracks pieces={tracks.above_line(draft.reply, at)} colors={colors}/>
               <h3>{restarts_heading}</h3>
             </div>
           }
@@ -37,7 +37,7 @@ pub view LetterView(draft: Letter, traced: Size?) {
             class.navigation={line.is_navigation()}
             class.dimmed={traced is some(fix) and not line.serves.has(fix)}
           >
-            <Tracks pieces={tracks.beside_line(draft.reply, at)}/>
+            <Tracks pieces={tracks.beside_line(draft.reply, at)} colors={colors}/>
             <span class="count">"{at + 1}."</span>
             <StepWords line={line}/>
           </div>

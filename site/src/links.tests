@@ -132,6 +132,8 @@ test "Only this keeps what a fix needs and says so, until a need is left out" {
   expect tab.is_visible("Showing only “Force HTTPS”.")
   expect tab.is_visible("What it needs stays in the letter: “{certificate}”.")
   expect tab.texts(css(".contents b")) == [certificate, "Force HTTPS"]
+  expect tab.texts(css(".contents li:has(.color-1.shape-origin) b")) == [certificate]
+  expect tab.texts(css(".contents li:has(.color-2.shape-origin) b")) == ["Force HTTPS"]
   expect tab.count(css(".goes-after")) == 4 and not tab.is_visible("Pasted one by one")
 
   tab.click("Only this: Turn on HSTS")

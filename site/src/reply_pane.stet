@@ -5,6 +5,7 @@ import ./fixes { Fix }
 import ./letter_view { LetterView }
 import ./savings { Savings }
 import ./shelf
+import ./tracks
 
 table Format | label: Str {
   preview    | "Preview"
@@ -15,6 +16,7 @@ pub view ReplyPane() {
   var format = Format.preview
   live left_out = desk.entries.size - desk.assembled.fixes.size
   live is_empty = desk.assembled.lines.is_empty()
+  live colors = tracks.colors(desk.shown, desk.assembled)
 
   <section class="pane reply" aria-label="Reply" tabindex="-1">
     <header>
@@ -49,7 +51,7 @@ pub view ReplyPane() {
           </p>
         </div>
       } else if @format == :preview {
-        <LetterView draft={desk.draft} traced={shelf.traced}/>
+        <LetterView draft={desk.draft} colors={@colors} traced={shelf.traced}/>
       } else {
         <pre>{desk.draft.text()}</pre>
       }

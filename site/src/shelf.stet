@@ -11,8 +11,8 @@ pub const chosen_list = 1
 pub var search = ""
 var pointed_id: Text? = none
 
-// The position in the reply of the fix that's under the pointer.
-pub live traced = desk.assembled.fixes.find_where(fix => @pointed_id == fix.id)
+// The position in the letter of the fix that's under the pointer.
+pub live traced = desk.shown.fixes.find_where(fix => @pointed_id == fix.id)
 
 live unchosen = catalog.all_fixes.filter(fix => not desk.ticket.fix_ids.has(fix.id))
 pub live offered = @unchosen.filter(fix => finding.matches(fix, @search))

@@ -7,6 +7,11 @@ pub type Shape = blank | origin | passing | stop | terminus
 // One track's part of a row.
 pub data Piece { shape: Shape, bridges_right: Bool = false }
 
+// Each track has the color of its fix's position in the whole reply, even if only some are shown.
+pub fn colors(shown: Reply, whole: Reply) -> List<Size> {
+  shown.fixes.map(fix => whole.fixes.find(fix) else panic("a fix that's shown is in the whole"))
+}
+
 pub fn beside_title(reply: Reply, title: Size) -> List<Piece> {
   List.filled_by(reply.fixes.size, fix => Piece {
     shape: if fix < title { :passing } else if fix == title { :origin } else { :blank },

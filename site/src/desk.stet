@@ -58,10 +58,16 @@ pub fn reorder(ids: [Text]) { @saved_ticket.change(it => it.reorder(ids)) }
 pub fn remove(id: Str) { @saved_ticket.change(it => it.remove(id)) }
 
 pub fn show_only(id: Str) {
+  claim never uses Storage
+
   @picked = Narrowing { fix_id: id, ticket_ids: @ticket.fix_ids }
 }
 
-pub fn show_all() { @picked = none }
+pub fn show_all() {
+  claim never uses Storage
+
+  @picked = none
+}
 
 pub action start_over() {
   restart if running

@@ -8,6 +8,7 @@ part proofs/links
 // Leaves out each fix that needs one that isn't there, or that has been left out itself.
 pub fn with_needs_met(fixes: [Fix]) -> List<Fix> {
   claim result == fixes.filter(fix => fix.unmet_need(result) is none)
+  claim if fixes.all(fix => fix.unmet_need(fixes) is none) { result == fixes }
 
   var kept: List<Fix> = fixes
   while kept.any(fix => fix.unmet_need(kept) is not none) {
@@ -26,9 +27,38 @@ pub fn with_needs_met(fixes: [Fix]) -> List<Fix> {
 // This fix and all that it brings from the library, each after what it needs, and otherwise in the
 // order listed. A fix that isn't on the plan brings nothing.
 pub fn with_its_needs(fix: Fix, library: [Fix], plan: Plan) -> List<Fix> {
+  claim result.has(fix) and if fix.needs.is_empty() { result == [fix] }
+  claim every brought in result {
+    brought == fix or (library.has(brought) and result.any(other => other.needs.has(brought.id)))
+  }
+
+  claim every brought in result {
+    every id in brought.needs {
+      if brought.plans.has(plan) and library.any(other => other.id == id) {
+        result.any(other => other.id == id)
+      }
+    }
+  }
+
   var found = List<Fix>(), seen = Set<Text>(), path: List<Fix> = [fix]
   seen.add(fix.id)
   while path.pop() is some(last) {
+    invariant seen.has(fix.id) and (found.has(fix) or path.has(fix))
+    invariant if fix.needs.is_empty() { found + path == [fix] }
+    invariant every brought in found + path {
+      brought == fix
+        or (library.has(brought) and (found + path).any(other => other.needs.has(brought.id)))
+    }
+
+    // An id is seen once its fix has been taken up, and a fix is found once its needs are seen.
+    invariant every other in library {
+      if seen.has(other.id) { (found + path).any(brought => brought.id == other.id) }
+    }
+
+    invariant every brought in found {
+      every id in brought.needs { not brought.plans.has(plan) or seen.has(id) }
+    }
+
     if last.plans.has(plan) and last.needs.first_where(id => not seen.has(id)) is some(id) {
       seen.add(id)
       path.push(last)

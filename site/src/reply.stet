@@ -33,6 +33,7 @@ pub type Reply {
   claim procedure.finishes_visits(@lines, @fixes.size)
   // No step is there for a fix that her plan doesn't have.
   claim every fix in @fixes { fix.plans.has(@customer.plan) }
+  claim every fix in @fixes { fix.obstacle(@customer) is none }
   claim procedure.serves_only(@lines, @fixes.size)
   // No fix is there without everything that it needs.
   claim every fix in @fixes {
@@ -54,6 +55,10 @@ pub fn Reply.new(chosen: [Fix], customer: Customer) -> Reply {
   claim result.fixes == chosen
     .filter(fix => fix.obstacle(customer) is none)
     .filter(fix => fix.unmet_need(result.fixes) is none)
+
+  claim if chosen.all(fix => fix.obstacle(customer) is none and fix.unmet_need(chosen) is none) {
+    result.fixes == chosen
+  }
 
   // She's never told to do something that comes only from a fix that her plan lacks.
   claim every line in result.lines {

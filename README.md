@@ -9,6 +9,7 @@ reply, so that a customer with three problems signs in once and does the restart
 3. Check the preview. Each fix is a colored track, a bridge is a merged step, and the right margin
    has the screen that she's on. Point at a chosen fix to pick out its steps.
 4. Press **Copy reply**, which copies plain text without those notes.
+5. If one problem is still there, press **Only this** beside its fix to send just that one again.
 
 You can write and edit fixes, and export the library for a colleague. The library and one ticket
 are kept in the browser, the same in every tab, and nothing is sent anywhere. The plans, the 16
@@ -73,6 +74,14 @@ Each save and import checks for a loop of links. It's proved that the check find
 there is one, that each fix it names goes after the next, and that a refused change leaves the
 library as it was.
 
+**Proved of a narrowed letter** (narrowing.stet and desk.stet). It's made from a `Reply`, so all
+that's proved of replies and their text holds for it too.
+
+- It's for the same customer, and has the fix that was picked. Any other fix in it comes from the
+  whole reply, in that order, and is needed by a fix in the letter. A fix with no needs is alone.
+- A pick applies just when its fix is in the reply and the ticket has the same fixes as it had then.
+- Only this and Show all never touch the browser's storage, where the ticket is kept.
+
 **Only tested:**
 
 - All other merging. Generated fixes that agree on their order, and never come back to a screen, do
@@ -84,6 +93,7 @@ library as it was.
   letter's greeting, heading and ending. The proofs take each panel's links in site_map.stet as
   given.
 - That the reply is made from the plan, the panel and the fixes that the page shows.
+- That the page shows and copies the narrowed letter, and that the whole reply stays once it's back.
 - All that's drawn or saved: the flag on a fix that's left out, the "Goes after" notes, the preview,
   the tracks, the counts, the suggestions, the warnings about blanks, and the editor.
 
@@ -173,7 +183,7 @@ letter to that fix. The preview, Plain text and Copy reply all give the narrowed
 | The host | screens, site_map, customers, stock |
 | Making a reply | steps, fixes, links, routes, visits, waits, schedule, turns, procedure, reply, letter, runs, wording |
 | Lemmas | proofs/, with a file for each module that needs them |
-| Other rules | tickets, library, drafts, finding, ordering, tracks |
+| Other rules | tickets, library, drafts, finding, ordering, narrowing, tracks |
 | State | desk (the ticket), catalog (the library), shelf (searching and dragging) |
 | Views | app, and the rest |
 

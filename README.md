@@ -30,27 +30,27 @@ It's written in Stet, whose pages are experimental.
 reply always finishes, and never panics.
 
 - Each fix has all of its steps for her plan and panel, in its own order.
-- A fix that her plan lacks has no step in the reply, since every line is either a step of a chosen
-  fix on her plan or a link of her own panel, in that link's words. Every other fix on the ticket
-  is in the reply, unless it has left the library, none of its steps apply to her, or it needs a fix
-  that isn't in the reply.
+- A fix that her plan lacks has no step in the reply. Every step either comes from a chosen fix on
+  her plan, or is navigation for her own panel.
+- Every other fix on the ticket is in the reply, unless it has left the library, none of its steps
+  apply to her, or it needs a fix that isn't in the reply.
 - No fix is in a reply without everything that it needs.
-- She never does a fix ahead of one that it goes after, beyond the two exceptions below. That's for
-  fixes whose links make no loop, and the page saves no library that has one.
+- She never does a fix ahead of one that it goes after, as long as the links make no loop. The two
+  exceptions are under "Links between fixes".
 - Every step begins on the screen where the previous one ended, which is the screen that the step
   asks for, if it asks for one. She starts signed out, and once signed in, stays so.
 - She's only sent somewhere for a step that asks for that screen, and her panel has no shorter way
   there. That's for each trip, so the reply as a whole may not be the shortest possible.
 - If a fix has two steps in a row on one screen, such as a change and its Save, she stays on that
-  screen between them, though she may do other fixes' steps there. Steps that work from anywhere
-  don't break the row, but a restart that can wait does.
+  screen between them, though she may do other fixes' steps there. That holds with "Any screen"
+  steps between the two, but not with a restart that can wait. **A Save that's itself marked "Any
+  screen" isn't covered,** so she may be sent away before it.
 - A step is done once for several fixes only if it's the same in each, and each marks it shareable.
-- A shareable step is done for every fix that has it next, except perhaps one that it would commit
-  to more work on that screen or to a restart that can't wait, or put ahead of a fix that it goes
-  after.
-- A shareable step comes up again only if it's a restart that can't wait, or if a fix needed it the
-  first time in order to go on, to finish its work on that screen, or because a fix that goes after
-  it was waiting for that step.
+- Shareable steps are merged. Only these two cases of that are proved, and others are tested:
+  - When one is done, it counts for every fix that has it next. A fix may be passed over if it would
+    then have to stay on that screen or restart at once, or if it's waiting for another fix.
+  - If it's the last step of all the fixes that have come to it, it waits for the rest that have it.
+    It needn't if it's a restart that can't wait, finishes work on a screen, or holds a fix back.
 - From the first restart that can wait, all the work that's left is such restarts, and steps that
   some fix has after one.
 - A restart that can't wait follows its fix's previous step, with only navigation and other such
@@ -65,21 +65,22 @@ reply always finishes, and never panics.
   The agent's note and signature come below them, and may have such lines of their own.
 - Each fix's "(steps 4–5, 7)" names all of its steps, and no others.
 
-It's also proved that the ticket's list has every chosen fix in its place, whatever the library
-holds, and that reordering loses none of them. An order that's offered has the same fixes and saves
-the steps that it says, and no two fixes in the library share an id. That last rule is also checked
-at run time, when a library is loaded or imported.
+**Proved of the ticket and the library** (tickets.stet, ordering.stet, library.stet and links.stet).
 
-Each save and import checks for a loop of links. It's proved that the check finds one just when
-there is one, that each fix it names goes after the next, and that a refused change leaves the
-library as it was.
+- The ticket's list has every chosen fix in its place, whatever the library holds, and reordering
+  loses none of them.
+- An order that's offered has the same fixes, and saves the steps that it says.
+- No two fixes in the library share an id. That's also checked when a library is loaded or imported.
+- The check for a loop of links finds one just when there is one, and names fixes that make a loop.
+  A change that's refused for a loop leaves the library as it was.
 
-**Proved of a narrowed letter** (narrowing.stet and desk.stet). It's made from a `Reply`, so all
-that's proved of replies and their text holds for it too.
+**Proved of a letter narrowed by Only this** (narrowing.stet and desk.stet), whenever making it
+finishes. The rules above for a reply and its text hold for it too.
 
 - It's for the same customer, and has the fix that was picked. Any other fix in it comes from the
   whole reply, in that order, and is needed by a fix in the letter. A fix with no needs is alone.
-- A pick applies just when its fix is in the reply and the ticket has the same fixes as it had then.
+- It's only narrowed while that fix is in the reply, and the ticket has the same fixes as when Only
+  this was pressed.
 - Only this and Show all never touch the browser's storage, where the ticket is kept.
 
 **Only tested:**
@@ -90,10 +91,14 @@ that's proved of replies and their text holds for it too.
   stock fixes repeat no shareable step in the combinations that were tried.
 - Which fixes are added along with another, and where they go.
 - The words themselves: filling in the blanks, tidying a saved step without losing a line, and the
-  letter's greeting, heading and ending. The proofs take each panel's links in site_map.stet as
+  letter's greeting, heading and ending. The proofs take each panel's menus in site_map.stet as
   given.
 - That the reply is made from the plan, the panel and the fixes that the page shows.
+- That Reorder puts the fixes in the order that was offered.
+- That every save and import is checked for a loop, and that one which the browser refuses changes
+  nothing.
 - That the page shows and copies the narrowed letter, and that the whole reply stays once it's back.
+  It may not in a tab that was asleep while the ticket changed (REVIEWS.md).
 - All that's drawn or saved: the flag on a fix that's left out, the "Goes after" notes, the preview,
   the tracks, the counts, the suggestions, the warnings about blanks, and the editor.
 

@@ -77,3 +77,72 @@ Each of these was seen, and may be as you want it.
 These limits are already decided, and are as README.md gives them: a restart that can wait parts a
 change from a Save that follows it, an unlinked fix is done while Safe mode is on, and a chain of
 "goes after" doesn't hold across a fix that isn't in the reply.
+
+## 2027-01-08, at febac98
+
+A second review of the same code, which looked where the first didn't. It found one small bug, which
+loses a saved edit but takes two tabs. No proved rule was broken. The first review's bugs and
+questions are still open, and aren't repeated here.
+
+Tried on the built page in Chromium:
+
+- 1,260 random actions across two tabs, on 28 generated libraries: adding a fix with its needs, the
+  Add button on a flag, removing, narrowing, deleting, importing, and editing and moving steps. After
+  each, both tabs and the saved library agreed with a separate model of the rules.
+- Questions left open while another tab saves, two questions at once, double clicks, and Back or
+  Escape over a half-written fix. Touch, an input method, short windows and copying by hand.
+- A killed browser, blocked storage, a message too large to store, and a ticket that's refused while
+  another tab goes on. A refused ticket is always warned of, and didn't overwrite the other tab's.
+- Twelve odd files, such as one with repeated keys, an empty id or a byte order mark, and an export
+  with odd text, which came back the same. With 300 fixes, a key in the editor took 0.03 s. With a
+  message of 1 MB, a key in Name took 1.3 s.
+- Fixes that are each right alone, but get in each other's way within the proved rules.
+
+### Bugs
+
+**1. Replace overwrites a fix that its question didn't name, if another tab saved it meanwhile.**
+
+- Input: on a first visit, change a step of "Purge the CDN cache", and delete "Add PHP workers".
+  Press Restore stock, and leave its question open. In a second tab press Restore stock and Replace,
+  change step 1 of "Add PHP workers" to "My new words.", and save. In the first tab press Replace.
+- Right answer: "My new words." is kept, or the page asks about that fix too. The question was
+  "Replace your version of 1 fix?", and named only "Purge the CDN cache". The page asks before any
+  other import or save replaces the agent's version of a fix.
+- What it did: it said "Saved 2 fixes.", and "Add PHP workers" had its stock words again. There's no
+  Undo. Import does the same, to any of the file's fixes that the library lacked when it asked.
+
+### For the owner to decide
+
+Each of these was seen, and may be as you want it. All begin with a new reply, on Starter with
+cPanel, and the page warns of none of them.
+
+1. **One fix can turn Safe mode off under another, and Reorder can bring that about.** Write a fix
+   that turns Safe mode on, restores a folder on Files, and turns it off, with nothing shareable. Add
+   it, and then "Turn off a broken plugin". That letter is right. Press "Reorder to save 2 steps",
+   and she turns Safe mode on at 6 and again at 7, off at 12, restores the folder at 16, and turns it
+   off again at 18. You've decided that a fix doesn't keep other work out across screens, but here
+   it loses its own protection. Does that decision cover this?
+2. **"Goes after" doesn't cure that if the switch is shareable.** A and B both have the shareable
+   "Turn on maintenance mode." and "Turn maintenance mode off." on WordPress sites. Between them, A
+   updates a plugin on WP plugins, and B converts tables on Databases. A ends with a check on any
+   screen, and B goes after A. The mode goes on at 4 for both, and off at 9. She converts the tables
+   at 13 with it off, and turns it off again at 15.
+3. **Two files can be opened for one Save.** On Files, A is "Open .htaccess.", "Paste x." and the
+   shareable "Click Save.", and B is the same with wp-config.php and y. She opens one, pastes, opens
+   the other, pastes and saves once, so x is never saved. README.md allows other fixes' steps between
+   a change and its Save. Should the editor say when a Save is safe to share?
+4. **Another fix's "Any screen" step can come in the middle of a visit.** A is the reused "Expand the
+   “Options” section.", "Note the limit." on PHP settings, and "Close your browser, and open it
+   again." on any screen. On Business, add A and then "Raise the PHP memory limit". She closes her
+   browser at 6, and sets the limit at 7 with no way back to that screen. No step can be marked as
+   signing her out.
+5. **The domain is sent as it's typed.** With "https://www.maya.example/shop" pasted in, the stock
+   www fix tells her to point a CNAME record at that address. With none, a step's
+   `https://{domain}/wp-admin` becomes "https://your domain/wp-admin".
+6. **A colleague's new fix can't be imported alone.** An export has the whole library. So an agent
+   who has edited a stock fix must either lose that edit or import nothing.
+7. **A reused step takes the plans of its first copy.** If one fix has "Flush the cache." for Cloud
+   VPS alone, and a later one has it for every plan, the menu offers it once, for Cloud VPS. The
+   ticks show that, but if they're missed, the new fix is sent to Starter without that step.
+8. **A crash just after "Saved" loses the fix.** It was gone when Chromium was killed a second after
+   the save, and kept after ten seconds. `stet doc PAGES.saving` says that it can be up to a minute.

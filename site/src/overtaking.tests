@@ -1,0 +1,108 @@
+import json
+import test_tabs { BrowserTab, css, open_tab }
+import ./fixes { Fix, SavedStep }
+import ./library { Library }
+import ./screens { Screen }
+import ./steps { Step }
+import ./stock { stock_fixes }
+
+with test_tabs
+
+const plugin = "Turn off a broken plugin"
+const restore = "Restore a folder"
+
+fn on(screen: Screen?, text: Str, is_shareable: Bool = false) -> SavedStep {
+  SavedStep { step: Step { text, screen, is_shareable } }
+}
+
+const restore_folder = Fix {
+  id: "restore",
+  title: restore,
+  steps: [
+    on(:installs, "Turn on “Safe mode” for your site."),
+    on(:files, "Restore the folder."),
+    on(:installs, "Turn “Safe mode” off again."),
+  ],
+}
+
+fn new_reply(own_fixes: List<Fix>, titles: [Str]) -> BrowserTab {
+  tab = open_tab("/")
+  tab.store(:local, "library", json.encode(Library(stock_fixes + own_fixes)))
+  tab.click("New reply")
+  for title in titles { tab.click("Add {title}") }
+  tab
+}
+
+fn warnings(tab: BrowserTab) -> List<Text> { tab.texts(css(".reply .alert")) }
+
+test "a shorter order isn't offered if it would turn Safe mode off under a fix" {
+  tab = new_reply([restore_folder], [restore, plugin])
+  expect tab.count(css(".step")) == 20 and warnings(tab).is_empty()
+  expect not tab.screen().contains("Reorder")
+}
+
+test "the agent is warned when Safe mode goes off too soon, until a link mends it" {
+  tab = new_reply([restore_folder], [plugin, restore])
+  steps = tab.texts(css(".instruction"))
+  expect steps.size == 18
+  expect steps[11] == "Turn “Safe mode” off again." and steps[15] == "Restore the folder."
+  warning = "Check step 12. It’s done for another fix before “Restore a folder” is ready for it."
+  expect warnings(tab) == [warning]
+  tab.click("Plain text")
+  expect warnings(tab) == [warning] and not tab.has_text(css("pre"), "Check step")
+  tab.click("Copy reply")
+  copied = tab.copied() else panic("nothing was copied")
+  expect copied.contains("\n16. Restore the folder.\n") and not copied.contains("Check step")
+
+  tab.click("Edit {restore}")
+  tab.type("Goes after", "broken plugin")
+  tab.click(css("[role=option]", text: plugin))
+  tab.click("Save fix")
+  expect tab.has_text(css("pre"), "- {restore} (steps 13, 16, 18)") and warnings(tab).is_empty()
+}
+
+fn in_maintenance(title: Str, work: SavedStep) -> Fix {
+  turn_on = on(:installs, "Turn on maintenance mode.", is_shareable: true)
+  turn_off = on(:installs, "Turn maintenance mode off.", is_shareable: true)
+  Fix { id: title, title, steps: [turn_on, work, turn_off] }
+}
+
+const update = in_maintenance("A", on(:plugins, "Update the plugin."))
+const update_and_check = Fix { ..update, steps: update.steps + [on(none, "Check the site.")] }
+const convert = Fix { ..in_maintenance("B", on(:databases, "Convert the tables.")), after: ["A"] }
+const too_soon_for_b = "Check step 9. It’s done for another fix before “B” is ready for it."
+
+test "a shareable switch is warned of too, in the letter that's shown" {
+  tab = new_reply([update_and_check, convert], ["A", "B"])
+  expect tab.count(css(".step")) == 15 and warnings(tab) == [too_soon_for_b]
+  tab.click("Only this: B")
+  expect warnings(tab).is_empty()
+  tab.click("Show all")
+  expect warnings(tab) == [too_soon_for_b]
+
+  tab.click("Edit A")
+  tab.click("Remove step 4")
+  tab.click("Save fix")
+  steps = tab.texts(css(".instruction"))
+  expect steps.size == 13 and steps.find("Turn maintenance mode off.") == 12
+  expect warnings(tab).is_empty()
+}
+
+test "a narrowed letter is warned of by its own step numbers" {
+  tab = new_reply(
+    [update_and_check, Fix { ..convert, needs: ["A"] }],
+    ["Point your domain to us", "B"],
+  )
+  expect warnings(tab) == [too_soon_for_b.replace("step 9", "step 13")]
+  tab.click("Only this: B")
+  expect warnings(tab) == [too_soon_for_b]
+}
+
+test "each overtaken fix has a warning of its own" {
+  tab = new_reply(
+    [update_and_check, convert, Fix { ..convert, id: "C", title: "C" }],
+    ["A", "B", "C"],
+  )
+
+  expect warnings(tab) == [too_soon_for_b, too_soon_for_b.replace("“B”", "“C”")]
+}

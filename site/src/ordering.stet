@@ -1,6 +1,7 @@
 // Looks for an order of the chosen fixes that makes a shorter reply.
 import ./customers { Customer }
 import ./fixes { Fix }
+import ./overtaking
 import ./reply { Reply }
 
 // The search runs whenever the fixes change, and its cost grows steeply with their number.
@@ -15,6 +16,10 @@ pub fn find_shortcut(chosen: [Fix], customer: Customer) -> Shortcut? {
       and found.saved_steps > 0
       and Reply(found.order, customer).lines.size + found.saved_steps
         == Reply(chosen, customer).lines.size
+  }
+
+  claim if result is some(found) {
+    not overtaking.has_overtaken_fix(Reply(found.order, customer))
   }
 
   if chosen.size > most_fixes { return none }

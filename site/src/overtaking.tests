@@ -1,7 +1,9 @@
 import json
 import test_tabs { BrowserTab, css, open_tab }
+import ./customers { Customer }
 import ./fixes { Fix, SavedStep }
 import ./library { Library }
+import ./ordering
 import ./screens { Screen }
 import ./steps { Step }
 import ./stock { stock_fixes }
@@ -105,4 +107,44 @@ test "each overtaken fix has a warning of its own" {
   )
 
   expect warnings(tab) == [too_soon_for_b, too_soon_for_b.replace("“B”", "“C”")]
+}
+
+table Place | screen: Screen {
+  client    | :cdn
+  panel     | :files
+  wordpress | :plugins
+}
+
+// A fix that does its work with a switch on, perhaps after a backup.
+data Sketch { backs_up: Bool, shares_switch: Bool, works_in: Place }
+
+fn sketched(sketches: [Sketch]) -> List<Fix> {
+  List.filled_by(sketches.size, at => {
+    Sketch { backs_up, shares_switch, works_in } = sketches[at]
+    steps: List<SavedStep> = [
+      on(:backups, "Back up."),
+      on(:installs, "On.", is_shareable: shares_switch),
+      on(works_in.screen, "Work."),
+      on(:installs, "Off.", is_shareable: shares_switch),
+    ]
+
+    Fix { id: "{at}", title: "Fix {at}", steps: steps[if backs_up { 0 } else { 1 }..] }
+  })
+}
+
+// Follows the letter as she would, and gives the fixes whose work she does with the switch off.
+fn unprotected(reply: Reply) -> List<Fix> {
+  var is_on = false, found = List<Fix>()
+  for line in reply.lines {
+    if line.step.text is "On." | "Off." { is_on = line.step.text == "On." }
+    if line.step.text == "Work." and not is_on { found.push(reply.fixes[line.serves[0]]) }
+  }
+
+  found
+}
+
+test "no order that's offered has her work with a switch off" (a: Sketch, b: Sketch, c: Sketch) {
+  if ordering.find_shortcut(sketched([a, b, c]), Customer {}) is some(offered) {
+    expect unprotected(Reply(offered.order, Customer {})).map(fix => fix.title) == []
+  }
 }

@@ -69,10 +69,13 @@ reply always finishes, and never panics.
 
 - The ticket's list has every chosen fix in its place, whatever the library holds, and reordering
   loses none of them.
-- An order that's offered has the same fixes, and saves the steps that it says.
+- An order that's offered has the same fixes, saves the steps that it says, and has no overtaken fix.
 - No two fixes in the library share an id. That's also checked when a library is loaded or imported.
 - The check for a loop of links finds one just when there is one, and names fixes that make a loop.
   A change that's refused for a loop leaves the library as it was.
+
+**Proved of the warnings** (overtaking.stet). The list that they're drawn from has every overtaken fix
+in a reply, with the first step that overtakes it, and nothing else.
 
 **Proved of a letter narrowed by Only this** (narrowing.stet and desk.stet), whenever making it
 finishes. The rules above for a reply and its text hold for it too.
@@ -94,7 +97,9 @@ finishes. The rules above for a reply and its text hold for it too.
   letter's greeting, heading and ending. The proofs take each panel's menus in site_map.stet as
   given.
 - That the reply is made from the plan, the panel and the fixes that the page shows.
-- That Reorder puts the fixes in the order that was offered.
+- That Reorder puts the fixes in the order that was offered, and that it finds any saving.
+- That the page draws the warnings of overtaken fixes, for the letter that's shown. Generated fixes
+  that share a switch are always warned of if she'd do their work with it off.
 - That every save and import is checked for a loop, and that one which the browser refuses changes
   nothing.
 - That the page shows and copies the narrowed letter, and that the whole reply stays once it's back.
@@ -118,6 +123,22 @@ In the editor, a fix can name others that it **goes after**, and others that it 
 - A link to a fix that isn't in the library is kept, and works again if that fix returns. In a file,
   links are a fix's optional `after` and `needs`, each a list of ids.
 - Three stock fixes go after others. A library that was saved earlier gets that by Restore stock.
+
+## When one fix overtakes another
+
+One fix can turn a switch such as Safe mode off while another still needs it on. Nothing marks a
+step as a switch, so the steps keep their order, and the page warns by one rule.
+
+- A fix is **overtaken** when it has begun, and a step is done for other fixes alone that has the
+  words and screen of one of its remaining steps, but not of its next. Restarts and "Any screen"
+  steps overtake nothing.
+- Above the letter, the page names the first such step for each overtaken fix: "Check step 12. It’s
+  done for another fix before “A” is ready for it." That describes the letter that's shown, narrowed
+  or whole. It isn't copied, and blocks nothing.
+- Reorder never offers an order in which a fix is overtaken.
+- **The rule only compares words and screens.** It misses a switch that two fixes word differently,
+  put on different screens, or mark as a restart or "Any screen". It may also name a harmless step,
+  such as a Save that both fixes have.
 
 ## Sending just one fix
 
@@ -188,7 +209,7 @@ letter to that fix. The preview, Plain text and Copy reply all give the narrowed
 | The host | screens, site_map, customers, stock |
 | Making a reply | steps, fixes, links, routes, visits, waits, schedule, turns, procedure, reply, letter, runs, wording |
 | Lemmas | proofs/, with a file for each module that needs them |
-| Other rules | tickets, library, drafts, finding, ordering, narrowing, tracks |
+| Other rules | tickets, library, drafts, finding, ordering, overtaking, narrowing, tracks |
 | State | desk (the ticket), catalog (the library), shelf (searching and dragging) |
 | Views | app, and the rest |
 

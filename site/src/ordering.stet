@@ -24,19 +24,38 @@ pub fn find_shortcut(chosen: [Fix], customer: Customer) -> Shortcut? {
 
   if chosen.size > most_fixes { return none }
 
-  var order: List<Fix> = chosen
-  while helpful_swap(order, customer) is some((first, second)) { order.swap(first, second) }
+  // An order with an overtaken fix may lead on to one without, so at first those aren't avoided.
+  var order = shortened(chosen, customer, avoids_overtaking: false)
+  if overtakes_a_fix(order, customer) {
+    order = shortened(chosen, customer, avoids_overtaking: true)
+  }
+
   saved_steps = length(chosen, customer) - length(order, customer)
   if saved_steps > 0 { Shortcut { order, saved_steps } } else { none }
 }
 
-fn helpful_swap(order: [Fix], customer: Customer) -> (Int, Int)? {
+fn shortened(chosen: [Fix], customer: Customer, avoids_overtaking: Bool) -> List<Fix> {
+  claim is_permutation(result, chosen)
+  claim if avoids_overtaking {
+    identical(result, chosen) or not overtakes_a_fix(result, customer)
+  }
+
+  var order: List<Fix> = chosen
+  while helpful_swap(order, customer, avoids_overtaking) is some((first, second)) {
+    order.swap(first, second)
+  }
+
+  order
+}
+
+fn helpful_swap(order: [Fix], customer: Customer, avoids_overtaking: Bool) -> (Int, Int)? {
   to_beat = length(order, customer)
   for second in reverse 0..order.size {
     for first in reverse 0..second {
       var swapped: List<Fix> = order
       swapped.swap(first, second)
-      if length(swapped, customer) < to_beat { return (first, second) }
+      if length(swapped, customer) >= to_beat { continue }
+      if not (avoids_overtaking and overtakes_a_fix(swapped, customer)) { return (first, second) }
     }
   }
 
@@ -44,3 +63,7 @@ fn helpful_swap(order: [Fix], customer: Customer) -> (Int, Int)? {
 }
 
 fn length(order: [Fix], customer: Customer) -> Int { Reply(order, customer).lines.size }
+
+fn overtakes_a_fix(order: [Fix], customer: Customer) -> Bool {
+  not overtaking.overtaken_in(Reply(order, customer)).is_empty()
+}

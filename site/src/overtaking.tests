@@ -1,4 +1,5 @@
 import json
+import random
 import test_tabs { BrowserTab, css, open_tab }
 import ./customers { Customer }
 import ./fixes { Fix, SavedStep }
@@ -7,6 +8,7 @@ import ./ordering
 import ./screens { Screen }
 import ./steps { Step }
 import ./stock { stock_fixes }
+import ./tickets { Ticket }
 
 with test_tabs
 
@@ -109,6 +111,22 @@ test "each overtaken fix has a warning of its own" {
   expect warnings(tab) == [too_soon_for_b, too_soon_for_b.replace("“B”", "“C”")]
 }
 
+fn offer_for(fix_ids: List<Text>) -> Text? {
+  chosen = Ticket { fix_ids }.chosen_from(stock_fixes + [restore_folder])
+  offered = try ordering.find_shortcut(chosen, Customer { plan: :business })
+  "{offered.order.map(fix => fix.id).join(" ")} saves {offered.saved_steps}"
+}
+
+test "a smaller saving is offered if the larger one has an overtaken fix" {
+  expect offer_for(["deliverability", "restore", "cdn", "plugin"])
+    == "deliverability restore plugin cdn saves 1"
+}
+
+test "an order is offered even if the search reaches it by one that has an overtaken fix" {
+  expect offer_for(["plugin", "nameservers", "cron", "permalinks", "restore"])
+    == "permalinks nameservers cron restore plugin saves 2"
+}
+
 table Place | screen: Screen {
   client    | :cdn
   panel     | :files
@@ -147,4 +165,36 @@ test "no order that's offered has her work with a switch off" (a: Sketch, b: Ske
   if ordering.find_shortcut(sketched([a, b, c]), Customer {}) is some(offered) {
     expect unprotected(Reply(offered.order, Customer {})).map(fix => fix.title) == []
   }
+}
+
+test "every fix that she'd do with its switch off is warned of" (sketches: List<Sketch>) {
+  reply = Reply(sketched(sketches), Customer {})
+  warned_of = overtaken_in(reply).map(found => found.fix)
+  for fix in unprotected(reply) { expect warned_of.has(fix) }
+}
+
+fn titled(title: Str, steps: List<SavedStep>) -> Fix { Fix { id: title, title, steps } }
+
+// A's last step comes between B's first, which they share, and the rest of B's.
+fn overtakes_b(last: SavedStep, rest: List<SavedStep>) -> Bool {
+  start = on(:backups, "Back up.", is_shareable: true)
+  fixes = [titled("A", [start, last, on(:cron, "Finish.")]), titled("B", [start] + rest)]
+  overtaken_in(Reply(fixes, Customer {})).any(found => found.fix.id == "B")
+}
+
+test "a step overtakes by its words and screen, unless it's a restart or works anywhere" {
+  (work, off) = (on(:files, "Work."), on(:installs, "Off."))
+  restart = SavedStep { step: Step { ..off.step, kind: :restart_now } }
+  expect overtakes_b(off, [work, off]) and overtakes_b(off, [work, restart])
+  expect not overtakes_b(off, [off, work, off])
+  expect not overtakes_b(on(:installs, "Other."), [work, off])
+  expect not overtakes_b(on(:php, "Off."), [work, off])
+  expect not overtakes_b(restart, [work, restart])
+  expect not overtakes_b(on(none, "Off."), [work, on(none, "Off.")])
+}
+
+test "the stock fixes don't overtake each other" (seed: u32, customer: Customer) {
+  var fixes = stock_fixes, dice = random.new(seed)
+  dice.shuffle(edit fixes)
+  expect overtaken_in(Reply(fixes[..dice.below(fixes.size + 1)], customer)).is_empty()
 }

@@ -19,6 +19,8 @@ header > :global(:first-child) { margin-right: auto }
 .showing-only div { display: grid; overflow-wrap: anywhere }
 .showing-only button { flex: none }
 
+.alert { overflow-wrap: anywhere }
+
 .paper {
   padding: 1.5rem 1.75rem;
   border: 1px solid var(--border);

@@ -3,6 +3,7 @@ import widgets/tabs
 import ./desk
 import ./fixes { Fix }
 import ./letter_view { LetterView }
+import ./overtaking
 import ./savings { Savings }
 import ./shelf
 import ./tracks
@@ -17,6 +18,7 @@ pub view ReplyPane() {
   live left_out = desk.entries.size - desk.assembled.fixes.size
   live is_empty = desk.assembled.lines.is_empty()
   live colors = tracks.colors(desk.shown, desk.assembled)
+  live overtaken = overtaking.overtaken_in(desk.shown)
 
   <section class="pane reply" aria-label="Reply" tabindex="-1">
     <header>
@@ -40,6 +42,12 @@ pub view ReplyPane() {
       <ShowingOnly fix={fix}/>
     } else if desk.assembled.fixes.size > 1 {
       <Savings assembled={desk.assembled}/>
+    }
+    for found in @overtaken key found.fix.id {
+      <p class="alert warning" role="status">
+        "Check step {found.number}. "
+        "It’s done for another fix before “{found.fix.title}” is ready for it."
+      </p>
     }
     <tabs.Panel id="format" class="paper">
       if @is_empty {

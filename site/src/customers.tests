@@ -1,0 +1,38 @@
+import test_tabs { css, open_tab }
+
+test "a pasted address is sent as its bare domain, and stays in the field" with test_tabs {
+  address = "https://www.maya.example/shop"
+  step = "Add a CNAME record named “www” that points to maya.example."
+  tab = open_tab("/")
+  tab.click("New reply")
+  tab.click("Add Make the www address work")
+  tab.paste("Domain", address)
+  expect tab.texts(css(".instruction"))[3] == step and tab.value("Domain") == address
+  tab.reload()
+  expect tab.texts(css(".instruction"))[3] == step and tab.value("Domain") == address
+
+  tab.click("Edit Make the www address work")
+  tab.type("Title", `Mend {domain}`)
+  tab.click("Save fix")
+  tab.click("Copy reply")
+  copied = tab.copied() else panic("nothing was copied")
+  expect copied.contains("\n- Mend maya.example (steps 4–5)\n") and copied.contains("\n4. {step}\n")
+}
+
+fn sent(domain: Str) -> Text { Customer { domain }.fill_in(`{domain}`) }
+
+test "a scheme, all that follows the host, and one www are dropped" {
+  expect sent("www.maya.example") == "maya.example"
+  expect sent("HTTP://WWW.Maya.example:2083") == "Maya.example"
+  expect sent("shop.maya.example?to=https://b.example") == "shop.maya.example"
+  expect sent("maya.example#top") == "maya.example"
+  expect sent("wwwmaya.example") == "wwwmaya.example"
+  expect sent("www.www.example") == "www.example"
+  expect sent("maya.example:https://b.example") == "maya.example"
+}
+
+test "it's “your domain” if nothing is left" {
+  for domain in ["", " ", "https://", "www.", "https://www./shop", "/shop", "https:// /"] {
+    expect sent(domain) == "your domain"
+  }
+}

@@ -36,3 +36,29 @@ test "it's “your domain” if nothing is left" {
     expect sent(domain) == "your domain"
   }
 }
+
+// What may be pasted along with a domain.
+const margins: List<Text> = ["", " ", "\t", "\u{a0}", "\u{feff}"]
+const schemes: List<Text> = ["", "https://", "HTTP://", "git+ssh://", "s3://"]
+const prefixes: List<Text> = ["", "www.", "WWW.", "wWw."]
+const hosts: List<Text> = ["Maya.example", "shop.www.example", "www2.example", "bäckerei.example"]
+const tails: List<Text> = ["/", "/www.b.example", ":2083", "?to=https://b.example", "#top"]
+
+fn pick(choices: [Text], number: u8) -> Str { choices[Int(number) % choices.size] }
+
+test "she's sent just the host of any address" (
+  margin: u8,
+  scheme: u8,
+  prefix: u8,
+  host: u8,
+  rest: List<u8>,
+) {
+  around = pick(margins, margin)
+  start = "{pick(schemes, scheme)}{pick(prefixes, prefix)}"
+  tail = rest.map(number => pick(tails, number)).join("")
+  expect sent("{around}{start}{pick(hosts, host)}{tail}{around}") == pick(hosts, host)
+}
+
+test "whatever is typed, she's sent neither a gap nor a part of an address" (domain: Text) {
+  expect not sent(domain).is_blank() and not sent(domain).bytes.any(c => c is '/' | ':' | '?' | '#')
+}

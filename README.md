@@ -93,9 +93,9 @@ finishes. The rules above for a reply and its text hold for it too.
   below. They're tried with links and without. That doesn't count restarts that can't wait. The
   stock fixes repeat no shareable step in the combinations that were tried.
 - Which fixes are added along with another, and where they go.
-- The words themselves: filling in the blanks, tidying a saved step without losing a line, and the
-  letter's greeting, heading and ending. The proofs take each panel's menus in site_map.stet as
-  given.
+- The words themselves: filling in the blanks, finding her bare domain, tidying a saved step without
+  losing a line, and the letter's greeting, heading and ending. The proofs take each panel's menus
+  in site_map.stet as given.
 - That the reply is made from the plan, the panel and the fixes that the page shows.
 - That Reorder puts the fixes in the order that was offered, and that it finds any saving.
 - That the page draws the warnings of overtaken fixes, for the letter that's shown. Generated fixes
@@ -155,6 +155,16 @@ letter to that fix. The preview, Plain text and Copy reply all give the narrowed
   left out, and when a fix is added to the ticket or removed from it, in any tab. It then stays
   whole. Moving a fix doesn't bring it back, and nor does another fix's being left out.
 - Narrowing changes nothing on the ticket and isn't saved, so other tabs show the whole reply.
+
+## Her domain
+
+`{domain}` is filled with the bare domain, in steps and titles. The field keeps what was typed.
+
+1. It's trimmed, and a leading scheme such as "https://" is dropped.
+2. Everything from the first /, :, ? or # is dropped.
+3. One leading "www." is dropped.
+
+Capitals make no difference to that, and are kept. If nothing is left, it's "your domain".
 
 ## Limits
 

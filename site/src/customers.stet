@@ -27,8 +27,28 @@ pub fn Customer.value_of(self, blank: Blank) -> Str {
     :upload => @plan.upload
     :mailbox => @plan.mailbox
     :backups => @plan.backups
-    :domain => if @domain.is_blank() { "your domain" } else { @domain.trim() }
+    :domain => bare_domain(@domain) else "your domain"
   }
+}
+
+// An agent may paste a whole address, such as "https://www.maya.example/shop".
+fn bare_domain(typed: Str) -> Str? {
+  address = without_scheme(unicode.trim(typed))
+  (host, _) = unicode.split_prefix_where(address, c => c is not '/' | ':' | '?' | '#')
+  bare = if host.cut('.') is (label, some(rest)) and label.equals_no_case_ascii("www") {
+    rest
+  } else {
+    host
+  }
+
+  if bare.is_blank() { none } else { bare }
+}
+
+const scheme_bytes = ascii_set_where(c => c is 'a'..='z' | 'A'..='Z' | '0'..='9' | '+' | '-' | '.')
+
+fn without_scheme(address: Str) -> Str {
+  (scheme, some(rest)) = address.cut_text("://") else return address
+  if scheme.bytes.all(c => scheme_bytes.has(c)) { rest } else { address }
 }
 
 pub fn Customer.fill_in(self, wording: Str) -> Text {

@@ -24,27 +24,23 @@ pub fn open_new() { @opened = DraftFix { id: page.uuid() } }
 pub fn close() { @opened = none }
 
 // Describes the loop of links that saving these fixes would leave, if any.
-pub fn loop_from(incoming: [Fix]) -> Text? {
-  var library = copy @saved.value
-  library.save_all(incoming) catch found { return found.message() }
-  none
-}
+pub fn loop_from(incoming: [Fix]) -> Text? { @saved.value.loop_from(incoming)?.message() }
 
 // If the save is refused, the editor stays open so that nothing typed is lost.
-pub fn save(fix: Fix) {
-  if store_fixes([fix], "The fix couldn’t be saved.") { finish("Saved “{fix.title}”.") }
+pub fn save(fix: Fix, replacing: [Fix]) {
+  if store_fixes([fix], replacing, "The fix couldn’t be saved.") { finish("Saved “{fix.title}”.") }
 }
 
-pub fn save_all(incoming: [Fix]) {
+pub fn save_all(incoming: [Fix], replacing: [Fix]) {
   count = incoming.size.with_noun("fix", "fixes")
-  if store_fixes(incoming, "{count} couldn’t be saved.") {
+  if store_fixes(incoming, replacing, "{count} couldn’t be saved.") {
     toasts.show("Saved {count}.", kind: :success)
   }
 }
 
 // Another tab may have added a link since these were checked, so a loop can still turn up here.
-fn store_fixes(incoming: [Fix], bad_news: Str) -> Bool {
-  is_stored = store(it => it.save_all(incoming)) catch found {
+fn store_fixes(incoming: [Fix], replacing: [Fix], bad_news: Str) -> Bool {
+  is_stored = store(it => it.save_all(incoming, replacing)) catch found {
     toasts.show("{bad_news} {found.message()}", kind: :error)
     return false
   }

@@ -58,6 +58,7 @@ pub view Editor(original: DraftFix) {
 
     @has_tried_saving = true
     if @problem is not none { return }
+    replaced = catalog.all_fixes.filter(fix => fix.id == original.id)
     if @is_new
         or @in_library == @seen
         or await dialog.confirm(
@@ -67,7 +68,7 @@ pub view Editor(original: DraftFix) {
           decline: "Keep editing",
           is_destructive: true,
         ) {
-      catalog.save(@draft.finished())
+      catalog.save(@draft.finished(), replacing: replaced)
     }
   }
 

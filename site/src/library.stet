@@ -29,13 +29,25 @@ fn Library.save(edit self, fix: Fix) {
   }
 }
 
-// Fails with a loop of links, if the library would be left with one. Only the outcome counts, since
-// one fix may undo the link that another reverses.
-pub fn Library.save_all(edit self, incoming: [Fix]) {
-  claim if fails { identical(self, old self) } else { not links.has_loop(@fixes) }
-
+fn Library.with_saved(self, incoming: [Fix]) -> Library {
   var changed = copy self
   for fix in incoming { changed.save(fix) }
+  changed
+}
+
+// The loop of links that saving these would leave. Only the outcome counts, since one fix may undo
+// the link that another reverses.
+pub fn Library.loop_from(self, incoming: [Fix]) -> links.Loop? {
+  links.find_loop(@with_saved(incoming).fixes)
+}
+
+// `replacing` has the versions that the agent has agreed to lose. This fails with a loop of links,
+// if the library would be left with one.
+pub fn Library.save_all(edit self, incoming: [Fix], replacing: [Fix]) {
+  claim if fails { identical(self, old self) } else { not links.has_loop(@fixes) }
+  claim every own in old @fixes { @fixes.has(own) or replacing.has(own) }
+
+  changed = @with_saved(incoming)
   if links.find_loop(changed.fixes) is some(found) { fail found }
   self = changed
 }

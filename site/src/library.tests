@@ -25,7 +25,7 @@ test "whatever is exported has only the fields that an import knows" (fixes: Lis
 test "a link can be reversed by saving both fixes at once, but not one alone" {
   (a, b) = (titled("a", "A"), titled("b", "B"))
   var saved = Library([a, Fix { ..b, after: ["a"] }])
-  expect saved.save_all([Fix { ..a, needs: ["b"] }]) fails links.Loop { .. }
-  saved.save_all([Fix { ..a, needs: ["b"] }, b])
+  expect saved.save_all([Fix { ..a, needs: ["b"] }], replacing: [a]) fails links.Loop { .. }
+  saved.save_all([Fix { ..a, needs: ["b"] }, b], replacing: copy saved.fixes)
   expect saved.fixes == [Fix { ..a, needs: ["b"] }, b]
 }

@@ -78,16 +78,15 @@ fn take_in(incoming: Library) {
   fresh = incoming.fixes.filter(fix => not catalog.all_fixes.has(fix))
   if fresh.is_empty() { return toasts.show("You already have all of those fixes.") }
 
-  replaced =
-    catalog.all_fixes.filter(own => fresh.any(fix => fix.id == own.id)).map(own => own.title)
+  replaced = catalog.all_fixes.filter(own => fresh.any(fix => fix.id == own.id))
   question = "Replace your version of {replaced.size.with_noun("fix", "fixes")}?"
   if replaced.is_empty()
       or await dialog.confirm(
         question,
-        detail: replaced.join(", "),
+        detail: replaced.map(own => own.title).join(", "),
         accept: "Replace",
         is_destructive: true,
       ) {
-    catalog.save_all(fresh)
+    catalog.save_all(fresh, replacing: replaced)
   }
 }

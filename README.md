@@ -73,6 +73,7 @@ reply always finishes, and never panics.
 - No two fixes in the library share an id. That's also checked when a library is loaded or imported.
 - The check for a loop of links finds one just when there is one, and names fixes that make a loop.
   A change that's refused for a loop leaves the library as it was.
+- A save or an import overwrites only those versions of fixes that it's given as agreed to.
 
 **Proved of the warnings** (overtaking.stet). The list that they're drawn from has every overtaken fix
 in a reply, with the first step that overtakes it, and nothing else.
@@ -100,6 +101,8 @@ finishes. The rules above for a reply and its text hold for it too.
 - That Reorder puts the fixes in the order that was offered, and that it finds any saving.
 - That the page draws the warnings of overtaken fixes, for the letter that's shown. Generated fixes
   that share a switch are always warned of if she'd do their work with it off.
+- That the versions agreed to are those that the question named, or that the editor opened, and that
+  the page asks again if another would be overwritten.
 - That every save and import is checked for a loop, and that one which the browser refuses changes
   nothing.
 - That the page shows and copies the narrowed letter, and that the whole reply stays once it's back.
@@ -203,6 +206,9 @@ Capitals make no difference to that, and are kept. If nothing is left, it's "you
 - A step such as "reload your site" can be marked as working from any screen.
 - The page asks before Undo replaces a ticket that has been begun since, before a Save replaces what
   another tab has saved to the same fix, and before a reload loses a half-written fix.
+- Replace never overwrites a version of a fix that the agent wasn't asked about. If another tab has
+  saved one since the question opened, nothing is saved yet, and the page asks again, naming all that
+  would now be replaced. That goes for Import and Restore stock, and the editor asks again too.
 - An import is refused whole if it has an unknown field, or a null where a list or a switch should
   be, and the page names the first such field.
 - If the browser refuses a save, a delete, an import or Restore stock, the page says so, and the

@@ -5,6 +5,7 @@ import widgets/toasts
 import ./drafts { DraftFix }
 import ./fixes { Fix }
 import ./library { Library }
+import ./links { Loop }
 import ./stock { stock_fixes }
 
 // A slot goes on showing a change that the browser has refused. So one slot does the writing, and
@@ -26,7 +27,8 @@ pub fn close() { @opened = none }
 // Describes the loop of links that saving these fixes would leave, if any.
 pub fn loop_from(incoming: [Fix]) -> Text? { @saved.value.loop_from(incoming)?.message() }
 
-// If the save is refused, the editor stays open so that nothing typed is lost.
+// If the save is refused, the editor stays open so that nothing typed is lost. This and `save_all`
+// fail with Unasked if another tab has saved a version that `replacing` lacks.
 pub fn save(fix: Fix, replacing: [Fix]) {
   if store_fixes([fix], replacing, "The fix couldn’t be saved.") { finish("Saved “{fix.title}”.") }
 }
@@ -40,7 +42,7 @@ pub fn save_all(incoming: [Fix], replacing: [Fix]) {
 
 // Another tab may have added a link since these were checked, so a loop can still turn up here.
 fn store_fixes(incoming: [Fix], replacing: [Fix], bad_news: Str) -> Bool {
-  is_stored = store(it => it.save_all(incoming, replacing)) catch found {
+  is_stored = store(it => it.save_all(incoming, replacing)) catch Loop(found) {
     toasts.show("{bad_news} {found.message()}", kind: :error)
     return false
   }

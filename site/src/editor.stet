@@ -10,6 +10,7 @@ import ./customers { Blank, Plan }
 import ./desk
 import ./drafts { DraftFix, problem_with }
 import ./fixes { Fix, Topic }
+import ./library { Unasked }
 import ./step_editor { StepEditor, Toggles }
 
 pub view EditButton(fix: Fix) {
@@ -58,17 +59,23 @@ pub view Editor(original: DraftFix) {
 
     @has_tried_saving = true
     if @problem is not none { return }
-    replaced = catalog.all_fixes.filter(fix => fix.id == original.id)
-    if @is_new
-        or @in_library == @seen
-        or await dialog.confirm(
-          "Replace the newer version of this fix?",
-          detail: "It was changed in another tab after you opened it here.",
-          accept: "Replace",
-          decline: "Keep editing",
-          is_destructive: true,
-        ) {
-      catalog.save(@draft.finished(), replacing: replaced)
+
+    // Another tab may save the fix again while the question is open.
+    loop {
+      replaced = catalog.all_fixes.filter(fix => fix.id == original.id)
+      if @is_new
+          or @in_library == @seen
+          or await dialog.confirm(
+            "Replace the newer version of this fix?",
+            detail: "It was changed in another tab after you opened it here.",
+            accept: "Replace",
+            decline: "Keep editing",
+            is_destructive: true,
+          ) {
+        catalog.save(@draft.finished(), replacing: replaced) catch Unasked(_) { continue }
+      }
+
+      return
     }
   }
 

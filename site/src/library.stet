@@ -41,13 +41,17 @@ pub fn Library.loop_from(self, incoming: [Fix]) -> links.Loop? {
   links.find_loop(@with_saved(incoming).fixes)
 }
 
-// `replacing` has the versions that the agent has agreed to lose. This fails with a loop of links,
-// if the library would be left with one.
+// A save would overwrite a version of a fix that the agent hasn't been asked about.
+pub data Unasked {}
+
+// `replacing` has the versions that the agent has agreed to lose. This fails if any other would be
+// lost, or with a loop of links, if the library would be left with one.
 pub fn Library.save_all(edit self, incoming: [Fix], replacing: [Fix]) {
   claim if fails { identical(self, old self) } else { not links.has_loop(@fixes) }
   claim every own in old @fixes { @fixes.has(own) or replacing.has(own) }
 
   changed = @with_saved(incoming)
+  if @fixes.any(own => not changed.fixes.has(own) and not replacing.has(own)) { fail Unasked {} }
   if links.find_loop(changed.fixes) is some(found) { fail found }
   self = changed
 }

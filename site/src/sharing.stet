@@ -7,7 +7,7 @@ import widgets/dialog
 import widgets/toasts
 import ./catalog
 import ./drafts { problem_with }
-import ./library { Library }
+import ./library { Library, Unasked }
 import ./stock { stock_fixes }
 
 var files_to_import: List<File> = []
@@ -73,20 +73,24 @@ action restore_stock() {
   await take_in(Library(stock_fixes))
 }
 
-// Asks before it overwrites any of the agent's fixes.
+// Asks before it overwrites any of the agent's fixes, and again if another tab saves one meanwhile.
 fn take_in(incoming: Library) {
-  fresh = incoming.fixes.filter(fix => not catalog.all_fixes.has(fix))
-  if fresh.is_empty() { return toasts.show("You already have all of those fixes.") }
+  loop {
+    fresh = incoming.fixes.filter(fix => not catalog.all_fixes.has(fix))
+    if fresh.is_empty() { return toasts.show("You already have all of those fixes.") }
 
-  replaced = catalog.all_fixes.filter(own => fresh.any(fix => fix.id == own.id))
-  question = "Replace your version of {replaced.size.with_noun("fix", "fixes")}?"
-  if replaced.is_empty()
-      or await dialog.confirm(
-        question,
-        detail: replaced.map(own => own.title).join(", "),
-        accept: "Replace",
-        is_destructive: true,
-      ) {
-    catalog.save_all(fresh, replacing: replaced)
+    replaced = catalog.all_fixes.filter(own => fresh.any(fix => fix.id == own.id))
+    question = "Replace your version of {replaced.size.with_noun("fix", "fixes")}?"
+    if replaced.is_empty()
+        or await dialog.confirm(
+          question,
+          detail: replaced.map(own => own.title).join(", "),
+          accept: "Replace",
+          is_destructive: true,
+        ) {
+      catalog.save_all(fresh, replacing: replaced) catch Unasked(_) { continue }
+    }
+
+    return
   }
 }

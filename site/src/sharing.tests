@@ -224,11 +224,9 @@ fn asks_about(tab: BrowserTab, titles: [Str]) -> Bool {
     and tab.has_text(css("dialog"), titles.join(", "))
 }
 
-test "Replace asks again if another tab has since saved a fix that it would overwrite" (
-  imports: Bool,
-  agrees: Bool,
-) {
+test "Replace asks again if another tab has since saved a fix that it would overwrite" {
   set_time_limit(120s)
+  (imports, agrees) = (each(false, true), each(false, true))
   first = open_tab("/")
   first.click("Export")
   reword(first, cdn, "My words.")
@@ -285,7 +283,8 @@ test "the editor asks again if the fix is saved once more while its question is 
   expect first_step_of(second, cdn) == "My words."
 }
 
-test "a save that this tab hasn't heard of isn't overwritten without a question" (imports: Bool) {
+test "a save that this tab hasn't heard of isn't overwritten without a question" {
+  imports = each(false, true)
   tab = open_tab("/")
   theirs = `{"fixes":[{"id":"cdn","title":"Theirs","steps":[{"step":{"text":"Wait."}}]}]}`
   if imports {
@@ -301,4 +300,13 @@ test "a save that this tab hasn't heard of isn't overwritten without a question"
   expect tab.stored(:local, "library") == theirs
   tab.click("Replace")
   expect tab.stored(:local, "library")?.contains("Theirs") == false
+}
+
+test "a double click on Replace doesn't answer the question that follows it" {
+  (first, second) = (open_tab("/"), open_tab("/"))
+  reword(first, cdn, "My words.")
+  first.click("Restore stock")
+  reword(second, cdn, "My new words.")
+  first.double_click("Replace")
+  expect asks_about(first, [cdn]) and first_step_of(second, cdn) == "My new words."
 }

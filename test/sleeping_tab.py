@@ -124,8 +124,31 @@ def add_and_remove(tab):
     tab.click("Remove Purge the CDN cache")
 
 
+def remove_and_add(tab):
+    tab.click("Remove Allow larger uploads")
+    tab.click("Add Allow larger uploads")
+
+
+def start_over_and_undo(tab):
+    tab.click("New reply")
+    tab.click("Undo")
+
+
+def leave_out_and_return(tab):
+    tab.run("""localStorage.setItem('library', '{"fixes":[]}')""")
+    tab.run("localStorage.removeItem('library')")
+
+
+# Each way to end narrowing that leaves the ticket with the same fixes, and whose letter it then is.
+CHANGES = [(answer_ana, "Ana"), (add_and_remove, "Maya"), (remove_and_add, "Maya"),
+           (start_over_and_undo, "Maya"), (leave_out_and_return, "Maya")]
+
+
 def check(browser, sleep, change, name):
-    browser.call("Storage.clearDataForOrigin", origin=URL[:-1], storageTypes="local_storage")
+    first = Tab(browser)
+    first.run("localStorage.clear()")
+    first.close()
+
     first = Tab(browser)
     first.click("Only this: Allow larger uploads")
     first.expect_letter("Maya", 10, is_narrowed=True)
@@ -160,7 +183,7 @@ def main():
         browser = Browser(program, profile)
         try:
             for sleep in [leave, freeze]:
-                for change, name in [(answer_ana, "Ana"), (add_and_remove, "Maya")]:
+                for change, name in CHANGES:
                     print(sleep.__name__, change.__name__, flush=True)
                     check(browser, sleep, change, name)
         finally:

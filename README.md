@@ -19,7 +19,7 @@ against the real cPanel, Plesk or DirectAdmin. Plans and menus are changed in th
 It's written in Stet, whose pages are experimental.
 
     stet run --watch    # serves the page
-    stet test           # runs the tests, some of them in Chromium
+    stet test           # runs the tests, some of them in Chromium. --scripts adds those in test/
     stet prove          # proves the claims
     stet release        # writes the site to site/dist
 
@@ -106,7 +106,7 @@ finishes. The rules above for a reply and its text hold for it too.
 - That every save and import is checked for a loop, and that one which the browser refuses changes
   nothing.
 - That the page shows and copies the narrowed letter, and that the whole reply stays once it's back.
-  It may not in a tab that was asleep while the ticket changed (REVIEWS.md).
+  Tabs that sleep are tried in Chromium alone, by test/sleeping_tab.py.
 - All that's drawn or saved: the flag on a fix that's left out, the "Goes after" notes, the preview,
   the tracks, the counts, the suggestions, the warnings about blanks, and the editor.
 
@@ -157,6 +157,8 @@ letter to that fix. The preview, Plain text and Copy reply all give the narrowed
 - The whole reply comes back on **Show all**, on New reply, on a reload, when this fix comes to be
   left out, and when a fix is added to the ticket or removed from it, in any tab. It then stays
   whole. Moving a fix doesn't bring it back, and nor does another fix's being left out.
+- A tab that has slept comes back whole, whether the agent went to another address and back, or the
+  browser froze it and told the page so, as Chromium does. One that was only hidden stays narrowed.
 - Narrowing changes nothing on the ticket and isn't saved, so other tabs show the whole reply.
 
 ## Her domain

@@ -1,4 +1,5 @@
 // The ticket that's being answered, and the reply that follows from it.
+import browser
 import storage
 import widgets/dialog
 import widgets/toasts
@@ -31,6 +32,15 @@ pub live shown = if @only_fix is some(fix) { narrow(@assembled, fix) } else { @a
 task forget_pick {
   run while @picked is not none and @only_fix is none
 
+  show_all()
+}
+
+// A tab that's frozen or kept for Back doesn't hear each change to the ticket, so it wakes whole.
+task forget_pick_before_sleep {
+  run while @picked is not none
+
+  document.on("freeze", _ => show_all())
+  await Window.wait_for(["pagehide"])
   show_all()
 }
 

@@ -310,3 +310,30 @@ test "a double click on Replace doesn't answer the question that follows it" {
   first.double_click("Replace")
   expect asks_about(first, [cdn]) and first_step_of(second, cdn) == "My new words."
 }
+
+const backs_up_twice = `{"fixes":[`
+  + `{"id":"a","title":"A","steps":[{"step":{"text":"Back up.","screen":"backups","leads_to":"backups","is_shareable":true}},{"step":{"text":"Edit the file.","screen":"files"}}]},`
+  + `{"id":"b","title":"B","steps":[{"step":{"text":"Back up.","screen":"backups","is_shareable":true}},{"step":{"text":"Add the job.","screen":"cron"}}]}]}`
+
+test "a step that ends where it begins merges with one that stays on the same screen" {
+  set_time_limit(120s)
+  tab = open_tab("/")
+  if each(true, false) {
+    import_file(tab, backs_up_twice)
+  } else {
+    tab.store(:local, "library", backs_up_twice)
+    tab.reload()
+  }
+
+  tab.click("New reply")
+  tab.click("Add A")
+  tab.click("Add B")
+  steps = tab.texts(css(".instruction"))
+  expect steps.size == 10 and steps[3] == "Back up." and steps.count(it => it == "Back up.") == 1
+  reply = copied_reply(tab)
+  expect reply.contains("\n- A (steps 4, 7)\n- B (steps 4, 10)\n")
+
+  tab.click("Edit A")
+  tab.click("Save fix")
+  expect copied_reply(tab) == reply
+}

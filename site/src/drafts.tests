@@ -1,3 +1,6 @@
+import ./customers { Customer }
+import ./letter { Letter }
+import ./reply { Reply }
 import ./stock { stock_fixes }
 
 test "a stock fix comes through the editor unchanged, with no problems" {
@@ -5,6 +8,51 @@ test "a stock fix comes through the editor unchanged, with no problems" {
     expect DraftFix.of(fix).finished() == fix
     expect problem_with(fix) is none
   }
+}
+
+// A file can say things in ways that the editor wouldn't. There are few, so that steps often match.
+table Piece | text: Str {
+  word      | "Go."
+  blank     | `{domain}`
+  space     | " "
+  wide      | "\u{a0}\t"
+  new_line  | "\r\n"
+  mark      | "\u{feff}"
+}
+
+table Way    | screen: Screen? | leads_to: Screen? {
+  anywhere   | none            | none
+  stays      | :dns            | none
+  ends_there | :dns            | :dns
+  moves_on   | :dns            | :home
+}
+
+data Written { words: List<Piece>, way: Way, kind: Kind, is_shareable: Bool }
+
+fn from_file(id: Str, written: [Written]) -> Fix {
+  steps = written.map(it => SavedStep {
+    step: Step {
+      text: it.words.map(piece => piece.text).join(""),
+      screen: it.way.screen,
+      leads_to: it.way.leads_to,
+      kind: it.kind,
+      is_shareable: it.is_shareable,
+    },
+  })
+
+  Fix { id, title: steps.first()?.step.text else id, steps }
+}
+
+test "opening a fix and saving it unchanged changes no reply" (
+  written: List<Written>,
+  others: List<Written>,
+  customer: Customer,
+) {
+  (fix, other) = (from_file("a", written), from_file("b", written + others))
+  before = Reply([fix, other], customer)
+  after = Reply([DraftFix.of(fix).finished(), other], customer)
+  expect Letter { reply: after }.text() == Letter { reply: before }.text()
+  expect after.lines == before.lines
 }
 
 test "a step is saved with its lines tidied, and only leads somewhere if it starts somewhere else" {

@@ -44,6 +44,14 @@ fn SavedStep.worded_for(self, customer: Customer) -> Step {
   Step { ..@step, text: tidy_lines(customer.fill_in(@step.text)) }
 }
 
+// Only equal steps merge, so two that ask the same of her have to reach a reply as one.
+pub proof fn twins_are_equal(a: SavedStep, b: SavedStep, customer: Customer) {
+  require a.step.text == b.step.text, a.step.screen == b.step.screen
+  require (a.step.leads_to else a.step.screen) == (b.step.leads_to else b.step.screen)
+  require a.step.kind == b.step.kind, a.step.is_shareable == b.step.is_shareable
+  claim a.worded_for(customer) == b.worded_for(customer)
+}
+
 // The steps that apply to this customer's plan and panel, in their saved order.
 pub fn Fix.steps_for(self, customer: Customer) -> List<Step> {
   claim result

@@ -46,6 +46,8 @@ reply always finishes, and never panics.
   steps between the two, but not with a restart that can wait. **A Save that's itself marked "Any
   screen" isn't covered,** so she may be sent away before it.
 - A step is done once for several fixes only if it's the same in each, and each marks it shareable.
+- A step that ends on the screen where it begins is the same as one that ends on "The same screen",
+  however it was saved or imported.
 - Shareable steps are merged. Only these two cases of that are proved, and others are tested:
   - When one is done, it counts for every fix that has it next. A fix may be passed over if it would
     then have to stay on that screen or restart at once, or if it's waiting for another fix.
@@ -97,6 +99,7 @@ finishes. The rules above for a reply and its text hold for it too.
 - The words themselves: filling in the blanks, finding her bare domain, tidying a saved step without
   losing a line, and the letter's greeting, heading and ending. The proofs take each panel's menus
   in site_map.stet as given.
+- That opening a fix and saving it unchanged changes no reply.
 - That the reply is made from the plan, the panel and the fixes that the page shows.
 - That Reorder puts the fixes in the order that was offered, and that it finds any saving.
 - That the page draws the warnings of overtaken fixes, for the letter that's shown. Generated fixes

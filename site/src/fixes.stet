@@ -39,9 +39,10 @@ fn SavedStep.is_for(self, customer: Customer) -> Bool {
 }
 
 fn SavedStep.worded_for(self, customer: Customer) -> Step {
-  claim Step { ..result, text: @step.text } == @step
+  claim Step { ..result, text: @step.text, leads_to: @step.leads_to } == @step
+  claim (result.leads_to else result.screen) == (@step.leads_to else @step.screen)
 
-  Step { ..@step, text: tidy_lines(customer.fill_in(@step.text)) }
+  Step { ..@step.simplified(), text: tidy_lines(customer.fill_in(@step.text)) }
 }
 
 // Only equal steps merge, so two that ask the same of her have to reach a reply as one.

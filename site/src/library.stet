@@ -64,8 +64,9 @@ pub fn Library.delete(edit self, id: Str) {
 pub fn Library.shareable_steps(self) -> List<SavedStep> {
   var found = List<SavedStep>()
   for saved in @fixes.flat_map(fix => fix.steps) {
-    if saved.step.is_shareable and not found.any(other => other.step == saved.step) {
-      found.push(saved)
+    step = saved.step.simplified()
+    if step.is_shareable and not found.any(other => other.step == step) {
+      found.push(SavedStep { ..saved, step })
     }
   }
 

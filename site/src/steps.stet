@@ -20,3 +20,8 @@ pub data Step {
 
 pub Kind is Json
 pub Step is Json
+
+// A file may say that a step leads to the screen where it begins, which is to stay put.
+pub fn Step.simplified(self) -> Step {
+  if @leads_to == @screen { Step { ..self, leads_to: none } } else { self }
+}

@@ -180,15 +180,22 @@ Capitals make no difference to that, and are kept. If nothing is left, it's "you
   would part a change from its Save, or from its restart that can't wait, or put a fix ahead of one
   that it goes after.** That goes for the steps before the gathered restarts, and separately for the
   rest, and it's tested as described above. The search for an order without a repeat gives up after
-  500 moves, which takes a large tangle.
+  500 moves, and four fixes can be enough for that.
 - A reply needn't be the shortest possible. Where one repeat can't be avoided, or fixes disagree on
   their order, it may repeat more steps than it had to.
 - A restart that can wait may stand between two steps on a screen, since nothing tells a Save from a
   later check. The second step then goes to the end with the restart.
 - A fix doesn't keep other work out across several screens, unless that work goes after it. So she
   may do an unlinked fix's steps while "Turn off a broken plugin" has Safe mode on.
-- A reply with hundreds of linked fixes is slow to make. A chain of 100 took under a second in an
-  optimized test, 200 took about nine, and 500 hadn't finished in eight minutes.
+- "Shareable" and "Any screen" are taken at their word. A Save that keeps only one file's change
+  shouldn't be shareable, and no step signs her out.
+- Blanks are filled even after $ or %, and never in the closing note. Indentation is tidied.
+- A link must be picked from the list. A reused step brings its first copy's plans.
+- An import is all or nothing.
+- Damaged storage, or a crash just after a save, can lose work.
+- Long or tangled fixes can make typing slow, and a reply with hundreds of linked fixes is slow to
+  make. A chain of 100 took under a second in an optimized test, 200 took about nine, and 500 hadn't
+  finished in eight minutes.
 
 ## Where the brief was silent
 

@@ -43,11 +43,8 @@ fn first_overtaking(lines: [Line], fix: Size) -> Size? {
   var done: Size = 0
   for at, line in lines {
     invariant done == steps_of(lines[..at], fix).size
-    invariant every earlier in 0..at { not overtakes(lines, earlier, fix) }
 
-    prove identical(lines[..at] + lines[at..], lines)
     prove steps == steps_of(lines[..at], fix) + steps_of(lines[at..], fix)
-    prove steps[done..] == steps_of(lines[at..], fix)
     if line.serves.has(fix) {
       done += 1
     } else if done > 0 and may_be_switch(line) {

@@ -14,13 +14,17 @@ import threading
 import time
 from pathlib import Path
 
-URL = f"http://127.0.0.1:{os.environ['PORT']}/"
 NARROWED = "Showing only “Allow larger uploads”."
 
 
 class Site(http.server.SimpleHTTPRequestHandler):
     def log_message(self, *_):
         pass
+
+
+SERVER = http.server.ThreadingHTTPServer(
+    ("127.0.0.1", 0), functools.partial(Site, directory=os.environ["SITE"]))
+URL = f"http://127.0.0.1:{SERVER.server_port}/"
 
 
 class Browser:
@@ -176,9 +180,7 @@ def main():
     if not program:
         return Path(os.environ["SKIP_FILE"]).write_text("Chromium wasn't found.")
 
-    handler = functools.partial(Site, directory=os.environ["SITE"])
-    server = http.server.ThreadingHTTPServer(("127.0.0.1", int(os.environ["PORT"])), handler)
-    threading.Thread(target=server.serve_forever, daemon=True).start()
+    threading.Thread(target=SERVER.serve_forever, daemon=True).start()
     with tempfile.TemporaryDirectory(ignore_cleanup_errors=True) as profile:
         browser = Browser(program, profile)
         try:

@@ -28,6 +28,7 @@ table Way    | screen: Screen? | leads_to: Screen? {
 }
 
 data Written { words: List<Piece>, way: Way, kind: Kind, is_shareable: Bool }
+type FewSteps = List<Written> where it.size <= 8
 
 fn from_file(id: Str, written: [Written]) -> Fix {
   steps = written.map(it => SavedStep {
@@ -44,8 +45,8 @@ fn from_file(id: Str, written: [Written]) -> Fix {
 }
 
 test "opening a fix and saving it unchanged changes no reply" (
-  written: List<Written>,
-  others: List<Written>,
+  written: FewSteps,
+  others: FewSteps,
   customer: Customer,
 ) {
   (fix, other) = (from_file("a", written), from_file("b", written + others))

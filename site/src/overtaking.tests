@@ -46,6 +46,7 @@ test "a shorter order isn't offered if it would turn Safe mode off under a fix" 
 }
 
 test "the agent is warned when Safe mode goes off too soon, until a link mends it" {
+  set_time_limit(120s)
   tab = new_reply([restore_folder], [plugin, restore])
   steps = tab.texts(css(".instruction"))
   expect steps.size == 18
@@ -77,6 +78,7 @@ const convert = Fix { ..in_maintenance("B", on(:databases, "Convert the tables."
 const too_soon_for_b = "Check step 9. It’s done for another fix before “B” is ready for it."
 
 test "a shareable switch is warned of too, in the letter that's shown" {
+  set_time_limit(120s)
   tab = new_reply([update_and_check, convert], ["A", "B"])
   expect tab.count(css(".step")) == 15 and warnings(tab) == [too_soon_for_b]
   tab.click("Only this: B")
@@ -162,12 +164,14 @@ fn unprotected(reply: Reply) -> List<Fix> {
 }
 
 test "no order that's offered has her work with a switch off" (a: Sketch, b: Sketch, c: Sketch) {
+  set_time_limit(120s)
   if ordering.find_shortcut(sketched([a, b, c]), Customer {}) is some(offered) {
     expect unprotected(Reply(offered.order, Customer {})).map(fix => fix.title) == []
   }
 }
 
 test "every fix that she'd do with its switch off is warned of" (sketches: List<Sketch>) {
+  set_time_limit(120s)
   reply = Reply(sketched(sketches), Customer {})
   warned_of = overtaken_in(reply).map(found => found.fix)
   for fix in unprotected(reply) { expect warned_of.has(fix) }

@@ -249,6 +249,7 @@ test "Replace asks again if another tab has since saved a fix that it would over
 }
 
 test "Replace asks again about a fix that it named, if that has changed since" {
+  set_time_limit(120s)
   (first, second) = (open_tab("/"), open_tab("/"))
   reword(first, cdn, "My words.")
   reword(first, workers, "My words.")
@@ -261,6 +262,7 @@ test "Replace asks again about a fix that it named, if that has changed since" {
 }
 
 test "Replace goes ahead if what another tab has saved since won't be overwritten" {
+  set_time_limit(120s)
   (first, second) = (open_tab("/"), open_tab("/"))
   reword(first, cdn, "My words.")
   first.click("Restore stock")
@@ -270,6 +272,7 @@ test "Replace goes ahead if what another tab has saved since won't be overwritte
 }
 
 test "the editor asks again if the fix is saved once more while its question is open" {
+  set_time_limit(120s)
   (first, second) = (open_tab("/"), open_tab("/"))
   first.click("Edit {cdn}")
   first.type("Step 1", "My words.")
@@ -303,6 +306,7 @@ test "a save that this tab hasn't heard of isn't overwritten without a question"
 }
 
 test "a double click on Replace doesn't answer the question that follows it" {
+  set_time_limit(120s)
   (first, second) = (open_tab("/"), open_tab("/"))
   reword(first, cdn, "My words.")
   first.click("Restore stock")

@@ -71,14 +71,16 @@ reply always finishes, and never panics.
 
 - The ticket's list has every chosen fix in its place, whatever the library holds, and reordering
   loses none of them.
-- An order that's offered has the same fixes, saves the steps that it says, and has no overtaken fix.
+- An order that's offered has the same fixes, and saves the steps that it says. No fix is overtaken
+  in it.
 - No two fixes in the library share an id. That's also checked when a library is loaded or imported.
 - The check for a loop of links finds one just when there is one, and names fixes that make a loop.
   A change that's refused for a loop leaves the library as it was.
-- A save or an import overwrites only those versions of fixes that it's given as agreed to.
+- A save or an import is told which versions of fixes the agent has agreed to lose, and overwrites
+  no others.
 
-**Proved of the warnings** (overtaking.stet). The list that they're drawn from has every overtaken fix
-in a reply, with the first step that overtakes it, and nothing else.
+**Proved of the warnings** (overtaking.stet). The list that they're drawn from has every overtaken
+fix in a reply, with the first step that overtakes it, and nothing else.
 
 **Proved of a letter narrowed by Only this** (narrowing.stet and desk.stet), whenever making it
 finishes. The rules above for a reply and its text hold for it too.
@@ -101,11 +103,11 @@ finishes. The rules above for a reply and its text hold for it too.
   in site_map.stet as given.
 - That opening a fix and saving it unchanged changes no reply.
 - That the reply is made from the plan, the panel and the fixes that the page shows.
-- That Reorder puts the fixes in the order that was offered, and that it finds any saving.
+- That a shorter order is ever found, and that Reorder puts the fixes in the order that was offered.
 - That the page draws the warnings of overtaken fixes, for the letter that's shown. Generated fixes
   that share a switch are always warned of if she'd do their work with it off.
-- That the versions agreed to are those that the question named, or that the editor opened, and that
-  the page asks again if another would be overwritten.
+- That the versions agreed to are those that the question named, or that the editor opened. Also
+  that the page asks again if another would be overwritten, and otherwise saves.
 - That every save and import is checked for a loop, and that one which the browser refuses changes
   nothing.
 - That the page shows and copies the narrowed letter, and that the whole reply stays once it's back.
@@ -219,8 +221,8 @@ Capitals make no difference to that, and are kept. If nothing is left, it's "you
 - The page asks before Undo replaces a ticket that has been begun since, before a Save replaces what
   another tab has saved to the same fix, and before a reload loses a half-written fix.
 - Replace never overwrites a version of a fix that the agent wasn't asked about. If another tab has
-  saved one since the question opened, nothing is saved yet, and the page asks again, naming all that
-  would now be replaced. That goes for Import and Restore stock, and the editor asks again too.
+  saved one since the question opened, nothing is saved yet, and the page asks again, naming all
+  that would now be replaced. That goes for Import and Restore stock, and the editor asks again too.
 - An import is refused whole if it has an unknown field, or a null where a list or a switch should
   be, and the page names the first such field.
 - If the browser refuses a save, a delete, an import or Restore stock, the page says so, and the

@@ -95,6 +95,11 @@ fn Letter.rows(self) -> List<Text> {
   heading: List<Text> = if restarts_from < steps.size { ["", restarts_heading, ""] } else { [] }
   work = steps[..restarts_from].flat_map(step => step)
   restarts = steps[restarts_from..].flat_map(step => step)
+  prove every row in top + heading { not row.bytes.has('\n') }
+  prove every step in steps {
+    every row in step { not row.bytes.has('\n') }
+  }
+
   proof sorts_rows(top, contents, work, heading, restarts)
   prove identical(steps[..restarts_from] + steps[restarts_from..], steps)
   top + contents + [""] + work + heading + restarts

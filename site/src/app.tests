@@ -1,4 +1,5 @@
 import test_tabs { BrowserTab, css, open_tab }
+import ./helpers { copied_reply }
 
 with test_tabs
 
@@ -58,8 +59,7 @@ test "what's copied is what's shown" {
   tab.type("Name", "Ines")
   tab.type("Closing note", "Sorry for the wait.")
   tab.type("Signature", "Sam")
-  tab.click("Copy reply")
-  copied = tab.copied() else panic("nothing was copied")
+  copied = copied_reply(tab)
   expect tab.is_visible("The reply is copied.")
   expect copied.starts_with("Hi Ines,\n") and copied.ends_with("\nSam\n")
   expect tab.count(css("article p")) == 5

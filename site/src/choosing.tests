@@ -1,6 +1,7 @@
 import json
 import random
 import test_tabs { BrowserTab, css, open_tab, wait }
+import ./helpers { copied_reply, delete_fix, rename_fix, write_fix }
 import ./library { Library }
 import ./stock { stock_fixes }
 
@@ -10,14 +11,12 @@ test "a fix that isn't on her plan is flagged and kept out, until the plan chang
   tab = open_tab("/")
   expect tab.texts(css(".chosen small"))
     == ["5 steps", "5 steps", "3 steps", "Left out. It needs Cloud VPS."]
-  tab.click("Copy reply")
-  expect tab.copied()?.contains("Redis") == false
+  expect not copied_reply(tab).contains("Redis")
   expect not tab.has_text(css("article"), "Redis")
 
   tab.click("Cloud VPS")
-  tab.click("Copy reply")
   expect tab.count(css(".flagged")) == 0
-  expect tab.copied()?.contains("Redis") == true
+  expect copied_reply(tab).contains("Redis")
   expect tab.has_text(css("article"), "Redis")
 }
 
@@ -109,16 +108,10 @@ test "undoing a new reply asks before it replaces what has been entered since" {
 
 const is_missing = "Left out. It’s no longer in the library."
 
-fn delete_uploads(tab: BrowserTab) {
-  tab.click("Edit Allow larger uploads")
-  tab.click("Delete fix")
-  tab.click("Delete")
-}
-
 test "a fix that has left the library is flagged in its place, until it's back" {
   tab = open_tab("/")
   tab.click("New reply")
-  delete_uploads(tab)
+  delete_fix(tab, "Allow larger uploads")
   tab.click("Undo")
   expect tab.count(css(".chosen")) == 4
   expect tab.texts(css(".chosen"))[1] == "Allow larger uploads {is_missing}"
@@ -130,14 +123,9 @@ test "a fix that has left the library is flagged in its place, until it's back" 
 test "a missing fix has the title that it was added under, and can be removed" {
   tab = open_tab("/")
   tab.click("New reply")
-  tab.click("New fix")
-  tab.type("Title", "Mine")
-  tab.type("Step 1", "Wait.")
-  tab.click("Save fix")
+  write_fix(tab, "Mine", step: "Wait.")
   tab.click("Add Mine")
-  tab.click("Edit Mine")
-  tab.type("Title", "Renamed")
-  tab.click("Save fix")
+  rename_fix(tab, "Mine", to: "Renamed")
   expect tab.texts(css(".chosen b")) == ["Renamed"]
   tab.store(:local, "library", "damaged")
   tab.reload()

@@ -1,4 +1,5 @@
 import test_tabs { css, open_tab }
+import ./helpers { copied_reply, rename_fix }
 
 test "a pasted address is sent as its bare domain, and stays in the field" with test_tabs {
   address = "https://www.maya.example/shop"
@@ -11,11 +12,8 @@ test "a pasted address is sent as its bare domain, and stays in the field" with 
   tab.reload()
   expect tab.texts(css(".instruction"))[3] == step and tab.value("Domain") == address
 
-  tab.click("Edit Make the www address work")
-  tab.type("Title", `Mend {domain}`)
-  tab.click("Save fix")
-  tab.click("Copy reply")
-  copied = tab.copied() else panic("nothing was copied")
+  rename_fix(tab, "Make the www address work", to: `Mend {domain}`)
+  copied = copied_reply(tab)
   expect copied.contains("\n- Mend maya.example (steps 4–5)\n") and copied.contains("\n4. {step}\n")
 }
 

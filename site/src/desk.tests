@@ -1,12 +1,7 @@
 import test_tabs { BrowserTab, css, open_tab }
+import ./helpers { cdn, certificate, copied_reply, memory, redis, uploads }
 
 with test_tabs
-
-const memory = "Raise the PHP memory limit"
-const uploads = "Allow larger uploads"
-const certificate = "Renew the SSL certificate"
-const redis = "Speed up WordPress with Redis"
-const cdn = "Purge the CDN cache"
 
 fn narrowed_to(title: Str) -> BrowserTab {
   tab = open_tab("/")
@@ -20,11 +15,6 @@ fn is_whole(tab: BrowserTab, steps: Int) -> Bool {
 
 fn shows_only(tab: BrowserTab, title: Str, steps: Int) -> Bool {
   tab.count(css(".step")) == steps and tab.is_visible("Showing only “{title}”.")
-}
-
-fn copy_from(tab: BrowserTab) -> Text {
-  tab.click("Copy reply")
-  tab.copied() else panic("nothing was copied")
 }
 
 const uploads_letter = """
@@ -64,7 +54,7 @@ test "Only this gives a letter of its own, and leaves the ticket's list as it wa
   expect tab.texts(css(".showing-only")) == ["Showing only “{uploads}”. Show all"]
   expect listed.size == 4 and tab.texts(css(".chosen")) == listed
   expect tab.is_visible("1 fix left out") and not tab.is_visible("Pasted one by one")
-  expect copy_from(tab) == uploads_letter
+  expect copied_reply(tab) == uploads_letter
   for at, text in tab.texts(css(".instruction")) {
     expect uploads_letter.contains("\n{at + 1}. {text}\n")
   }
@@ -75,7 +65,7 @@ test "Only this gives a letter of its own, and leaves the ticket's list as it wa
 
 test "Only this switches between fixes, and Show all gives the first letter again" {
   tab = open_tab("/")
-  whole = copy_from(tab)
+  whole = copied_reply(tab)
   tab.click("Only this: {uploads}")
   tab.click("Only this: {certificate}")
   expect shows_only(tab, certificate, 8)
@@ -83,7 +73,7 @@ test "Only this switches between fixes, and Show all gives the first letter agai
   expect tab.count(css(".track")) == 11 and tab.count(css(".track.color-2")) == 11
   expect tab.texts(css(".chosen:has(.color-2) b")) == [certificate]
   tab.click("Show all")
-  expect is_whole(tab, 15) and copy_from(tab) == whole
+  expect is_whole(tab, 15) and copied_reply(tab) == whole
   expect tab.stored(:local, "ticket") is none
 }
 
@@ -92,7 +82,7 @@ test "a narrowed letter follows the customer, the sign-off and the fix" {
   tab = narrowed_to(uploads)
   tab.click("Starter")
   tab.click("Plesk")
-  expect shows_only(tab, uploads, 6) and not copy_from(tab).contains("estart")
+  expect shows_only(tab, uploads, 6) and not copied_reply(tab).contains("estart")
   expect tab.texts(css(".instruction"))[3]
     == "Set “upload_max_filesize” and “post_max_size” to 64M."
   expect tab.texts(css(".contents li")) == ["{uploads} (steps 4–6)"]
@@ -104,7 +94,7 @@ test "a narrowed letter follows the customer, the sign-off and the fix" {
   tab.type("Title", "Allow big photos")
   tab.type("Step 5", "Try again.")
   tab.click("Save fix")
-  copied = copy_from(tab)
+  copied = copied_reply(tab)
   expect shows_only(tab, "Allow big photos", 6)
   expect copied.starts_with("Hi Ana,\n") and copied.ends_with("\nSam\n")
   expect copied.contains("\n6. Try again.\n\nSorry about that.\n")

@@ -1,4 +1,5 @@
 import test_tabs { BrowserTab, css, open_tab, wait }
+import ./helpers { copied_reply, delete_fix, rename_fix, write_fix }
 
 with test_tabs
 
@@ -104,9 +105,7 @@ test "the browser asks before a reload loses a half-written fix, and only then" 
   expect tab.browser_messages() == ["Leave site?"]
   tab.click("Edit Allow larger uploads")
   tab.reload()
-  tab.click("Edit Allow larger uploads")
-  tab.type("Title", "Allow big photos")
-  tab.click("Save fix")
+  rename_fix(tab, "Allow larger uploads", to: "Allow big photos")
   tab.reload()
   expect tab.browser_messages() == ["Leave site?"]
 }
@@ -125,18 +124,13 @@ test "the editor stays open if the browser can't save" {
 test "a save or a delete that the browser refuses says so, and changes nothing" {
   tab = open_tab("/")
   tab.set_storage_full(true)
-  tab.click("New fix")
-  tab.type("Title", "Mine")
-  tab.type("Step 1", "Wait.")
-  tab.click("Save fix")
+  write_fix(tab, "Mine", step: "Wait.")
   tab.click("Cancel")
   tab.click("Discard")
   expect not tab.is_visible("Add Mine") and tab.count(css(".offered")) == 12
   expect tab.has_text(css(".toasts"), "The fix couldn’t be saved.")
 
-  tab.click("Edit Allow larger uploads")
-  tab.click("Delete fix")
-  tab.click("Delete")
+  delete_fix(tab, "Allow larger uploads")
   expect tab.has_text(css(".toasts"), "The fix couldn’t be deleted.")
   expect tab.value("Title") == "Allow larger uploads"
   expect tab.count(css(".chosen")) == 4 and tab.count(css(".step")) == 15
@@ -150,9 +144,7 @@ test "a save or a delete that the browser refuses says so, and changes nothing" 
 test "a refused change can be saved later, and isn't taken for another tab's" {
   tab = open_tab("/")
   tab.set_storage_full(true)
-  tab.click("Edit Allow larger uploads")
-  tab.type("Title", "Allow big photos")
-  tab.click("Save fix")
+  rename_fix(tab, "Allow larger uploads", to: "Allow big photos")
   expect tab.texts(css(".chosen b"))[1] == "Allow larger uploads"
   tab.set_storage_full(false)
   tab.click("Save fix")
@@ -161,9 +153,7 @@ test "a refused change can be saved later, and isn't taken for another tab's" {
 
 test "a deleted fix leaves both the library and the reply" {
   tab = open_tab("/")
-  tab.click("Edit Allow larger uploads")
-  tab.click("Delete fix")
-  tab.click("Delete")
+  delete_fix(tab, "Allow larger uploads")
   expect tab.count(css(".chosen")) == 3 and tab.count(css(".offered")) == 12
   expect tab.texts(css(".contents b"))
     == ["Raise the PHP memory limit", "Renew the SSL certificate"]
@@ -235,8 +225,7 @@ test "a title's blanks are filled, and the agent is warned of one that's mistype
   tab.click(`Add Secure {domain}`)
   expect tab.texts(css(".chosen .false-blanks")) == [warning]
   expect tab.texts(css(".contents li")) == ["Secure a.example (step 1)"]
-  tab.click("Copy reply")
-  rows = (tab.copied() else panic("nothing was copied")).lines().map(row => "{row}")
+  rows = copied_reply(tab).lines().map(row => "{row}")
   expect rows.has("- Secure a.example (step 1)")
   expect rows.has(`1. Send %{HTTP_HOST} and ${HOME} to {Domain}, not a.example.`)
 }

@@ -1,22 +1,14 @@
 import test_tabs { BrowserTab, css, open_tab }
 import ./customers { Customer }
 import ./fixes { SavedStep }
+import ./helpers {
+  ask_to_delete, certificate, copied_reply, import_file, nameservers, new_reply, rename_fix,
+}
 import ./library { Library }
 import ./reply { Reply }
 import ./steps { Step }
 
 with test_tabs
-
-const certificate = "Renew the SSL certificate"
-const domain = "Point your domain to us"
-
-fn new_reply(titles: [Str], plan: Str = "Business") -> BrowserTab {
-  tab = open_tab("/")
-  tab.click("New reply")
-  tab.click(plan)
-  for title in titles { tab.click("Add {title}") }
-  tab
-}
 
 // The numbers of the steps that have these words.
 fn numbers_of(tab: BrowserTab, words: Str) -> List<Int> {
@@ -25,21 +17,22 @@ fn numbers_of(tab: BrowserTab, words: Str) -> List<Int> {
 }
 
 test "the certificate is renewed after the domain points to us, whatever the ticket's order" {
-  tab = new_reply([certificate, domain])
+  tab = new_reply([certificate, nameservers])
   steps = tab.texts(css(".instruction"))
-  expect steps.size == 12 and tab.texts(css(".chosen b")) == [certificate, domain]
-  tab.click("Copy reply")
-  expect tab.copied()?.contains("\n- {certificate} (steps 8, 11–12)\n- {domain} (steps 3–4)\n")
-    == true
-  expect tab.texts(css(".chosen"))
-    == ["{certificate} 3 steps Goes after “{domain}”. Only this", "{domain} 2 steps Only this"]
+  expect steps.size == 12 and tab.texts(css(".chosen b")) == [certificate, nameservers]
+  expect copied_reply(tab)
+    .contains("\n- {certificate} (steps 8, 11–12)\n- {nameservers} (steps 3–4)\n")
+  expect tab.texts(css(".chosen")) == [
+    "{certificate} 3 steps Goes after “{nameservers}”. Only this",
+    "{nameservers} 2 steps Only this",
+  ]
   expect not tab.screen().contains("Reorder")
 
   tab.click("Remove {certificate}")
   tab.click("Add {certificate}")
   expect tab.texts(css(".instruction")) == steps and not tab.screen().contains("Reorder")
 
-  tab.click("Remove {domain}")
+  tab.click("Remove {nameservers}")
   expect tab.texts(css(".chosen")) == ["{certificate} 3 steps"]
   expect tab.count(css(".step")) == 8 and not tab.screen().contains("left out")
 }
@@ -67,9 +60,9 @@ test "Redis is only started once Safe mode is off, and the backup still merges" 
 }
 
 test "there's a note for each fix that one goes after, while both are in the reply" {
-  tab = new_reply([certificate, domain, "Make the www address work"])
+  tab = new_reply([certificate, nameservers, "Make the www address work"])
   expect tab.texts(css(".goes-after"))
-    == ["Goes after “{domain}”.", "Goes after “Make the www address work”."]
+    == ["Goes after “{nameservers}”.", "Goes after “Make the www address work”."]
   tab.click("Add Speed up WordPress with Redis")
   tab.click("Add Turn off a broken plugin")
   expect tab.count(css(".goes-after")) == 2
@@ -80,11 +73,6 @@ test "there's a note for each fix that one goes after, while both are in the rep
 const secure_file = `{"fixes":[`
   + `{"id":"https","title":"Force HTTPS","needs":["certificate"],"steps":[{"step":{"text":"Add the redirect.","screen":"files"}}]},`
   + `{"id":"hsts","title":"Turn on HSTS","needs":["https","cdn"],"steps":[{"step":{"text":"Add the header.","screen":"files"}}]}]}`
-
-fn import_file(tab: BrowserTab, contents: [u8]) {
-  tab.add_file("fixes.json", "application/json", contents)
-  tab.type(css("input[type=file]"), "fixes.json")
-}
 
 const needs_certificate = "Left out. It needs “{certificate}”."
 const needs_missing = "Left out. It needs a fix that isn’t in the library."
@@ -113,19 +101,19 @@ test "a fix brings its chain of needs, and is left out while any of it is" {
 }
 
 test "a fix brings its needs when it's dragged in or suggested" {
-  tab = new_reply([domain])
+  tab = new_reply([nameservers])
   tab.resize(1440, 1400)
   import_file(tab, secure_file.replace(`"needs"`, `"cues":["http"],"needs"`))
   tab.type("Search fixes", "force")
-  tab.drag(css(".offered b", text: "Force HTTPS"), css(".chosen b", text: domain))
-  expect tab.texts(css(".chosen b")) == [certificate, "Force HTTPS", domain]
+  tab.drag(css(".offered b", text: "Force HTTPS"), css(".chosen b", text: nameservers))
+  expect tab.texts(css(".chosen b")) == [certificate, "Force HTTPS", nameservers]
   tab.type("Message", "It opens over http.")
   tab.click("Add suggested fix: Turn on HSTS")
   expect tab.texts(css(".chosen b"))[3..] == ["Purge the CDN cache", "Turn on HSTS"]
 }
 
 test "Only this keeps what a fix needs and says so, until a need is left out" {
-  tab = new_reply([domain])
+  tab = new_reply([nameservers])
   import_file(tab, secure_file)
   tab.click("Add Turn on HSTS")
   tab.click("Only this: Force HTTPS")
@@ -139,7 +127,7 @@ test "Only this keeps what a fix needs and says so, until a need is left out" {
   tab.click("Only this: Turn on HSTS")
   expect tab.texts(css(".contents b")) == tab.texts(css(".chosen b"))[1..]
   tab.click("Starter")
-  expect tab.texts(css(".contents b")) == [domain, certificate, "Force HTTPS"]
+  expect tab.texts(css(".contents b")) == [nameservers, certificate, "Force HTTPS"]
   expect not tab.is_visible("Show all")
 }
 
@@ -147,16 +135,13 @@ test "a link to a deleted fix is kept, and works again when that fix is back" {
   tab = new_reply([])
   import_file(tab, secure_file)
   tab.click("Add Force HTTPS")
-  tab.click("Edit {certificate}")
-  tab.click("Delete fix")
+  ask_to_delete(tab, certificate)
   expect tab.is_visible("It’s needed by “Force HTTPS”.")
   tab.click("Delete")
   expect tab.texts(css(".chosen")) == ["Force HTTPS {needs_missing}"]
     and tab.is_disabled("Copy reply")
 
-  tab.click("Edit Force HTTPS")
-  tab.type("Title", "Always HTTPS")
-  tab.click("Save fix")
+  rename_fix(tab, "Force HTTPS", to: "Always HTTPS")
   tab.reload()
   expect tab.texts(css(".chosen")) == ["Always HTTPS {needs_missing}"]
   tab.click("Restore stock")
@@ -239,11 +224,11 @@ test "a save that would leave a loop is refused, and the editor stays open" {
   tab = new_reply([])
   import_file(tab, secure_file)
   stored = tab.stored(:local, "library")
-  tab.click("Edit {domain}")
+  tab.click("Edit {nameservers}")
   link(tab, "Goes after", "Force HTTPS")
   tab.click("Save fix")
   expect tab.texts(css("dialog footer [role=alert]")) == [
-    "The links make a loop: “{certificate}” goes after “{domain}”, which goes after “Force HTTPS”, which goes after “{certificate}”.",
+    "The links make a loop: “{certificate}” goes after “{nameservers}”, which goes after “Force HTTPS”, which goes after “{certificate}”.",
   ]
   tab.click("Cancel")
   tab.click("Discard")
@@ -254,12 +239,10 @@ test "links outlast a new title, a reload, and an export and import" {
   set_time_limit(120s)
   mine = new_reply([])
   mine.click("Edit Allow larger uploads")
-  link(mine, "Needs", domain)
+  link(mine, "Needs", nameservers)
   link(mine, "Goes after", "Repair the database")
   mine.click("Save fix")
-  mine.click("Edit {domain}")
-  mine.type("Title", "Move the domain")
-  mine.click("Save fix")
+  rename_fix(mine, nameservers, to: "Move the domain")
   mine.reload()
   mine.click("Export")
 
@@ -293,7 +276,7 @@ test "the editor offers the other fixes whose titles match, and not the fix itse
 }
 
 test "a library from before links opens without them, and gets the stock ones by Restore stock" {
-  tab = new_reply([certificate, domain])
+  tab = new_reply([certificate, nameservers])
   tab.store(
     :local,
     "library",
@@ -305,7 +288,7 @@ test "a library from before links opens without them, and gets the stock ones by
   expect tab.texts(css(".instruction")) == ["Renew.", "Point."]
   tab.click("Restore stock")
   tab.click("Replace")
-  expect tab.texts(css(".goes-after")) == ["Goes after “{domain}”."]
+  expect tab.texts(css(".goes-after")) == ["Goes after “{nameservers}”."]
 }
 
 test "a fix's own obstacle is given before its needs, and one that's left out has no warning" {

@@ -1,9 +1,8 @@
-import json
 import random
 import test_tabs { BrowserTab, css, open_tab }
 import ./customers { Customer }
 import ./fixes { Fix, SavedStep }
-import ./library { Library }
+import ./helpers { copied_reply, new_reply, plugin }
 import ./ordering
 import ./screens { Screen }
 import ./steps { Step }
@@ -12,7 +11,6 @@ import ./tickets { Ticket }
 
 with test_tabs
 
-const plugin = "Turn off a broken plugin"
 const restore = "Restore a folder"
 
 fn on(screen: Screen?, text: Str, is_shareable: Bool = false) -> SavedStep {
@@ -29,25 +27,17 @@ const restore_folder = Fix {
   ],
 }
 
-fn new_reply(own_fixes: List<Fix>, titles: [Str]) -> BrowserTab {
-  tab = open_tab("/")
-  tab.store(:local, "library", json.encode(Library(stock_fixes + own_fixes)))
-  tab.click("New reply")
-  for title in titles { tab.click("Add {title}") }
-  tab
-}
-
 fn warnings(tab: BrowserTab) -> List<Text> { tab.texts(css(".reply .alert")) }
 
 test "a shorter order isn't offered if it would turn Safe mode off under a fix" {
-  tab = new_reply([restore_folder], [restore, plugin])
+  tab = new_reply([restore, plugin], plan: "Starter", own_fixes: [restore_folder])
   expect tab.count(css(".step")) == 20 and warnings(tab).is_empty()
   expect not tab.screen().contains("Reorder")
 }
 
 test "the agent is warned when Safe mode goes off too soon, until a link mends it" {
   set_time_limit(120s)
-  tab = new_reply([restore_folder], [plugin, restore])
+  tab = new_reply([plugin, restore], plan: "Starter", own_fixes: [restore_folder])
   steps = tab.texts(css(".instruction"))
   expect steps.size == 18
   expect steps[11] == "Turn “Safe mode” off again." and steps[15] == "Restore the folder."
@@ -55,8 +45,7 @@ test "the agent is warned when Safe mode goes off too soon, until a link mends i
   expect warnings(tab) == [warning]
   tab.click("Plain text")
   expect warnings(tab) == [warning] and not tab.has_text(css("pre"), "Check step")
-  tab.click("Copy reply")
-  copied = tab.copied() else panic("nothing was copied")
+  copied = copied_reply(tab)
   expect copied.contains("\n16. Restore the folder.\n") and not copied.contains("Check step")
 
   tab.click("Edit {restore}")
@@ -79,7 +68,7 @@ const too_soon_for_b = "Check step 9. It’s done for another fix before “B”
 
 test "a shareable switch is warned of too, in the letter that's shown" {
   set_time_limit(120s)
-  tab = new_reply([update_and_check, convert], ["A", "B"])
+  tab = new_reply(["A", "B"], plan: "Starter", own_fixes: [update_and_check, convert])
   expect tab.count(css(".step")) == 15 and warnings(tab) == [too_soon_for_b]
   tab.click("Only this: B")
   expect warnings(tab).is_empty()
@@ -95,20 +84,21 @@ test "a shareable switch is warned of too, in the letter that's shown" {
 }
 
 test "a narrowed letter is warned of by its own step numbers" {
-  tab = new_reply(
-    [update_and_check, Fix { ..convert, needs: ["A"] }],
-    ["Point your domain to us", "B"],
-  )
+  tab = new_reply(["Point your domain to us", "B"], plan: "Starter", own_fixes: [
+    update_and_check,
+    Fix { ..convert, needs: ["A"] },
+  ])
   expect warnings(tab) == [too_soon_for_b.replace("step 9", "step 13")]
   tab.click("Only this: B")
   expect warnings(tab) == [too_soon_for_b]
 }
 
 test "each overtaken fix has a warning of its own" {
-  tab = new_reply(
-    [update_and_check, convert, Fix { ..convert, id: "C", title: "C" }],
-    ["A", "B", "C"],
-  )
+  tab = new_reply(["A", "B", "C"], plan: "Starter", own_fixes: [
+    update_and_check,
+    convert,
+    Fix { ..convert, id: "C", title: "C" },
+  ])
 
   expect warnings(tab) == [too_soon_for_b, too_soon_for_b.replace("“B”", "“C”")]
 }

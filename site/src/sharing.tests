@@ -1,21 +1,11 @@
 import test_tabs { BrowserTab, css, open_tab, wait }
+import ./helpers { cdn, copied_reply, delete_fix, import_file, rename_fix, workers, write_fix }
 
 with test_tabs
 
-fn rename_a_fix(tab: BrowserTab) {
-  tab.click("Edit Clear a 500 error")
-  tab.type("Title", "Mend a 500")
-  tab.click("Save fix")
-}
-
-fn import_file(tab: BrowserTab, contents: [u8]) {
-  tab.add_file("fixes.json", "application/json", contents)
-  tab.type(css("input[type=file]"), "fixes.json")
-}
-
 test "an exported library can be imported by a colleague" {
   mine = open_tab("/")
-  rename_a_fix(mine)
+  rename_fix(mine, "Clear a 500 error", to: "Mend a 500")
   mine.click("Export")
   theirs = open_tab("/", browser: "colleague")
   import_file(theirs, mine.downloads()[0].body)
@@ -43,7 +33,7 @@ test "restoring the stock fixes asks first, and keeps the agent's own" {
     tab,
     `{"fixes": [{"id": "a", "title": "Wait", "steps": [{"step": {"text": "Wait."}}]}]}`,
   )
-  rename_a_fix(tab)
+  rename_fix(tab, "Clear a 500 error", to: "Mend a 500")
   tab.click("Restore stock")
   tab.click("Cancel")
   expect tab.is_visible("Add Mend a 500")
@@ -56,9 +46,7 @@ test "restoring the stock fixes asks first, and keeps the agent's own" {
 
 test "a deleted fix is restored to the library, and not to the reply" {
   tab = open_tab("/")
-  tab.click("Edit Allow larger uploads")
-  tab.click("Delete fix")
-  tab.click("Delete")
+  delete_fix(tab, "Allow larger uploads")
   tab.click("Restore stock")
   expect tab.is_visible("Add Allow larger uploads") and tab.count(css(".chosen")) == 3
 }
@@ -74,7 +62,7 @@ test "a damaged library outlasts a refused save, and is set aside by one that wo
   tab = open_tab("/")
   tab.store(:local, "library", "damaged")
   tab.set_storage_full(true)
-  rename_a_fix(tab)
+  rename_fix(tab, "Clear a 500 error", to: "Mend a 500")
   expect tab.stored(:local, "library") == "damaged" and tab.count(css(".library .alert")) == 1
   tab.set_storage_full(false)
   tab.click("Save fix")
@@ -90,13 +78,7 @@ test "line breaks in an imported fix don't add steps to the reply" {
   )
   tab.click("New reply")
   tab.click("Add Wait 1. Go")
-  tab.click("Copy reply")
-  expect tab.copied()?.contains("\n\n- Wait 1. Go (step 1)\n\n1. Sit.\n    2. Stand.\n\n") == true
-}
-
-fn copied_reply(tab: BrowserTab) -> Text {
-  tab.click("Copy reply")
-  tab.copied() else panic("nothing was copied")
+  expect copied_reply(tab).contains("\n\n- Wait 1. Go (step 1)\n\n1. Sit.\n    2. Stand.\n\n")
 }
 
 test "a step keeps its lines when it's written, reloaded, exported and imported" {
@@ -153,22 +135,9 @@ type Change = write | rename | delete | import_one | restore
 
 fn attempt(tab: BrowserTab, change: Change) {
   match change {
-    :write => {
-      tab.click("New fix")
-      tab.type("Title", "Mine")
-      tab.type("Step 1", "Wait.")
-      tab.click("Save fix")
-    }
-    :rename => {
-      tab.click("Edit Renew the SSL certificate")
-      tab.type("Title", "Mine")
-      tab.click("Save fix")
-    }
-    :delete => {
-      tab.click("Edit Allow larger uploads")
-      tab.click("Delete fix")
-      tab.click("Delete")
-    }
+    :write => write_fix(tab, "Mine", step: "Wait.")
+    :rename => rename_fix(tab, "Renew the SSL certificate", to: "Mine")
+    :delete => delete_fix(tab, "Allow larger uploads")
     :import_one => {
       import_file(tab, `{"fixes":[{"id":"a","title":"Wait","steps":[{"step":{"text":"Wait."}}]}]}`)
     }
@@ -182,7 +151,7 @@ fn attempt(tab: BrowserTab, change: Change) {
 test "no refused change to the library shows, or is saved along with a later one" {
   set_time_limit(120s)
   tab = open_tab("/")
-  rename_a_fix(tab)
+  rename_fix(tab, "Clear a 500 error", to: "Mend a 500")
   shown = tab.texts(css(".block"))
   stored = tab.stored(:local, "library")
   tab.set_storage_full(true)
@@ -202,9 +171,6 @@ test "no refused change to the library shows, or is saved along with a later one
   tab.reload()
   expect tab.texts(css(".block")) == shown and tab.stored(:local, "library") == stored
 }
-
-const cdn = "Purge the CDN cache"
-const workers = "Add PHP workers"
 
 fn reword(tab: BrowserTab, title: Str, words: Str) {
   tab.click("Edit {title}")
@@ -230,9 +196,7 @@ test "Replace asks again if another tab has since saved a fix that it would over
   first = open_tab("/")
   first.click("Export")
   reword(first, cdn, "My words.")
-  first.click("Edit {workers}")
-  first.click("Delete fix")
-  first.click("Delete")
+  delete_fix(first, workers)
   if imports { import_file(first, first.downloads()[0].body) } else { first.click("Restore stock") }
   expect asks_about(first, [cdn])
 

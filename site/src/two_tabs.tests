@@ -1,6 +1,7 @@
 // An agent works in two tabs at random, and declines every question about replacing her work.
 import random
 import test_tabs { BrowserTab, css, open_tab }
+import ./helpers { rename_fix }
 
 with test_tabs
 
@@ -69,9 +70,7 @@ test "a tab whose save was refused still hears the other's, and doesn't erase it
   first.set_storage_full(true)
   first.click("Save fix")
   first.set_storage_full(false)
-  second.click("Edit Renew the SSL certificate")
-  second.type("Title", "Renew it")
-  second.click("Save fix")
+  rename_fix(second, "Renew the SSL certificate", to: "Renew it")
   expect first.texts(css(".chosen b"))[1..3] == ["Allow larger uploads", "Renew it"]
   first.click("Save fix")
   expect second.texts(css(".chosen b"))[1..3] == ["Allow big photos", "Renew it"]

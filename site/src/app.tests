@@ -72,16 +72,6 @@ test "what's copied is what's shown" {
   expect tab.texts(css("pre"))[0].words().list() == copied.words().list()
 }
 
-test "the ticket outlasts a reload, and two tabs don't undo each other's changes" {
-  first = open_tab("/")
-  second = open_tab("/")
-  first.type("Name", "Ines")
-  second.type("Domain", "ines.example")
-  first.reload()
-  expect first.is_visible("Hi Ines,")
-  expect first.is_visible("Tick ines.example, and click “Run AutoSSL”.")
-}
-
 // The numbers of the steps that have this in their margin.
 fn steps_with(tab: BrowserTab, selector: Str) -> List<Int> {
   numbers = List.filled_by(tab.count(css(".step")), at => at + 1)

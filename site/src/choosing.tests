@@ -74,17 +74,6 @@ test "a fix is dragged into the reply, to another place in it, and out again" {
   expect tab.texts(css(".contents b")) == ["Clear a 500 error"]
 }
 
-test "a shorter order is offered, and saves what it says" {
-  tab = open_tab("/")
-  tab.click("New reply")
-  tab.click("Add Bring back missing pages")
-  tab.click("Add Point your domain to us")
-  expect tab.count(css(".step")) == 12
-  tab.click("Reorder to save 1 step")
-  expect tab.count(css(".step")) == 11 and not tab.is_visible("Reorder to save 1 step")
-  expect tab.texts(css(".chosen b")) == ["Point your domain to us", "Bring back missing pages"]
-}
-
 test "her message suggests the fixes that aren't chosen yet" {
   tab = open_tab("/")
   expect tab.texts(css(".suggestions button")) == ["Keep your email out of spam"]

@@ -3,7 +3,7 @@ import ./helpers { copied_reply, delete_fix, rename_fix, write_fix }
 
 with test_tabs
 
-fn begin_writing() -> BrowserTab {
+pub fn begin_writing() -> BrowserTab {
   tab = open_tab("/")
   tab.click("New fix")
   tab.type("Title", "Let scripts run longer")
@@ -157,35 +157,6 @@ test "a deleted fix leaves both the library and the reply" {
   expect tab.count(css(".chosen")) == 3 and tab.count(css(".offered")) == 12
   expect tab.texts(css(".contents b"))
     == ["Raise the PHP memory limit", "Renew the SSL certificate"]
-}
-
-test "fixes that are edited in two tabs at once are both kept" {
-  first = begin_writing()
-  second = open_tab("/")
-  second.click("Edit Clear a 500 error")
-  second.type("Title", "Mend a 500")
-  first.click("Save fix")
-  second.click("Save fix")
-  first.reload()
-  expect first.is_visible("Add Mend a 500") and first.is_visible("Add Let scripts run longer")
-}
-
-test "saving a fix asks before it replaces a change that another tab made to it" {
-  first = open_tab("/")
-  second = open_tab("/")
-  first.click("Edit Allow larger uploads")
-  second.click("Edit Allow larger uploads")
-  first.type("Step 5", "Upload a photo.")
-  second.type("Title", "Allow big photos")
-  first.click("Save fix")
-  second.click("Save fix")
-  expect first.is_visible("Upload a photo.")
-
-  second.click("Keep editing")
-  expect second.value("Title") == "Allow big photos"
-  second.click("Save fix")
-  second.click("Replace")
-  expect first.is_visible("Edit Allow big photos") and first.is_visible("Try your upload again.")
 }
 
 test "a long fix's steps don't cover the buttons below them" {

@@ -70,7 +70,7 @@ test "there's a note for each fix that one goes after, while both are in the rep
   expect tab.count(css(".goes-after")) == 3
 }
 
-const secure_file = `{"fixes":[`
+pub const secure_file = `{"fixes":[`
   + `{"id":"https","title":"Force HTTPS","needs":["certificate"],"steps":[{"step":{"text":"Add the redirect.","screen":"files"}}]},`
   + `{"id":"hsts","title":"Turn on HSTS","needs":["https","cdn"],"steps":[{"step":{"text":"Add the header.","screen":"files"}}]}]}`
 
@@ -112,25 +112,6 @@ test "a fix brings its needs when it's dragged in or suggested" {
   expect tab.texts(css(".chosen b"))[3..] == ["Purge the CDN cache", "Turn on HSTS"]
 }
 
-test "Only this keeps what a fix needs and says so, until a need is left out" {
-  tab = new_reply([nameservers])
-  import_file(tab, secure_file)
-  tab.click("Add Turn on HSTS")
-  tab.click("Only this: Force HTTPS")
-  expect tab.is_visible("Showing only “Force HTTPS”.")
-  expect tab.is_visible("What it needs stays in the letter: “{certificate}”.")
-  expect tab.texts(css(".contents b")) == [certificate, "Force HTTPS"]
-  expect tab.texts(css(".contents li:has(.color-1.shape-origin) b")) == [certificate]
-  expect tab.texts(css(".contents li:has(.color-2.shape-origin) b")) == ["Force HTTPS"]
-  expect tab.count(css(".goes-after")) == 4 and not tab.is_visible("Pasted one by one")
-
-  tab.click("Only this: Turn on HSTS")
-  expect tab.texts(css(".contents b")) == tab.texts(css(".chosen b"))[1..]
-  tab.click("Starter")
-  expect tab.texts(css(".contents b")) == [nameservers, certificate, "Force HTTPS"]
-  expect not tab.is_visible("Show all")
-}
-
 test "a link to a deleted fix is kept, and works again when that fix is back" {
   tab = new_reply([])
   import_file(tab, secure_file)
@@ -163,19 +144,6 @@ test "an import that would leave a loop is refused whole, and names its fixes" {
   import_file(tab, looping_file.replace("hsts", "https"))
   expect tab.has_text(css(".toasts"), "loop: “Force HTTPS” goes after “Force HTTPS”.")
   expect not tab.is_visible("Add Wait") and tab.stored(:local, "library") == stored
-}
-
-test "an import is refused if another tab has completed its loop while it was asking" {
-  (first, second) = (open_tab("/"), open_tab("/"))
-  file = `{"fixes":[{"id":"<1>","title":"<1>","after":["<2>"],"steps":[{"step":{"text":"Go."}}]}]}`
-  import_file(first, file.replace("<1>", "cdn").replace("<2>", "mine"))
-  import_file(second, file.replace("<1>", "mine").replace("<2>", "cdn"))
-  stored = second.stored(:local, "library")
-  first.click("Replace")
-  expect first.is_visible(
-    "1 fix couldn’t be saved. The links make a loop: “cdn” goes after “mine”, which goes after “cdn”."
-  )
-  expect second.stored(:local, "library") == stored
 }
 
 fn link(tab: BrowserTab, field: Str, title: Str) {

@@ -1,23 +1,22 @@
+// The warning that one fix overtakes another.
 import random
-import test_tabs { BrowserTab, css, open_tab }
+import test_tabs { BrowserTab, css }
 import ./customers { Customer }
 import ./fixes { Fix, SavedStep }
 import ./helpers { copied_reply, new_reply, plugin }
-import ./ordering
 import ./screens { Screen }
 import ./steps { Step }
 import ./stock { stock_fixes }
-import ./tickets { Ticket }
 
 with test_tabs
 
-const restore = "Restore a folder"
+pub const restore = "Restore a folder"
 
 fn on(screen: Screen?, text: Str, is_shareable: Bool = false) -> SavedStep {
   SavedStep { step: Step { text, screen, is_shareable } }
 }
 
-const restore_folder = Fix {
+pub const restore_folder = Fix {
   id: "restore",
   title: restore,
   steps: [
@@ -27,13 +26,7 @@ const restore_folder = Fix {
   ],
 }
 
-fn warnings(tab: BrowserTab) -> List<Text> { tab.texts(css(".reply .alert")) }
-
-test "a shorter order isn't offered if it would turn Safe mode off under a fix" {
-  tab = new_reply([restore, plugin], plan: "Starter", own_fixes: [restore_folder])
-  expect tab.count(css(".step")) == 20 and warnings(tab).is_empty()
-  expect not tab.screen().contains("Reorder")
-}
+pub fn warnings(tab: BrowserTab) -> List<Text> { tab.texts(css(".reply .alert")) }
 
 test "the agent is warned when Safe mode goes off too soon, until a link mends it" {
   set_time_limit(120s)
@@ -103,32 +96,16 @@ test "each overtaken fix has a warning of its own" {
   expect warnings(tab) == [too_soon_for_b, too_soon_for_b.replace("“B”", "“C”")]
 }
 
-fn offer_for(fix_ids: List<Text>) -> Text? {
-  chosen = Ticket { fix_ids }.chosen_from(stock_fixes + [restore_folder])
-  offered = try ordering.find_shortcut(chosen, Customer { plan: :business })
-  "{offered.order.map(fix => fix.id).join(" ")} saves {offered.saved_steps}"
-}
-
-test "a smaller saving is offered if the larger one has an overtaken fix" {
-  expect offer_for(["deliverability", "restore", "cdn", "plugin"])
-    == "deliverability restore plugin cdn saves 1"
-}
-
-test "an order is offered even if the search reaches it by one that has an overtaken fix" {
-  expect offer_for(["plugin", "nameservers", "cron", "permalinks", "restore"])
-    == "permalinks nameservers cron restore plugin saves 2"
-}
-
-table Place | screen: Screen {
-  client    | :cdn
-  panel     | :files
-  wordpress | :plugins
+pub table Place | screen: Screen {
+  client        | :cdn
+  panel         | :files
+  wordpress     | :plugins
 }
 
 // A fix that does its work with a switch on, perhaps after a backup.
-data Sketch { backs_up: Bool, shares_switch: Bool, works_in: Place }
+pub data Sketch { backs_up: Bool, shares_switch: Bool, works_in: Place }
 
-fn sketched(sketches: [Sketch]) -> List<Fix> {
+pub fn sketched(sketches: [Sketch]) -> List<Fix> {
   List.filled_by(sketches.size, at => {
     Sketch { backs_up, shares_switch, works_in } = sketches[at]
     steps: List<SavedStep> = [
@@ -143,7 +120,7 @@ fn sketched(sketches: [Sketch]) -> List<Fix> {
 }
 
 // Follows the letter as she would, and gives the fixes whose work she does with the switch off.
-fn unprotected(reply: Reply) -> List<Fix> {
+pub fn unprotected(reply: Reply) -> List<Fix> {
   var is_on = false, found = List<Fix>()
   for line in reply.lines {
     if line.step.text is "On." | "Off." { is_on = line.step.text == "On." }
@@ -151,13 +128,6 @@ fn unprotected(reply: Reply) -> List<Fix> {
   }
 
   found
-}
-
-test "no order that's offered has her work with a switch off" (a: Sketch, b: Sketch, c: Sketch) {
-  set_time_limit(120s)
-  if ordering.find_shortcut(sketched([a, b, c]), Customer {}) is some(offered) {
-    expect unprotected(Reply(offered.order, Customer {})).map(fix => fix.title) == []
-  }
 }
 
 test "every fix that she'd do with its switch off is warned of" (sketches: List<Sketch>) {

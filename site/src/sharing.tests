@@ -1,5 +1,5 @@
 import test_tabs { BrowserTab, css, open_tab, wait }
-import ./helpers { cdn, copied_reply, delete_fix, import_file, rename_fix, workers, write_fix }
+import ./helpers { copied_reply, delete_fix, import_file, rename_fix, write_fix }
 
 with test_tabs
 
@@ -170,113 +170,6 @@ test "no refused change to the library shows, or is saved along with a later one
   tab.click("Save fix")
   tab.reload()
   expect tab.texts(css(".block")) == shown and tab.stored(:local, "library") == stored
-}
-
-fn reword(tab: BrowserTab, title: Str, words: Str) {
-  tab.click("Edit {title}")
-  tab.type("Step 1", words)
-  tab.click("Save fix")
-}
-
-fn first_step_of(tab: BrowserTab, title: Str) -> Text {
-  tab.click("Edit {title}")
-  words = tab.value("Step 1")
-  tab.click("Cancel")
-  words
-}
-
-fn asks_about(tab: BrowserTab, titles: [Str]) -> Bool {
-  tab.is_visible("Replace your version of {titles.size.with_noun("fix", "fixes")}?")
-    and tab.has_text(css("dialog"), titles.join(", "))
-}
-
-test "Replace asks again if another tab has since saved a fix that it would overwrite" {
-  set_time_limit(120s)
-  (imports, agrees) = (each(false, true), each(false, true))
-  first = open_tab("/")
-  first.click("Export")
-  reword(first, cdn, "My words.")
-  delete_fix(first, workers)
-  if imports { import_file(first, first.downloads()[0].body) } else { first.click("Restore stock") }
-  expect asks_about(first, [cdn])
-
-  second = open_tab("/")
-  second.click("Restore stock")
-  second.click("Replace")
-  reword(second, workers, "My new words.")
-  stored = second.stored(:local, "library")
-  first.click("Replace")
-  expect asks_about(first, [workers]) and first.stored(:local, "library") == stored
-  first.click(if agrees { "Replace" } else { "Cancel" })
-  expect first_step_of(second, workers)
-    == if agrees { "Expand the “Options” section." } else { "My new words." }
-}
-
-test "Replace asks again about a fix that it named, if that has changed since" {
-  set_time_limit(120s)
-  (first, second) = (open_tab("/"), open_tab("/"))
-  reword(first, cdn, "My words.")
-  reword(first, workers, "My words.")
-  first.click("Restore stock")
-  reword(second, cdn, "My new words.")
-  first.click("Replace")
-  expect asks_about(first, [cdn, workers])
-  first.click("Replace")
-  expect first.is_visible("Saved 2 fixes.")
-}
-
-test "Replace goes ahead if what another tab has saved since won't be overwritten" {
-  set_time_limit(120s)
-  (first, second) = (open_tab("/"), open_tab("/"))
-  reword(first, cdn, "My words.")
-  first.click("Restore stock")
-  reword(second, workers, "My new words.")
-  first.click("Replace")
-  expect first.is_visible("Saved 1 fix.") and first_step_of(first, workers) == "My new words."
-}
-
-test "the editor asks again if the fix is saved once more while its question is open" {
-  set_time_limit(120s)
-  (first, second) = (open_tab("/"), open_tab("/"))
-  first.click("Edit {cdn}")
-  first.type("Step 1", "My words.")
-  reword(second, cdn, "Newer words.")
-  first.click("Save fix")
-  reword(second, cdn, "Newest words.")
-  first.click("Replace")
-  expect first.is_visible("Replace the newer version of this fix?")
-  expect first_step_of(second, cdn) == "Newest words."
-  first.click("Replace")
-  expect first_step_of(second, cdn) == "My words."
-}
-
-test "a save that this tab hasn't heard of isn't overwritten without a question" {
-  imports = each(false, true)
-  tab = open_tab("/")
-  theirs = `{"fixes":[{"id":"cdn","title":"Theirs","steps":[{"step":{"text":"Wait."}}]}]}`
-  if imports {
-    tab.store(:local, "library", `{"fixes":[]}`)
-    tab.store(:local, "library", theirs, is_heard: false)
-    import_file(tab, theirs.replace("Theirs", "Mine"))
-  } else {
-    tab.click("Edit {cdn}")
-    tab.store(:local, "library", theirs, is_heard: false)
-    tab.click("Save fix")
-  }
-
-  expect tab.stored(:local, "library") == theirs
-  tab.click("Replace")
-  expect tab.stored(:local, "library")?.contains("Theirs") == false
-}
-
-test "a double click on Replace doesn't answer the question that follows it" {
-  set_time_limit(120s)
-  (first, second) = (open_tab("/"), open_tab("/"))
-  reword(first, cdn, "My words.")
-  first.click("Restore stock")
-  reword(second, cdn, "My new words.")
-  first.double_click("Replace")
-  expect asks_about(first, [cdn]) and first_step_of(second, cdn) == "My new words."
 }
 
 const backs_up_twice = `{"fixes":[`

@@ -1,6 +1,6 @@
 import json
 import random
-import test_tabs { BrowserTab, css, open_tab, wait }
+import test_tabs { css, open_tab, wait }
 import ./helpers { copied_reply, delete_fix, rename_fix, write_fix }
 import ./library { Library }
 import ./stock { stock_fixes }

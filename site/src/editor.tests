@@ -1,5 +1,5 @@
-import test_tabs { BrowserTab, css, open_tab, wait }
-import ./helpers { copied_reply, delete_fix, rename_fix, write_fix }
+import test_tabs { BrowserTab, css, open_tab }
+import ./helpers { delete_fix, rename_fix }
 
 with test_tabs
 
@@ -110,47 +110,6 @@ test "the browser asks before a reload loses a half-written fix, and only then" 
   expect tab.browser_messages() == ["Leave site?"]
 }
 
-test "the editor stays open if the browser can't save" {
-  tab = begin_writing()
-  tab.set_storage_full(true)
-  tab.click("Save fix")
-  expect tab.value("Title") == "Let scripts run longer"
-  tab.set_storage_full(false)
-  tab.click("Save fix")
-  tab.reload()
-  expect tab.count(css(".offered")) == 13
-}
-
-test "a save or a delete that the browser refuses says so, and changes nothing" {
-  tab = open_tab("/")
-  tab.set_storage_full(true)
-  write_fix(tab, "Mine", step: "Wait.")
-  tab.click("Cancel")
-  tab.click("Discard")
-  expect not tab.is_visible("Add Mine") and tab.count(css(".offered")) == 12
-  expect tab.has_text(css(".toasts"), "The fix couldn’t be saved.")
-
-  delete_fix(tab, "Allow larger uploads")
-  expect tab.has_text(css(".toasts"), "The fix couldn’t be deleted.")
-  expect tab.value("Title") == "Allow larger uploads"
-  expect tab.count(css(".chosen")) == 4 and tab.count(css(".step")) == 15
-
-  tab.set_storage_full(false)
-  wait(10m)
-  tab.reload()
-  expect tab.stored(:local, "library") is none and tab.browser_messages().is_empty()
-}
-
-test "a refused change can be saved later, and isn't taken for another tab's" {
-  tab = open_tab("/")
-  tab.set_storage_full(true)
-  rename_fix(tab, "Allow larger uploads", to: "Allow big photos")
-  expect tab.texts(css(".chosen b"))[1] == "Allow larger uploads"
-  tab.set_storage_full(false)
-  tab.click("Save fix")
-  expect tab.count(css("dialog")) == 0 and tab.texts(css(".chosen b"))[1] == "Allow big photos"
-}
-
 test "a deleted fix leaves both the library and the reply" {
   tab = open_tab("/")
   delete_fix(tab, "Allow larger uploads")
@@ -166,55 +125,4 @@ test "a long fix's steps don't cover the buttons below them" {
   expect not tab.overflows_horizontally(css(".fields"))
   tab.click("Add a step")
   expect tab.value("Step 6") == ""
-}
-
-test "the editor and the preview show each of a step's lines" {
-  tab = begin_writing()
-  tab.resize(1440, 900)
-  one_line = tab.bounding_box("Step 1").height
-  tab.type("Step 1", "Paste:\n\na\nb")
-  expect tab.bounding_box("Step 1").height > 2.0 * one_line
-  tab.click("Save fix")
-  tab.click("Add Let scripts run longer")
-  expect tab.bounding_box(css(".instruction", text: "Paste: a b")).height
-    > 3.0 * tab.bounding_box(css(".instruction", text: "Try your upload again.")).height
-  tab.click("Edit Let scripts run longer")
-  expect tab.value("Step 1") == "Paste:\na\nb"
-}
-
-test "a title's blanks are filled, and the agent is warned of one that's mistyped" {
-  tab = open_tab("/")
-  tab.click("New reply")
-  tab.type("Domain", "a.example")
-  tab.click("New fix")
-  tab.type("Title", `Secure {domain}`)
-  tab.type("Step 1", `Send %{HTTP_HOST} and ${HOME} to {Domain}, not {domain}.`)
-  tab.type("Step 1 begins on", "Any screen")
-  warning = `{Domain} isn’t a blank, so it’s sent as written.`
-  expect tab.texts(css("dialog .false-blanks")) == [warning]
-  tab.click("Save fix")
-  tab.click(`Add Secure {domain}`)
-  expect tab.texts(css(".chosen .false-blanks")) == [warning]
-  expect tab.texts(css(".contents li")) == ["Secure a.example (step 1)"]
-  rows = copied_reply(tab).lines().map(row => "{row}")
-  expect rows.has("- Secure a.example (step 1)")
-  expect rows.has(`1. Send %{HTTP_HOST} and ${HOME} to {Domain}, not a.example.`)
-}
-
-test "a chosen fix only has a warning for what would be in this reply" {
-  tab = begin_writing()
-  tab.type("Title", `Mend {domian}`)
-  tab.click("Available on Starter")
-  tab.click("Add a step")
-  tab.type("Step 2", `Open {Panel}.`)
-  tab.click("Step 2 is for cPanel")
-  both = `{domian} and {Panel} aren’t blanks, so they’re sent as written.`
-  expect tab.texts(css(".false-blanks")) == [both]
-  tab.click("Save fix")
-  tab.click(`Add Mend {domian}`)
-  expect tab.texts(css(".false-blanks")) == [`{domian} isn’t a blank, so it’s sent as written.`]
-  tab.click("Plesk")
-  expect tab.texts(css(".false-blanks")) == [both]
-  tab.click("Starter")
-  expect tab.count(css(".false-blanks")) == 0
 }

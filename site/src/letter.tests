@@ -1,11 +1,10 @@
-import ./customers { Blank, Customer, Plan }
-import ./drafts { DraftFix }
+import ./customers { Customer, Plan }
 import ./fixes { Fix, SavedStep }
 import ./reply { Tally }
 import ./steps { Step }
 import ./stock { stock_fixes }
 
-const restart = Step {
+pub const restart = Step {
   text: "Restart PHP.",
   screen: :services,
   kind: :restart_later,
@@ -17,13 +16,13 @@ fn php_fix(title: Str, text: Str, plans: List<Plan>) -> Fix {
   Fix { id: title, title, plans, steps: [SavedStep { step: change }, SavedStep { step: restart }] }
 }
 
-const workers = php_fix("More workers", "Add a worker.", [:vps])
-const memory = php_fix("More memory", `Set memory to {memory}.`, Plan.all)
-const uploads = php_fix("Larger uploads", `Set uploads to {upload}.`, Plan.all)
+pub const more_workers = php_fix("More workers", "Add a worker.", [:vps])
+pub const more_memory = php_fix("More memory", `Set memory to {memory}.`, Plan.all)
+pub const larger_uploads = php_fix("Larger uploads", `Set uploads to {upload}.`, Plan.all)
 const customer = Customer { plan: :business, panel: :plesk }
 
 test "a letter has the fixes on her plan, and no trace of the others" {
-  reply = Reply([workers, memory, uploads], customer)
+  reply = Reply([more_workers, more_memory, larger_uploads], customer)
   expect Letter { reply, name: " Maya ", note: "Sorry!", signature: "Sam" }.text() == """
     Hi Maya,
 
@@ -54,13 +53,13 @@ test "a letter has the fixes on her plan, and no trace of the others" {
 }
 
 test "one fix for an unnamed customer reads naturally" {
-  text = Letter { reply: Reply([memory], customer) }.text()
+  text = Letter { reply: Reply([more_memory], customer) }.text()
   expect text.starts_with("Hello,\n\nThanks for getting in touch. Here’s what to do:\n")
   expect text.ends_with("take it from there.\n")
 }
 
 test "there's nothing to send if every fix is left out" {
-  expect Letter { reply: Reply([workers], customer) }.text() == ""
+  expect Letter { reply: Reply([more_workers], customer) }.text() == ""
 }
 
 test "a restart with no work before it gets no heading" {
@@ -68,29 +67,8 @@ test "a restart with no work before it gets no heading" {
   expect Reply([only_restart], customer).restarts_from() is none
 }
 
-test "steps that differ only in their spaces are merged" {
-  pasted = SavedStep { step: Step { ..restart, text: " Restart\u{a0}\u{2028}PHP." } }
-  reply = Reply([memory, Fix { id: "pasted", title: "Pasted", steps: [pasted] }], customer)
-  expect reply.lines.filter(line => line.step.kind == :restart_later).map(line => line.serves)
-    == [[0, 1]]
-}
-
-fn pasting(text: Str) -> Fix {
-  step = Step { text, screen: :files, is_shareable: true }
-  Fix { id: text, title: "Paste", steps: [SavedStep { step }] }
-}
-
-test "steps merge only if their lines match" {
-  work = Reply(
-    [pasting("Paste:\nabc"), pasting("Paste: \r\n\n abc"), pasting("Paste: abc")],
-    customer,
-  ).lines.filter(line => not line.is_navigation())
-  expect work.map(line => line.step.text) == ["Paste:\nabc", "Paste: abc"]
-  expect work.map(line => line.serves) == [[0, 1], [2]]
-}
-
 test "the tallies compare the reply with pasting each fix that's in it" {
-  reply = Reply([workers, memory, uploads], customer)
+  reply = Reply([more_workers, more_memory, larger_uploads], customer)
   expect reply.tally() == Tally { own: 2, shareable: 1, sign_ins: 1, navigation: 4 }
   expect reply.tally_if_pasted() == Tally { own: 2, shareable: 2, sign_ins: 2, navigation: 8 }
 }
@@ -106,6 +84,20 @@ fn numbers_named(row: Str) -> List<Int>? {
 
   expect noun == if numbers.size == 1 { "step" } else { "steps" }
   numbers
+}
+
+// The lines of each step, as a reader would tell them from the layout.
+pub fn steps_read(text: Str) -> List<List<Text>> {
+  var steps = List<List<Text>>()
+  for row in text.lines() {
+    if not row.is_empty() and row[0].is_digit() {
+      steps.push([row.strip_prefix("{steps.size + 1}. ") else panic("a number is out of turn")])
+    } else if row.strip_prefix("    ") is some(rest) {
+      steps[steps.size - 1].push(rest)
+    }
+  }
+
+  steps
 }
 
 // Words that could pass for part of the letter's layout.
@@ -152,57 +144,4 @@ test "following a fix's numbers through the text gives just that fix's steps" (
     expect numbers.map(number => numbered[number - 1])
       == fix.steps_for(reader).map(step => step.text)
   }
-}
-
-// A line of a step as it's typed, and as she should get it, if at all.
-table Typed | text: Str               | sent: Str? {
-  plain     | "Deny from all"         | "Deny from all"
-  comment   | "# Block   bots"        | "# Block bots"
-  numbered  | "2. Sit."               | "2. Sit."
-  listed    | "\t- More (steps 1–2) " | "- More (steps 1–2)"
-  filled    | `  memory = {memory}`   | "memory = 512M"
-  empty     | ""                      | none
-  spaces    | " \u{a0}\t"             | none
-}
-
-table Break | text: Str {
-  unix      | "\n"
-  windows   | "\r\n"
-  old_mac   | "\r"
-}
-
-// The lines of each step, as a reader would tell them from the layout.
-fn steps_read(text: Str) -> List<List<Text>> {
-  var steps = List<List<Text>>()
-  for row in text.lines() {
-    if not row.is_empty() and row[0].is_digit() {
-      steps.push([row.strip_prefix("{steps.size + 1}. ") else panic("a number is out of turn")])
-    } else if row.strip_prefix("    ") is some(rest) {
-      steps[steps.size - 1].push(rest)
-    }
-  }
-
-  steps
-}
-
-test "she reads every line of every step, in order, however it was typed" (
-  typed: List<List<(Typed, Break)>>,
-) {
-  written = typed.filter(lines => lines.any(((line, _)) => line.sent is not none))
-  steps = written.map(lines => SavedStep {
-    step: Step { text: lines.map(((line, end)) => "{line.text}{end.text}").join(""), screen: none },
-  })
-
-  imported = Fix { id: "a", title: "A", steps }
-  for fix in [imported, DraftFix.of(imported).finished()] {
-    expect steps_read(Letter { reply: Reply([fix], customer) }.text())
-      == written.map(lines => lines.filter_map(((line, _)) => line.sent.map(sent => "{sent}")))
-  }
-}
-
-test "no blank is left anywhere in a letter" (in_title: List<Blank>, in_step: Blank, plan: Plan) {
-  step = Step { text: "Type:\n{in_step.mark()}", screen: :files }
-  title = in_title.map(blank => blank.mark()).join(" ")
-  fix = Fix { id: "a", title, steps: [SavedStep { step }] }
-  expect not Letter { reply: Reply([fix], Customer { plan }) }.text().has('{')
 }

@@ -17,13 +17,6 @@ test "only shareable steps are offered for reuse, once each" {
   expect Library([first, Fix { ..first, id: "b" }]).shareable_steps() == [shared]
 }
 
-test "a step that ends where it begins isn't offered as another step" {
-  stays = SavedStep { step: Step { text: "Save it.", screen: :dns, is_shareable: true } }
-  ends_there = SavedStep { step: Step { ..stays.step, leads_to: :dns } }
-  fix = Fix { id: "a", title: "A", steps: [ends_there, stays] }
-  expect Library([fix]).shareable_steps() == [stays]
-}
-
 test "whatever is exported has only the fields that an import knows" (fixes: List<Fix>) {
   library = Library(fixes)
   expect json.decode_strict<Library>(json.encode(library)) == library

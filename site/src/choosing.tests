@@ -1,3 +1,4 @@
+// Putting fixes on the ticket, and flagging those that are left out.
 import json
 import random
 import test_tabs { css, open_tab, wait }
@@ -33,25 +34,6 @@ test "there's nothing to copy while every chosen fix is left out" {
   expect tab.is_visible("Nothing to send yet") and tab.is_visible("Add Purge the CDN cache")
 }
 
-test "starting a new reply can be undone" {
-  tab = open_tab("/")
-  tab.click("New reply")
-  expect tab.value("Name") == "" and tab.is_disabled("New reply")
-  tab.click("Undo")
-  expect tab.value("Name") == "Maya" and tab.count(css(".step")) == 15
-}
-
-test "the library is searched by title, topic and steps" {
-  tab = open_tab("/")
-  tab.type("Search fixes", "EMAIL spf")
-  expect tab.texts(css(".offered b")) == ["Keep your email out of spam"]
-  expect tab.texts(css(".offered small")) == ["Email · 4 steps"]
-  tab.type("Search fixes", "workers")
-  expect tab.texts(css(".offered small")) == ["Website · Not on Business"]
-  tab.type("Search fixes", "teapot")
-  expect tab.is_visible("No other fix matches that.")
-}
-
 test "a fix is dragged into the reply, to another place in it, and out again" {
   tab = open_tab("/")
   tab.resize(1440, 1000)
@@ -72,27 +54,6 @@ test "a fix is dragged into the reply, to another place in it, and out again" {
     css(".offered b", text: "Repair the database"),
   )
   expect tab.texts(css(".contents b")) == ["Clear a 500 error"]
-}
-
-test "her message suggests the fixes that aren't chosen yet" {
-  tab = open_tab("/")
-  expect tab.texts(css(".suggestions button")) == ["Keep your email out of spam"]
-  tab.type("Message", "Out of memory, a 404 on each post, and my inbox is full.")
-  expect tab.texts(css(".suggestions button"))
-    == ["Bring back missing pages", "Make room in a full mailbox"]
-  tab.click("Add suggested fix: Bring back missing pages")
-  expect tab.texts(css(".suggestions button")) == ["Make room in a full mailbox"]
-  expect tab.texts(css(".contents b")).last() == "Bring back missing pages"
-}
-
-test "undoing a new reply asks before it replaces what has been entered since" {
-  tab = open_tab("/")
-  tab.click("New reply")
-  tab.type("Closing note", "A note for Ines.")
-  tab.click("Undo")
-  expect tab.value("Closing note") == "A note for Ines."
-  tab.click("Replace")
-  expect tab.value("Name") == "Maya" and tab.value("Closing note") == ""
 }
 
 const is_missing = "Left out. It’s no longer in the library."

@@ -1,3 +1,4 @@
+// Writing, changing and deleting a fix.
 import test_tabs { BrowserTab, css, open_tab }
 import ./helpers { delete_fix, rename_fix }
 

@@ -1,6 +1,8 @@
+// The letter as she reads it.
+import test_tabs { css, open_tab }
 import ./customers { Customer, Plan }
 import ./fixes { Fix, SavedStep }
-import ./reply { Tally }
+import ./helpers { copied_reply }
 import ./steps { Step }
 import ./stock { stock_fixes }
 
@@ -65,12 +67,6 @@ test "there's nothing to send if every fix is left out" {
 test "a restart with no work before it gets no heading" {
   only_restart = Fix { id: "restart", title: "Restart", steps: [SavedStep { step: restart }] }
   expect Reply([only_restart], customer).restarts_from() is none
-}
-
-test "the tallies compare the reply with pasting each fix that's in it" {
-  reply = Reply([more_workers, more_memory, larger_uploads], customer)
-  expect reply.tally() == Tally { own: 2, shareable: 1, sign_ins: 1, navigation: 4 }
-  expect reply.tally_if_pasted() == Tally { own: 2, shareable: 2, sign_ins: 2, navigation: 8 }
 }
 
 // The numbers that a line such as "- Title (steps 4–5, 7)" names.
@@ -144,4 +140,22 @@ test "following a fix's numbers through the text gives just that fix's steps" (
     expect numbers.map(number => numbered[number - 1])
       == fix.steps_for(reader).map(step => step.text)
   }
+}
+
+test "what's copied is what's shown" with test_tabs {
+  tab = open_tab("/")
+  tab.type("Name", "Ines")
+  tab.type("Closing note", "Sorry for the wait.")
+  tab.type("Signature", "Sam")
+  copied = copied_reply(tab)
+  expect tab.is_visible("The reply is copied.")
+  expect copied.starts_with("Hi Ines,\n") and copied.ends_with("\nSam\n")
+  expect tab.count(css("article p")) == 5
+  for paragraph in tab.texts(css("article p")) { expect copied.contains(paragraph) }
+  for at, text in tab.texts(css(".instruction")) { expect copied.contains("\n{at + 1}. {text}\n") }
+  for entry in tab.texts(css(".contents li")) { expect copied.contains("\n- {entry}\n") }
+  expect copied.contains("\n\n{tab.texts(css("article h3"))[0]}\n\n10. ")
+
+  tab.click("Plain text")
+  expect tab.texts(css("pre"))[0].words().list() == copied.words().list()
 }

@@ -1,3 +1,4 @@
+// Fixes that go after others or need them. How that orders single steps is in procedure.tests.
 import test_tabs { BrowserTab, css, open_tab }
 import ./customers { Customer }
 import ./fixes { SavedStep }

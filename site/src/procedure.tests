@@ -1,3 +1,4 @@
+// The order of the steps: merging, staying on a screen, restarts and waits.
 import random
 import ./routes { Hop }
 import ./steps { Kind }
@@ -305,7 +306,7 @@ fn random_waits(fix_count: Size, edit dice: random.Rng) -> List<Wait> {
   found
 }
 
-// The ticket's rule, for a step of `wait.then` that's done while `wait.first` has `rest` left.
+// Whether this step of `wait.then` breaks the link, if it's done while `wait.first` has `rest` left.
 fn is_too_soon(step: Step, rest: [Step], wait: Wait, fixes: [List<Step>]) -> Bool {
   both_share = fixes[wait.first].filter(it => it.is_shareable and fixes[wait.then].has(it))
   not both_share.has(step) and rest.any(left => not both_share.has(left))

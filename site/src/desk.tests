@@ -1,5 +1,7 @@
-// The ticket as a whole: New reply and its Undo.
+// The ticket as a whole: New reply, its Undo, and the signature that outlasts it.
 import test_tabs { css, open_tab }
+import ./helpers { copied_reply }
+import ./letter { steps_read }
 
 with test_tabs
 
@@ -19,4 +21,21 @@ test "undoing a new reply asks before it replaces what has been entered since" {
   expect tab.value("Closing note") == "A note for Ines."
   tab.click("Replace")
   expect tab.value("Name") == "Maya" and tab.value("Closing note") == ""
+}
+
+test "the signature outlasts New reply and a reload, and the closing note doesn't" {
+  tab = open_tab("/")
+  tab.type("Signature", "Sam")
+  tab.type("Closing note", "Sorry.")
+  tab.click("New reply")
+  tab.reload()
+  expect tab.value("Signature") == "Sam" and tab.value("Closing note") == ""
+  expect tab.is_disabled("New reply")
+
+  tab.click("Add Make the www address work")
+  copied = copied_reply(tab)
+  expect copied.starts_with("Hello,\n") and copied.ends_with("\nSam\n")
+  expect steps_read(copied).size == 5
+  tab.type("Signature", "")
+  expect copied_reply(tab).ends_with("I’ll take it from there.\n")
 }

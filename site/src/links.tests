@@ -3,7 +3,7 @@ import test_tabs { BrowserTab, css, open_tab }
 import ./customers { Customer }
 import ./fixes { SavedStep }
 import ./helpers {
-  ask_to_delete, certificate, copied_reply, import_file, nameservers, new_reply, rename_fix,
+  ask_to_delete, cdn, certificate, copied_reply, import_file, nameservers, new_reply, rename_fix,
 }
 import ./library { Library }
 import ./reply { Reply }
@@ -128,6 +128,26 @@ test "a link to a deleted fix is kept, and works again when that fix is back" {
   expect tab.texts(css(".chosen")) == ["Always HTTPS {needs_missing}"]
   tab.click("Restore stock")
   expect tab.texts(css(".chosen")) == ["Always HTTPS {needs_certificate} Add"]
+}
+
+const needy_file = `{"fixes":[`
+  + `{"id":"a","title":"A","needs":["cdn","www"],"steps":[{"step":{"text":"Sit."}}]},`
+  + `{"id":"b","title":"B","needs":["cdn"],"steps":[{"step":{"text":"Stand."},"panels":["plesk"]}]},`
+  + `{"id":"c","title":"C","needs":["a"],"steps":[{"step":{"text":"Go."}}]}]}`
+
+test "Only this names each need of a fix, and Delete names each fix that needs one directly" {
+  set_time_limit(120s)
+  www = "Make the www address work"
+  tab = open_tab("/")
+  import_file(tab, needy_file)
+  expect tab.texts(css(".offered")).has("B Website · No steps apply")
+  tab.click("Add A")
+  tab.click("Only this: A")
+  expect tab.is_visible("What it needs stays in the letter: “{cdn}” and “{www}”.")
+  expect tab.count(css(".step")) == 10
+  expect tab.texts(css(".contents li")) == ["{cdn} (steps 3–4)", "{www} (steps 8–9)", "A (step 10)"]
+  ask_to_delete(tab, cdn)
+  expect tab.is_visible("It’s needed by “A” and “B”.") and not tab.screen().contains("“C”")
 }
 
 const looping_file = `{"fixes":[`

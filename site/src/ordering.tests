@@ -1,6 +1,6 @@
 // Reorder: which order is offered, and that no fix is overtaken in it.
 import test_tabs { css, open_tab }
-import ./helpers { new_reply, plugin }
+import ./helpers { cdn, new_reply, plugin, workers }
 import ./overtaking { Sketch, restore, restore_folder, sketched, unprotected, warnings }
 import ./stock { stock_fixes }
 import ./tickets { Ticket }
@@ -16,6 +16,22 @@ test "a shorter order is offered, and saves what it says" {
   tab.click("Reorder to save 1 step")
   expect tab.count(css(".step")) == 11 and not tab.is_visible("Reorder to save 1 step")
   expect tab.texts(css(".chosen b")) == ["Point your domain to us", "Bring back missing pages"]
+}
+
+test "an order is offered for eight fixes but not for nine, even if the ninth is left out" {
+  set_time_limit(120s)
+  tab = open_tab("/")
+  for title in [cdn, "Make room in a full mailbox", "Filter more junk mail", "Clear a 500 error"] {
+    tab.click("Add {title}")
+  }
+
+  expect tab.count(css(".chosen")) == 8 and tab.count(css(".step")) == 35
+  expect tab.is_visible("Reorder to save 2 steps")
+  tab.click("Add {workers}")
+  expect tab.texts(css(".flagged b")).last() == workers and tab.count(css(".step")) == 35
+  expect not tab.screen().contains("Reorder")
+  tab.click("Remove {workers}")
+  expect tab.is_visible("Reorder to save 2 steps")
 }
 
 fn in_order(fix_ids: List<Text>) -> List<Fix> {

@@ -28,6 +28,17 @@ test "a file that's wrong in any way changes nothing" {
   expect tab.count(css(".offered")) == 12
 }
 
+test "a file is refused if two fixes share an id, or if it has a null for a list" {
+  tab = open_tab("/")
+  fix = `{"id":"a","title":"A","steps":[{"step":{"text":"Sit."}}]}`
+  import_file(tab, `{"fixes":[FIX,FIX]}`.replace("FIX", fix))
+  expect tab.is_visible("Nothing was imported. That file isn’t a fix library.")
+  expect tab.count(css(".offered")) == 12
+  import_file(tab, `{"fixes":[FIX]}`.replace("FIX", fix.replace(`"steps"`, `"plans":null,"steps"`)))
+  expect tab.is_visible("Nothing was imported. There’s a mistake at “fixes[0].plans”: is null")
+  expect tab.count(css(".offered")) == 12
+}
+
 test "restoring the stock fixes asks first, and keeps the agent's own" {
   tab = open_tab("/")
   import_file(

@@ -2,7 +2,7 @@
 import test_tabs { css, open_tab }
 import ./customers { Customer }
 import ./fixes { Fix, SavedStep }
-import ./helpers { copied_reply, import_file }
+import ./helpers { cdn, copied_reply, import_file }
 import ./letter { more_memory, restart }
 import ./library { Library }
 import ./reply { Reply }
@@ -64,4 +64,35 @@ test "a step that ends where it begins isn't offered as another step" {
   ends_there = SavedStep { step: Step { ..stays.step, leads_to: :dns } }
   fix = Fix { id: "a", title: "A", steps: [ends_there, stays] }
   expect Library([fix]).shareable_steps() == [stays]
+}
+
+const flushes_twice = `{"fixes":[`
+  + `{"id":"a","title":"A","steps":[{"step":{"text":"Flush it.","screen":"cdn","is_shareable":true},"plans":["vps"]},{"step":{"text":"Sit."}}]},`
+  + `{"id":"b","title":"B","steps":[{"step":{"text":"Flush it.","screen":"cdn","leads_to":"cdn","is_shareable":true}}]}]}`
+
+test "a step is listed for reuse once, and brings its first copy's plans" {
+  tab = open_tab("/")
+  import_file(tab, flushes_twice)
+  tab.click("New fix")
+  tab.type("Title", "C")
+  tab.type("Step 1", "Wait.")
+  tab.click("Reuse a shareable step")
+  expect tab.texts(css("[role=menuitem]")).count(item => item.contains("Flush it.")) == 1
+  tab.click(css("[role=menuitem]", text: "Flush it. CDN"))
+  tab.click("Save fix")
+  expect tab.texts(css(".offered")).last() == "C Website · 1 step"
+  tab.click("Cloud VPS")
+  expect tab.texts(css(".offered")).last() == "C Website · 2 steps"
+}
+
+test "setting a step to end where it begins leaves a stock fix as it was" {
+  tab = open_tab("/")
+  tab.click("Edit {cdn}")
+  tab.type("Step 1 ends on", "CDN")
+  expect tab.value("Step 1 ends on") == "cdn"
+  tab.click("Save fix")
+  tab.click("Restore stock")
+  expect tab.is_visible("You already have all of those fixes.")
+  tab.click("Edit {cdn}")
+  expect tab.value("Step 1 ends on") == ""  // That's the value of "The same screen".
 }

@@ -67,6 +67,20 @@ test "a tab whose save was refused still hears the other's, and doesn't erase it
   expect second.texts(css(".chosen b"))[1..3] == ["Allow big photos", "Renew it"]
 }
 
+test "a fix that another tab deletes while it's being edited is saved as a new one" {
+  set_time_limit(120s)
+  (first, second) = (open_tab("/"), open_tab("/"))
+  first.click("Edit {uploads}")
+  first.type("Step 5", "Upload a photo.")
+  expect first.is_visible("Edit this fix") and first.is_visible("Delete fix")
+  delete_fix(second, uploads)
+  expect first.is_visible("Write a fix") and not first.is_visible("Delete fix")
+  first.click("Save fix")
+  expect first.count(css("dialog")) == 0 and first.is_visible("Saved “{uploads}”.")
+  expect first.texts(css(".offered b")).last() == uploads
+  expect not first.texts(css(".chosen b")).has(uploads) and first.count(css(".step")) == 13
+}
+
 test "an import is refused if another tab has completed its loop while it was asking" {
   (first, second) = (open_tab("/"), open_tab("/"))
   file = `{"fixes":[{"id":"<1>","title":"<1>","after":["<2>"],"steps":[{"step":{"text":"Go."}}]}]}`

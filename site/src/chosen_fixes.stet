@@ -103,7 +103,7 @@ view UnmetNeed(fix: Fix, id: Str) {
         <button
           class="small add-need"
           aria-label="Add needed fix: {needed.title}"
-          on.click={desk.place(id, before: fix.id)}
+          on.click={desk.choose(id, before: fix.id)}
         >
           <Icon name={icons.plus}/>"Add"
         </button>

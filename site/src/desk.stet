@@ -44,7 +44,7 @@ task forget_pick_before_sleep {
   show_all()
 }
 
-pub live draft = Letter {
+pub live letter = Letter {
   reply: @shown,
   name: @ticket.name,
   note: @ticket.note,
@@ -59,7 +59,7 @@ pub fn set_message(message: Str) { @saved_ticket.change(it => it.message = messa
 pub fn set_note(note: Str) { @saved_ticket.change(it => it.note = note) }
 pub fn set_signature(text: Str) { @saved_signature.set(text) }
 
-pub fn place(id: Str, before: Str? = none) {
+pub fn choose(id: Str, before: Str? = none) {
   library = catalog.all_fixes
   @saved_ticket.change(it => it.choose(id, library, before))
 }
@@ -101,7 +101,7 @@ pub action start_over() {
 pub action copy_reply() {
   skip if running
 
-  if await Clipboard.write(@draft.text()) {
+  if await Clipboard.write(@letter.text()) {
     toasts.show("The reply is copied.", kind: :success)
   } else {
     toasts.show("This browser wouldn’t copy it. Select it under Plain text instead.", kind: :error)

@@ -5,30 +5,30 @@ import ./tracks
 import ./tracks_view { Tracks }
 
 // If `traced` is a fix's position, the steps that don't serve it are dimmed.
-pub view LetterView(draft: Letter, colors: [Size], traced: Size?) {
-  live restarts_from = draft.reply.restarts_from()
+pub view LetterView(letter: Letter, colors: [Size], traced: Size?) {
+  live restarts_from = letter.reply.restarts_from()
 
   <article>
-    <p>{draft.greeting()}</p>
-    <p>{draft.opening()}</p>
+    <p>{letter.greeting()}</p>
+    <p>{letter.opening()}</p>
     <ul class="contents">
-      for at, fix in draft.reply.fixes {
+      for at, fix in letter.reply.fixes {
         <li class="line">
-          <Tracks pieces={tracks.beside_title(draft.reply, at)} colors={colors}/>
-          <span class="words"><b>{draft.title_of(at)}</b>" ({draft.reference_to(at)})"</span>
+          <Tracks pieces={tracks.beside_title(letter.reply, at)} colors={colors}/>
+          <span class="words"><b>{letter.title_of(at)}</b>" ({letter.reference_to(at)})"</span>
         </li>
       }
     </ul>
     <div class="line">
-      <Tracks pieces={tracks.above_line(draft.reply, 0)} colors={colors}/>
+      <Tracks pieces={tracks.above_line(letter.reply, 0)} colors={colors}/>
       <span class="screens-title">"Customer’s screen"</span>
     </div>
     <ol>
-      for at, line in draft.reply.lines key at {
+      for at, line in letter.reply.lines key at {
         <li>
           if @restarts_from == at {
             <div class="line">
-              <Tracks pieces={tracks.above_line(draft.reply, at)} colors={colors}/>
+              <Tracks pieces={tracks.above_line(letter.reply, at)} colors={colors}/>
               <h3>{restarts_heading}</h3>
             </div>
           }
@@ -37,14 +37,14 @@ pub view LetterView(draft: Letter, colors: [Size], traced: Size?) {
             class.navigation={line.is_navigation()}
             class.dimmed={traced is some(fix) and not line.serves.has(fix)}
           >
-            <Tracks pieces={tracks.beside_line(draft.reply, at)} colors={colors}/>
+            <Tracks pieces={tracks.beside_line(letter.reply, at)} colors={colors}/>
             <span class="count">"{at + 1}."</span>
             <StepWords line={line}/>
           </div>
         </li>
       }
     </ol>
-    for at, paragraph in draft.ending() key at { <p>{paragraph}</p> }
+    for at, paragraph in letter.ending() key at { <p>{paragraph}</p> }
   </article>
 }
 

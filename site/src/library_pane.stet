@@ -4,7 +4,7 @@ import ./catalog
 import ./desk
 import ./editor { EditButton }
 import ./fixes { Fix, Topic }
-import ./sharing { Sharing }
+import ./transfers { Transfers }
 import ./shelf
 
 pub view LibraryPane() {
@@ -47,7 +47,7 @@ pub view LibraryPane() {
         if entry.fix is some(fix) { <OfferedFix fix={fix}/> } else { <b>{entry.title}</b> }
       }
     </sortable.Column>
-    <Sharing/>
+    <Transfers/>
   </section>
 }
 
@@ -70,7 +70,7 @@ view OfferedFix(fix: Fix) {
       class="icon small"
       aria-label="Add {fix.title}"
       data-tip="Add to the reply"
-      on.click={desk.place(fix.id)}
+      on.click={desk.choose(fix.id)}
     >
       <Icon name={icons.plus}/>
     </button>

@@ -1,7 +1,7 @@
 // The links among a list of fixes. One that names a fix outside the list counts for nothing here.
 import ./customers { Plan }
 import ./fixes { Fix }
-import ./waits { Wait, is_sound }
+import ./waits { Wait, are_in_order }
 
 part proofs/links
 
@@ -73,7 +73,7 @@ pub fn with_its_needs(fix: Fix, library: [Fix], plan: Plan) -> List<Fix> {
 
 // A wait for each link, unless the links have a loop, which no library is saved with.
 pub fn waits_among(fixes: [Fix]) -> List<Wait> {
-  claim is_sound(result, fixes.size) and are_links(result, fixes)
+  claim are_in_order(result, fixes.size) and are_links(result, fixes)
   claim has_loop(fixes) or every then in 0..fixes.size {
     every first in 0..fixes.size {
       if fixes[then].goes_after(fixes[first]) { result.has(Wait { first, then }) }
@@ -84,7 +84,7 @@ pub fn waits_among(fixes: [Fix]) -> List<Wait> {
   proof stuck_fixes_have_a_loop(fixes, stuck)
   var found = List<Wait>()
   for at, then in placed {
-    invariant is_sound(found, fixes.size) and are_links(found, fixes)
+    invariant are_in_order(found, fixes.size) and are_links(found, fixes)
     invariant every wait in found { placed[..at].has(wait.then) }
     invariant every done in placed[..at] {
       every first in 0..fixes.size {

@@ -7,7 +7,7 @@ import ./site_map { has_link, is_within }
 import ./steps { Step }
 import ./turns { Progress, Turn, is_fair, is_turn, turns_for }
 import ./visits { held_screen, is_loose, is_mid_visit, is_tied_by_next, is_visiting }
-import ./waits { Wait, is_awaited, is_due_before, is_settled, is_sound, waits_only_end }
+import ./waits { Wait, is_awaited, is_due_before, is_settled, are_in_order, waits_only_end }
 
 part proofs/procedure
 
@@ -204,7 +204,7 @@ pub proof fn is_among_steps_of(lines: [Line], at: Int, fix: Size) {
 }
 
 pub fn assemble(fixes: [List<Step>], panel: Panel, waits: [Wait] = []) -> List<Line> {
-  proved require is_sound(waits, fixes.size)
+  proved require are_in_order(waits, fixes.size)
   proved require every steps in fixes {
     every step in steps { step.screen != :signed_out }
   }

@@ -306,7 +306,7 @@ fn random_waits(fix_count: Size, edit dice: random.Rng) -> List<Wait> {
   found
 }
 
-// Whether this step of `wait.then` breaks the link, if it's done while `wait.first` has `rest` left.
+// Whether a step of `wait.then` breaks the link, if `wait.first` still has `rest` left.
 fn is_too_soon(step: Step, rest: [Step], wait: Wait, fixes: [List<Step>]) -> Bool {
   both_share = fixes[wait.first].filter(it => it.is_shareable and fixes[wait.then].has(it))
   not both_share.has(step) and rest.any(left => not both_share.has(left))

@@ -59,9 +59,9 @@ pub view ReplyPane() {
           </p>
         </div>
       } else if @format == :preview {
-        <LetterView draft={desk.draft} colors={@colors} traced={shelf.traced}/>
+        <LetterView letter={desk.letter} colors={@colors} traced={shelf.traced}/>
       } else {
-        <pre>{desk.draft.text()}</pre>
+        <pre>{desk.letter.text()}</pre>
       }
     </tabs.Panel>
   </section>

@@ -34,7 +34,7 @@ fn first_link(panel: Panel, from: Screen, goal: Screen) -> Link {
   proved require goal != :signed_out and goal != from
   claim never panics
 
-  proof distance_is_sound(panel, from, goal)
+  proof distance_is_right(panel, from, goal)
   remaining = distance(panel, from, goal)
   links(panel)
       .first_where(link => link.from.has(from) and distance(panel, link.to, goal) < remaining)
@@ -64,7 +64,7 @@ pub fn route(panel: Panel, start: Screen, goal: Screen) -> List<Hop> {
     link = first_link(panel, here, goal)
     hops.push(Hop { text: link.text, begins_on: here, ends_on: link.to })
     here = link.to
-    proof distance_is_sound(panel, here, goal)
+    proof distance_is_right(panel, here, goal)
   }
 
   proof distance_is_least(panel, start, goal, hops.size - 1)

@@ -4,7 +4,7 @@ import ./screens { Screen }
 import ./steps { Step }
 import ./visits { held_screen, is_busy, is_loose, is_urgent }
 import ./waits {
-  Wait, has_waiter, is_awaited, is_free, is_settled, is_sound, is_waiting, must_wait,
+  Wait, has_waiter, is_awaited, is_free, is_settled, are_in_order, is_waiting, must_wait,
   some_awaited_fix_is_free,
 }
 
@@ -27,7 +27,7 @@ pub fn leaders(
   here: Screen,
   has_restarted: Bool,
 ) -> List<Size> {
-  proved require is_progress(fixes, done) and is_sound(waits, fixes.size)
+  proved require is_progress(fixes, done) and are_in_order(waits, fixes.size)
   claim every fix in result { may_lead(fixes, waits, done, has_restarted, fix) }
   claim (any fix in result { is_free(fixes, waits, done, fix) })
     or (any fix in 0..fixes.size { is_busy(fixes[fix], done[fix]) })
@@ -73,7 +73,7 @@ pub fn leaders(
 }
 
 fn not_waiting(fixes: [List<Step>], waits: [Wait], done: [Size], among: [Size]) -> List<Size> {
-  proved require is_progress(fixes, done) and is_sound(waits, fixes.size)
+  proved require is_progress(fixes, done) and are_in_order(waits, fixes.size)
   proved require every fix in among { fix < fixes.size }
   claim every fix in result { among.has(fix) and not must_wait(fixes, waits, done, fix) }
   claim every fix in among { result.has(fix) or must_wait(fixes, waits, done, fix) }
@@ -157,7 +157,7 @@ fn comes_in_a_later_visit(step: Step, upcoming: [List<Step>]) -> Bool {
 }
 
 fn stages_of(fixes: [List<Step>], waits: [Wait], done: [Size], has_restarted: Bool) -> List<Stage> {
-  proved require is_progress(fixes, done) and is_sound(waits, fixes.size)
+  proved require is_progress(fixes, done) and are_in_order(waits, fixes.size)
   claim result.size == fixes.size
   claim every fix in 0..fixes.size {
     is_in_stage(fixes, waits, done, has_restarted, fix, result[fix])
@@ -173,7 +173,7 @@ fn stage_of(
   has_restarted: Bool,
   fix: Size,
 ) -> Stage {
-  proved require is_progress(fixes, done) and is_sound(waits, fixes.size) and fix < fixes.size
+  proved require is_progress(fixes, done) and are_in_order(waits, fixes.size) and fix < fixes.size
   claim is_in_stage(fixes, waits, done, has_restarted, fix, result)
 
   next = fixes[fix].get(done[fix]) else return :finished
@@ -198,7 +198,7 @@ fn stage_of(
 // Whether a fix's step at `at` is left until the restarts that can wait. It is if it follows one,
 // or if another fix will take it and the rest of these steps after one.
 pub fn is_put_off(fixes: [List<Step>], waits: [Wait], fix: Size, at: Size) -> Bool {
-  proved require is_sound(waits, fixes.size) and fix < fixes.size and at < fixes[fix].size
+  proved require are_in_order(waits, fixes.size) and fix < fixes.size and at < fixes[fix].size
 
   steps = fixes[fix]
   if within_stage(steps, :working).size <= at { return true }
@@ -254,7 +254,7 @@ pub spec fn may_lead(
   has_restarted: Bool,
   leader: Int,
 ) -> Bool {
-  require is_progress(fixes, done), is_sound(waits, fixes.size)
+  require is_progress(fixes, done), are_in_order(waits, fixes.size)
 
   0 <= leader < fixes.size
     and done[leader] < fixes[leader].size
@@ -277,7 +277,7 @@ pub spec fn follows(
   fix: Int,
   other: Int,
 ) -> Bool {
-  require is_progress(fixes, done), is_sound(waits, fixes.size)
+  require is_progress(fixes, done), are_in_order(waits, fixes.size)
   require 0 <= fix < fixes.size, 0 <= other < fixes.size
 
   rides(fixes, done, fix, other)

@@ -32,7 +32,7 @@ pub fn set_search(text: Str) { @search = text }
 // The library keeps its own order, so a fix that's dropped there goes back to its usual place.
 fn drop(move: sortable.Move<Text>) {
   if move.to.list == chosen_list {
-    desk.place(move.id, before: move.before)
+    desk.choose(move.id, before: move.before)
   } else {
     desk.remove(move.id)
   }

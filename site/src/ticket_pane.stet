@@ -75,7 +75,7 @@ view Message() {
         <button
           class="small"
           aria-label="Add suggested fix: {fix.title}"
-          on.click={desk.place(fix.id)}
+          on.click={desk.choose(fix.id)}
         >
           <Icon name={icons.plus}/>{fix.title}
         </button>

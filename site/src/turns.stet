@@ -11,7 +11,7 @@ import ./schedule { is_only_busy_one, is_progress, is_put_off, leaders, may_lead
 import ./screens { Screen }
 import ./steps { Step }
 import ./visits { gets_busy, held_screen, is_busy }
-import ./waits { Wait, is_free, is_sound, is_waiting, waits_only_end }
+import ./waits { Wait, is_free, are_in_order, is_waiting, waits_only_end }
 
 part proofs/turns
 
@@ -33,7 +33,7 @@ pub data Turn { from: Progress, leader: Size, step: Step, serves: List<Size>, to
 pub fn Turn.begins_on(self) -> Screen { @step.screen else @from.here }
 
 pub fn turns_for(fixes: [List<Step>], waits: [Wait]) -> List<Turn> {
-  proved require is_sound(waits, fixes.size)
+  proved require are_in_order(waits, fixes.size)
   spec start = Progress.start(fixes.size)
   claim is_run(fixes, waits, start, result)
   claim every fix, steps in fixes { reached(start, result).done.get(fix) == steps.size }
@@ -50,7 +50,7 @@ pub fn turns_for(fixes: [List<Step>], waits: [Wait]) -> List<Turn> {
 
 // How many sides of the restarts that can wait have a repeat, and then how many steps there are.
 fn waste(fixes: [List<Step>], waits: [Wait], turns: [Turn]) -> (Int, Int) {
-  proved require is_sound(waits, fixes.size)
+  proved require are_in_order(waits, fixes.size)
   proved require is_run(fixes, waits, Progress.start(fixes.size), turns)
 
   sides = turns.filter(turn => is_premature(fixes, waits, turn)).map(turn => turn.to.has_restarted)
@@ -61,7 +61,7 @@ fn waste(fixes: [List<Step>], waits: [Wait], turns: [Turn]) -> (Int, Int) {
 data Rounds { turns: List<Turn>, has_found: Bool }
 
 fn take_rounds(fixes: [List<Step>], waits: [Wait], moves: Size) -> Rounds {
-  proved require is_sound(waits, fixes.size)
+  proved require are_in_order(waits, fixes.size)
   spec start = Progress.start(fixes.size)
   claim is_run(fixes, waits, start, result.turns)
   claim every fix, steps in fixes { reached(start, result.turns).done.get(fix) == steps.size }
@@ -91,7 +91,7 @@ fn take_rounds(fixes: [List<Step>], waits: [Wait], moves: Size) -> Rounds {
 // Whether another fix will have to do this shareable step again, on the same side of the restarts
 // that can wait. A restart that can't wait is never too early.
 fn is_premature(fixes: [List<Step>], waits: [Wait], turn: Turn) -> Bool {
-  proved require is_sound(waits, fixes.size)
+  proved require are_in_order(waits, fixes.size)
   proved require is_progress(fixes, turn.to.done)
 
   if not turn.step.is_shareable or turn.step.kind == :restart_now { return false }
@@ -112,7 +112,7 @@ fn round_without_repeats(
   from: Progress,
   edit moves_left: Size,
 ) -> List<Turn>? {
-  proved require is_sound(waits, fixes.size)
+  proved require are_in_order(waits, fixes.size)
   proved require is_progress(fixes, from.done) and not is_any_busy(fixes, from.done)
   claim if result is some(turns) { is_round(fixes, waits, from, turns) }
 
@@ -146,7 +146,7 @@ fn timely_turn(
   from: Progress,
   dead_ends: Set<List<Size>>,
 ) -> Turn? {
-  proved require is_sound(waits, fixes.size)
+  proved require are_in_order(waits, fixes.size)
   proved require is_progress(fixes, from.done) and holds_only(fixes, from.done, from.here)
   claim if result is some(turn) { turn.from == from and is_fair(fixes, waits, turn) }
 
@@ -180,7 +180,7 @@ fn is_timely(fixes: [List<Step>], waits: [Wait], turn: Turn, dead_ends: Set<List
 
 // Lets in every fix if it can, and otherwise those that get along with the opener and each other.
 fn fullest_round(fixes: [List<Step>], waits: [Wait], from: Progress, opener: Size) -> List<Turn> {
-  proved require is_sound(waits, fixes.size)
+  proved require are_in_order(waits, fixes.size)
   proved require is_progress(fixes, from.done) and can_open(fixes, waits, from, opener)
   claim is_round(fixes, waits, from, result)
 
@@ -213,7 +213,7 @@ fn round_among(
   opener: Size,
   members: [Size],
 ) -> List<Turn>? {
-  proved require is_sound(waits, fixes.size)
+  proved require are_in_order(waits, fixes.size)
   proved require is_progress(fixes, from.done) and can_open(fixes, waits, from, opener)
   proved require members.has(opener)
   claim match result {
@@ -253,7 +253,7 @@ fn round_among(
 
 // The best turn that leaves every visit whole.
 fn next_turn(fixes: [List<Step>], waits: [Wait], from: Progress, members: [Size]) -> Turn? {
-  proved require is_sound(waits, fixes.size)
+  proved require are_in_order(waits, fixes.size)
   proved require is_progress(fixes, from.done) and holds_only(fixes, from.done, from.here)
   proved require is_busy_only_among(fixes, from.done, members) and is_any_busy(fixes, from.done)
   claim match result {
@@ -291,7 +291,7 @@ fn turn_of(
   leader: Size,
   members: [Size],
 ) -> Turn {
-  proved require is_sound(waits, fixes.size)
+  proved require are_in_order(waits, fixes.size)
   proved require is_progress(fixes, from.done) and members.has(leader)
   proved require leader < fixes.size and from.done[leader] < fixes[leader].size
   proved require not is_waiting(fixes, waits, from.done, leader)
@@ -325,7 +325,7 @@ fn sharers(
   step: Step,
   members: [Size],
 ) -> List<Size> {
-  proved require is_sound(waits, fixes.size)
+  proved require are_in_order(waits, fixes.size)
   proved require is_progress(fixes, done)
   claim every fix in result { fix < fixes.size }
   claim every fix, steps in fixes {
@@ -378,7 +378,7 @@ pub spec fn is_turn(fixes: [List<Step>], waits: [Wait], turn: Turn) -> Bool {
   (before, after, step) = (turn.from.done, turn.to.done, turn.step)
   is_progress(fixes, before)
     and is_progress(fixes, after)
-    and is_sound(waits, fixes.size)
+    and are_in_order(waits, fixes.size)
     and turn.serves.has(turn.leader)
     and (turn.serves.size <= 1 or step.is_shareable)
     and turn.to.here == (step.leads_to else turn.begins_on())

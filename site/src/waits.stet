@@ -32,7 +32,7 @@ fn Wait.is_pending(self, fixes: [List<Step>], done: [Size]) -> Bool {
 
 // Whether another fix is waiting for a step that this one has left.
 pub fn is_awaited(fixes: [List<Step>], waits: [Wait], fix: Size, done: Size) -> Bool {
-  proved require is_sound(waits, fixes.size) and fix < fixes.size
+  proved require are_in_order(waits, fixes.size) and fix < fixes.size
   claim result == has_waiter(fixes, waits, fix, done)
 
   waits.any(wait => wait.first == fix and holds_back(fixes[fix], done, fixes[wait.then]))
@@ -40,7 +40,7 @@ pub fn is_awaited(fixes: [List<Step>], waits: [Wait], fix: Size, done: Size) -> 
 
 // Whether this fix's next step has to wait.
 pub fn is_waiting(fixes: [List<Step>], waits: [Wait], done: [Size], fix: Size) -> Bool {
-  proved require is_progress(fixes, done) and is_sound(waits, fixes.size) and fix < fixes.size
+  proved require is_progress(fixes, done) and are_in_order(waits, fixes.size) and fix < fixes.size
   claim result == must_wait(fixes, waits, done, fix)
 
   next = fixes[fix].get(done[fix]) else return false
@@ -53,7 +53,7 @@ pub fn is_waiting(fixes: [List<Step>], waits: [Wait], done: [Size], fix: Size) -
 
 // Whether none of this fix's steps has to wait any longer.
 pub fn is_free(fixes: [List<Step>], waits: [Wait], done: [Size], fix: Size) -> Bool {
-  proved require is_progress(fixes, done) and is_sound(waits, fixes.size)
+  proved require is_progress(fixes, done) and are_in_order(waits, fixes.size)
   claim result == every wait in waits {
     wait.then != fix or not is_due_before(fixes[wait.first], done[wait.first], fixes[fix])
   }
@@ -64,7 +64,7 @@ pub fn is_free(fixes: [List<Step>], waits: [Wait], done: [Size], fix: Size) -> B
 // The rest of this file defines the words that the claims use.
 
 // A fix's own waits are listed before those of the fixes that go after it, so there's no loop.
-pub spec fn is_sound(waits: [Wait], fix_count: Int) -> Bool {
+pub spec fn are_in_order(waits: [Wait], fix_count: Int) -> Bool {
   (every wait in waits { wait.first < fix_count and wait.then < fix_count })
     and every later in 0..waits.size {
       every earlier in 0..=later { waits[earlier].first != waits[later].then }
@@ -87,7 +87,7 @@ pub spec fn is_due_before(first: [Step], done: Int, then: [Step]) -> Bool {
 
 // From `done` on, this fix has a step that's due before those of one that goes after it.
 pub spec fn has_waiter(fixes: [List<Step>], waits: [Wait], fix: Int, done: Int) -> Bool {
-  require is_sound(waits, fixes.size), 0 <= fix < fixes.size
+  require are_in_order(waits, fixes.size), 0 <= fix < fixes.size
 
   any wait in waits {
     wait.first == fix and is_due_before(fixes[fix], done, fixes[wait.then])
@@ -96,7 +96,7 @@ pub spec fn has_waiter(fixes: [List<Step>], waits: [Wait], fix: Int, done: Int) 
 
 // A fix that it goes after has a step left that's due before its next one.
 pub spec fn must_wait(fixes: [List<Step>], waits: [Wait], done: [Size], fix: Int) -> Bool {
-  require is_progress(fixes, done), is_sound(waits, fixes.size), 0 <= fix < fixes.size
+  require is_progress(fixes, done), are_in_order(waits, fixes.size), 0 <= fix < fixes.size
 
   next = fixes[fix].get(done[fix]) else return false
   any wait in waits {
@@ -108,7 +108,7 @@ pub spec fn must_wait(fixes: [List<Step>], waits: [Wait], done: [Size], fix: Int
 
 // No fix is holding another back.
 pub spec fn is_settled(fixes: [List<Step>], waits: [Wait], done: [Size]) -> Bool {
-  require is_progress(fixes, done), is_sound(waits, fixes.size)
+  require is_progress(fixes, done), are_in_order(waits, fixes.size)
 
   every wait in waits {
     not is_due_before(fixes[wait.first], done[wait.first], fixes[wait.then])
@@ -116,7 +116,7 @@ pub spec fn is_settled(fixes: [List<Step>], waits: [Wait], done: [Size]) -> Bool
 }
 
 pub proof fn waits_only_end(fixes: [List<Step>], waits: [Wait], before: [Size], after: [Size]) {
-  require is_progress(fixes, before), is_progress(fixes, after), is_sound(waits, fixes.size)
+  require is_progress(fixes, before), is_progress(fixes, after), are_in_order(waits, fixes.size)
   require every fix in 0..fixes.size { before[fix] <= after[fix] }
   claim every wait in waits {
     if is_due_before(fixes[wait.first], after[wait.first], fixes[wait.then]) {
@@ -127,7 +127,9 @@ pub proof fn waits_only_end(fixes: [List<Step>], waits: [Wait], before: [Size], 
 
 // The first fix in the list that's holding another back has nothing to wait for itself.
 pub proof fn some_awaited_fix_is_free(fixes: [List<Step>], waits: [Wait], done: [Size]) {
-  require is_progress(fixes, done), is_sound(waits, fixes.size), not is_settled(fixes, waits, done)
+  require is_progress(fixes, done),
+    are_in_order(waits, fixes.size),
+    not is_settled(fixes, waits, done)
   claim any fix in 0..fixes.size {
     is_awaited(fixes, waits, fix, done[fix]) and is_free(fixes, waits, done, fix)
   }

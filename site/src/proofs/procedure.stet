@@ -27,7 +27,7 @@ spec fn has_taken(fixes: [List<Step>], done: [Size], lines: [Line]) -> Bool {
 
 spec fn has_come_to(fixes: [List<Step>], waits: [Wait], now: Progress, lines: [Line]) -> Bool {
   has_taken(fixes, now.done, lines)
-    and is_sound(waits, fixes.size)
+    and are_in_order(waits, fixes.size)
     and is_on_schedule(fixes, waits, now.done, lines)
     and now.here == screen_after(lines)
     and now.has_restarted == has_restarted(lines)
@@ -146,7 +146,7 @@ proof fn one_step_can_ride(step: Step, other: [Step]) {
 spec fn is_on_schedule(fixes: [List<Step>], waits: [Wait], done: [Size], lines: [Line]) -> Bool {
   opaque
 
-  require is_progress(fixes, done), is_sound(waits, fixes.size)
+  require is_progress(fixes, done), are_in_order(waits, fixes.size)
 
   (every at, line in lines {
     line.serves.is_empty()
@@ -310,7 +310,7 @@ proof fn waits_keep_order(fixes: [List<Step>], waits: [Wait], lines: [Line], wai
 // At the end, what a fix had left at each line is just its steps in the lines from there on.
 proof fn schedule_keeps_rules(fixes: [List<Step>], waits: [Wait], done: [Size], lines: [Line]) {
   require is_progress(fixes, done),
-    is_sound(waits, fixes.size),
+    are_in_order(waits, fixes.size),
     is_on_schedule(fixes, waits, done, lines)
   require every fix in 0..fixes.size { steps_of(lines, fix) == fixes[fix] }
   require every line in lines {

@@ -2,7 +2,7 @@
 // the proofs start from that check.
 part of routes
 
-fn is_sound(panel: Panel, from: Screen, goal: Screen) -> Bool {
+fn is_distance_right(panel: Panel, from: Screen, goal: Screen) -> Bool {
   remaining = distance(panel, from, goal)
   if from == goal { return remaining == 0 }
   remaining > 0
@@ -18,7 +18,7 @@ fn holds_for_all_trips(holds: fn(Panel, Screen, Screen) -> Bool) -> Bool {
   Panel.all.all(panel => Screen.all.all(from => Screen.all.all(goal => holds(panel, from, goal))))
 }
 
-const is_table_sound: Bool = holds_for_all_trips(is_sound)
+const is_table_right: Bool = holds_for_all_trips(is_distance_right)
 
 proof fn holds_for_trip(
   holds: fn(Panel, Screen, Screen) -> Bool,
@@ -32,12 +32,12 @@ proof fn holds_for_trip(
   prove Panel.all.has(panel) and Screen.all.has(from) and Screen.all.has(goal)
 }
 
-proof fn distance_is_sound(panel: Panel, from: Screen, goal: Screen) {
-  claim is_sound(panel, from, goal)
+proof fn distance_is_right(panel: Panel, from: Screen, goal: Screen) {
+  claim is_distance_right(panel, from, goal)
 
-  prove is_table_sound
+  prove is_table_right
 
-  holds_for_trip(is_sound, panel, from, goal)
+  holds_for_trip(is_distance_right, panel, from, goal)
 }
 
 // No link gets more than one nearer to the goal, so fewer links than the distance can't reach it.
@@ -46,7 +46,7 @@ proof fn distance_is_least(panel: Panel, from: Screen, goal: Screen, most_links:
   decreases max(most_links + 1, 0)
   claim not is_within(panel, from, goal, most_links)
 
-  distance_is_sound(panel, from, goal)
+  distance_is_right(panel, from, goal)
   if most_links >= 0 {
     prove every link in links(panel) {
       if link.from.has(from) { not is_within(panel, link.to, goal, most_links - 1) }

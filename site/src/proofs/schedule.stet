@@ -9,7 +9,7 @@ spec fn is_in_stage(
   fix: Int,
   stage: Stage,
 ) -> Bool {
-  require is_progress(fixes, done), is_sound(waits, fixes.size), 0 <= fix < fixes.size
+  require is_progress(fixes, done), are_in_order(waits, fixes.size), 0 <= fix < fixes.size
 
   (stage == :finished) == (done[fix] == fixes[fix].size)
     and if stage != :finished {
@@ -57,7 +57,7 @@ proof fn rides_are_transitive(a: [Step], b: [Step], c: [Step]) {
 spec fn carrier_of(fixes: [List<Step>], waits: [Wait], done: [Size], fix: Int) -> Int {
   opaque
 
-  require is_progress(fixes, done), is_sound(waits, fixes.size), 0 <= fix < fixes.size
+  require is_progress(fixes, done), are_in_order(waits, fixes.size), 0 <= fix < fixes.size
   decreases (
     fixes.sum(steps => steps.size) - (fixes[fix].size - done[fix]),
     if must_wait(fixes, waits, done, fix) { 0 } else { 1 },
@@ -95,7 +95,7 @@ proof fn earliest_has_a_free_fix(
   stages: [Stage],
   earliest: Stage,
 ) {
-  require is_progress(fixes, done), is_sound(waits, fixes.size), stages.size == fixes.size
+  require is_progress(fixes, done), are_in_order(waits, fixes.size), stages.size == fixes.size
   require every fix in 0..fixes.size {
     is_in_stage(fixes, waits, done, has_restarted, fix, stages[fix])
   }
@@ -117,7 +117,7 @@ proof fn earliest_may_lead(
   stages: [Stage],
   leader: Int,
 ) {
-  require is_sound(waits, fixes.size)
+  require are_in_order(waits, fixes.size)
   require is_progress(fixes, done), stages.size == fixes.size, 0 <= leader < fixes.size
   require every fix in 0..fixes.size {
     is_in_stage(fixes, waits, done, has_restarted, fix, stages[fix])

@@ -25,7 +25,7 @@ proof fn fewer_steps_left(fixes: [List<Step>], before: [Size], after: [Size], le
 }
 
 spec fn can_open(fixes: [List<Step>], waits: [Wait], from: Progress, fix: Size) -> Bool {
-  require is_progress(fixes, from.done), is_sound(waits, fixes.size)
+  require is_progress(fixes, from.done), are_in_order(waits, fixes.size)
 
   not is_any_busy(fixes, from.done)
     and may_lead(fixes, waits, from.done, from.has_restarted, fix)

@@ -12,7 +12,7 @@ import ./stock { stock_fixes }
 
 var files_to_import: List<File> = []
 
-pub view Sharing() {
+pub view Transfers() {
   <footer class="row">
     <button class="small ghost" on.click={export_fixes()}>
       <Icon name={icons.download}/>"Export"

@@ -3,7 +3,7 @@
 import ./routes { route }
 import ./schedule { can_ride, has_reached_restart, is_closing, is_progress, may_lead, rides }
 import ./screens { Panel, Screen }
-import ./site_map { has_link, is_within }
+import ./site_map { has_door, is_within }
 import ./steps { Step }
 import ./turns { Progress, Turn, is_fair, is_turn, turns_for }
 import ./visits { held_screen, is_loose, is_mid_visit, is_tied_by_next, is_visiting }
@@ -40,11 +40,11 @@ pub spec fn is_on_its_screens(lines: [Line]) -> Bool {
   }
 }
 
-// A line that serves no fix is a link of this panel, in that link's words, and nothing more.
-pub spec fn navigates_by_links(lines: [Line], panel: Panel) -> Bool {
+// A line that serves no fix takes a door of this panel, in that door's words, and nothing more.
+pub spec fn navigates_by_doors(lines: [Line], panel: Panel) -> Bool {
   every line in lines {
     if line.serves.is_empty() {
-      has_link(panel, line.begins_on, line.ends_on(), line.step.text)
+      has_door(panel, line.begins_on, line.ends_on(), line.step.text)
         and line.step.kind == :ordinary
         and not line.step.is_shareable
     }
@@ -217,7 +217,7 @@ pub fn assemble(fixes: [List<Step>], panel: Panel, waits: [Wait] = []) -> List<L
   claim is_continuous(result) and is_on_its_screens(result)
   claim finishes_visits(result, fixes.size)
   claim serves_only(result, fixes.size)
-  claim navigates_by_links(result, panel) and navigates_only_as_needed(result, panel)
+  claim navigates_by_doors(result, panel) and navigates_only_as_needed(result, panel)
   claim gathers_restarts(result) and restarts_promptly(result, fixes.size)
 
   turns = turns_for(fixes, waits)
@@ -225,7 +225,7 @@ pub fn assemble(fixes: [List<Step>], panel: Panel, waits: [Wait] = []) -> List<L
   spec start = Progress.start(fixes.size)
   for at, turn in turns {
     invariant is_on_its_screens(lines)
-    invariant navigates_by_links(lines, panel) and navigates_only_as_needed(lines, panel)
+    invariant navigates_by_doors(lines, panel) and navigates_only_as_needed(lines, panel)
     invariant has_come_to(fixes, waits, if at == 0 { start } else { turns[at - 1].to }, lines)
 
     prove turn.step == fixes[turn.leader][turn.from.done[turn.leader]]
@@ -248,7 +248,7 @@ pub fn assemble(fixes: [List<Step>], panel: Panel, waits: [Wait] = []) -> List<L
 fn navigation(panel: Panel, start: Screen, goal: Screen) -> List<Line> {
   proved require goal != :signed_out or start == goal
   claim every line in result { line.serves.is_empty() }
-  claim navigates_by_links(result, panel)
+  claim navigates_by_doors(result, panel)
   claim result.is_empty() == (start == goal) and not is_within(panel, start, goal, result.size - 1)
 
   route(panel, start, goal).map(hop => Line {

@@ -4,7 +4,7 @@ import ./customers { Customer }
 import ./fixes { Fix }
 import ./links
 import ./procedure { Line }
-import ./site_map { has_link }
+import ./site_map { has_door }
 import ./waits { Wait }
 
 pub type Reply {
@@ -39,8 +39,8 @@ pub type Reply {
   claim every fix in @fixes {
     every id in fix.needs { @fixes.any(other => other.id == id) }
   }
-  // Any other line is a link of her own panel.
-  claim procedure.navigates_by_links(@lines, @customer.panel)
+  // Any other line takes her through a door of her own panel.
+  claim procedure.navigates_by_doors(@lines, @customer.panel)
   claim procedure.navigates_only_as_needed(@lines, @customer.panel)
   claim procedure.gathers_restarts(@lines) and procedure.restarts_promptly(@lines, @fixes.size)
   // Once she has signed in she stays signed in, so she's never asked to do it again.
@@ -62,7 +62,7 @@ pub fn Reply.new(chosen: [Fix], customer: Customer) -> Reply {
 
   // She's never told to do something that comes only from a fix that her plan lacks.
   claim every line in result.lines {
-    has_link(customer.panel, line.begins_on, line.ends_on(), line.step.text) or any fix in chosen {
+    has_door(customer.panel, line.begins_on, line.ends_on(), line.step.text) or any fix in chosen {
       fix.plans.has(customer.plan) and fix.steps_for(customer).has(line.step)
     }
   }

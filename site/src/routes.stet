@@ -1,6 +1,6 @@
 // Finds the shortest way from one screen to another.
 import ./screens { Panel, Screen }
-import ./site_map { Link, has_link, is_within, links }
+import ./site_map { Door, has_door, is_within, doors }
 
 part proofs/routes
 
@@ -16,9 +16,9 @@ fn distances_to(panel: Panel, goal: Screen) -> List<Int> {
   var found: List<Int> = List.filled(Screen.all.size, unreachable)
   found[Int(goal)] = 0
   for _ in Screen.all {
-    for link in links(panel) {
-      for from in link.from {
-        found[Int(from)] = min(found[Int(from)], found[Int(link.to)] + 1)
+    for door in doors(panel) {
+      for from in door.from {
+        found[Int(from)] = min(found[Int(from)], found[Int(door.to)] + 1)
       }
     }
   }
@@ -30,14 +30,14 @@ fn distance(panel: Panel, from: Screen, goal: Screen) -> Int {
   distances[Int(panel)][Int(goal)][Int(from)]
 }
 
-fn first_link(panel: Panel, from: Screen, goal: Screen) -> Link {
+fn first_door(panel: Panel, from: Screen, goal: Screen) -> Door {
   proved require goal != :signed_out and goal != from
   claim never panics
 
   proof distance_is_right(panel, from, goal)
   remaining = distance(panel, from, goal)
-  links(panel)
-      .first_where(link => link.from.has(from) and distance(panel, link.to, goal) < remaining)
+  doors(panel)
+      .first_where(door => door.from.has(from) and distance(panel, door.to, goal) < remaining)
     else panic("every screen but the signed-out one can be reached from every other")
 }
 
@@ -52,7 +52,7 @@ pub fn route(panel: Panel, start: Screen, goal: Screen) -> List<Hop> {
   }
 
   claim every i in 1..result.size { result[i].begins_on == result[i - 1].ends_on }
-  claim every hop in result { has_link(panel, hop.begins_on, hop.ends_on, hop.text) }
+  claim every hop in result { has_door(panel, hop.begins_on, hop.ends_on, hop.text) }
   claim not is_within(panel, start, goal, result.size - 1)
 
   var hops = List<Hop>(), here = start
@@ -61,9 +61,9 @@ pub fn route(panel: Panel, start: Screen, goal: Screen) -> List<Hop> {
     invariant hops.size + distance(panel, here, goal) <= distance(panel, start, goal)
     decreases distance(panel, here, goal)
 
-    link = first_link(panel, here, goal)
-    hops.push(Hop { text: link.text, begins_on: here, ends_on: link.to })
-    here = link.to
+    door = first_door(panel, here, goal)
+    hops.push(Hop { text: door.text, begins_on: here, ends_on: door.to })
+    here = door.to
     proof distance_is_right(panel, here, goal)
   }
 

@@ -3,12 +3,12 @@ fn stops(panel: Panel, start: Screen, goal: Screen) -> List<Screen> {
 }
 
 // Counts how often the set of reached screens has to grow before it holds the goal.
-fn fewest_links(panel: Panel, start: Screen, goal: Screen) -> Int? {
+fn fewest_doors(panel: Panel, start: Screen, goal: Screen) -> Int? {
   var reached: List<Screen> = [start]
   for count in 0..Screen.all.size {
     if reached.has(goal) { return count }
     reached =
-      links(panel).filter(link => link.from.any(from => reached.has(from))).map(link => link.to)
+      doors(panel).filter(door => door.from.any(from => reached.has(from))).map(door => door.to)
   }
 
   none
@@ -28,22 +28,22 @@ test "a route is worded for its panel" {
   ]
 }
 
-test "no panel's links name another panel" {
+test "no panel's doors name another panel" {
   for panel in Panel.all {
-    named = Panel.all.filter(other => links(panel).any(link => link.text.contains(other.label)))
+    named = Panel.all.filter(other => doors(panel).any(door => door.text.contains(other.label)))
     expect named == [panel]
   }
 }
 
-test "every route follows the panel's links, and no other is shorter" {
+test "every route takes the panel's doors, and no other is shorter" {
   for panel in Panel.all {
     for start in Screen.all {
       for goal in Screen.all.filter(screen => screen != :signed_out) {
         hops = route(panel, start, goal)
-        expect fewest_links(panel, start, goal) == hops.size
+        expect fewest_doors(panel, start, goal) == hops.size
         for hop in hops {
-          expect links(panel).any(link => {
-            link.from.has(hop.begins_on) and link.to == hop.ends_on and link.text == hop.text
+          expect doors(panel).any(door => {
+            door.from.has(hop.begins_on) and door.to == hop.ends_on and door.text == hop.text
           })
         }
       }

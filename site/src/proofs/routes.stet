@@ -6,12 +6,12 @@ fn is_distance_right(panel: Panel, from: Screen, goal: Screen) -> Bool {
   remaining = distance(panel, from, goal)
   if from == goal { return remaining == 0 }
   remaining > 0
-    and not has_link_within(panel, from, goal, remaining - 2)
-    and (goal == :signed_out or has_link_within(panel, from, goal, remaining - 1))
+    and not has_door_within(panel, from, goal, remaining - 2)
+    and (goal == :signed_out or has_door_within(panel, from, goal, remaining - 1))
 }
 
-fn has_link_within(panel: Panel, from: Screen, goal: Screen, most: Int) -> Bool {
-  links(panel).any(link => link.from.has(from) and distance(panel, link.to, goal) <= most)
+fn has_door_within(panel: Panel, from: Screen, goal: Screen, most: Int) -> Bool {
+  doors(panel).any(door => door.from.has(from) and distance(panel, door.to, goal) <= most)
 }
 
 fn holds_for_all_trips(holds: fn(Panel, Screen, Screen) -> Bool) -> Bool {
@@ -40,18 +40,18 @@ proof fn distance_is_right(panel: Panel, from: Screen, goal: Screen) {
   holds_for_trip(is_distance_right, panel, from, goal)
 }
 
-// No link gets more than one nearer to the goal, so fewer links than the distance can't reach it.
-proof fn distance_is_least(panel: Panel, from: Screen, goal: Screen, most_links: Int) {
-  require most_links < distance(panel, from, goal)
-  decreases max(most_links + 1, 0)
-  claim not is_within(panel, from, goal, most_links)
+// No door gets more than one nearer to the goal, so fewer doors than the distance can't reach it.
+proof fn distance_is_least(panel: Panel, from: Screen, goal: Screen, most_doors: Int) {
+  require most_doors < distance(panel, from, goal)
+  decreases max(most_doors + 1, 0)
+  claim not is_within(panel, from, goal, most_doors)
 
   distance_is_right(panel, from, goal)
-  if most_links >= 0 {
-    prove every link in links(panel) {
-      if link.from.has(from) { not is_within(panel, link.to, goal, most_links - 1) }
+  if most_doors >= 0 {
+    prove every door in doors(panel) {
+      if door.from.has(from) { not is_within(panel, door.to, goal, most_doors - 1) }
     } by {
-      distance_is_least(panel, link.to, goal, most_links - 1)
+      distance_is_least(panel, door.to, goal, most_doors - 1)
     }
   }
 }

@@ -3,7 +3,7 @@ import ./customers { Plan }
 import ./fixes { Fix, SavedStep, Topic }
 import ./screens { Panel, Screen }
 import ./steps { Kind, Step }
-import ./wording { tidy, tidy_lines }
+import ./wording { tidy }
 
 pub data DraftStep {
   key id: Int,
@@ -70,17 +70,17 @@ fn DraftStep.ends_on(self) -> Screen? {
   @leads_to else begins_on
 }
 
-// Steps only merge when they're equal, so differences that nobody could see are ironed out.
+// It's saved in its plain form, so that an edit which makes no difference leaves the fix as it was.
 fn DraftStep.finished(self) -> SavedStep {
   step = Step {
-    text: tidy_lines(@text),
+    text: @text,
     screen: @screen,
-    leads_to: if @ends_on() == @screen { none } else { @leads_to },
+    leads_to: @leads_to,
     kind: @kind,
     is_shareable: @is_shareable,
   }
 
-  SavedStep { step, plans: @plans, panels: @panels }
+  SavedStep { step: step.plain(), plans: @plans, panels: @panels }
 }
 
 pub fn DraftFix.finished(self) -> Fix {

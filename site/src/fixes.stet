@@ -3,7 +3,6 @@ import json { Json }
 import ./customers { Customer, Plan, false_blanks_in }
 import ./screens { Panel }
 import ./steps { Step }
-import ./wording { tidy_lines }
 
 pub table Topic | label: Str {
   website       | "Website"
@@ -38,11 +37,12 @@ fn SavedStep.is_for(self, customer: Customer) -> Bool {
   @plans.has(customer.plan) and @panels.has(customer.panel)
 }
 
+// Every step in a reply comes this way, so merging never depends on how one was saved.
 fn SavedStep.worded_for(self, customer: Customer) -> Step {
   claim Step { ..result, text: @step.text, leads_to: @step.leads_to } == @step
   claim (result.leads_to else result.screen) == (@step.leads_to else @step.screen)
 
-  Step { ..@step.simplified(), text: tidy_lines(customer.fill_in(@step.text)) }
+  Step { ..@step, text: customer.fill_in(@step.text) }.plain()
 }
 
 // Only equal steps merge, so two that ask the same of her have to reach a reply as one.

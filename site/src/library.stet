@@ -60,11 +60,11 @@ pub fn Library.delete(edit self, id: Str) {
   if @fixes.find_where(fix => fix.id == id) is some(at) { _ = @fixes.remove(at) }
 }
 
-// One of each shareable step, for a new fix to reuse.
+// One of each shareable step, for a new fix to reuse. Its words are left just as they were saved.
 pub fn Library.shareable_steps(self) -> List<SavedStep> {
   var found = List<SavedStep>()
   for saved in @fixes.flat_map(fix => fix.steps) {
-    step = saved.step.simplified()
+    step = saved.step.with_plain_ending()
     if step.is_shareable and not found.any(other => other.step == step) {
       found.push(SavedStep { ..saved, step })
     }

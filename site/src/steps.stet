@@ -1,5 +1,6 @@
 import json { Json }
 import ./screens { Screen }
+import ./wording { tidy_lines }
 
 pub table Kind  | label: Str {
   ordinary      | "Ordinary step"
@@ -21,7 +22,11 @@ pub data Step {
 pub Kind is Json
 pub Step is Json
 
-// A file may say that a step leads to the screen where it begins, which is to stay put.
-pub fn Step.simplified(self) -> Step {
-  if @leads_to == @screen { Step { ..self, leads_to: none } } else { self }
+// Two steps are the same if they ask the same of her, though they may be written with other spacing
+// or another way of staying put. Their plain forms are then equal, and only equal steps merge.
+pub fn Step.plain(self) -> Step { Step { ..@with_plain_ending(), text: tidy_lines(@text) } }
+
+// She stays put if the step works from any screen, or leads to the one where it begins.
+pub fn Step.with_plain_ending(self) -> Step {
+  if @screen is none or @leads_to == @screen { Step { ..self, leads_to: none } } else { self }
 }

@@ -3,7 +3,7 @@ import page
 import storage
 import widgets/toasts
 import ./drafts { DraftFix }
-import ./fixes { Fix }
+import ./fixes { Fix, fix_with_id }
 import ./library { Library }
 import ./links { Loop }
 import ./stock { stock_fixes }
@@ -16,6 +16,8 @@ live writer = storage.slot("library", Library(stock_fixes), shows_notice: false)
 pub live all_fixes = @saved.value.fixes
 pub live is_unreadable = @saved.is_unreadable
 pub live shareable_steps = @saved.value.shareable_steps()
+
+pub fn find(id: Str) -> Fix? { fix_with_id(@all_fixes, id) }
 
 // The fix as it was when the editor opened.
 pub var opened: DraftFix? = none

@@ -2,7 +2,8 @@ import icons { Icon }
 import extra/sortable
 import ./catalog
 import ./desk
-import ./editor { EditButton, FalseBlanks }
+import ./edit_button { EditButton }
+import ./false_blanks { FalseBlanks }
 import ./fixes { Fix }
 import ./ordering
 import ./shelf
@@ -96,7 +97,7 @@ view Included(fix: Fix) {
 }
 
 view UnmetNeed(fix: Fix, id: Str) {
-  match catalog.all_fixes.first_where(other => other.id == id) {
+  match catalog.find(id) {
     some(needed) => {
       <small>"Left out. It needs “{needed.title}”."</small>
       if not desk.ticket.fix_ids.has(id) {

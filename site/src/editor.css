@@ -21,5 +21,3 @@ footer { display: flex; flex-wrap: wrap; align-items: center; gap: 0.5rem; borde
 footer p { flex: auto; max-height: 8rem; margin: 0; overflow-y: auto; overflow-wrap: anywhere; text-align: right }
 footer div { flex: 0 0 100% }
 footer div:empty { position: absolute }
-
-.false-blanks { display: block; max-height: 6rem; overflow-y: auto; overflow-wrap: anywhere; font-size: 0.8rem }

@@ -9,39 +9,16 @@ import ./catalog
 import ./customers { Blank, Plan }
 import ./desk
 import ./drafts { DraftFix, problem_with }
+import ./false_blanks { FalseBlanks }
 import ./fixes { Fix, Topic }
 import ./library { Unasked }
 import ./step_editor { StepEditor, Toggles }
-
-pub view EditButton(fix: Fix) {
-  <button
-    class="icon small ghost"
-    aria-label="Edit {fix.title}"
-    data-tip="See or edit its steps"
-    on.click={catalog.open(fix)}
-  >
-    <Icon name={icons.pencil}/>
-  </button>
-}
-
-pub view FalseBlanks(marks: [Text]) {
-  if marks.is_empty() { return }
-
-  <span class="false-blanks warning">
-    {marks.join(" and ")}
-    if marks.size == 1 {
-      " isn’t a blank, so it’s sent as written."
-    } else {
-      " aren’t blanks, so they’re sent as written."
-    }
-  </span>
-}
 
 pub view Editor(original: DraftFix) {
   var draft = original
   var has_tried_saving = false
   live problem = problem_with(@draft.finished()) else catalog.loop_from([@draft.finished()])
-  live in_library = catalog.all_fixes.first_where(fix => fix.id == original.id)
+  live in_library = catalog.find(original.id)
   live is_new = @in_library is none
 
   // The version that the draft is based on. The library has another if a second tab has saved one.
@@ -188,8 +165,7 @@ view LinkField(id: HtmlName, label: Str, own_id: Str, edit ids: List<Text>) {
 }
 
 fn link_label(id: Str) -> Text {
-  catalog.all_fixes.first_where(fix => fix.id == id)?.title
-    else "A fix that isn’t in the library ({id})"
+  catalog.find(id)?.title else "A fix that isn’t in the library ({id})"
 }
 
 view Steps(edit draft: DraftFix) {

@@ -33,6 +33,8 @@ pub Topic is Json
 pub SavedStep is Json
 pub Fix is Json
 
+pub fn fix_with_id(fixes: [Fix], id: Str) -> read Fix? { fixes.first_where(fix => fix.id == id) }
+
 fn SavedStep.is_for(self, customer: Customer) -> Bool {
   @plans.has(customer.plan) and @panels.has(customer.panel)
 }

@@ -2,10 +2,10 @@ import icons { Icon }
 import extra/sortable
 import ./catalog
 import ./desk
-import ./editor { EditButton }
+import ./edit_button { EditButton }
 import ./fixes { Fix, Topic }
-import ./transfers { Transfers }
 import ./shelf
+import ./transfers { Transfers }
 
 pub view LibraryPane() {
   <section class="pane library" aria-label="Fix library" tabindex="-1">

@@ -1,6 +1,6 @@
 // The links among a list of fixes. One that names a fix outside the list counts for nothing here.
 import ./customers { Plan }
-import ./fixes { Fix }
+import ./fixes { Fix, fix_with_id }
 import ./waits { Wait, are_in_order }
 
 part proofs/links
@@ -62,7 +62,7 @@ pub fn with_its_needs(fix: Fix, library: [Fix], plan: Plan) -> List<Fix> {
     if last.plans.has(plan) and last.needs.first_where(id => not seen.has(id)) is some(id) {
       seen.add(id)
       path.push(last)
-      if library.first_where(other => other.id == id) is some(needed) { path.push(needed) }
+      if fix_with_id(library, id) is some(needed) { path.push(needed) }
     } else {
       found.push(last)
     }

@@ -1,5 +1,5 @@
 // Sending just one fix from a reply.
-import ./fixes { Fix }
+import ./fixes { Fix, fix_with_id }
 import ./links
 import ./reply { Reply }
 
@@ -13,7 +13,7 @@ pub fn Narrowing.fix_in(self, whole: Reply, ticket_ids: [Text]) -> Fix? {
   claim if result is some(fix) { fix.id == @fix_id and whole.fixes.has(fix) }
 
   if ticket_ids.sorted() != @ticket_ids.sorted() { return none }
-  whole.fixes.first_where(fix => fix.id == @fix_id)
+  fix_with_id(whole.fixes, @fix_id)
 }
 
 // A reply of its own for one of the whole's fixes. What that fix needs stays, since no fix is sent

@@ -1,7 +1,7 @@
 // What the agent has entered for one customer.
 import json { Json }
 import ./customers { Customer }
-import ./fixes { Fix }
+import ./fixes { Fix, fix_with_id }
 import ./links
 import ./stock { stock_fixes }
 
@@ -43,7 +43,7 @@ pub fn Ticket.entries_from(self, library: [Fix]) -> List<Entry> {
 
   claim result.filter_map(entry => entry.fix) == @chosen_from(library)
 
-  @fix_ids.map(id => match library.first_where(fix => fix.id == id) {
+  @fix_ids.map(id => match fix_with_id(library, id) {
     some(fix) => Entry.of(fix)
     none => Entry { id, title: @titles.get(id) else "A fix", fix: none }
   })
@@ -54,7 +54,7 @@ pub fn Ticket.chosen_from(self, library: [Fix]) -> List<Fix> {
   claim every fix in result { library.has(fix) }
   claim result.map(fix => fix.id) == @fix_ids.filter(id => library.any(fix => fix.id == id))
 
-  @fix_ids.filter_map(id => library.first_where(fix => fix.id == id))
+  @fix_ids.filter_map(id => fix_with_id(library, id))
 }
 
 // Adds a fix or moves it, to just before another or else to the end.
@@ -72,7 +72,7 @@ pub fn Ticket.place(edit self, id: Str, title: Str?, before: Str?) {
 
 // Places a fix. If it's new to the ticket, what it needs and the ticket lacks goes just before it.
 pub fn Ticket.choose(edit self, id: Str, library: [Fix], before: Str?) {
-  if not @fix_ids.has(id) and library.first_where(fix => fix.id == id) is some(chosen) {
+  if not @fix_ids.has(id) and fix_with_id(library, id) is some(chosen) {
     for fix in links.with_its_needs(chosen, library, @customer.plan) {
       if not @fix_ids.has(fix.id) { @place(fix.id, fix.title, before) }
     }

@@ -10,19 +10,18 @@ import ./customers { Blank, Plan }
 import ./desk
 import ./drafts { DraftFix, problem_with }
 import ./false_blanks { FalseBlanks }
-import ./fixes { Fix, Topic }
-import ./library { Unasked }
+import ./fixes { Topic }
+import ./replacing
 import ./step_editor { StepEditor, Toggles }
 
 pub view Editor(original: DraftFix) {
   var draft = original
   var has_tried_saving = false
   live problem = problem_with(@draft.finished()) else catalog.loop_from([@draft.finished()])
-  live in_library = catalog.find(original.id)
-  live is_new = @in_library is none
+  live is_new = catalog.find(original.id) is none
 
-  // The version that the draft is based on. The library has another if a second tab has saved one.
-  var seen: Fix? = @in_library
+  // The library's version when the editor opened. It has another once a second tab has saved one.
+  var based_on = catalog.find(original.id)
 
   // The draft isn't stored anywhere until it's saved.
   task guard_draft {
@@ -35,25 +34,7 @@ pub view Editor(original: DraftFix) {
     skip if running
 
     @has_tried_saving = true
-    if @problem is not none { return }
-
-    // Another tab may save the fix again while the question is open.
-    loop {
-      replaced = catalog.all_fixes.filter(fix => fix.id == original.id)
-      if @is_new
-          or @in_library == @seen
-          or await dialog.confirm(
-            "Replace the newer version of this fix?",
-            detail: "It was changed in another tab after you opened it here.",
-            accept: "Replace",
-            decline: "Keep editing",
-            is_destructive: true,
-          ) {
-        catalog.save(@draft.finished(), replacing: replaced) catch Unasked(_) { continue }
-      }
-
-      return
-    }
+    if @problem is none { await replacing.save(:edited(@draft.finished(), @based_on)) }
   }
 
   action leave() {

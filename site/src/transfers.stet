@@ -3,11 +3,11 @@ import browser
 import icons { Icon }
 import json
 import uploads
-import widgets/dialog
 import widgets/toasts
 import ./catalog
 import ./drafts { problem_with }
-import ./library { Library, Unasked }
+import ./library { Library }
+import ./replacing
 import ./stock { stock_fixes }
 
 var files_to_import: List<File> = []
@@ -62,7 +62,7 @@ fn import_fixes(file: File) {
   }
 
   if catalog.loop_from(incoming.fixes) is some(problem) { return refuse(problem) }
-  await take_in(incoming)
+  await replacing.save(:library(incoming))
 }
 
 fn refuse(reason: Str) { toasts.show("Nothing was imported. {reason}", kind: :error) }
@@ -70,27 +70,5 @@ fn refuse(reason: Str) { toasts.show("Nothing was imported. {reason}", kind: :er
 action restore_stock() {
   skip if running
 
-  await take_in(Library(stock_fixes))
-}
-
-// Asks before it overwrites any of the agent's fixes, and again if another tab saves one meanwhile.
-fn take_in(incoming: Library) {
-  loop {
-    fresh = incoming.fixes.filter(fix => not catalog.all_fixes.has(fix))
-    if fresh.is_empty() { return toasts.show("You already have all of those fixes.") }
-
-    replaced = catalog.all_fixes.filter(own => fresh.any(fix => fix.id == own.id))
-    question = "Replace your version of {replaced.size.with_noun("fix", "fixes")}?"
-    if replaced.is_empty()
-        or await dialog.confirm(
-          question,
-          detail: replaced.map(own => own.title).join(", "),
-          accept: "Replace",
-          is_destructive: true,
-        ) {
-      catalog.save_all(fresh, replacing: replaced) catch Unasked(_) { continue }
-    }
-
-    return
-  }
+  await replacing.save(:library(Library(stock_fixes)))
 }

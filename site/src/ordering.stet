@@ -24,46 +24,47 @@ pub fn find_shortcut(chosen: [Fix], customer: Customer) -> Shortcut? {
 
   if chosen.size > most_fixes { return none }
 
-  // An order with an overtaken fix may lead on to one without, so at first those aren't avoided.
-  var order = shortened(chosen, customer, avoids_overtaking: false)
-  if overtakes_a_fix(order, customer) {
-    order = shortened(chosen, customer, avoids_overtaking: true)
-  }
+  // An order with an overtaken fix may lead on to one without, so at first any order will do.
+  given = Trial(chosen, customer)
+  var best = shortened(given, is_allowed: _ => true)
+  if not is_safe(best.reply) { best = shortened(given, is_allowed: is_safe) }
 
-  saved_steps = length(chosen, customer) - length(order, customer)
-  if saved_steps > 0 { Shortcut { order, saved_steps } } else { none }
+  saved_steps = given.length() - best.length()
+  if saved_steps > 0 { Shortcut { order: best.order, saved_steps } } else { none }
 }
 
-fn shortened(chosen: [Fix], customer: Customer, avoids_overtaking: Bool) -> List<Fix> {
-  claim is_permutation(result, chosen)
-  claim if avoids_overtaking {
-    identical(result, chosen) or not overtakes_a_fix(result, customer)
-  }
+fn is_safe(reply: Reply) -> Bool { overtaking.overtaken_in(reply).is_empty() }
 
-  var order: List<Fix> = chosen
-  while helpful_swap(order, customer, avoids_overtaking) is some((first, second)) {
-    order.swap(first, second)
-  }
+// An order of the fixes, and the reply that it makes.
+type Trial { order: List<Fix>, reply: Reply }
+  claim identical(@reply, Reply(@order, @reply.customer))
 
-  order
+fn Trial.new(take order: List<Fix>, customer: Customer) -> Trial {
+  Trial { reply: Reply(order, customer), order }
 }
 
-fn helpful_swap(order: [Fix], customer: Customer, avoids_overtaking: Bool) -> (Int, Int)? {
-  to_beat = length(order, customer)
-  for second in reverse 0..order.size {
+fn Trial.length(self) -> Int { @reply.lines.size }
+
+// Only goes by orders whose replies are allowed, though the first one needn't be.
+fn shortened(given: Trial, is_allowed: pure fn(Reply) -> Bool) -> Trial {
+  claim is_permutation(result.order, given.order)
+  claim identical(result.reply.customer, given.reply.customer)
+  claim identical(result, given) or is_allowed(result.reply)
+
+  var best = given
+  while shorter_by_a_swap(best, is_allowed) is some(better) { best = better }
+  best
+}
+
+fn shorter_by_a_swap(to_beat: Trial, is_allowed: pure fn(Reply) -> Bool) -> Trial? {
+  for second in reverse 0..to_beat.order.size {
     for first in reverse 0..second {
-      var swapped: List<Fix> = order
-      swapped.swap(first, second)
-      if length(swapped, customer) >= to_beat { continue }
-      if not (avoids_overtaking and overtakes_a_fix(swapped, customer)) { return (first, second) }
+      var order = to_beat.order
+      order.swap(first, second)
+      swapped = Trial(order, to_beat.reply.customer)
+      if swapped.length() < to_beat.length() and is_allowed(swapped.reply) { return swapped }
     }
   }
 
   none
-}
-
-fn length(order: [Fix], customer: Customer) -> Int { Reply(order, customer).lines.size }
-
-fn overtakes_a_fix(order: [Fix], customer: Customer) -> Bool {
-  not overtaking.overtaken_in(Reply(order, customer)).is_empty()
 }

@@ -237,7 +237,7 @@ Capitals make no difference to that, and are kept. If nothing is left, it's "you
 | | |
 |-|-|
 | The host | screens, site_map, customers, stock |
-| Making a reply | steps, fixes, links, routes, visits, waits, schedule, turns, procedure, reply, letter, runs, wording |
+| Making a reply | steps, fixes, links, routes, visits, waits, batch, schedule, turns, procedure, reply, letter, runs, wording, positions |
 | Lemmas | proofs/, with a file for each module that needs them |
 | Other rules | tickets, library, drafts, finding, ordering, overtaking, narrowing, tracks |
 | State | desk (the ticket), catalog (the library), shelf (searching and dragging) |

@@ -1,6 +1,7 @@
 // The links among a list of fixes. One that names a fix outside the list counts for nothing here.
 import ./customers { Plan }
 import ./fixes { Fix, fix_with_id }
+import ./positions { positions }
 import ./waits { Wait, are_in_order }
 
 part proofs/links
@@ -160,7 +161,7 @@ fn line_up(fixes: [Fix]) -> Lineup {
   }
 
   var placed = List<Size>()
-  var left: List<Size> = List.filled_by(fixes.size, at => Size(at))
+  var left = positions(fixes.size)
   loop {
     invariant is_lineup(fixes, placed, left)
     decreases left.size

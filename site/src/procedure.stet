@@ -1,13 +1,14 @@
 // Merges several fixes into one procedure. Here a fix is just a list of steps, known by its
 // position.
+import ./batch { Batch, Progress, waits_only_end }
 import ./routes { route }
-import ./schedule { can_ride, has_reached_restart, is_closing, is_progress, may_lead, rides }
+import ./schedule { can_ride, has_reached_restart, is_closing, may_lead, rides }
 import ./screens { Panel, Screen }
 import ./site_map { has_door, is_within }
 import ./steps { Step }
-import ./turns { Progress, Turn, is_fair, is_turn, turns_for }
+import ./turns { Turn, is_fair, is_turn, turns_for }
 import ./visits { held_screen, is_loose, is_mid_visit, is_tied_by_next, is_visiting }
-import ./waits { Wait, is_awaited, is_due_before, is_settled, are_in_order, waits_only_end }
+import ./waits { Wait, is_due_before }
 
 part proofs/procedure
 
@@ -203,37 +204,36 @@ pub proof fn is_among_steps_of(lines: [Line], at: Int, fix: Size) {
   claim steps_of(lines, fix).has(lines[at].step)
 }
 
-pub fn assemble(fixes: [List<Step>], panel: Panel, waits: [Wait] = []) -> List<Line> {
-  proved require are_in_order(waits, fixes.size)
-  proved require every steps in fixes {
+pub fn assemble(batch: Batch, panel: Panel) -> List<Line> {
+  proved require every steps in batch.fixes {
     every step in steps { step.screen != :signed_out }
   }
 
-  claim every fix in 0..fixes.size { steps_of(result, fix) == fixes[fix] }
-  claim every wait in waits { keeps_order(result, wait.first, wait.then) }
+  claim every fix in 0..batch.fixes.size { steps_of(result, fix) == batch.fixes[fix] }
+  claim every wait in batch.waits { keeps_order(result, wait.first, wait.then) }
   claim merges_only_shareable(result)
-  claim merges_where_fixes_meet(result, fixes.size, waits)
-  claim merges_last_steps(result, fixes.size, waits)
+  claim merges_where_fixes_meet(result, batch.fixes.size, batch.waits)
+  claim merges_last_steps(result, batch.fixes.size, batch.waits)
   claim is_continuous(result) and is_on_its_screens(result)
-  claim finishes_visits(result, fixes.size)
-  claim serves_only(result, fixes.size)
+  claim finishes_visits(result, batch.fixes.size)
+  claim serves_only(result, batch.fixes.size)
   claim navigates_by_doors(result, panel) and navigates_only_as_needed(result, panel)
-  claim gathers_restarts(result) and restarts_promptly(result, fixes.size)
+  claim gathers_restarts(result) and restarts_promptly(result, batch.fixes.size)
 
-  turns = turns_for(fixes, waits)
+  turns = turns_for(batch)
   var lines = List<Line>()
-  spec start = Progress.start(fixes.size)
+  spec start = batch.start()
   for at, turn in turns {
     invariant is_on_its_screens(lines)
     invariant navigates_by_doors(lines, panel) and navigates_only_as_needed(lines, panel)
-    invariant has_come_to(fixes, waits, if at == 0 { start } else { turns[at - 1].to }, lines)
+    invariant has_come_to(batch, if at == 0 { start } else { turns[at - 1].to }, lines)
 
-    prove turn.step == fixes[turn.leader][turn.from.done[turn.leader]]
+    prove turn.step == batch.fixes[turn.leader][turn.from.done[turn.leader]]
     prove turn.step.screen != :signed_out
     line = Line { step: turn.step, begins_on: turn.begins_on(), serves: turn.serves }
     trip = navigation(panel, turn.from.here, line.begins_on)
     proof {
-      schedule_after_turn(fixes, waits, turn, lines, trip, line)
+      schedule_after_turn(batch, turn, lines, trip, line)
       trips_after_turn(lines, trip, line, panel)
     }
 
@@ -241,7 +241,7 @@ pub fn assemble(fixes: [List<Step>], panel: Panel, waits: [Wait] = []) -> List<L
     lines.push(line)
   }
 
-  proof schedule_keeps_rules(fixes, waits, (turns.last()?.to else start).done, lines)
+  proof schedule_keeps_rules(batch, turns.last()?.to else start, lines)
   lines
 }
 

@@ -15,21 +15,21 @@ fn now(text: Str) -> Step { Step { ..own(text, screen: :services), kind: :restar
 
 // The procedure without its navigation.
 fn outline(fixes: [List<Step>], waits: [Wait] = []) -> Text {
-  assemble(fixes, :cpanel, waits)
+  assemble(Batch(fixes, waits), :cpanel)
     .filter(line => not line.is_navigation())
     .map(line => line.step.text)
     .join(" ")
 }
 
 test "no fixes make no steps, not even a sign-in" {
-  expect assemble([], :cpanel).is_empty()
-  expect assemble([[], []], :cpanel).is_empty()
+  expect assemble(Batch([]), :cpanel).is_empty()
+  expect assemble(Batch([[], []]), :cpanel).is_empty()
 }
 
 test "a shareable step is done once for the fixes that have it" {
   fixes: List<List<Step>> = [[shared("backup"), own("a")], [own("b")], [shared("backup"), own("c")]]
   expect outline(fixes) == "backup a b c"
-  expect assemble(fixes, :cpanel)[1].serves == [0, 2]
+  expect assemble(Batch(fixes), :cpanel)[1].serves == [0, 2]
 }
 
 test "equal steps stay apart unless both are shareable" {
@@ -43,13 +43,13 @@ test "a fix that repeats a shareable step still does it twice" {
 
 test "navigation starts from where the last step ended" {
   apply = Step { text: "apply", screen: :php, leads_to: :home }
-  lines = assemble([[apply], [own("a", screen: :dns), own("b", screen: :dns)]], :cpanel)
+  lines = assemble(Batch([[apply], [own("a", screen: :dns), own("b", screen: :dns)]]), :cpanel)
   expect lines.map(line => line.ends_on()) == [:account, :home, :php, :home, :dns, :dns, :dns]
 }
 
 test "a step that works from anywhere needs no navigation, and leaves her where she was" {
   lines = assemble(
-    [[own("a", screen: :cdn), own("reload", screen: none), own("b", screen: :cdn)]],
+    Batch([[own("a", screen: :cdn), own("reload", screen: none), own("b", screen: :cdn)]]),
     :cpanel,
   )
   expect lines.map(line => line.begins_on) == [:signed_out, :account, :cdn, :cdn, :cdn]
@@ -115,7 +115,7 @@ test "a check that follows an urgent restart waits for another fix that has it" 
   running = Step { ..own("check", screen: :services), is_shareable: true }
   a: List<Step> = [own("limit", screen: :php), now("restart"), running]
   b: List<Step> = [own("record", screen: :dns), running]
-  lines = assemble([a, b], :cpanel)
+  lines = assemble(Batch([a, b]), :cpanel)
   expect lines.size == 11
   expect [4, 7, 10, 11].map(number => lines[number - 1].step.text)
     == ["record", "limit", "restart", "check"]
@@ -290,7 +290,7 @@ fn Sketch.step(self) -> Step {
 }
 
 fn assemble_sketches(sketches: [List<Sketch>], panel: Panel) -> List<Line> {
-  assemble(sketches.map(fix => fix.map(sketch => sketch.step())), panel)
+  assemble(Batch(sketches.map(fix => fix.map(sketch => sketch.step()))), panel)
 }
 
 // Links about half of the pairs, in an order that has nothing to do with the agent's.
@@ -324,7 +324,7 @@ test "no fix gets ahead of one that it goes after, and each keeps all of its ste
   fixes: List<List<Step>> = sketches.map(fix => fix.map(sketch => sketch.step()))
   links = random_waits(fixes.size, edit dice)
   var taken: List<List<Step>> = List.filled(fixes.size, [])
-  for line in assemble(fixes, :cpanel, links) {
+  for line in assemble(Batch(fixes, links), :cpanel) {
     for wait in links.filter(it => line.serves.has(it.then)) {
       work = before_restarts(fixes[wait.first])
       expect not is_too_soon(line.step, work[min(taken[wait.first].size, work.size)..], wait, fixes)
@@ -470,7 +470,7 @@ expect needs_a_repeat([[shared("open"), now("mail")], [shared("open"), own("b")]
 expect not needs_a_repeat([[shared("open"), own("a"), now("mail")], [shared("open"), own("b")]])
 
 fn expect_only_forced_repeats(fixes: [List<Step>], links: [Wait]) {
-  lines = assemble(fixes, :cpanel, links)
+  lines = assemble(Batch(fixes, links), :cpanel)
   first_restart = lines.find_where(line => line.step.kind == :restart_later) else lines.size
   (before, after) = (lines[..first_restart], lines[first_restart..])
   for at, half in [before, after] {

@@ -1,5 +1,6 @@
 // The procedure for one customer. The page shows and copies its steps only from a Reply, and every
 // Reply keeps the claims below.
+import ./batch { Batch }
 import ./customers { Customer }
 import ./fixes { Fix }
 import ./links
@@ -69,7 +70,8 @@ pub fn Reply.new(chosen: [Fix], customer: Customer) -> Reply {
 
   fixes = links.with_needs_met(chosen.filter(fix => fix.obstacle(customer) is none))
   waits = links.waits_among(fixes)
-  lines = procedure.assemble(fixes.map(fix => fix.steps_for(customer)), customer.panel, waits)
+  batch = Batch(fixes.map(fix => fix.steps_for(customer)), waits)
+  lines = procedure.assemble(batch, customer.panel)
   prove every at, line in lines {
     if not line.serves.is_empty() {
       chosen.has(fixes[line.serves[0]]) and fixes[line.serves[0]].steps_for(customer).has(line.step)

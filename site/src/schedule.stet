@@ -1,12 +1,9 @@
 // Decides which fixes may take their next step, and which of them had better. The stages keep the
 // rules about restarts, and the rank within a stage is a rule of thumb.
+import ./batch { Batch, Progress, some_awaited_fix_is_free }
 import ./screens { Screen }
 import ./steps { Step }
 import ./visits { held_screen, is_busy, is_loose, is_urgent }
-import ./waits {
-  Wait, has_waiter, is_awaited, is_free, is_settled, are_in_order, is_waiting, must_wait,
-  some_awaited_fix_is_free,
-}
 
 part proofs/schedule
 
@@ -18,69 +15,60 @@ type Stage =
   | following  // Another fix will take all of its remaining steps for it.
   | finished
 
-// The fixes that may go next, best first. `done` counts the steps that each fix has taken, and
-// `has_restarted` says whether any of those was a restart that can wait.
-pub fn leaders(
-  fixes: [List<Step>],
-  waits: [Wait],
-  done: [Size],
-  here: Screen,
-  has_restarted: Bool,
-) -> List<Size> {
-  proved require is_progress(fixes, done) and are_in_order(waits, fixes.size)
-  claim every fix in result { may_lead(fixes, waits, done, has_restarted, fix) }
-  claim (any fix in result { is_free(fixes, waits, done, fix) })
-    or (any fix in 0..fixes.size { is_busy(fixes[fix], done[fix]) })
-    or every fix in 0..fixes.size { done[fix] == fixes[fix].size }
+// The fixes that may go next, best first.
+pub fn leaders(batch: Batch, now: Progress) -> List<Size> {
+  proved require now.fits(batch)
+  claim every fix in result { may_lead(batch, now, fix) }
+  claim (any fix in result { batch.is_free(now, fix) })
+    or (any fix in 0..batch.fixes.size { is_busy(batch.fixes[fix], now.done[fix]) })
+    or every fix in 0..batch.fixes.size { now.done[fix] == batch.fixes[fix].size }
 
-  claim every fix in 0..fixes.size {
-    if is_only_busy_one(fixes, done, fix) and is_free(fixes, waits, done, fix) { result.has(fix) }
+  claim every fix in 0..batch.fixes.size {
+    if is_only_busy_one(batch, now, fix) and batch.is_free(now, fix) { result.has(fix) }
   }
 
-  stages = stages_of(fixes, waits, done, has_restarted)
+  stages = stages_of(batch, now)
   current = stages.min_by(stage => Int(stage)) else return []
   if current == :finished { return [] }
 
   // It's no use waiting for a step that can't be taken until a later stage.
-  ready: List<Size> =
-    List.filled_by(fixes.size, fix => Size(fix)).filter(fix => stages[fix] == current)
-  upcoming: List<List<Step>> = ready.map(fix => within_stage(fixes[fix][done[fix]..], current))
-  prove every fix in 0..fixes.size {
+  ready = batch.everyone().filter(fix => stages[fix] == current)
+  upcoming: List<List<Step>> = ready.map(fix => within_stage(batch.left(now, fix), current))
+  prove every fix in 0..batch.fixes.size {
     if stages[fix] == current { ready.has(fix) }
   }
 
   // A fix that's waiting can't lead, but it still counts as company for the others.
-  able = not_waiting(fixes, waits, done, ready)
-  prove every fix in able { may_lead(fixes, waits, done, has_restarted, fix) } by {
-    earliest_may_lead(fixes, waits, done, has_restarted, stages, fix)
+  able = not_waiting(batch, now, ready)
+  prove every fix in able { may_lead(batch, now, fix) } by {
+    earliest_may_lead(batch, now, stages, fix)
   }
 
-  proof earliest_has_a_free_fix(fixes, waits, done, has_restarted, stages, current)
-  prove every fix in 0..fixes.size {
-    if stages[fix] == current and is_free(fixes, waits, done, fix) { able.has(fix) }
+  proof earliest_has_a_free_fix(batch, now, stages, current)
+  prove every fix in 0..batch.fixes.size {
+    if stages[fix] == current and batch.is_free(now, fix) { able.has(fix) }
   }
 
-  prove every fix in 0..fixes.size {
-    if is_only_busy_one(fixes, done, fix) { stages[fix] == current }
+  prove every fix in 0..batch.fixes.size {
+    if is_only_busy_one(batch, now, fix) { stages[fix] == current }
   }
 
   awaited = awaited_steps(upcoming)
-  busy = ready.filter(fix => is_busy(fixes[fix], done[fix]))
+  busy = ready.filter(fix => is_busy(batch.fixes[fix], now.done[fix]))
   able.sorted_by(fix => {
-    steps = within_stage(fixes[fix][done[fix]..], current)
-    rank(steps, upcoming, awaited, here, is_another_busy: busy.any(other => other != fix))
+    steps = within_stage(batch.left(now, fix), current)
+    rank(steps, upcoming, awaited, now.here, is_another_busy: busy.any(other => other != fix))
   })
 }
 
-fn not_waiting(fixes: [List<Step>], waits: [Wait], done: [Size], among: [Size]) -> List<Size> {
-  proved require is_progress(fixes, done) and are_in_order(waits, fixes.size)
-  proved require every fix in among { fix < fixes.size }
-  claim every fix in result { among.has(fix) and not must_wait(fixes, waits, done, fix) }
-  claim every fix in among { result.has(fix) or must_wait(fixes, waits, done, fix) }
+fn not_waiting(batch: Batch, now: Progress, among: [Size]) -> List<Size> {
+  proved require now.fits(batch) and every fix in among { fix < batch.fixes.size }
+  claim every fix in result { among.has(fix) and not batch.must_wait(now, fix) }
+  claim every fix in among { result.has(fix) or batch.must_wait(now, fix) }
 
   var found = List<Size>()
   for fix in among {
-    if not is_waiting(fixes, waits, done, fix) { found.push(fix) }
+    if not batch.is_waiting(now, fix) { found.push(fix) }
   }
 
   found
@@ -156,53 +144,46 @@ fn comes_in_a_later_visit(step: Step, upcoming: [List<Step>]) -> Bool {
   upcoming.any(other => other.has(step) and not first_visit(other).has(step))
 }
 
-fn stages_of(fixes: [List<Step>], waits: [Wait], done: [Size], has_restarted: Bool) -> List<Stage> {
-  proved require is_progress(fixes, done) and are_in_order(waits, fixes.size)
-  claim result.size == fixes.size
-  claim every fix in 0..fixes.size {
-    is_in_stage(fixes, waits, done, has_restarted, fix, result[fix])
-  }
+fn stages_of(batch: Batch, now: Progress) -> List<Stage> {
+  proved require now.fits(batch)
+  claim result.size == batch.fixes.size
+  claim every fix in 0..batch.fixes.size { is_in_stage(batch, now, fix, result[fix]) }
 
-  List.filled_by(fixes.size, fix => stage_of(fixes, waits, done, has_restarted, fix))
+  List.filled_by(batch.fixes.size, fix => stage_of(batch, now, fix))
 }
 
-fn stage_of(
-  fixes: [List<Step>],
-  waits: [Wait],
-  done: [Size],
-  has_restarted: Bool,
-  fix: Size,
-) -> Stage {
-  proved require is_progress(fixes, done) and are_in_order(waits, fixes.size) and fix < fixes.size
-  claim is_in_stage(fixes, waits, done, has_restarted, fix, result)
+fn stage_of(batch: Batch, now: Progress, fix: Size) -> Stage {
+  proved require now.fits(batch) and fix < batch.fixes.size
+  claim is_in_stage(batch, now, fix, result)
 
-  next = fixes[fix].get(done[fix]) else return :finished
-  if is_urgent(fixes[fix], done[fix]) { return :urgent }
-  left = fixes[fix][done[fix]..]
-  for other in 0..fixes.size {
-    rest = fixes[other][done[other]..]
+  steps = batch.fixes[fix]
+  done = now.done[fix]
+  next = steps.get(done) else return :finished
+  if is_urgent(steps, done) { return :urgent }
+  left = batch.left(now, fix)
+  for other in 0..batch.fixes.size {
+    rest = batch.left(now, other)
     if other == fix or rest.size < left.size { continue }
-    if not is_covered(left, rest) or not is_loose(fixes[fix], done[fix]) { continue }
+    if not is_covered(left, rest) or not is_loose(steps, done) { continue }
 
     // The other fix might take a step too late for one that's waiting for it.
-    if is_awaited(fixes, waits, fix, done[fix]) { break }
-    if left.size < rest.size
-        or (is_waiting(fixes, waits, done, other) and not is_waiting(fixes, waits, done, fix)) {
+    if batch.is_awaited(fix, done) { break }
+    if left.size < rest.size or (batch.is_waiting(now, other) and not batch.is_waiting(now, fix)) {
       return :following
     }
   }
 
-  if has_restarted or next.kind == :restart_later { :closing } else { :working }
+  if now.has_restarted or next.kind == :restart_later { :closing } else { :working }
 }
 
 // Whether a fix's step at `at` is left until the restarts that can wait. It is if it follows one,
 // or if another fix will take it and the rest of these steps after one.
-pub fn is_put_off(fixes: [List<Step>], waits: [Wait], fix: Size, at: Size) -> Bool {
-  proved require are_in_order(waits, fixes.size) and fix < fixes.size and at < fixes[fix].size
+pub fn is_put_off(batch: Batch, fix: Size, at: Size) -> Bool {
+  proved require fix < batch.fixes.size and at < batch.fixes[fix].size
 
-  steps = fixes[fix]
+  steps = batch.fixes[fix]
   if within_stage(steps, :working).size <= at { return true }
-  is_loose(steps, at) and not is_awaited(fixes, waits, fix, at) and fixes.any(other => {
+  is_loose(steps, at) and not batch.is_awaited(fix, at) and batch.fixes.any(other => {
     ending = other[within_stage(other, :working).size..]
     steps.size - at < ending.size and is_covered(steps[at..], ending)
   })
@@ -227,10 +208,6 @@ fn is_covered(steps: [Step], other: [Step]) -> Bool {
 
 // The rest of this file defines the words that the claims use.
 
-pub spec fn is_progress(fixes: [List<Step>], done: [Size]) -> Bool {
-  done.size == fixes.size and every fix in 0..fixes.size { done[fix] <= fixes[fix].size }
-}
-
 // Whether a fix that takes `other` can take all of `steps` on its way, for another fix.
 pub spec fn can_ride(steps: [Step], other: [Step]) -> Bool {
   opaque
@@ -247,56 +224,44 @@ pub spec fn can_ride(steps: [Step], other: [Step]) -> Bool {
 }
 
 // What the rules ask of the fix that goes next.
-pub spec fn may_lead(
-  fixes: [List<Step>],
-  waits: [Wait],
-  done: [Size],
-  has_restarted: Bool,
-  leader: Int,
-) -> Bool {
-  require is_progress(fixes, done), are_in_order(waits, fixes.size)
+pub spec fn may_lead(batch: Batch, now: Progress, leader: Int) -> Bool {
+  require now.fits(batch)
 
-  0 <= leader < fixes.size
-    and done[leader] < fixes[leader].size
-    and not is_waiting(fixes, waits, done, leader)
-    and every fix in 0..fixes.size {
-      not follows(fixes, waits, done, leader, fix)
-        and (if 0 < done[fix] < fixes[fix].size and fixes[fix][done[fix]].kind == :restart_now {
-          fixes[leader][done[leader]].kind == :restart_now
-        })
-        and (if fixes[leader][done[leader]].kind == :restart_later and not has_restarted {
-          is_closing(fixes, done, fix) and is_settled(fixes, waits, done)
-        })
-    }
+  if not 0 <= leader < batch.fixes.size { return false }
+  next = batch.fixes[leader].get(now.done[leader]) else return false
+  not batch.is_waiting(now, leader) and every fix in 0..batch.fixes.size {
+    (steps, done) = (batch.fixes[fix], now.done[fix])
+    not follows(batch, now, leader, fix)
+      and (if 0 < done < steps.size and steps[done].kind == :restart_now { next.kind == :restart_now })
+      and (if next.kind == :restart_later and not now.has_restarted {
+        is_closing(batch, now, fix) and batch.is_settled(now)
+      })
+  }
 }
 
-pub spec fn follows(
-  fixes: [List<Step>],
-  waits: [Wait],
-  done: [Size],
-  fix: Int,
-  other: Int,
-) -> Bool {
-  require is_progress(fixes, done), are_in_order(waits, fixes.size)
-  require 0 <= fix < fixes.size, 0 <= other < fixes.size
+pub spec fn follows(batch: Batch, now: Progress, fix: Int, other: Int) -> Bool {
+  require now.fits(batch), 0 <= fix < batch.fixes.size, 0 <= other < batch.fixes.size
 
-  rides(fixes, done, fix, other)
-    and not has_waiter(fixes, waits, fix, done[fix])
-    and (fixes[fix].size - done[fix] < fixes[other].size - done[other]
-      or (must_wait(fixes, waits, done, other) and not must_wait(fixes, waits, done, fix)))
+  rides(batch, now, fix, other)
+    and not batch.has_waiter(fix, now.done[fix])
+    and (batch.fixes[fix].size - now.done[fix] < batch.fixes[other].size - now.done[other]
+      or (batch.must_wait(now, other) and not batch.must_wait(now, fix)))
 }
 
 // A fix can't leave its steps to another if it has a visit to finish, which the other might break.
-pub spec fn rides(fixes: [List<Step>], done: [Size], fix: Int, other: Int) -> Bool {
-  require is_progress(fixes, done), 0 <= fix < fixes.size, 0 <= other < fixes.size
+pub spec fn rides(batch: Batch, now: Progress, fix: Int, other: Int) -> Bool {
+  require now.fits(batch), 0 <= fix < batch.fixes.size, 0 <= other < batch.fixes.size
 
-  is_loose(fixes[fix], done[fix]) and can_ride(fixes[fix][done[fix]..], fixes[other][done[other]..])
+  is_loose(batch.fixes[fix], now.done[fix])
+    and can_ride(batch.fixes[fix][now.done[fix]..], batch.fixes[other][now.done[other]..])
 }
 
-pub spec fn is_only_busy_one(fixes: [List<Step>], done: [Size], fix: Int) -> Bool {
-  require is_progress(fixes, done), 0 <= fix < fixes.size
+pub spec fn is_only_busy_one(batch: Batch, now: Progress, fix: Int) -> Bool {
+  require now.fits(batch), 0 <= fix < batch.fixes.size
 
-  every other in 0..fixes.size { is_busy(fixes[other], done[other]) == (other == fix) }
+  every other in 0..batch.fixes.size {
+    is_busy(batch.fixes[other], now.done[other]) == (other == fix)
+  }
 }
 
 // Whether a fix has taken a restart that can wait, or is about to.
@@ -305,13 +270,13 @@ pub spec fn has_reached_restart(steps: [Step], done: Int) -> Bool {
 }
 
 // Whether all that a fix has left may come after the restarts.
-pub spec fn is_closing(fixes: [List<Step>], done: [Size], fix: Int) -> Bool {
+pub spec fn is_closing(batch: Batch, now: Progress, fix: Int) -> Bool {
   opaque
 
-  require is_progress(fixes, done), 0 <= fix < fixes.size
+  require now.fits(batch), 0 <= fix < batch.fixes.size
 
-  done[fix] == fixes[fix].size or any other in 0..fixes.size {
-    has_reached_restart(fixes[other], done[other])
-      and (other == fix or rides(fixes, done, fix, other))
+  now.done[fix] == batch.fixes[fix].size or any other in 0..batch.fixes.size {
+    has_reached_restart(batch.fixes[other], now.done[other])
+      and (other == fix or rides(batch, now, fix, other))
   }
 }

@@ -20,21 +20,21 @@ proof fn trips_after_turn(lines: [Line], trip: [Line], line: Line, panel: Panel)
   claim navigates_only_as_needed(lines + trip + [line], panel)
 }
 
-spec fn has_taken(fixes: [List<Step>], done: [Size], lines: [Line]) -> Bool {
-  is_progress(fixes, done)
-    and every fix in 0..fixes.size { steps_of(lines, fix) == fixes[fix][..done[fix]] }
+spec fn has_taken(batch: Batch, now: Progress, lines: [Line]) -> Bool {
+  now.fits(batch) and every fix in 0..batch.fixes.size {
+    steps_of(lines, fix) == batch.fixes[fix][..now.done[fix]]
+  }
 }
 
-spec fn has_come_to(fixes: [List<Step>], waits: [Wait], now: Progress, lines: [Line]) -> Bool {
-  has_taken(fixes, now.done, lines)
-    and are_in_order(waits, fixes.size)
-    and is_on_schedule(fixes, waits, now.done, lines)
+spec fn has_come_to(batch: Batch, now: Progress, lines: [Line]) -> Bool {
+  has_taken(batch, now, lines)
+    and is_on_schedule(batch, now, lines)
     and now.here == screen_after(lines)
     and now.has_restarted == has_restarted(lines)
 }
 
 // What the rules ask of a line of work, given the lines above it.
-spec fn was_due(fixes: [List<Step>], waits: [Wait], above: [Line], line: Line) -> Bool {
+spec fn was_due(batch: Batch, above: [Line], line: Line) -> Bool {
   opaque
 
   is_gathered = if above.any(other => other.step.kind == :restart_later) {
@@ -45,53 +45,51 @@ spec fn was_due(fixes: [List<Step>], waits: [Wait], above: [Line], line: Line) -
     true
   }
 
-  is_needed = any fix in 0..fixes.size {
+  is_needed = any fix in 0..batch.fixes.size {
     taken = steps_of(above, fix).size
     line.serves.has(fix)
-      and taken < fixes[fix].size
-      and (taken + 1 < fixes[fix].size
-        or is_mid_visit(fixes[fix], taken)
-        or any wait in waits { wait.first == fix and is_pending_below(fixes, wait, above) })
+      and taken < batch.fixes[fix].size
+      and (taken + 1 < batch.fixes[fix].size
+        or is_mid_visit(batch.fixes[fix], taken)
+        or any wait in batch.waits { wait.first == fix and is_pending_below(batch, wait, above) })
   }
 
-  is_gathered and every fix in 0..fixes.size {
+  is_gathered and every fix in 0..batch.fixes.size {
     suits(
       line,
       fix,
-      fixes[fix],
+      batch.fixes[fix],
       steps_of(above, fix).size,
       is_needed,
-      is_barred(fixes, waits, above, line.step, fix),
+      is_barred(batch, above, line.step, fix),
     )
   }
 }
 
-spec fn is_pending_below(fixes: [List<Step>], wait: Wait, above: [Line]) -> Bool {
-  wait.first < fixes.size
-    and wait.then < fixes.size
-    and is_due_before(fixes[wait.first], steps_of(above, wait.first).size, fixes[wait.then])
+spec fn is_pending_below(batch: Batch, wait: Wait, above: [Line]) -> Bool {
+  wait.first < batch.fixes.size
+    and wait.then < batch.fixes.size
+    and is_due_before(
+      batch.fixes[wait.first],
+      steps_of(above, wait.first).size,
+      batch.fixes[wait.then],
+    )
 }
 
 // Below these lines, the step can't yet be done for this fix.
-spec fn is_barred(
-  fixes: [List<Step>],
-  waits: [Wait],
-  above: [Line],
-  step: Step,
-  fix: Size,
-) -> Bool {
-  any wait in waits {
+spec fn is_barred(batch: Batch, above: [Line], step: Step, fix: Size) -> Bool {
+  any wait in batch.waits {
     wait.then == fix
-      and is_pending_below(fixes, wait, above)
-      and not (step.is_shareable and fixes[wait.first].has(step))
+      and is_pending_below(batch, wait, above)
+      and not (step.is_shareable and batch.fixes[wait.first].has(step))
   }
 }
 
 // The line serves no fix that has to wait.
-spec fn keeps_waits(fixes: [List<Step>], waits: [Wait], above: [Line], line: Line) -> Bool {
+spec fn keeps_waits(batch: Batch, above: [Line], line: Line) -> Bool {
   opaque
 
-  every fix in line.serves { not is_barred(fixes, waits, above, line.step, fix) }
+  every fix in line.serves { not is_barred(batch, above, line.step, fix) }
 }
 
 // `is_needed` says whether a fix that the line serves needs it to go on, to finish a visit, or to
@@ -123,12 +121,12 @@ spec fn suits(
 }
 
 // The line is work on the screen of every visit that's under way.
-spec fn keeps_visits(fixes: [List<Step>], above: [Line], line: Line) -> Bool {
+spec fn keeps_visits(batch: Batch, above: [Line], line: Line) -> Bool {
   opaque
 
-  every fix in 0..fixes.size {
+  every fix in 0..batch.fixes.size {
     every screen: Screen {
-      if is_visiting(fixes[fix], steps_of(above, fix).size, screen) {
+      if is_visiting(batch.fixes[fix], steps_of(above, fix).size, screen) {
         line.begins_on == screen and not line.serves.is_empty()
       }
     }
@@ -143,123 +141,115 @@ proof fn one_step_can_ride(step: Step, other: [Step]) {
 }
 
 // Every line so far was due, and once the restarts have begun, no fix has work that was due before.
-spec fn is_on_schedule(fixes: [List<Step>], waits: [Wait], done: [Size], lines: [Line]) -> Bool {
+spec fn is_on_schedule(batch: Batch, now: Progress, lines: [Line]) -> Bool {
   opaque
 
-  require is_progress(fixes, done), are_in_order(waits, fixes.size)
+  require now.fits(batch)
 
   (every at, line in lines {
     line.serves.is_empty()
-      or (was_due(fixes, waits, lines[..at], line) and keeps_waits(fixes, waits, lines[..at], line))
+      or (was_due(batch, lines[..at], line) and keeps_waits(batch, lines[..at], line))
   })
-    and (every at, line in lines { keeps_visits(fixes, lines[..at], line) })
+    and (every at, line in lines { keeps_visits(batch, lines[..at], line) })
     and if lines.any(line => line.step.kind == :restart_later) {
-      is_settled(fixes, waits, done) and every fix in 0..fixes.size { is_closing(fixes, done, fix) }
+      batch.is_settled(now) and every fix in 0..batch.fixes.size { is_closing(batch, now, fix) }
     }
 }
 
-proof fn stays_closing(fixes: [List<Step>], waits: [Wait], turn: Turn, fix: Int) {
-  require is_turn(fixes, waits, turn), 0 <= fix < fixes.size, is_closing(fixes, turn.from.done, fix)
-  require is_settled(fixes, waits, turn.from.done)
-  claim is_closing(fixes, turn.to.done, fix)
+proof fn stays_closing(batch: Batch, turn: Turn, fix: Int) {
+  require is_turn(batch, turn), 0 <= fix < batch.fixes.size, is_closing(batch, turn.from, fix)
+  require batch.is_settled(turn.from)
+  claim is_closing(batch, turn.to, fix)
 
-  (before, after) = (turn.from.done, turn.to.done)
-  if after[fix] == fixes[fix].size { return }
-  prove every other in 0..fixes.size {
-    if rides(fixes, before, fix, other) { rides(fixes, after, fix, other) }
+  (before, after) = (turn.from, turn.to)
+  if after.done[fix] == batch.fixes[fix].size { return }
+  prove every other in 0..batch.fixes.size {
+    if rides(batch, before, fix, other) { rides(batch, after, fix, other) }
   } by {
-    schedule.rest_can_ride(fixes[fix][before[fix]..], fixes[other][before[other]..])
+    schedule.rest_can_ride(
+      batch.fixes[fix][before.done[fix]..],
+      batch.fixes[other][before.done[other]..],
+    )
   }
 }
 
 // A leader follows nobody, so if it hasn't come to a restart, it's level with a fix that has.
-proof fn serves_a_restarted_fix(fixes: [List<Step>], waits: [Wait], turn: Turn) {
-  require is_turn(fixes, waits, turn), is_closing(fixes, turn.from.done, turn.leader)
-  require may_lead(fixes, waits, turn.from.done, turn.from.has_restarted, turn.leader)
-  require is_settled(fixes, waits, turn.from.done)
-  claim any fix in 0..fixes.size {
-    turn.serves.has(fix) and has_reached_restart(fixes[fix], turn.from.done[fix])
+proof fn serves_a_restarted_fix(batch: Batch, turn: Turn) {
+  require is_turn(batch, turn), is_closing(batch, turn.from, turn.leader)
+  require may_lead(batch, turn.from, turn.leader)
+  require batch.is_settled(turn.from)
+  claim any fix in 0..batch.fixes.size {
+    turn.serves.has(fix) and has_reached_restart(batch.fixes[fix], turn.from.done[fix])
   }
 
-  (before, leader) = (turn.from.done, turn.leader)
-  prove every fix in 0..fixes.size {
-    if rides(fixes, before, leader, fix) { turn.serves.has(fix) }
+  (before, leader) = (turn.from, turn.leader)
+  prove every fix in 0..batch.fixes.size {
+    if rides(batch, before, leader, fix) { turn.serves.has(fix) }
   } by {
-    schedule.level_riders_are_equal(fixes[leader][before[leader]..], fixes[fix][before[fix]..])
+    schedule.level_riders_are_equal(
+      batch.fixes[leader][before.done[leader]..],
+      batch.fixes[fix][before.done[fix]..],
+    )
   }
 }
 
-proof fn visits_after_turn(
-  fixes: [List<Step>],
-  waits: [Wait],
-  turn: Turn,
-  lines: [Line],
-  trip: [Line],
-  line: Line,
-) {
-  require has_taken(fixes, turn.from.done, lines), is_fair(fixes, waits, turn)
+proof fn visits_after_turn(batch: Batch, turn: Turn, lines: [Line], trip: [Line], line: Line) {
+  require has_taken(batch, turn.from, lines), is_fair(batch, turn)
   require line.begins_on == turn.begins_on(), not line.serves.is_empty()
   require every hop in trip { hop.serves.is_empty() }
   require trip.is_empty() == (turn.from.here == line.begins_on)
-  claim every at in 0..trip.size { keeps_visits(fixes, lines + trip[..at], trip[at]) }
-  claim keeps_visits(fixes, lines + trip, line)
+  claim every at in 0..trip.size { keeps_visits(batch, lines + trip[..at], trip[at]) }
+  claim keeps_visits(batch, lines + trip, line)
 
-  prove every at in 0..trip.size { keeps_visits(fixes, lines + trip[..at], trip[at]) } by {
+  prove every at in 0..trip.size { keeps_visits(batch, lines + trip[..at], trip[at]) } by {
     steps_after_turn(lines, trip[..at], line)
   }
 }
 
-proof fn schedule_after_turn(
-  fixes: [List<Step>],
-  waits: [Wait],
-  turn: Turn,
-  lines: [Line],
-  trip: [Line],
-  line: Line,
-) {
-  require has_come_to(fixes, waits, turn.from, lines), is_fair(fixes, waits, turn)
+proof fn schedule_after_turn(batch: Batch, turn: Turn, lines: [Line], trip: [Line], line: Line) {
+  require has_come_to(batch, turn.from, lines), is_fair(batch, turn)
   require line.step == turn.step, line.serves == turn.serves, line.begins_on == turn.begins_on()
   require every hop in trip { hop.serves.is_empty() and hop.step.kind == :ordinary }
   require trip.is_empty() == (turn.from.here == line.begins_on)
-  claim has_come_to(fixes, waits, turn.to, lines + trip + [line])
+  claim has_come_to(batch, turn.to, lines + trip + [line])
 
-  (before, after, leader) = (turn.from.done, turn.to.done, turn.leader)
+  (before, after, leader) = (turn.from, turn.to, turn.leader)
   steps_after_turn(lines, trip, line)
-  visits_after_turn(fixes, waits, turn, lines, trip, line)
-  if has_restarted(lines) { serves_a_restarted_fix(fixes, waits, turn) }
+  visits_after_turn(batch, turn, lines, trip, line)
+  if has_restarted(lines) { serves_a_restarted_fix(batch, turn) }
 
   // If another fix had the leader's last step to come, the leader would be following it.
   if line.step.is_shareable
       and line.step.kind != :restart_now
-      and after[leader] == fixes[leader].size
-      and held_screen(fixes[leader], before[leader]) is none
-      and not is_awaited(fixes, waits, leader, before[leader]) {
-    prove identical(fixes[leader][before[leader]..], [line.step])
-    prove is_loose(fixes[leader], before[leader])
-    prove every fix in 0..fixes.size {
-      if before[fix] < fixes[fix].size {
-        not fixes[fix][before[fix] + 1..].has(line.step)
-          and (fixes[fix][before[fix]] != line.step or line.serves.has(fix))
+      and after.done[leader] == batch.fixes[leader].size
+      and held_screen(batch.fixes[leader], before.done[leader]) is none
+      and not batch.is_awaited(leader, before.done[leader]) {
+    prove identical(batch.fixes[leader][before.done[leader]..], [line.step])
+    prove is_loose(batch.fixes[leader], before.done[leader])
+    prove every fix in 0..batch.fixes.size {
+      if before.done[fix] < batch.fixes[fix].size {
+        not batch.fixes[fix][before.done[fix] + 1..].has(line.step)
+          and (batch.fixes[fix][before.done[fix]] != line.step or line.serves.has(fix))
       }
     } by {
-      prove not schedule.follows(fixes, waits, before, leader, fix)
-      if fixes[fix][before[fix]..].has(line.step) {
-        one_step_can_ride(line.step, fixes[fix][before[fix]..])
+      prove not schedule.follows(batch, before, leader, fix)
+      if batch.fixes[fix][before.done[fix]..].has(line.step) {
+        one_step_can_ride(line.step, batch.fixes[fix][before.done[fix]..])
       }
     }
   }
 
-  prove was_due(fixes, waits, lines + trip, line)
-  prove keeps_waits(fixes, waits, lines + trip, line)
-  waits_only_end(fixes, waits, before, after)
+  prove was_due(batch, lines + trip, line)
+  prove keeps_waits(batch, lines + trip, line)
+  waits_only_end(batch, before, after)
 
   if has_restarted(lines) or line.step.kind == :restart_later {
-    prove every fix in 0..fixes.size { is_closing(fixes, after, fix) } by {
-      stays_closing(fixes, waits, turn, fix)
+    prove every fix in 0..batch.fixes.size { is_closing(batch, after, fix) } by {
+      stays_closing(batch, turn, fix)
     }
   }
 
-  prove is_on_schedule(fixes, waits, after, lines + trip + [line])
+  prove is_on_schedule(batch, after, lines + trip + [line])
 }
 
 // A step that's done for `first` at or below a line was still to come at that line.
@@ -281,12 +271,12 @@ proof fn later_step_is_due(lines: [Line], first: Size, then: Size, earlier: Int,
   prove steps_of(lines, first)[at] == lines[later].step
 }
 
-proof fn waits_keep_order(fixes: [List<Step>], waits: [Wait], lines: [Line], wait: Wait) {
-  require waits.has(wait), wait.first < fixes.size, wait.then < fixes.size
-  require steps_of(lines, wait.first) == fixes[wait.first],
-    steps_of(lines, wait.then) == fixes[wait.then]
+proof fn waits_keep_order(batch: Batch, lines: [Line], wait: Wait) {
+  require batch.waits.has(wait), wait.first < batch.fixes.size, wait.then < batch.fixes.size
+  require steps_of(lines, wait.first) == batch.fixes[wait.first],
+    steps_of(lines, wait.then) == batch.fixes[wait.then]
   require every at, line in lines {
-    line.serves.is_empty() or keeps_waits(fixes, waits, lines[..at], line)
+    line.serves.is_empty() or keeps_waits(batch, lines[..at], line)
   }
 
   claim keeps_order(lines, wait.first, wait.then)
@@ -308,33 +298,31 @@ proof fn waits_keep_order(fixes: [List<Step>], waits: [Wait], lines: [Line], wai
 }
 
 // At the end, what a fix had left at each line is just its steps in the lines from there on.
-proof fn schedule_keeps_rules(fixes: [List<Step>], waits: [Wait], done: [Size], lines: [Line]) {
-  require is_progress(fixes, done),
-    are_in_order(waits, fixes.size),
-    is_on_schedule(fixes, waits, done, lines)
-  require every fix in 0..fixes.size { steps_of(lines, fix) == fixes[fix] }
+proof fn schedule_keeps_rules(batch: Batch, now: Progress, lines: [Line]) {
+  require now.fits(batch), is_on_schedule(batch, now, lines)
+  require every fix in 0..batch.fixes.size { steps_of(lines, fix) == batch.fixes[fix] }
   require every line in lines {
     if line.serves.is_empty() { not line.step.is_shareable }
   }
 
-  claim every wait in waits { keeps_order(lines, wait.first, wait.then) }
-  claim merges_where_fixes_meet(lines, fixes.size, waits)
-  claim merges_last_steps(lines, fixes.size, waits)
-  claim finishes_visits(lines, fixes.size)
+  claim every wait in batch.waits { keeps_order(lines, wait.first, wait.then) }
+  claim merges_where_fixes_meet(lines, batch.fixes.size, batch.waits)
+  claim merges_last_steps(lines, batch.fixes.size, batch.waits)
+  claim finishes_visits(lines, batch.fixes.size)
   claim gathers_restarts(lines)
-  claim restarts_promptly(lines, fixes.size)
+  claim restarts_promptly(lines, batch.fixes.size)
 
   prove every at, line in lines {
-    every fix in 0..fixes.size {
+    every fix in 0..batch.fixes.size {
       taken = steps_of(lines[..at], fix).size
       taken_after = taken + if line.serves.has(fix) { 1 } else { 0 }
-      taken_after <= fixes[fix].size
-        and steps_of(lines[at..], fix) == fixes[fix][taken..]
-        and steps_of(lines[at + 1..], fix) == fixes[fix][taken_after..]
+      taken_after <= batch.fixes[fix].size
+        and steps_of(lines[at..], fix) == batch.fixes[fix][taken..]
+        and steps_of(lines[at + 1..], fix) == batch.fixes[fix][taken_after..]
     }
   }
 
-  prove every wait in waits { keeps_order(lines, wait.first, wait.then) } by {
-    waits_keep_order(fixes, waits, lines, wait)
+  prove every wait in batch.waits { keeps_order(lines, wait.first, wait.then) } by {
+    waits_keep_order(batch, lines, wait)
   }
 }

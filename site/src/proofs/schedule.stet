@@ -1,23 +1,18 @@
 // Lemmas about fixes that leave their last steps to another.
 part of schedule
 
-spec fn is_in_stage(
-  fixes: [List<Step>],
-  waits: [Wait],
-  done: [Size],
-  has_restarted: Bool,
-  fix: Int,
-  stage: Stage,
-) -> Bool {
-  require is_progress(fixes, done), are_in_order(waits, fixes.size), 0 <= fix < fixes.size
+spec fn is_in_stage(batch: Batch, now: Progress, fix: Int, stage: Stage) -> Bool {
+  require now.fits(batch), 0 <= fix < batch.fixes.size
 
-  (stage == :finished) == (done[fix] == fixes[fix].size)
+  (stage == :finished) == (now.done[fix] == batch.fixes[fix].size)
     and if stage != :finished {
-      (stage == :urgent) == (done[fix] > 0 and fixes[fix][done[fix]].kind == :restart_now)
+      (stage == :urgent)
+          == (now.done[fix] > 0 and batch.fixes[fix][now.done[fix]].kind == :restart_now)
         and (stage == :following)
-          == (any other in 0..fixes.size { follows(fixes, waits, done, fix, other) })
+          == (any other in 0..batch.fixes.size { follows(batch, now, fix, other) })
         and if stage is :working | :closing {
-          (stage == :closing) == (has_restarted or fixes[fix][done[fix]].kind == :restart_later)
+          (stage == :closing)
+            == (now.has_restarted or batch.fixes[fix][now.done[fix]].kind == :restart_later)
         }
     }
 }
@@ -54,28 +49,28 @@ proof fn rides_are_transitive(a: [Step], b: [Step], c: [Step]) {
 }
 
 // The fix at the head of a chain of followers.
-spec fn carrier_of(fixes: [List<Step>], waits: [Wait], done: [Size], fix: Int) -> Int {
+spec fn carrier_of(batch: Batch, now: Progress, fix: Int) -> Int {
   opaque
 
-  require is_progress(fixes, done), are_in_order(waits, fixes.size), 0 <= fix < fixes.size
+  require now.fits(batch), 0 <= fix < batch.fixes.size
   decreases (
-    fixes.sum(steps => steps.size) - (fixes[fix].size - done[fix]),
-    if must_wait(fixes, waits, done, fix) { 0 } else { 1 },
+    batch.fixes.sum(steps => steps.size) - (batch.fixes[fix].size - now.done[fix]),
+    if batch.must_wait(now, fix) { 0 } else { 1 },
   )
-  claim 0 <= result < fixes.size
-  claim result == fix or rides(fixes, done, fix, result)
-  claim every other in 0..fixes.size { not follows(fixes, waits, done, result, other) }
+  claim 0 <= result < batch.fixes.size
+  claim result == fix or rides(batch, now, fix, result)
+  claim every other in 0..batch.fixes.size { not follows(batch, now, result, other) }
 
-  for other in 0..fixes.size {
-    invariant every earlier in 0..other { not follows(fixes, waits, done, fix, earlier) }
+  for other in 0..batch.fixes.size {
+    invariant every earlier in 0..other { not follows(batch, now, fix, earlier) }
 
-    if follows(fixes, waits, done, fix, other) {
-      carrier = carrier_of(fixes, waits, done, other)
+    if follows(batch, now, fix, other) {
+      carrier = carrier_of(batch, now, other)
       proof if carrier != other {
         rides_are_transitive(
-          fixes[fix][done[fix]..],
-          fixes[other][done[other]..],
-          fixes[carrier][done[carrier]..],
+          batch.fixes[fix][now.done[fix]..],
+          batch.fixes[other][now.done[other]..],
+          batch.fixes[carrier][now.done[carrier]..],
         )
       }
 
@@ -87,58 +82,37 @@ spec fn carrier_of(fixes: [List<Step>], waits: [Wait], done: [Size], fix: Int) -
 }
 
 // The waits never hold up a whole stage, unless a fix is urgent, and they end before the restarts.
-proof fn earliest_has_a_free_fix(
-  fixes: [List<Step>],
-  waits: [Wait],
-  done: [Size],
-  has_restarted: Bool,
-  stages: [Stage],
-  earliest: Stage,
-) {
-  require is_progress(fixes, done), are_in_order(waits, fixes.size), stages.size == fixes.size
-  require every fix in 0..fixes.size {
-    is_in_stage(fixes, waits, done, has_restarted, fix, stages[fix])
-  }
-
+proof fn earliest_has_a_free_fix(batch: Batch, now: Progress, stages: [Stage], earliest: Stage) {
+  require now.fits(batch), stages.size == batch.fixes.size
+  require every fix in 0..batch.fixes.size { is_in_stage(batch, now, fix, stages[fix]) }
   require stages.has(earliest), every stage in stages { Int(earliest) <= Int(stage) }
   claim earliest == :urgent
-    or any fix in 0..fixes.size { stages[fix] == earliest and is_free(fixes, waits, done, fix) }
-  claim if earliest == :closing and not has_restarted { is_settled(fixes, waits, done) }
+    or any fix in 0..batch.fixes.size { stages[fix] == earliest and batch.is_free(now, fix) }
+  claim if earliest == :closing and not now.has_restarted { batch.is_settled(now) }
 
-  if earliest == :urgent or is_settled(fixes, waits, done) { return }
-  some_awaited_fix_is_free(fixes, waits, done)
+  if earliest == :urgent or batch.is_settled(now) { return }
+  some_awaited_fix_is_free(batch, now)
 }
 
-proof fn earliest_may_lead(
-  fixes: [List<Step>],
-  waits: [Wait],
-  done: [Size],
-  has_restarted: Bool,
-  stages: [Stage],
-  leader: Int,
-) {
-  require are_in_order(waits, fixes.size)
-  require is_progress(fixes, done), stages.size == fixes.size, 0 <= leader < fixes.size
-  require every fix in 0..fixes.size {
-    is_in_stage(fixes, waits, done, has_restarted, fix, stages[fix])
-  }
-
+proof fn earliest_may_lead(batch: Batch, now: Progress, stages: [Stage], leader: Int) {
+  require now.fits(batch), stages.size == batch.fixes.size, 0 <= leader < batch.fixes.size
+  require every fix in 0..batch.fixes.size { is_in_stage(batch, now, fix, stages[fix]) }
   require stages[leader] != :finished, every stage in stages { Int(stages[leader]) <= Int(stage) }
-  require not is_waiting(fixes, waits, done, leader)
-  claim may_lead(fixes, waits, done, has_restarted, leader)
+  require not batch.is_waiting(now, leader)
+  claim may_lead(batch, now, leader)
 
-  prove Int(stages[carrier_of(fixes, waits, done, leader)]) < Int(Stage.following)
+  prove Int(stages[carrier_of(batch, now, leader)]) < Int(Stage.following)
   prove stages[leader] != :following
 
-  if fixes[leader][done[leader]].kind == :restart_later and not has_restarted {
+  if batch.fixes[leader][now.done[leader]].kind == :restart_later and not now.has_restarted {
     prove stages[leader] == :closing
-    earliest_has_a_free_fix(fixes, waits, done, has_restarted, stages, :closing)
-    prove every fix in 0..fixes.size {
-      if done[fix] < fixes[fix].size { is_closing(fixes, done, fix) }
+    earliest_has_a_free_fix(batch, now, stages, :closing)
+    prove every fix in 0..batch.fixes.size {
+      if now.done[fix] < batch.fixes[fix].size { is_closing(batch, now, fix) }
     } by {
-      carrier = carrier_of(fixes, waits, done, fix)
+      carrier = carrier_of(batch, now, fix)
       prove stages[carrier] == :closing
-      prove has_reached_restart(fixes[carrier], done[carrier])
+      prove has_reached_restart(batch.fixes[carrier], now.done[carrier])
     }
   }
 }

@@ -24,39 +24,37 @@ proof fn fewer_steps_left(fixes: [List<Step>], before: [Size], after: [Size], le
   }
 }
 
-spec fn can_open(fixes: [List<Step>], waits: [Wait], from: Progress, fix: Size) -> Bool {
-  require is_progress(fixes, from.done), are_in_order(waits, fixes.size)
+spec fn can_open(batch: Batch, from: Progress, fix: Size) -> Bool {
+  require from.fits(batch)
 
-  not is_any_busy(fixes, from.done)
-    and may_lead(fixes, waits, from.done, from.has_restarted, fix)
-    and is_free(fixes, waits, from.done, fix)
+  not is_any_busy(batch, from) and may_lead(batch, from, fix) and batch.is_free(from, fix)
 }
 
-spec fn is_round(fixes: [List<Step>], waits: [Wait], from: Progress, turns: [Turn]) -> Bool {
-  done = reached(from, turns).done
+spec fn is_round(batch: Batch, from: Progress, turns: [Turn]) -> Bool {
+  now = reached(from, turns)
   not turns.is_empty()
-    and is_run(fixes, waits, from, turns)
-    and is_progress(fixes, done)
-    and not is_any_busy(fixes, done)
-    and steps_left(fixes, done) < steps_left(fixes, from.done)
+    and is_run(batch, from, turns)
+    and now.fits(batch)
+    and not is_any_busy(batch, now)
+    and steps_left(batch.fixes, now.done) < steps_left(batch.fixes, from.done)
 }
 
-spec fn is_busy_only_among(fixes: [List<Step>], done: [Size], members: [Size]) -> Bool {
-  require is_progress(fixes, done)
+spec fn is_busy_only_among(batch: Batch, now: Progress, members: [Size]) -> Bool {
+  require now.fits(batch)
 
-  every fix, steps in fixes { members.has(fix) or not is_busy(steps, done[fix]) }
+  every fix, steps in batch.fixes { members.has(fix) or not is_busy(steps, now.done[fix]) }
 }
 
-proof fn solo_keeps_visits(fixes: [List<Step>], waits: [Wait], turn: Turn, members: [Size]) {
-  require is_turn(fixes, waits, turn), members == [turn.leader]
-  require is_busy_only_among(fixes, turn.from.done, members)
-  require is_busy_only_among(fixes, turn.to.done, members)
-  require holds_only(fixes, turn.from.done, turn.from.here)
-  claim holds_only(fixes, turn.from.done, turn.begins_on())
-  claim holds_only(fixes, turn.to.done, turn.to.here)
+proof fn solo_keeps_visits(batch: Batch, turn: Turn, members: [Size]) {
+  require is_turn(batch, turn), members == [turn.leader]
+  require is_busy_only_among(batch, turn.from, members)
+  require is_busy_only_among(batch, turn.to, members)
+  require holds_only(batch, turn.from, turn.from.here)
+  claim holds_only(batch, turn.from, turn.begins_on())
+  claim holds_only(batch, turn.to, turn.to.here)
 }
 
-proof fn opener_keeps_visits(fixes: [List<Step>], waits: [Wait], turn: Turn) {
-  require is_turn(fixes, waits, turn), can_open(fixes, waits, turn.from, turn.leader)
-  claim is_fair(fixes, waits, turn)
+proof fn opener_keeps_visits(batch: Batch, turn: Turn) {
+  require is_turn(batch, turn), can_open(batch, turn.from, turn.leader)
+  claim is_fair(batch, turn)
 }

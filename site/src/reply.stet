@@ -130,5 +130,6 @@ pub fn Reply.tally(self) -> Tally { tally(@lines) }
 
 // What she'd be asked to do if each fix were pasted in as an answer of its own.
 pub fn Reply.tally_if_pasted(self) -> Tally {
-  tally(@fixes.flat_map(fix => Reply([Fix { ..fix, needs: [] }], @customer).lines))
+  alone = @fixes.map(fix => Batch([fix.steps_for(@customer)]))
+  tally(alone.flat_map(batch => procedure.assemble(batch, @customer.panel)))
 }

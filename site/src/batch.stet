@@ -25,11 +25,7 @@ pub fn Batch.start(self) -> Progress {
 }
 
 // The steps that this fix has yet to take.
-pub fn Batch.left(self, now: Progress, fix: Size) -> [Step] {
-  proved require now.fits(self) and fix < @fixes.size
-
-  @fixes[fix][now.done[fix]..]
-}
+pub fn Batch.left(self, now: Progress, fix: Size) -> [Step] { @fixes[fix][now.done[fix]..] }
 
 // Whether some step still can't be done on account of this wait.
 fn Batch.is_pending(self, now: Progress, wait: Wait) -> Bool {

@@ -29,6 +29,8 @@ pub fn find_shortcut(chosen: [Fix], customer: Customer) -> Shortcut? {
   var best = shortened(given, is_allowed: _ => true)
   if not is_safe(best.reply) { best = shortened(given, is_allowed: is_safe) }
 
+  prove identical(best.reply, Reply(best.order, customer))
+  prove identical(best, given) or not overtaking.has_overtaken_fix(best.reply)
   saved_steps = given.length() - best.length()
   if saved_steps > 0 { Shortcut { order: best.order, saved_steps } } else { none }
 }

@@ -232,7 +232,9 @@ pub spec fn may_lead(batch: Batch, now: Progress, leader: Int) -> Bool {
   not batch.is_waiting(now, leader) and every fix in 0..batch.fixes.size {
     (steps, done) = (batch.fixes[fix], now.done[fix])
     not follows(batch, now, leader, fix)
-      and (if 0 < done < steps.size and steps[done].kind == :restart_now { next.kind == :restart_now })
+      and (if 0 < done < steps.size and steps[done].kind == :restart_now {
+        next.kind == :restart_now
+      })
       and (if next.kind == :restart_later and not now.has_restarted {
         is_closing(batch, now, fix) and batch.is_settled(now)
       })

@@ -95,7 +95,10 @@ fn round_without_repeats(batch: Batch, from: Progress, edit moves_left: Size) ->
   var turns = List<Turn>(), dead_ends = Set<List<Size>>()
   while moves_left > 0 {
     invariant is_run(batch, from, turns)
-    invariant every turn in turns { steps_left(batch.fixes, turn.to.done) < steps_left(batch.fixes, from.done) }
+    invariant every turn in turns {
+      steps_left(batch.fixes, turn.to.done) < steps_left(batch.fixes, from.done)
+    }
+
     decreases moves_left
 
     moves_left -= 1

@@ -297,7 +297,86 @@ proof fn waits_keep_order(batch: Batch, lines: [Line], wait: Wait) {
   }
 }
 
-// At the end, what a fix had left at each line is just its steps in the lines from there on.
+// Every fix has taken all of its steps, and each line of work was due when it was added.
+spec fn is_done_in_turn(batch: Batch, lines: [Line]) -> Bool {
+  (every fix in 0..batch.fixes.size { steps_of(lines, fix) == batch.fixes[fix] })
+    and every at, line in lines {
+      if line.serves.is_empty() {
+        not line.step.is_shareable
+      } else {
+        was_due(batch, lines[..at], line)
+      }
+    }
+}
+
+// What a fix had left at each line is just its steps in the lines from there on.
+proof fn steps_around_each_line(fixes: [List<Step>], lines: [Line]) {
+  require every fix in 0..fixes.size { steps_of(lines, fix) == fixes[fix] }
+  claim every at, line in lines {
+    every fix in 0..fixes.size {
+      taken = steps_of(lines[..at], fix).size
+      taken_after = taken + if line.serves.has(fix) { 1 } else { 0 }
+      taken_after <= fixes[fix].size
+        and steps_of(lines[at..], fix) == fixes[fix][taken..]
+        and steps_of(lines[at + 1..], fix) == fixes[fix][taken_after..]
+    }
+  }
+}
+
+proof fn barred_fix_has_a_wait(batch: Batch, lines: [Line], at: Int, fix: Size) {
+  require 0 <= at < lines.size, is_barred(batch, lines[..at], lines[at].step, fix)
+  require every other in 0..batch.fixes.size { steps_of(lines, other) == batch.fixes[other] }
+  claim any wait in batch.waits {
+    wait.then == fix
+      and is_pending_at(lines, wait, at)
+      and not is_shared_with(lines, wait.first, lines[at].step)
+  }
+}
+
+proof fn due_lines_merge_where_fixes_meet(batch: Batch, lines: [Line]) {
+  require is_done_in_turn(batch, lines)
+  claim merges_where_fixes_meet(lines, batch.fixes.size, batch.waits)
+
+  steps_around_each_line(batch.fixes, lines)
+  prove every at, line in lines {
+    every fix in 0..batch.fixes.size {
+      if line.step.is_shareable and steps_of(lines[at..], fix).first() == line.step {
+        line.serves.has(fix)
+          or is_tied_by_next(steps_of(lines, fix), steps_of(lines[..at], fix).size)
+          or any wait in batch.waits {
+            wait.then == fix
+              and is_pending_at(lines, wait, at)
+              and not is_shared_with(lines, wait.first, line.step)
+          }
+      }
+    }
+  } by {
+    prove was_due(batch, lines[..at], line)
+    if is_barred(batch, lines[..at], line.step, fix) {
+      barred_fix_has_a_wait(batch, lines, at, fix)
+    }
+  }
+}
+
+proof fn due_lines_merge_last_steps(batch: Batch, lines: [Line]) {
+  require is_done_in_turn(batch, lines)
+  claim merges_last_steps(lines, batch.fixes.size, batch.waits)
+
+  steps_around_each_line(batch.fixes, lines)
+  prove every at in 0..lines.size {
+    every wait in batch.waits {
+      is_pending_below(batch, wait, lines[..at]) == is_pending_at(lines, wait, at)
+    }
+  }
+}
+
+proof fn due_lines_keep_restarts(batch: Batch, lines: [Line]) {
+  require is_done_in_turn(batch, lines)
+  claim gathers_restarts(lines) and restarts_promptly(lines, batch.fixes.size)
+
+  steps_around_each_line(batch.fixes, lines)
+}
+
 proof fn schedule_keeps_rules(batch: Batch, now: Progress, lines: [Line]) {
   require now.fits(batch), is_on_schedule(batch, now, lines)
   require every fix in 0..batch.fixes.size { steps_of(lines, fix) == batch.fixes[fix] }
@@ -312,16 +391,9 @@ proof fn schedule_keeps_rules(batch: Batch, now: Progress, lines: [Line]) {
   claim gathers_restarts(lines)
   claim restarts_promptly(lines, batch.fixes.size)
 
-  prove every at, line in lines {
-    every fix in 0..batch.fixes.size {
-      taken = steps_of(lines[..at], fix).size
-      taken_after = taken + if line.serves.has(fix) { 1 } else { 0 }
-      taken_after <= batch.fixes[fix].size
-        and steps_of(lines[at..], fix) == batch.fixes[fix][taken..]
-        and steps_of(lines[at + 1..], fix) == batch.fixes[fix][taken_after..]
-    }
-  }
-
+  due_lines_merge_where_fixes_meet(batch, lines)
+  due_lines_merge_last_steps(batch, lines)
+  due_lines_keep_restarts(batch, lines)
   prove every wait in batch.waits { keeps_order(lines, wait.first, wait.then) } by {
     waits_keep_order(batch, lines, wait)
   }

@@ -96,6 +96,8 @@ fn Letter.rows(self) -> List<Text> {
   work = steps[..restarts_from].flat_map(step => step)
   restarts = steps[restarts_from..].flat_map(step => step)
   prove every row in top + heading { not row.bytes.has('\n') }
+
+  // Without this, the proof that no row has a line break can need the prover's longer search.
   prove every step in steps {
     every row in step { not row.bytes.has('\n') }
   }

@@ -228,8 +228,6 @@ pub fn assemble(batch: Batch, panel: Panel) -> List<Line> {
     invariant navigates_by_doors(lines, panel) and navigates_only_as_needed(lines, panel)
     invariant has_come_to(batch, if at == 0 { start } else { turns[at - 1].to }, lines)
 
-    prove turn.step == batch.fixes[turn.leader][turn.from.done[turn.leader]]
-    prove turn.step.screen != :signed_out
     line = Line { step: turn.step, begins_on: turn.begins_on(), serves: turn.serves }
     trip = navigation(panel, turn.from.here, line.begins_on)
     proof {

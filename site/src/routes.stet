@@ -64,7 +64,6 @@ pub fn route(panel: Panel, start: Screen, goal: Screen) -> List<Hop> {
     door = first_door(panel, here, goal)
     hops.push(Hop { text: door.text, begins_on: here, ends_on: door.to })
     here = door.to
-    proof distance_is_right(panel, here, goal)
   }
 
   proof distance_is_least(panel, start, goal, hops.size - 1)

@@ -197,7 +197,6 @@ fn round_among(batch: Batch, from: Progress, opener: Size, members: [Size]) -> L
 
     // With one member, only that fix is ever busy, so nothing can stand in its way.
     invariant is_busy_only_among(batch, last.to, members)
-    invariant last.to.fits(batch) and holds_only(batch, last.to, last.to.here)
     invariant batch.is_free(last.to, opener)
     decreases steps_left(batch.fixes, last.to.done)
 

@@ -268,7 +268,6 @@ proof fn later_step_is_due(lines: [Line], first: Size, then: Size, earlier: Int,
 
   at = steps_of(lines[..later], first).size
   prove steps_of(lines, first)[..at + 1] == steps_of(lines[..later + 1], first)
-  prove steps_of(lines, first)[at] == lines[later].step
 }
 
 proof fn waits_keep_order(batch: Batch, lines: [Line], wait: Wait) {
